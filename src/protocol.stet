@@ -1,0 +1,51 @@
+// Parses a line into a request. README.md describes the commands.
+import ./refusal { Refusal }
+import ./state { Forecast }
+import ./units { Flow, Hour, Name, Span }
+
+const max_series_hours = 16 * 24
+
+pub type Request = query(Query) | command(Command)
+
+pub type Query = | flows(valley: Name)
+
+pub type Command = | forecast(Forecast)
+
+pub fn parse(line: [u8]) -> Request {
+  text = line.utf8() else fail Refusal.unknown_command
+  words = text.words().list()
+  match words[..] {
+    ["FORECAST", start, _, ..] => :command(:forecast(parse_forecast(start, words[2..])))
+    ["FLOWS", valley] => :query(:flows(parse_name(valley)))
+    [word, ..] if is_command(word) => fail Refusal.bad_arguments
+    else => fail Refusal.unknown_command
+  }
+}
+
+fn is_command(word: Str) -> Bool { word is "FORECAST" | "FLOWS" }
+
+fn parse_name(word: Str) -> Name { Name.of(word) else fail Refusal.bad_name }
+
+fn parse_hour(word: Str) -> Hour { units.read_hour(word) else fail Refusal.bad_hour }
+
+fn parse_flows(word: Str) -> List<Flow> {
+  if word.split(',').count() > max_series_hours { fail Refusal.too_many_hours }
+  word.split(',').map(flow => units.read_flow(flow) else fail Refusal.bad_flow)
+}
+
+// Each of `valleys` is written as alder=10,20,15.
+fn parse_forecast(first_hour: Str, valleys: [Str]) -> Forecast {
+  require not valleys.is_empty()
+
+  start = parse_hour(first_hour)
+  var flows = Map<Name, List<Flow>>()
+  for valley in valleys {
+    (name, series) = valley.cut('=')
+    flows[parse_name(name)] = parse_flows(series else fail Refusal.incomplete)
+  }
+
+  size = flows.value_at(0).size
+  has_repeats = flows.size < valleys.size
+  if has_repeats or flows.any((_, series) => series.size != size) { fail Refusal.incomplete }
+  Forecast { hours: Span { start, end: start + size }, flows }
+}
