@@ -20,6 +20,7 @@ pub fn Reach.travel_hours(self) -> Size { @delay + @weights.size - 1 }
 // up exactly, and no remainder passes from one hour's water to another's.
 fn Reach.shares(self, flow: Int) -> List<Int> {
   claim result.size == @weights.size and result.sum() == flow
+  claim every lag, share in result { share == @share(flow, lag) }
   claim if flow >= 0 {
     every share in result { share >= 0 }
   }
@@ -43,11 +44,14 @@ fn Reach.shares(self, flow: Int) -> List<Int> {
 pub fn Reach.carry(self, flows: [Int]) -> List<Int> {
   claim result.size == flows.size + @travel_hours()
   claim result.sum() == flows.sum()
+  claim result == @carried(flows)
 
   var arrivals = List.filled(flows.size + @travel_hours(), 0)
   for hour, flow in flows {
     for lag, share in @shares(flow) { arrivals[hour + @delay + lag] += share }
   }
+
+  prove every hour, arrival in arrivals { arrival == @arriving(flows, hour) }
 
   arrivals
 }
@@ -55,6 +59,7 @@ pub fn Reach.carry(self, flows: [Int]) -> List<Int> {
 // Carries flows down one reach after another, and returns the flows at the lower end of each.
 pub fn follow(reaches: [Reach], flows: [Int]) -> List<List<Int>> {
   claim result.size == reaches.size
+  claim every at, arrivals in result { arrivals == delivered(reaches[..at + 1], flows) }
   claim every arrivals in result {
     arrivals.size >= flows.size and arrivals.sum() == flows.sum()
   }
@@ -65,4 +70,79 @@ pub fn follow(reaches: [Reach], flows: [Int]) -> List<List<Int>> {
   }
 
   stages
+}
+
+// ## Water never arrives early
+
+// The part of `flow` that arrives `lag` hours after the delay.
+spec fn Reach.share(self, flow: Int, lag: Int) -> Int {
+  if not (0 <= lag < @weights.size) { return 0 }
+  flow * @weights[..lag + 1].sum() / @weights.sum() - flow * @weights[..lag].sum() / @weights.sum()
+}
+
+// What all of `flows` delivers in one hour.
+spec fn Reach.arriving(self, flows: [Int], hour: Int) -> Int {
+  flow = flows.last() else return 0
+  entered = flows.size - 1
+  @arriving(flows[..entered], hour) + @share(flow, hour - entered - @delay)
+}
+
+spec fn Reach.carried(self, flows: [Int]) -> [Int] {
+  range_list(0, flows.size + @travel_hours()).map(hour => @arriving(flows, hour))
+}
+
+spec fn delivered(reaches: [Reach], flows: [Int]) -> [Int] {
+  last = reaches.last() else return flows
+  last.carried(delivered(reaches[..reaches.size - 1], flows))
+}
+
+pub spec fn total_delay(reaches: [Reach]) -> Int { reaches.sum(reach => reach.delay) }
+
+pub spec fn agree_before(a: [Int], b: [Int], hour: Int) -> Bool {
+  a.size == b.size and every at in 0..a.size {
+    if at < hour { a[at] == b[at] }
+  }
+}
+
+proof fn later_water_is_ignored(reach: Reach, a: [Int], b: [Int], changed: Int, hour: Int) {
+  require agree_before(a, b, changed), hour < changed + reach.delay
+  claim reach.arriving(a, hour) == reach.arriving(b, hour)
+
+  if a.size > 0 {
+    later_water_is_ignored(reach, a[..a.size - 1], b[..b.size - 1], changed, hour)
+  }
+}
+
+proof fn delays_add_up(reaches: [Reach], a: [Int], b: [Int], changed: Int) {
+  require agree_before(a, b, changed)
+  claim agree_before(delivered(reaches, a), delivered(reaches, b), changed + total_delay(reaches))
+
+  if reaches.last() is some(last) {
+    above = reaches[..reaches.size - 1]
+    delays_add_up(above, a, b, changed)
+    (top_a, top_b) = (delivered(above, a), delivered(above, b))
+    prove every hour in 0..changed + total_delay(reaches) {
+      last.arriving(top_a, hour) == last.arriving(top_b, hour)
+    } by {
+      later_water_is_ignored(last, top_a, top_b, changed + total_delay(above), hour)
+    }
+  }
+}
+
+// A change doesn't show at the end of any reach until all the delays down to there have passed.
+pub proof fn a_change_waits_for_the_delays(
+  reaches: [Reach],
+  a: [Int],
+  b: [Int],
+  changed: Int,
+  at: Size,
+) {
+  require agree_before(a, b, changed), at < reaches.size
+  claim agree_before(
+    follow(reaches, a)[at],
+    follow(reaches, b)[at],
+    changed + total_delay(reaches[..at + 1]),
+  )
+
+  delays_add_up(reaches[..at + 1], a, b, changed)
 }
