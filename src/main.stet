@@ -1,27 +1,37 @@
-// river-desk --listen HOST:PORT
+// river-desk --listen HOST:PORT --river FILE
 //
 // A server where forecasters adjust the flows of a river's valleys, and see the effect at each
 // reservoir downstream. README.md describes the protocol.
 import cli
 import net
+import settings
 import system
 import tasks
 import server/listener
 import server/saved_state
+import ./river { Description, River }
 import ./state { database }
 import ./talk
 
 data Options is cli.Cli {
   listen: net.Address,  // where clients connect
+  river: cli.File,      // the JSON file that describes the river
 }
 
-fn serve(address: net.Address) {
+fn read_river(file: cli.File) -> River {
+  description = settings.json_file<Description>(file.path())
+  River(description) catch site {
+    fail settings.invalid("--river", "site {site.name}: {site.flaw.explanation}")
+  }
+}
+
+fn serve(address: net.Address, river: River) {
   has_listened = listener.serve(
     address.host,
     address.port,
     talk.options,
     port => Console.line("listening on {address.line_with_port(port)}"),
-    connection => talk.handle_connection(edit connection),
+    connection => talk.handle_connection(edit connection, river),
     talk.send_goodbye,
   )
   if not has_listened { tasks.quit(1) }
@@ -30,5 +40,8 @@ fn serve(address: net.Address) {
 fn main() {
   system.private_file_modes()  // so that this machine's other users can't read what it saves
   options = cli.read<Options>("river-desk")
-  with saved_state.Store = database.open() { database.upkeep().run(() => serve(options.listen)) }
+  river = read_river(options.river)
+  with saved_state.Store = database.open() {
+    database.upkeep().run(() => serve(options.listen, river))
+  }
 }

@@ -1,10 +1,17 @@
 // These tests run the real main on a simulated network, disk and clock.
 import server/scenarios { power_loss, start, write_bytes }
 
+import ./helpers { example_file }
+
 with scenarios
 
 fn with_server(scenario: fn()) {
-  scenarios.run(main, settings: ["--listen", "127.0.0.1:8090"], scenario)
+  scenarios.run(
+    main,
+    settings: ["--listen", "127.0.0.1:8090", "--river", "river.json"],
+    files: [("river.json", example_file)],
+    scenario,
+  )
 }
 
 // Sends a line on the named connection, which stays open, and returns what comes back.

@@ -1,12 +1,13 @@
 // The requests that only read.
 import ./protocol { Query }
+import ./river { River }
 import ./state { State }
 import ./units { Name, flows_text, hour_text }
 
 // Returns the reply.
-pub fn run(state: State, query: Query) -> Text {
+pub fn run(state: State, river: River, query: Query) -> Text {
   lines = match query {
-    :flows(valley) => flows(state, valley)
+    :flows(valley) => flows(state, river.course(valley).valley)
   }
 
   "{lines}OK {state.revision}\n"

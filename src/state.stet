@@ -2,6 +2,7 @@
 import server/saved_state
 import server/store
 import ./refusal { Refusal }
+import ./river { River }
 import ./units { Flow, Hour, Name, Span }
 import ./valley { Series, Valley }
 
@@ -30,11 +31,13 @@ pub fn State.new() -> State { State {} }
 // The hours that desks see and adjust.
 pub fn State.window(self) -> Span { @forecast_hours else fail Refusal.no_forecast }
 
-pub fn State.valley(self, name: Name) -> Valley {
-  @valleys.get(name) else fail Refusal.no_such_valley
-}
+// A valley that's new to the river has no row yet.
+pub fn State.valley(self, name: Name) -> Valley { @valleys.get(name) else Valley() }
 
-pub fn State.take_forecast(edit self, forecast: Forecast, now: Hour) {
+pub fn State.take_forecast(edit self, river: River, forecast: Forecast, now: Hour) {
+  if forecast.flows.any((name, _) => not river.courses.has(name)) { fail Refusal.no_such_valley }
+  if forecast.flows.size < river.courses.size { fail Refusal.incomplete }
+
   start = forecast.hours.start
   previous = @forecast_hours else forecast.hours
   if start < previous.start { fail Refusal.stale }

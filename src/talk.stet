@@ -8,6 +8,7 @@ import ./commands
 import ./protocol
 import ./queries
 import ./refusal { Refusal }
+import ./river { River }
 import ./state { database }
 import ./units
 
@@ -19,11 +20,11 @@ pub const options: listener.Options = listener.Options {
   shutdown_timeout: 4s,
 }
 
-pub fn handle_connection(edit connection: listener.Connection) {
+pub fn handle_connection(edit connection: listener.Connection, river: River) {
   loop {
     connection.mark_idle()  // A shutdown doesn't wait for a connection that is between requests.
     line = connection.read_line(max_line_size)
-    reply = respond(line) catch e {
+    reply = respond(river, line) catch e {
       match e {
         // The client may be speaking another protocol, so its later lines mustn't run as commands.
         Refusal(:unknown_command) => return connection.send(error_line(:unknown_command))
@@ -39,11 +40,11 @@ pub fn handle_connection(edit connection: listener.Connection) {
   }
 }
 
-fn respond(line: [u8]) -> Text {
+fn respond(river: River, line: [u8]) -> Text {
   match protocol.parse(line) {
-    :query(query) => queries.run(database.state(), query)
+    :query(query) => queries.run(database.state(), river, query)
     :command(command) => database.change(rules.no_caller(), (state, tx) => {
-      commands.run(edit state, units.hour_of(tx.now), command)
+      commands.run(edit state, river, units.hour_of(tx.now), command)
     })
   }
 }

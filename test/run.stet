@@ -5,21 +5,25 @@
 // stet runs this in an empty folder, with the program's path in PROGRAM and a free port in PORT.
 // For more ports, use the next few.
 import exec
+import io
 import net
 import settings
 import unix
 
+const river_file: [u8] = embed "../example/river.json"
+
 fn main() {
   program = Env.get("PROGRAM") else panic("PROGRAM isn't set")
   port = settings.port("PORT") else panic("PORT isn't set")
-  command = exec.any_program(program, ["--listen", "127.0.0.1:{port}"])
+  io.save("river.json", river_file)
+  command = exec.any_program(program, ["--listen", "127.0.0.1:{port}", "--river", "river.json"])
   :started(server) = exec.start(command, exec.Start { output: :pipe, error: :inherit })
     else panic("the server didn't start")
   if Exec.stream(server, :output)?.next() is none { panic("the server didn't start") }
 
   var clients = List<net.Conn>(), revisions = List<Int>()
   for _ in 0..100 { clients.push(net.connect("127.0.0.1", port)) }
-  for client in clients { client.add("FORECAST 2026-05-01T00 alder=1\n".bytes) }
+  for client in clients { client.add("FORECAST 2026-05-01T00 alder=1 birch=1\n".bytes) }
   for client in clients {
     revisions.push(
       (client.next() else []).utf8_lossy().trim().trim_prefix("OK ").to_int()

@@ -1,0 +1,41 @@
+// What several modules' tests share.
+import json
+import ./commands
+import ./protocol
+import ./queries
+import ./river { Description, River }
+import ./state { State }
+import ./units
+
+// alder ── high-dam ─┐
+//           birch ── fork ── low-dam
+pub const example_file: [u8] = embed "../example/river.json"
+
+pub fn example_river() -> River {
+  River(json.decode_strict<Description>(example_file)) catch _ { panic("the example is valid") }
+}
+
+// The example river, with the clock standing at 2026-06-01T00.
+pub type Bench { pub river: River, pub state: State }
+
+pub fn Bench.new() -> Bench { Bench { river: example_river(), state: State() } }
+
+// Returns the lines of the reply, or fails with the refusal.
+pub fn Bench.ask(edit self, line: Str) -> List<Text> {
+  now = units.read_hour("2026-06-01T00") else panic("that's an hour")
+  var draft = copy @state
+  reply = match protocol.parse(line) {
+    :query(query) => queries.run(draft, @river, query)
+    :command(command) => commands.run(edit draft, @river, now, command)
+  }
+
+  @state = draft
+  reply.lines().map(reply_line => Text(reply_line))
+}
+
+pub fn Bench.tell(edit self, line: Str) { _ = @ask(line) }
+
+// A valley's flows in the window, as they're written.
+pub fn Bench.flows(edit self, valley: Str) -> Text {
+  @ask("FLOWS {valley}")[0].cut_last(' ').1 else panic("the line ends with the flows")
+}

@@ -1,0 +1,110 @@
+// The river system: its description in the operator's file, and each valley's course through it.
+import json { Json }
+import ./refusal { Refusal }
+import ./routing { Reach, max_travel_hours }
+import ./units { Name }
+
+const max_sites_of_a_kind = 200
+const max_reaches_in_a_course = 50
+
+pub type Kind = valley | junction | reservoir
+
+// A site's water goes down `reach` to the site named by `to`. With no `to`, the river ends there.
+pub data Site {
+  name: Name,
+  kind: Kind,
+  to: Name?,
+  reach: Reach = Reach {},
+  forecasters: List<Name> = [],
+}
+
+// `feeds` are the accounts that send forecasts and measurements.
+pub data Description is Json { feeds: List<Name>, sites: List<Site> }
+
+// The way from a valley to the end of the river. Each reach ends at the site in the same position.
+pub data Course { valley: Name, forecasters: List<Name>, reaches: List<Reach>, sites: List<Name> }
+  where sites.size == reaches.size and not reaches.is_empty()
+
+fn Course.travel_hours(self) -> Int { @reaches.sum(reach => reach.travel_hours()) }
+
+pub type River {
+  pub readonly feeds: List<Name>,
+  pub readonly courses: Map<Name, Course>,
+  pub readonly reservoirs: List<Name>,
+}
+
+pub table Flaw   | explanation: Str {
+  repeated       | "another site has the same name"
+  too_many       | "a river has at most 200 sites of each kind"
+  unknown_target | "its `to` isn't a junction or a reservoir"
+  no_target      | "it needs a `to`"
+  not_a_valley   | "only a valley has forecasters"
+  endless        | "its water goes in a circle, or down more than 50 reaches"
+  too_slow       | "its water takes more than 240 hours to leave the river"
+}
+
+pub data BadSite { name: Name, flaw: Flaw }
+
+pub fn River.new(description: Description) -> River {
+  sites = Map.of(description.sites, site => (site.name, site))
+  var courses = Map<Name, Course>(), reservoirs = List<Name>()
+  for site in description.sites {
+    if site.flaw_among(description.sites) is some(flaw) { fail BadSite { name: site.name, flaw } }
+  }
+
+  for site in description.sites {
+    match site.kind {
+      :valley => courses[site.name] = trace_course(site, sites)
+      :reservoir => reservoirs.push(site.name)
+      :junction => {}
+    }
+  }
+
+  River { feeds: description.feeds, courses, reservoirs }
+}
+
+fn Site.flaw_among(self, sites: [Site]) -> Flaw? {
+  if sites.count(site => site.name == @name) > 1 { return :repeated }
+  if sites.count(site => site.kind == @kind) > max_sites_of_a_kind { return :too_many }
+  if @kind is not :valley and not @forecasters.is_empty() { return :not_a_valley }
+
+  if @to is some(target) {
+    if not sites.any(site => site.name == target and site.kind is not :valley) {
+      return :unknown_target
+    }
+  } else if @kind is :valley or @reach != (Reach {}) {
+    return :no_target
+  }
+
+  none
+}
+
+fn trace_course(valley: Site, sites: Map<Name, Site>) -> Course {
+  var reaches = List<Reach>(), passed = List<Name>()
+  loop {
+    site = sites.get(passed.last() else valley.name) else panic("every `to` has been checked")
+    next = site.to else break
+    if reaches.size == max_reaches_in_a_course {
+      fail BadSite { name: valley.name, flaw: :endless }
+    }
+
+    reaches.push(site.reach)
+    passed.push(next)
+  }
+
+  course = Course { valley: valley.name, forecasters: valley.forecasters, reaches, sites: passed }
+  if course.travel_hours() > max_travel_hours {
+    fail BadSite { name: valley.name, flaw: :too_slow }
+  }
+
+  course
+}
+
+pub fn River.course(self, valley: Name) -> read Course {
+  @courses.get(valley) else fail Refusal.no_such_valley
+}
+
+// The longest that any water stays in the river.
+pub fn River.travel_hours(self) -> Int {
+  @courses.map((_, course) => course.travel_hours()).max() else 0
+}
