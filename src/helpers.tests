@@ -36,6 +36,14 @@ pub fn Bench.ask(edit self, line: Str) -> List<Text> {
 pub fn Bench.tell(edit self, line: Str) { _ = @ask(line) }
 
 // A valley's flows in the window, as they're written.
-pub fn Bench.flows(edit self, valley: Str) -> Text {
-  @ask("FLOWS {valley}")[0].cut_last(' ').1 else panic("the line ends with the flows")
+pub fn Bench.flows(edit self, valley: Str) -> Text { last_word(@ask("FLOWS {valley}")[0]) }
+
+// A reservoir's inflows in the window, as they're written.
+pub fn Bench.inflow(edit self, reservoir: Str) -> Text {
+  lines = @ask("INFLOWS").filter(line => line.starts_with("INFLOW {reservoir} "))
+  last_word(lines[0])
+}
+
+fn last_word(line: Str) -> Text {
+  line.cut_last(' ').1 else panic("the line has several words")
 }

@@ -7,7 +7,7 @@ const max_series_hours = 16 * 24
 
 pub type Request = query(Query) | command(Command)
 
-pub type Query = | flows(valley: Name)
+pub type Query = flows(valley: Name) | inflows | balance
 
 pub type Command = | forecast(Forecast)
 
@@ -17,12 +17,14 @@ pub fn parse(line: [u8]) -> Request {
   match words[..] {
     ["FORECAST", start, _, ..] => :command(:forecast(parse_forecast(start, words[2..])))
     ["FLOWS", valley] => :query(:flows(parse_name(valley)))
+    ["INFLOWS"] => :query(:inflows)
+    ["BALANCE"] => :query(:balance)
     [word, ..] if is_command(word) => fail Refusal.bad_arguments
     else => fail Refusal.unknown_command
   }
 }
 
-fn is_command(word: Str) -> Bool { word is "FORECAST" | "FLOWS" }
+fn is_command(word: Str) -> Bool { word is "FORECAST" | "FLOWS" | "INFLOWS" | "BALANCE" }
 
 fn parse_name(word: Str) -> Name { Name.of(word) else fail Refusal.bad_name }
 

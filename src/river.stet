@@ -2,10 +2,11 @@
 import json { Json }
 import ./refusal { Refusal }
 import ./routing { Reach, max_travel_hours }
-import ./units { Name }
+import ./units { Name, Span }
 
 const max_sites_of_a_kind = 200
 const max_reaches_in_a_course = 50
+const min_history_hours = 24
 
 pub type Kind = valley | junction | reservoir
 
@@ -105,6 +106,12 @@ pub fn River.course(self, valley: Name) -> read Course {
 }
 
 // The longest that any water stays in the river.
-pub fn River.travel_hours(self) -> Int {
+fn River.travel_hours(self) -> Int {
   @courses.map((_, course) => course.travel_hours()).max() else 0
+}
+
+// The window, and the hours before it whose water may still be in the river. That's a day at least,
+// so that even on a short river a desk gets to see what became of yesterday's adjustments.
+pub fn River.hours_that_feed(self, window: Span) -> Span {
+  Span { start: window.start - max(@travel_hours(), min_history_hours), end: window.end }
 }

@@ -43,11 +43,13 @@ pub fn State.take_forecast(edit self, river: River, forecast: Forecast, now: Hou
   if start < previous.start { fail Refusal.stale }
   if start > now + max_hours_ahead { fail Refusal.future }
 
+  window = Span { start, end: max(previous.end, forecast.hours.end) }
+  horizon = river.hours_that_feed(window).start
   @revision += 1
-  @forecast_hours = Span { start, end: max(previous.end, forecast.hours.end) }
+  @forecast_hours = window
   for name, flows in forecast.flows {
     var valley = @valleys.get(name) else Valley()
-    valley.take_forecast(Series { start, flows }, start)
+    valley.take_forecast(Series { start, flows }, horizon)
     @valleys.put(name, valley)
   }
 }

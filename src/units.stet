@@ -49,3 +49,6 @@ pub fn thousandths_text(count: Int) -> Text {
 }
 
 pub fn flows_text(flows: [Int]) -> Text { flows.map(thousandths_text).join(",") }
+
+// Writes a sum of hourly flows in m³.
+pub fn volume_text(flow_hours: Int) -> Text { thousandths_text(flow_hours * seconds_per_hour) }

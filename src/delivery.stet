@@ -1,0 +1,44 @@
+// What one valley delivers to the sites below it during the forecast window.
+//
+// Each valley's water is routed by itself, and only added to the others' at the end. So rounding
+// never lets an edit in one valley disturb what another delivers.
+import ./river { Course }
+import ./routing
+import ./units { Name }
+
+// Where a window's water comes from and goes. Each amount is a sum of hourly flows.
+pub data Balance { in_river_at_start: Int, entered: Int, left: Int, in_river_at_end: Int }
+
+pub type Delivery {
+  sites: List<Name>,
+  arrivals: List<List<Int>>,  // The window's flows at the site in the same position.
+  pub readonly balance: Balance,
+}
+  claim @arrivals.size == @sites.size
+  claim @balance.in_river_at_start + @balance.entered == @balance.left + @balance.in_river_at_end
+
+// `flows` begins `lead` hours before the window, since some of that water is still on its way.
+pub fn Delivery.new(course: Course, flows: [Int], lead: Size) -> Delivery {
+  require lead <= flows.size
+
+  stages = routing.follow(course.reaches, flows)
+  outflows = stages[stages.size - 1]
+  Delivery {
+    sites: course.sites,
+    arrivals: stages.map(stage => copy stage[lead..flows.size]),
+    balance: Balance {
+      in_river_at_start: flows[..lead].sum() - outflows[..lead].sum(),
+      entered: flows[lead..].sum(),
+      left: outflows[lead..flows.size].sum(),
+      in_river_at_end: outflows[flows.size..].sum(),
+    },
+  }
+}
+
+// Returns none for a site that isn't downstream of the valley.
+pub fn Delivery.arrivals_at(self, site: Name) -> [Int]? { @arrivals[try @sites.find(site)] }
+
+pub proof fn nothing_flows_upstream(course: Course, flows: [Int], lead: Size, site: Name) {
+  require lead <= flows.size
+  claim (Delivery(course, flows, lead).arrivals_at(site) is not none) == course.sites.has(site)
+}

@@ -1,0 +1,12 @@
+// The lines of data that the server sends. README.md describes them.
+import ./delivery { Balance }
+import ./units { Hour, Name, flows_text, hour_text, volume_text }
+
+pub fn series(keyword: Str, site: Name, start: Hour, flows: [Int]) -> Text {
+  "{keyword} {site} {hour_text(start)} {flows_text(flows)}\n"
+}
+
+pub fn balance(water: Balance) -> Text {
+  "BALANCE at-start={volume_text(water.in_river_at_start)} entered={volume_text(water.entered)}"
+    + " left={volume_text(water.left)} at-end={volume_text(water.in_river_at_end)}\n"
+}

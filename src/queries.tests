@@ -1,0 +1,25 @@
+import ./helpers { Bench }
+
+test "a flood reaches each reservoir downstream, later and flatter" {
+  var bench = Bench()
+  bench.tell("FORECAST 2026-05-01T00 alder=80,0,0,0,0 birch=2,2,2,2,2")
+  expect bench.ask("INFLOWS") == [
+    "INFLOW high-dam 2026-05-01T00 0,20,40,20,0",
+    "INFLOW low-dam 2026-05-01T00 0,1,12,32,32",
+    "OK 1",
+  ]
+  expect bench.ask("BALANCE")[0] == "BALANCE at-start=0 entered=324000 left=277200 at-end=46800"
+}
+
+test "water that's on its way when a fresh forecast starts still arrives" {
+  var bench = Bench()
+  bench.tell("FORECAST 2026-05-01T00 alder=80 birch=0")
+  bench.tell("FORECAST 2026-05-01T02 alder=0,0,0,0 birch=0,0,0,0")
+  expect bench.inflow("low-dam") == "10,30,30,10"
+  expect bench.ask("BALANCE")[0] == "BALANCE at-start=288000 entered=0 left=288000 at-end=0"
+}
+
+test "there's nothing to show before the first forecast" {
+  var bench = Bench()
+  expect bench.ask(each("INFLOWS", "BALANCE", "FLOWS alder")) fails :no_forecast
+}
