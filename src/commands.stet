@@ -1,14 +1,22 @@
 // The requests that write. Each edits a draft of the State, which is dropped if it's refused.
 import ./protocol { Command }
+import ./refusal { Refusal }
 import ./river { River }
 import ./state { State }
-import ./units { Hour }
+import ./units { Hour, Name }
 
 // Returns the reply.
-pub fn run(edit state: State, river: River, now: Hour, command: Command) -> Text {
+pub fn run(edit state: State, river: River, user: Name, now: Hour, command: Command) -> Text {
+  check_permission(river, user, command)
   match command {
     :forecast(forecast) => state.take_forecast(river, forecast, now)
   }
 
   "OK {state.revision}\n"
+}
+
+fn check_permission(river: River, user: Name, command: Command) {
+  match command {
+    :forecast(_) => if not river.is_feed(user) { fail Refusal.not_a_feed }
+  }
 }

@@ -5,7 +5,7 @@ import ./protocol
 import ./queries
 import ./river { Description, River }
 import ./state { State }
-import ./units
+import ./units { Name }
 
 // alder ── high-dam ─┐
 //           birch ── fork ── low-dam
@@ -21,19 +21,19 @@ pub type Bench { pub river: River, pub state: State }
 pub fn Bench.new() -> Bench { Bench { river: example_river(), state: State() } }
 
 // Returns the lines of the reply, or fails with the refusal.
-pub fn Bench.ask(edit self, line: Str) -> List<Text> {
+pub fn Bench.ask(edit self, line: Str, user: Name = "model") -> List<Text> {
   now = units.read_hour("2026-06-01T00") else panic("that's an hour")
   var draft = copy @state
   reply = match protocol.parse(line) {
     :query(query) => queries.run(draft, @river, query)
-    :command(command) => commands.run(edit draft, @river, now, command)
+    :command(command) => commands.run(edit draft, @river, user, now, command)
   }
 
   @state = draft
   reply.lines().map(reply_line => Text(reply_line))
 }
 
-pub fn Bench.tell(edit self, line: Str) { _ = @ask(line) }
+pub fn Bench.tell(edit self, line: Str, user: Name = "model") { _ = @ask(line, user) }
 
 // A valley's flows in the window, as they're written.
 pub fn Bench.flows(edit self, valley: Str) -> Text { last_word(@ask("FLOWS {valley}")[0]) }

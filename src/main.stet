@@ -1,4 +1,4 @@
-// river-desk --listen HOST:PORT --river FILE
+// TOKENS=name:token,… river-desk --listen HOST:PORT --river FILE
 //
 // A server where forecasters adjust the flows of a river's valleys, and see the effect at each
 // reservoir downstream. README.md describes the protocol.
@@ -7,11 +7,13 @@ import net
 import settings
 import system
 import tasks
+import server/config
 import server/listener
 import server/saved_state
 import ./river { Description, River }
 import ./state { database }
 import ./talk
+import ./units { Name }
 
 data Options is cli.Cli {
   listen: net.Address,  // where clients connect
@@ -25,13 +27,22 @@ fn read_river(file: cli.File) -> River {
   }
 }
 
-fn serve(address: net.Address, river: River) {
+fn read_tokens() -> config.Tokens {
+  tokens = config.tokens_from_env("TOKENS")
+  if tokens.names().any(name => Name.of(name) is none) {
+    fail settings.invalid("TOKENS", "a name is 1 to 32 of a-z, 0-9, - and _")
+  }
+
+  tokens
+}
+
+fn serve(address: net.Address, river: River, tokens: config.Tokens) {
   has_listened = listener.serve(
     address.host,
     address.port,
     talk.options,
     port => Console.line("listening on {address.line_with_port(port)}"),
-    connection => talk.handle_connection(edit connection, river),
+    connection => talk.handle_connection(edit connection, river, tokens),
     talk.send_goodbye,
   )
   if not has_listened { tasks.quit(1) }
@@ -41,7 +52,8 @@ fn main() {
   system.private_file_modes()  // so that this machine's other users can't read what it saves
   options = cli.read<Options>("river-desk")
   river = read_river(options.river)
+  tokens = read_tokens()
   with saved_state.Store = database.open() {
-    database.upkeep().run(() => serve(options.listen, river))
+    database.upkeep().run(() => serve(options.listen, river, tokens))
   }
 }

@@ -11,6 +11,12 @@ pub type Query = flows(valley: Name) | inflows | balance
 
 pub type Command = | forecast(Forecast)
 
+// Returns the token from a connection's first line.
+pub fn parse_login(line: [u8]) -> Text {
+  text = line.utf8() else fail Refusal.not_signed_in
+  text.strip_prefix("LOGIN ")?.trim() else fail Refusal.not_signed_in
+}
+
 pub fn parse(line: [u8]) -> Request {
   text = line.utf8() else fail Refusal.unknown_command
   words = text.words().list()

@@ -11,6 +11,9 @@ pub table Refusal | explanation: Str {
   future          | "those hours are too far ahead of the server's clock"
   no_forecast     | "no forecast has arrived yet"
   no_such_valley  | "the river has no valley of that name"
+  not_signed_in   | "begin with LOGIN and your token"
+  bad_token       | "that token isn't known"
+  not_a_feed      | "only a feed sends forecasts and measurements"
   too_long        | "the line is too long"
   busy            | "the server is too busy, so try again later"
   not_saved       | "the change couldn't be saved, so try again later"

@@ -105,6 +105,8 @@ pub fn River.course(self, valley: Name) -> read Course {
   @courses.get(valley) else fail Refusal.no_such_valley
 }
 
+pub fn River.is_feed(self, user: Name) -> Bool { @feeds.has(user) }
+
 // The longest that any water stays in the river.
 fn River.travel_hours(self) -> Int {
   @courses.map((_, course) => course.travel_hours()).max() else 0

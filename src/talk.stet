@@ -2,6 +2,8 @@
 // on disk.
 import error
 import net
+import server/auth_throttle
+import server/config
 import server/listener
 import server/rules
 import ./commands
@@ -10,9 +12,10 @@ import ./queries
 import ./refusal { Refusal }
 import ./river { River }
 import ./state { database }
-import ./units
+import ./units { Name }
 
-const max_line_size = 1 << 20  // A whole forecast is one line.
+const max_desk_line_size = 8 << 10
+const max_feed_line_size = 1 << 20  // A whole forecast is one line.
 
 pub const options: listener.Options = listener.Options {
   idle_timeout: 10m,
@@ -20,11 +23,20 @@ pub const options: listener.Options = listener.Options {
   shutdown_timeout: 4s,
 }
 
-pub fn handle_connection(edit connection: listener.Connection, river: River) {
+pub fn handle_connection(
+  edit connection: listener.Connection,
+  river: River,
+  tokens: config.Tokens,
+) {
+  user = sign_in(edit connection, tokens) catch Refusal(refusal) {
+    return connection.send(error_line(refusal))
+  }
+
+  max_line_size = if river.is_feed(user) { max_feed_line_size } else { max_desk_line_size }
   loop {
     connection.mark_idle()  // A shutdown doesn't wait for a connection that is between requests.
     line = connection.read_line(max_line_size)
-    reply = respond(river, line) catch e {
+    reply = respond(river, user, line) catch e {
       match e {
         // The client may be speaking another protocol, so its later lines mustn't run as commands.
         Refusal(:unknown_command) => return connection.send(error_line(:unknown_command))
@@ -40,11 +52,24 @@ pub fn handle_connection(edit connection: listener.Connection, river: River) {
   }
 }
 
-fn respond(river: River, line: [u8]) -> Text {
+fn sign_in(edit connection: listener.Connection, tokens: config.Tokens) -> Name {
+  connection.mark_idle()
+  token = protocol.parse_login(connection.read_line(max_desk_line_size))
+  match auth_throttle.verify_token_text(connection.socket, token, tokens) {
+    :valid(user) => {
+      connection.send("OK {user}\n")
+      Name.of(user) else panic("main checks the names")
+    }
+    :invalid => fail Refusal.bad_token
+    :try_later => fail Refusal.busy
+  }
+}
+
+fn respond(river: River, user: Name, line: [u8]) -> Text {
   match protocol.parse(line) {
     :query(query) => queries.run(database.state(), river, query)
     :command(command) => database.change(rules.no_caller(), (state, tx) => {
-      commands.run(edit state, river, units.hour_of(tx.now), command)
+      commands.run(edit state, river, user, units.hour_of(tx.now), command)
     })
   }
 }

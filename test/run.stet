@@ -17,12 +17,21 @@ fn main() {
   port = settings.port("PORT") else panic("PORT isn't set")
   io.save("river.json", river_file)
   command = exec.any_program(program, ["--listen", "127.0.0.1:{port}", "--river", "river.json"])
-  :started(server) = exec.start(command, exec.Start { output: :pipe, error: :inherit })
-    else panic("the server didn't start")
+  :started(server) = exec.start(command, exec.Start {
+    output: :pipe,
+    error: :inherit,
+    env: [exec.Variable { name: "TOKENS", value: "model:model-0123456789abcdef" }],
+  }) else panic("the server didn't start")
+
   if Exec.stream(server, :output)?.next() is none { panic("the server didn't start") }
 
   var clients = List<net.Conn>(), revisions = List<Int>()
   for _ in 0..100 { clients.push(net.connect("127.0.0.1", port)) }
+  for client in clients {
+    client.add("LOGIN model-0123456789abcdef\n".bytes)
+    if client.next() is none { panic("the server hung up") }
+  }
+
   for client in clients { client.add("FORECAST 2026-05-01T00 alder=1 birch=1\n".bytes) }
   for client in clients {
     revisions.push(
