@@ -10,6 +10,7 @@ pub fn run(edit state: State, river: River, user: Name, now: Hour, command: Comm
   check_permission(river, user, command)
   match command {
     :forecast(forecast) => state.take_forecast(river, forecast, now)
+    :measure(valley, readings) => state.measure(river.course(valley).valley, readings, now)
   }
 
   "OK {state.revision}\n"
@@ -17,6 +18,6 @@ pub fn run(edit state: State, river: River, user: Name, now: Hour, command: Comm
 
 fn check_permission(river: River, user: Name, command: Command) {
   match command {
-    :forecast(_) => if not river.is_feed(user) { fail Refusal.not_a_feed }
+    :forecast(_) | :measure(_, _) => if not river.is_feed(user) { fail Refusal.not_a_feed }
   }
 }

@@ -1,9 +1,14 @@
 // The lines of data that the server sends. README.md describes them.
 import ./delivery { Balance }
-import ./units { Hour, Name, flows_text, hour_text, volume_text }
+import ./units { Flow, Hour, Name, flows_text, hour_text, volume_text }
 
 pub fn series(keyword: Str, site: Name, start: Hour, flows: [Int]) -> Text {
   "{keyword} {site} {hour_text(start)} {flows_text(flows)}\n"
+}
+
+pub fn measured(valley: Name, start: Hour, readings: [Flow?]) -> Text {
+  cells = readings.map(reading => reading.map(flow => units.thousandths_text(flow)) else "-")
+  "MEASURED {valley} {hour_text(start)} {cells.join(",")}\n"
 }
 
 pub fn balance(water: Balance) -> Text {

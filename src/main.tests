@@ -33,7 +33,12 @@ test "a confirmed forecast survives a power failure" {
     power_loss()
     start([])
     sign_in(["ann"])
-    expect send("ann", "FLOWS alder") == "FLOW alder 2026-05-01T00 1,2.5\nOK 1"
+    expect send("ann", "FLOWS alder") == """
+      FLOW alder 2026-05-01T00 1,2.5
+      AUTOMATIC alder 2026-05-01T00 1,2.5
+      MEASURED alder 2026-05-01T00 -,-
+      OK 1
+      """
   })
 }
 

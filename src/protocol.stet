@@ -2,6 +2,7 @@
 import ./refusal { Refusal }
 import ./state { Forecast }
 import ./units { Flow, Hour, Name, Span }
+import ./valley { Series }
 
 const max_series_hours = 16 * 24
 
@@ -9,7 +10,7 @@ pub type Request = query(Query) | command(Command)
 
 pub type Query = flows(valley: Name) | inflows | balance
 
-pub type Command = | forecast(Forecast)
+pub type Command = forecast(Forecast) | measure(valley: Name, readings: Series)
 
 // Returns the token from a connection's first line.
 pub fn parse_login(line: [u8]) -> Text {
@@ -22,6 +23,8 @@ pub fn parse(line: [u8]) -> Request {
   words = text.words().list()
   match words[..] {
     ["FORECAST", start, _, ..] => :command(:forecast(parse_forecast(start, words[2..])))
+    ["MEASURE", valley, start, flows] =>
+      :command(:measure(parse_name(valley), parse_series(start, flows)))
     ["FLOWS", valley] => :query(:flows(parse_name(valley)))
     ["INFLOWS"] => :query(:inflows)
     ["BALANCE"] => :query(:balance)
@@ -30,7 +33,9 @@ pub fn parse(line: [u8]) -> Request {
   }
 }
 
-fn is_command(word: Str) -> Bool { word is "FORECAST" | "FLOWS" | "INFLOWS" | "BALANCE" }
+fn is_command(word: Str) -> Bool {
+  word is "FORECAST" | "MEASURE" | "FLOWS" | "INFLOWS" | "BALANCE"
+}
 
 fn parse_name(word: Str) -> Name { Name.of(word) else fail Refusal.bad_name }
 
@@ -39,6 +44,10 @@ fn parse_hour(word: Str) -> Hour { units.read_hour(word) else fail Refusal.bad_h
 fn parse_flows(word: Str) -> List<Flow> {
   if word.split(',').count() > max_series_hours { fail Refusal.too_many_hours }
   word.split(',').map(flow => units.read_flow(flow) else fail Refusal.bad_flow)
+}
+
+fn parse_series(start: Str, flows: Str) -> Series {
+  Series { start: parse_hour(start), flows: parse_flows(flows) }
 }
 
 // Each of `valleys` is written as alder=10,20,15.

@@ -19,7 +19,10 @@ pub fn run(state: State, river: River, query: Query) -> Text {
 
 fn flows(state: State, name: Name) -> Text {
   window = state.window()
-  lines.series("FLOW", name, window.start, state.valley(name).flows(window))
+  valley = state.valley(name)
+  lines.series("FLOW", name, window.start, valley.flows(window))
+    + lines.series("AUTOMATIC", name, window.start, valley.automatic_flows(window))
+    + lines.measured(name, window.start, window.hours().map(hour => valley.measured.get(hour)))
 }
 
 fn inflows(board: Board) -> Text {

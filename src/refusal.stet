@@ -1,21 +1,22 @@
 // Why a request was refused. The client gets "ERR", the case's name and its explanation.
-pub table Refusal | explanation: Str {
-  unknown_command | "that isn't a command"
-  bad_arguments   | "the command has too few or too many words"
-  bad_name        | "a name is 1 to 32 of a-z, 0-9, - and _"
-  bad_hour        | "an hour is written as 2026-05-01T06, in UTC"
-  bad_flow        | "a flow is 0 to 1000000, with at most three decimals"
-  too_many_hours  | "a series has at most 384 hours"
-  incomplete      | "a forecast gives every valley once, each with the same number of hours"
-  stale           | "the current forecast starts later than this one"
-  future          | "those hours are too far ahead of the server's clock"
-  no_forecast     | "no forecast has arrived yet"
-  no_such_valley  | "the river has no valley of that name"
-  not_signed_in   | "begin with LOGIN and your token"
-  bad_token       | "that token isn't known"
-  not_a_feed      | "only a feed sends forecasts and measurements"
-  too_long        | "the line is too long"
-  busy            | "the server is too busy, so try again later"
-  not_saved       | "the change couldn't be saved, so try again later"
-  unsure          | "the change may or may not have been saved"
+pub table Refusal       | explanation: Str {
+  unknown_command       | "that isn't a command"
+  bad_arguments         | "the command has too few or too many words"
+  bad_name              | "a name is 1 to 32 of a-z, 0-9, - and _"
+  bad_hour              | "an hour is written as 2026-05-01T06, in UTC"
+  bad_flow              | "a flow is 0 to 1000000, with at most three decimals"
+  too_many_hours        | "a series has at most 384 hours"
+  incomplete            | "a forecast gives every valley once, each with the same number of hours"
+  stale                 | "the current forecast starts later than this one"
+  future                | "those hours are too far ahead of the server's clock"
+  no_forecast           | "no forecast has arrived yet"
+  no_such_valley        | "the river has no valley of that name"
+  not_signed_in         | "begin with LOGIN and your token"
+  bad_token             | "that token isn't known"
+  not_a_feed            | "only a feed sends forecasts and measurements"
+  too_many_measurements | "a valley holds at most 2000 measured hours"
+  too_long              | "the line is too long"
+  busy                  | "the server is too busy, so try again later"
+  not_saved             | "the change couldn't be saved, so try again later"
+  unsure                | "the change may or may not have been saved"
 }

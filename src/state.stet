@@ -34,6 +34,12 @@ pub fn State.window(self) -> Span { @forecast_hours else fail Refusal.no_forecas
 // A valley that's new to the river has no row yet.
 pub fn State.valley(self, name: Name) -> Valley { @valleys.get(name) else Valley() }
 
+fn State.edit_valley(edit self, name: Name, make_edit: fn(edit Valley) fails Refusal) {
+  var valley = @valley(name)
+  make_edit(edit valley)
+  @valleys.put(name, valley)
+}
+
 pub fn State.take_forecast(edit self, river: River, forecast: Forecast, now: Hour) {
   if forecast.flows.any((name, _) => not river.courses.has(name)) { fail Refusal.no_such_valley }
   if forecast.flows.size < river.courses.size { fail Refusal.incomplete }
@@ -48,8 +54,14 @@ pub fn State.take_forecast(edit self, river: River, forecast: Forecast, now: Hou
   @revision += 1
   @forecast_hours = window
   for name, flows in forecast.flows {
-    var valley = @valleys.get(name) else Valley()
-    valley.take_forecast(Series { start, flows }, horizon)
-    @valleys.put(name, valley)
+    @edit_valley(name, valley => valley.take_forecast(Series { start, flows }, horizon))
   }
+}
+
+pub fn State.measure(edit self, name: Name, readings: Series, now: Hour) {
+  last_hour = readings.end() - 1
+  if last_hour > now { fail Refusal.future }
+
+  @revision += 1
+  @edit_valley(name, valley => valley.measure(readings))
 }

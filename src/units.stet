@@ -19,6 +19,8 @@ pub data Span { start: Hour, end: Hour } where start < end
 
 pub fn Span.size(self) -> Size { @end - @start }
 
+pub fn Span.hours(self) -> List<Hour> { List.filled_by(@size(), at => @start + at) }
+
 pub fn hour_of(moment: Moment) -> Hour { moment.seconds().floor_div(seconds_per_hour) }
 
 // Reads an hour such as 2026-05-01T06.

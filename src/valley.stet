@@ -1,11 +1,14 @@
 // What's known about the flow out of one valley.
 import server/store
+import ./refusal { Refusal }
 import ./units { Flow, Hour, Span }
+
+const max_measured_hours = 2_000
 
 // Flows for consecutive hours.
 pub data Series { start: Hour = 0, flows: List<Flow> = [] }
 
-fn Series.end(self) -> Hour { @start + @flows.size }
+pub fn Series.end(self) -> Hour { @start + @flows.size }
 
 fn Series.at(self, hour: Hour) -> Flow? { @flows.get(hour - @start) }
 
@@ -13,13 +16,21 @@ fn Series.at(self, hour: Hour) -> Flow? { @flows.get(hour - @start) }
 // river.
 fn Series.at_or_dry(self, hour: Hour) -> Flow { @at(hour) else 0 }
 
-pub type Valley { pub readonly automatic: Series = Series {} }
+pub type Valley {
+  pub readonly automatic: Series = Series {},
+  pub readonly measured: Map<Hour, Flow> = Map(),
+}
+
 pub Valley is store.Row
 
 pub fn Valley.new() -> Valley { Valley {} }
 
-pub fn Valley.flows(self, hours: Span) -> List<Int> {
-  List.filled_by(hours.size(), at => Int(@automatic.at_or_dry(hours.start + at)))
+fn Valley.flow_at(self, hour: Hour) -> Flow { @measured.get(hour) else @automatic.at_or_dry(hour) }
+
+pub fn Valley.flows(self, span: Span) -> List<Int> { span.hours().map(hour => Int(@flow_at(hour))) }
+
+pub fn Valley.automatic_flows(self, span: Span) -> List<Int> {
+  span.hours().map(hour => Int(@automatic.at_or_dry(hour)))
 }
 
 // Replaces the hours that `fresh` covers, and forgets those before `horizon`.
@@ -30,4 +41,11 @@ pub fn Valley.take_forecast(edit self, fresh: Series, horizon: Hour) {
   })
 
   @automatic = Series { start: horizon, flows }
+  @measured.retain((hour, _) => hour >= horizon)
+}
+
+// A later reading of an hour corrects the earlier one.
+pub fn Valley.measure(edit self, readings: Series) {
+  for at, flow in readings.flows { @measured[readings.start + at] = flow }
+  if @measured.size > max_measured_hours { fail Refusal.too_many_measurements }
 }
