@@ -14,10 +14,14 @@ pub type Name = Text
 // Hours are counted from the start of 1970, in UTC.
 pub type Hour = Int
 
+pub const max_hour = 100_000_000  // This is past the year 9999, the last that can be written.
+
 // The hours from `start` up to `end`, which isn't included.
 pub data Span { start: Hour, end: Hour } where start < end
 
 pub fn Span.size(self) -> Size { @end - @start }
+
+pub fn Span.has(self, hour: Hour) -> Bool { @start <= hour < @end }
 
 pub fn Span.hours(self) -> List<Hour> { List.filled_by(@size(), at => @start + at) }
 

@@ -1,0 +1,55 @@
+// One forecaster's adjustment to a valley. It's kept as an instruction and not as its result, so it
+// applies to each fresh forecast as it did to the first.
+import ./units { Flow, Hour, Name, Span, max_flow }
+
+// A multiplier, in thousandths.
+pub type Factor = Int where 0 <= it <= 100_000
+
+// A number of hours later, or earlier if it's negative.
+pub type Offset = Int where -384 <= it <= 384 and it != 0
+
+pub type Change = scale(Factor) | shift(Offset) | redraw(List<Flow>)
+
+pub data Adjustment { label: Name, author: Name, hours: Span, change: Change }
+  where 0 <= hours.start
+    and hours.end <= units.max_hour
+    and if change is :redraw(flows) { flows.size == hours.end - hours.start } else { true }
+
+// The hours whose flow it may change. A shift touches those that it moves over as well.
+pub fn Adjustment.touched(self) -> Span {
+  :shift(offset) = @change else return @hours
+  Span { start: @hours.start + min(offset, 0), end: @hours.end + max(offset, 0) }
+}
+
+// The hour whose flow ends up in `hour`. The hours that a shift displaces fill the gap that it
+// leaves, so the flood keeps its shape and the valley keeps its volume.
+pub fn Adjustment.source_of(self, hour: Hour) -> Hour {
+  claim if @touched().has(hour) { @touched().has(result) } else { result == hour }
+
+  :shift(offset) = @change else return hour
+  if not @touched().has(hour) { return hour }
+  if @hours.has(hour - offset) { return hour - offset }
+  if offset > 0 { hour + @hours.size() } else { hour - @hours.size() }
+}
+
+pub proof fn a_shift_uses_no_hour_twice(adjustment: Adjustment, a: Hour, b: Hour) {
+  require a != b
+  claim adjustment.source_of(a) != adjustment.source_of(b)
+}
+
+// The flow that it asks for in `hour`, given the flow in `source_of(hour)`.
+pub fn Adjustment.wanted_flow(self, hour: Hour, source_flow: Flow) -> Size {
+  if not @hours.has(hour) { return source_flow }
+  match @change {
+    :scale(factor) => (source_flow * factor + 500) / 1_000
+    :shift(_) => source_flow
+    :redraw(flows) => flows[hour - @hours.start]
+  }
+}
+
+// A scale that asks for more than `max_flow` is refused when it's made. But a later forecast may be
+// higher, and mustn't be turned away because of one adjustment, so the scale then stops at the
+// limit.
+pub fn Adjustment.flow(self, hour: Hour, source_flow: Flow) -> Flow {
+  min(@wanted_flow(hour, source_flow), max_flow)
+}
