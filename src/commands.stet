@@ -1,4 +1,5 @@
 // The requests that write. Each edits a draft of the State, which is dropped if it's refused.
+import ./adjustment { Adjustment }
 import ./protocol { Command }
 import ./refusal { Refusal }
 import ./river { River }
@@ -11,6 +12,8 @@ pub fn run(edit state: State, river: River, user: Name, now: Hour, command: Comm
   match command {
     :forecast(forecast) => state.take_forecast(river, forecast, now)
     :measure(valley, readings) => state.measure(river.course(valley).valley, readings, now)
+    :adjust(valley, label, hours, change) =>
+      state.adjust(valley, Adjustment { label, author: user, hours, change })
   }
 
   "OK {state.revision}\n"
@@ -19,5 +22,8 @@ pub fn run(edit state: State, river: River, user: Name, now: Hour, command: Comm
 fn check_permission(river: River, user: Name, command: Command) {
   match command {
     :forecast(_) | :measure(_, _) => if not river.is_feed(user) { fail Refusal.not_a_feed }
+    :adjust(valley, _, _, _) => if not river.course(valley).forecasters.has(user) {
+      fail Refusal.not_yours
+    }
   }
 }

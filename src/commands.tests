@@ -1,5 +1,5 @@
 // These tests send request lines straight to a State, with no network or disk.
-import ./helpers { Bench }
+import ./helpers { Bench, bench_with_flood }
 
 test "a forecast has to give every valley once, for the same hours" {
   var bench = Bench()
@@ -64,4 +64,96 @@ test "a forecast makes room for more measurements" {
 
   bench.tell("FORECAST 2025-06-01T00 alder=0 birch=0")
   expect bench.ask("MEASURE alder 2025-06-01T00 {readings}") == ["OK 7"]
+}
+
+// ## Adjustments
+
+test "adjustments apply in the order that they were made" {
+  var bench = bench_with_flood()
+  bench.tell("SCALE alder wetter 2026-05-01T01 2026-05-01T02 1.5", "ann")
+  expect bench.flows("alder") == "0,60,120,40,0,0,0,0"
+  bench.tell("SHIFT alder late 2026-05-01T01 2026-05-01T03 +2", "ann")
+  expect bench.flows("alder") == "0,0,0,60,120,40,0,0"
+  bench.tell("REDRAW alder tail 2026-05-01T05 80,20", "ann")
+  expect bench.flows("alder") == "0,0,0,60,120,80,20,0"
+  expect bench.inflow("high-dam") == "0,0,0,0,15,60,95,75"
+}
+
+test "an edit shows only downstream, and only after the delay" {
+  var bench = bench_with_flood()
+  expect bench.inflow("high-dam") == "0,0,10,40,60,40,10,0"
+  expect bench.inflow("low-dam") == "0,1,2,7,27,52,52,27"
+  bench.tell("REDRAW birch shower 2026-05-01T03 202", "bo")
+  expect bench.inflow("high-dam") == "0,0,10,40,60,40,10,0"
+  expect bench.inflow("low-dam") == "0,1,2,7,127,152,52,27"
+}
+
+test "a fresh forecast gets the same adjustments" {
+  var bench = bench_with_flood()
+  bench.tell("SCALE alder wetter 2026-05-01T01 2026-05-01T03 2", "ann")
+  bench.tell("REDRAW alder tail 2026-05-01T05 7", "ann")
+  bench.tell("FORECAST 2026-05-01T02 alder=50,30,10,10,10,10 birch=0,0,0,0,0,0")
+  expect bench.flows("alder") == "100,60,10,7,10,10"
+}
+
+test "no adjustment overwrites a measurement, whichever came first" {
+  var bench = bench_with_flood()
+  bench.tell("MEASURE alder 2026-05-01T01 33")
+  request = each(
+    "SCALE alder x 2026-05-01T01 2026-05-01T03 2",
+    "SHIFT alder x 2026-05-01T01 2026-05-01T02 1",
+    "REDRAW alder x 2026-05-01T01 5,5,80",
+  )
+  bench.tell(request, "ann")
+  bench.tell("MEASURE alder 2026-05-01T02 66")
+  expect bench.flows("alder") == "0,33,66,80,0,0,0,0"
+}
+
+test "an adjustment that's sent again isn't applied twice" {
+  var bench = bench_with_flood()
+  request = "SCALE alder wetter 2026-05-01T01 2026-05-01T03 2"
+  bench.tell(request, "ann")
+  expect bench.ask(request, "ann") fails :exists
+}
+
+test "only those who look after a valley may adjust it" {
+  var bench = bench_with_flood()
+  expect bench.ask("REDRAW alder x 2026-05-01T01 1", each("bo", "model")) fails :not_yours
+  expect bench.ask("REDRAW low-dam x 2026-05-01T01 1", "ann") fails :no_such_valley
+}
+
+test "an adjustment that makes no sense is refused" {
+  var bench = bench_with_flood()
+  bench.tell("MEASURE alder 2026-05-01T00 1,1")
+  bench.tell("REDRAW alder huge 2026-05-01T06 1000000", "ann")
+  expect bench.ask("REDRAW alder x 2026-05-01T00 5,5", "ann") fails :measured
+  expect bench.ask("REDRAW alder x 2026-04-30T23 5", "ann") fails :outside
+  expect bench.ask("REDRAW alder x 2026-05-01T07 5,5", "ann") fails :outside
+  expect bench.ask("SHIFT alder x 2026-05-01T01 2026-05-01T03 5", "ann") fails :outside
+  expect bench.ask("SHIFT alder x 2026-05-01T01 2026-05-01T03 -2", "ann") fails :outside
+  expect bench.ask("SHIFT alder x 2026-05-01T01 2026-05-01T03 0", "ann") fails :bad_offset
+  expect bench.ask("SCALE alder x 2026-05-01T03 2026-05-01T02 2", "ann") fails :backwards
+  expect bench.ask("SCALE alder x 2026-05-01T03 2026-05-01T03 -1", "ann") fails :bad_factor
+  expect bench.ask("SCALE alder x 2026-05-01T06 2026-05-01T06 1.001", "ann") fails :too_large
+  expect bench.ask("SCALE alder 2026-05-01T03 2026-05-01T03 2", "ann") fails :bad_arguments
+}
+
+test "adjustments whose water has left the river make room for new ones" {
+  var bench = bench_with_flood()
+  for number in 0..100 { bench.tell("REDRAW alder a{number} 2026-05-01T01 1", "ann") }
+  bench.tell("FORECAST 2026-05-02T01 alder=0 birch=0")
+  expect bench.ask("REDRAW alder x 2026-05-02T01 1", "ann") fails :too_many_adjustments
+
+  bench.tell("FORECAST 2026-05-02T02 alder=0 birch=0")
+  expect bench.ask("REDRAW alder a0 2026-05-02T02 1", "ann") == ["OK 104"]
+}
+
+test "a flood that was scaled and then put off by days stays scaled when its first hours are long past" {
+  var bench = bench_with_flood()
+  dry = List.filled(60, "0").join(",")
+  bench.tell("FORECAST 2026-05-01T00 alder=50,{dry} birch=0,{dry}")
+  bench.tell("SCALE alder wetter 2026-05-01T00 2026-05-01T00 2", "ann")
+  bench.tell("SHIFT alder late 2026-05-01T00 2026-05-01T00 60", "ann")
+  bench.tell("FORECAST 2026-05-03T11 alder=0,0 birch=0,0")
+  expect bench.flows("alder") == "0,100"
 }

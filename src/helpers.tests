@@ -47,3 +47,10 @@ pub fn Bench.inflow(edit self, reservoir: Str) -> Text {
 fn last_word(line: Str) -> Text {
   line.cut_last(' ').1 else panic("the line has several words")
 }
+
+// A bench whose first forecast has a flood in alder.
+pub fn bench_with_flood() -> Bench {
+  var bench = Bench()
+  bench.tell("FORECAST 2026-05-01T00 alder=0,40,80,40,0,0,0,0 birch=2,2,2,2,2,2,2,2")
+  bench
+}

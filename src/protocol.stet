@@ -1,4 +1,5 @@
 // Parses a line into a request. README.md describes the commands.
+import ./adjustment { Change, Factor, Offset }
 import ./refusal { Refusal }
 import ./state { Forecast }
 import ./units { Flow, Hour, Name, Span }
@@ -10,7 +11,10 @@ pub type Request = query(Query) | command(Command)
 
 pub type Query = flows(valley: Name) | inflows | balance
 
-pub type Command = forecast(Forecast) | measure(valley: Name, readings: Series)
+pub type Command =
+  | forecast(Forecast)
+  | measure(valley: Name, readings: Series)
+  | adjust(valley: Name, label: Name, hours: Span, change: Change)
 
 // Returns the token from a connection's first line.
 pub fn parse_login(line: [u8]) -> Text {
@@ -25,6 +29,14 @@ pub fn parse(line: [u8]) -> Request {
     ["FORECAST", start, _, ..] => :command(:forecast(parse_forecast(start, words[2..])))
     ["MEASURE", valley, start, flows] =>
       :command(:measure(parse_name(valley), parse_series(start, flows)))
+    ["SCALE", valley, label, first, last, factor] =>
+      adjust(valley, label, parse_span(first, last), :scale(parse_factor(factor)))
+    ["SHIFT", valley, label, first, last, offset] =>
+      adjust(valley, label, parse_span(first, last), :shift(parse_offset(offset)))
+    ["REDRAW", valley, label, start, flows] => {
+      drawn = parse_series(start, flows)
+      adjust(valley, label, Span { start: drawn.start, end: drawn.end() }, :redraw(drawn.flows))
+    }
     ["FLOWS", valley] => :query(:flows(parse_name(valley)))
     ["INFLOWS"] => :query(:inflows)
     ["BALANCE"] => :query(:balance)
@@ -34,12 +46,32 @@ pub fn parse(line: [u8]) -> Request {
 }
 
 fn is_command(word: Str) -> Bool {
-  word is "FORECAST" | "MEASURE" | "FLOWS" | "INFLOWS" | "BALANCE"
+  word is "FORECAST" | "MEASURE" | "SCALE" | "SHIFT" | "REDRAW" | "FLOWS" | "INFLOWS" | "BALANCE"
+}
+
+fn adjust(valley: Str, label: Str, hours: Span, change: Change) -> Request {
+  :command(:adjust(parse_name(valley), parse_name(label), hours, change))
 }
 
 fn parse_name(word: Str) -> Name { Name.of(word) else fail Refusal.bad_name }
 
 fn parse_hour(word: Str) -> Hour { units.read_hour(word) else fail Refusal.bad_hour }
+
+fn parse_span(first: Str, last: Str) -> Span {
+  (start, end) = (parse_hour(first), parse_hour(last) + 1)
+  if start >= end { fail Refusal.backwards }
+  Span { start, end }
+}
+
+fn parse_factor(word: Str) -> Factor {
+  thousandths = units.read_thousandths(word) else fail Refusal.bad_factor
+  Factor.of(thousandths) else fail Refusal.bad_factor
+}
+
+fn parse_offset(word: Str) -> Offset {
+  hours = word.to_int() else fail Refusal.bad_offset
+  Offset.of(hours) else fail Refusal.bad_offset
+}
 
 fn parse_flows(word: Str) -> List<Flow> {
   if word.split(',').count() > max_series_hours { fail Refusal.too_many_hours }

@@ -5,6 +5,9 @@ pub table Refusal       | explanation: Str {
   bad_name              | "a name is 1 to 32 of a-z, 0-9, - and _"
   bad_hour              | "an hour is written as 2026-05-01T06, in UTC"
   bad_flow              | "a flow is 0 to 1000000, with at most three decimals"
+  bad_factor            | "a factor is 0 to 100, with at most three decimals"
+  bad_offset            | "a shift is by -384 to 384 whole hours, and not by 0"
+  backwards             | "the last hour is before the first"
   too_many_hours        | "a series has at most 384 hours"
   incomplete            | "a forecast gives every valley once, each with the same number of hours"
   stale                 | "the current forecast starts later than this one"
@@ -15,6 +18,12 @@ pub table Refusal       | explanation: Str {
   bad_token             | "that token isn't known"
   not_a_feed            | "only a feed sends forecasts and measurements"
   too_many_measurements | "a valley holds at most 2000 measured hours"
+  not_yours             | "you don't look after that valley"
+  outside               | "an adjustment has to stay inside the forecast's hours"
+  measured              | "all of those hours have been measured"
+  too_large             | "that would make a flow of over 1000000"
+  exists                | "the valley already has an adjustment with that label"
+  too_many_adjustments  | "a valley holds at most 100 adjustments"
   too_long              | "the line is too long"
   busy                  | "the server is too busy, so try again later"
   not_saved             | "the change couldn't be saved, so try again later"

@@ -1,6 +1,7 @@
 // The saved data.
 import server/saved_state
 import server/store
+import ./adjustment { Adjustment }
 import ./refusal { Refusal }
 import ./river { River }
 import ./units { Flow, Hour, Name, Span }
@@ -64,4 +65,11 @@ pub fn State.measure(edit self, name: Name, readings: Series, now: Hour) {
 
   @revision += 1
   @edit_valley(name, valley => valley.measure(readings))
+}
+
+pub fn State.adjust(edit self, name: Name, adjustment: Adjustment) {
+  if not @window().covers(adjustment.touched()) { fail Refusal.outside }
+
+  @revision += 1
+  @edit_valley(name, valley => valley.adjust(adjustment))
 }

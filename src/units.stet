@@ -23,6 +23,8 @@ pub fn Span.size(self) -> Size { @end - @start }
 
 pub fn Span.has(self, hour: Hour) -> Bool { @start <= hour < @end }
 
+pub fn Span.covers(self, other: Span) -> Bool { @start <= other.start and other.end <= @end }
+
 pub fn Span.hours(self) -> List<Hour> { List.filled_by(@size(), at => @start + at) }
 
 pub fn hour_of(moment: Moment) -> Hour { moment.seconds().floor_div(seconds_per_hour) }
@@ -48,7 +50,9 @@ pub const max_flow = 1_000_000_000
 // A valley's mean flow over one hour. Sums and differences of flows are plain Ints.
 pub type Flow = Int where 0 <= it <= max_flow
 
-pub fn read_flow(word: Str) -> Flow? { Flow.of((try Thousandths.read(word)).units) }
+pub fn read_thousandths(word: Str) -> Int? { Thousandths.read(word)?.units }
+
+pub fn read_flow(word: Str) -> Flow? { Flow.of(try read_thousandths(word)) }
 
 pub fn thousandths_text(count: Int) -> Text {
   Thousandths.units(count).text().without_trailing_zeros()

@@ -1,9 +1,13 @@
-// What's known about the flow out of one valley.
+// What's known about the flow out of one valley. It has three layers, which are kept apart: the
+// automatic forecast, the adjustments in the order that they were made, and the measurements on
+// top.
 import server/store
+import ./adjustment { Adjustment }
 import ./refusal { Refusal }
 import ./units { Flow, Hour, Span }
 
 const max_measured_hours = 2_000
+const max_adjustments = 100
 
 // Flows for consecutive hours.
 pub data Series { start: Hour = 0, flows: List<Flow> = [] }
@@ -18,6 +22,7 @@ fn Series.at_or_dry(self, hour: Hour) -> Flow { @at(hour) else 0 }
 
 pub type Valley {
   pub readonly automatic: Series = Series {},
+  pub readonly adjustments: List<Adjustment> = [],
   pub readonly measured: Map<Hour, Flow> = Map(),
 }
 
@@ -25,7 +30,17 @@ pub Valley is store.Row
 
 pub fn Valley.new() -> Valley { Valley {} }
 
-fn Valley.flow_at(self, hour: Hour) -> Flow { @measured.get(hour) else @automatic.at_or_dry(hour) }
+// ## Flows
+
+fn adjusted(automatic: Series, adjustments: [Adjustment], hour: Hour) -> Flow {
+  latest = adjustments.last() else return automatic.at_or_dry(hour)
+  earlier = adjustments[..adjustments.size - 1]
+  latest.flow(hour, adjusted(automatic, earlier, latest.source_of(hour)))
+}
+
+fn Valley.flow_at(self, hour: Hour) -> Flow {
+  @measured.get(hour) else adjusted(@automatic, @adjustments, hour)
+}
 
 pub fn Valley.flows(self, span: Span) -> List<Int> { span.hours().map(hour => Int(@flow_at(hour))) }
 
@@ -33,19 +48,56 @@ pub fn Valley.automatic_flows(self, span: Span) -> List<Int> {
   span.hours().map(hour => Int(@automatic.at_or_dry(hour)))
 }
 
-// Replaces the hours that `fresh` covers, and forgets those before `horizon`.
+// ## What the feed sends
+
+// Replaces the hours that `fresh` covers, and forgets whatever has no bearing on the flows from
+// `horizon` on.
 pub fn Valley.take_forecast(edit self, fresh: Series, horizon: Hour) {
   end = max(@automatic.end(), fresh.end())
-  flows = List.filled_by(end - horizon, at => {
-    fresh.at(horizon + at) else @automatic.at_or_dry(horizon + at)
-  })
+  @adjustments = bearing_on(@adjustments, Span { start: horizon, end })
 
-  @automatic = Series { start: horizon, flows }
-  @measured.retain((hour, _) => hour >= horizon)
+  // An adjustment that straddles the horizon still needs all of its hours.
+  var start = horizon
+  for adjustment in @adjustments { start = min(start, adjustment.touched().start) }
+
+  flows = Span { start, end }.hours().map(hour => fresh.at(hour) else @automatic.at_or_dry(hour))
+  @automatic = Series { start, flows }
+  @measured.retain((hour, _) => hour >= start)
+}
+
+// Returns the adjustments that touch `span`, or whose water a later shift has moved into it.
+fn bearing_on(adjustments: [Adjustment], span: Span) -> List<Adjustment> {
+  var kept = List<Adjustment>(), needed = span.hours()
+  for adjustment in reverse adjustments {
+    if not needed.any(hour => adjustment.touched().has(hour)) { continue }
+    kept.push(adjustment)
+    needed = needed.map(hour => adjustment.source_of(hour))
+  }
+
+  kept.reversed()
 }
 
 // A later reading of an hour corrects the earlier one.
 pub fn Valley.measure(edit self, readings: Series) {
   for at, flow in readings.flows { @measured[readings.start + at] = flow }
   if @measured.size > max_measured_hours { fail Refusal.too_many_measurements }
+}
+
+// ## What forecasters do
+
+pub fn Valley.adjust(edit self, adjustment: Adjustment) {
+  if @adjustments.any(other => other.label == adjustment.label) { fail Refusal.exists }
+  if @adjustments.size >= max_adjustments { fail Refusal.too_many_adjustments }
+
+  // A valley that's new to the river may have no forecast, though the others do.
+  if adjustment.touched().end > @automatic.end() { fail Refusal.outside }
+
+  hours = adjustment.touched().hours()
+  if hours.all(hour => @measured.has(hour)) { fail Refusal.measured }
+  for hour in hours {
+    source_flow = adjusted(@automatic, @adjustments, adjustment.source_of(hour))
+    if adjustment.wanted_flow(hour, source_flow) > units.max_flow { fail Refusal.too_large }
+  }
+
+  @adjustments.push(adjustment)
 }
