@@ -21,6 +21,10 @@ pub fn Adjustment.touched(self) -> Span {
   Span { start: @hours.start + min(offset, 0), end: @hours.end + max(offset, 0) }
 }
 
+pub fn Adjustment.moves_any_of(self, span: Span) -> Bool {
+  @change is :shift(_) and @touched().overlaps(span)
+}
+
 // The hour whose flow ends up in `hour`. The hours that a shift displaces fill the gap that it
 // leaves, so the flood keeps its shape and the valley keeps its volume.
 pub fn Adjustment.source_of(self, hour: Hour) -> Hour {

@@ -14,6 +14,7 @@ pub fn run(edit state: State, river: River, user: Name, now: Hour, command: Comm
     :measure(valley, readings) => state.measure(river.course(valley).valley, readings, now)
     :adjust(valley, label, hours, change) =>
       state.adjust(valley, Adjustment { label, author: user, hours, change })
+    :withdraw(valley, label) => state.withdraw(valley, label)
   }
 
   "OK {state.revision}\n"
@@ -22,7 +23,8 @@ pub fn run(edit state: State, river: River, user: Name, now: Hour, command: Comm
 fn check_permission(river: River, user: Name, command: Command) {
   match command {
     :forecast(_) | :measure(_, _) => if not river.is_feed(user) { fail Refusal.not_a_feed }
-    :adjust(valley, _, _, _) => if not river.course(valley).forecasters.has(user) {
+    :adjust(valley, _, _, _) | :withdraw(valley, _) => if not river.course(valley).forecasters
+        .has(user) {
       fail Refusal.not_yours
     }
   }

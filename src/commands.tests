@@ -157,3 +157,25 @@ test "a flood that was scaled and then put off by days stays scaled when its fir
   bench.tell("FORECAST 2026-05-03T11 alder=0,0 birch=0,0")
   expect bench.flows("alder") == "0,100"
 }
+
+// ## Withdrawing
+
+test "anyone who looks after the valley may withdraw an adjustment, and the later ones stay" {
+  var bench = bench_with_flood()
+  bench.tell("REDRAW birch shower 2026-05-01T01 9,9", "bo")
+  bench.tell("SCALE birch wetter 2026-05-01T02 2026-05-01T03 2", "bo")
+  expect bench.ask("WITHDRAW birch shower", "ann") fails :not_yours
+  bench.tell("WITHDRAW birch shower", "cy")
+  expect bench.flows("birch") == "2,2,4,4,2,2,2,2"
+  expect bench.ask("WITHDRAW birch shower", "cy") fails :no_such_adjustment
+}
+
+test "a withdrawal can't reach earlier hours through a later shift" {
+  var bench = bench_with_flood()
+  bench.tell("SCALE alder wetter 2026-05-01T02 2026-05-01T02 2", "ann")
+  bench.tell("SHIFT alder early 2026-05-01T01 2026-05-01T03 -1", "ann")
+  expect bench.ask("WITHDRAW alder wetter", "ann") fails :moved
+
+  for label in ["early", "wetter"] { bench.tell("WITHDRAW alder {label}", "ann") }
+  expect bench.flows("alder") == "0,40,80,40,0,0,0,0"
+}

@@ -15,6 +15,7 @@ pub type Command =
   | forecast(Forecast)
   | measure(valley: Name, readings: Series)
   | adjust(valley: Name, label: Name, hours: Span, change: Change)
+  | withdraw(valley: Name, label: Name)
 
 // Returns the token from a connection's first line.
 pub fn parse_login(line: [u8]) -> Text {
@@ -37,6 +38,7 @@ pub fn parse(line: [u8]) -> Request {
       drawn = parse_series(start, flows)
       adjust(valley, label, Span { start: drawn.start, end: drawn.end() }, :redraw(drawn.flows))
     }
+    ["WITHDRAW", valley, label] => :command(:withdraw(parse_name(valley), parse_name(label)))
     ["FLOWS", valley] => :query(:flows(parse_name(valley)))
     ["INFLOWS"] => :query(:inflows)
     ["BALANCE"] => :query(:balance)
@@ -46,7 +48,8 @@ pub fn parse(line: [u8]) -> Request {
 }
 
 fn is_command(word: Str) -> Bool {
-  word is "FORECAST" | "MEASURE" | "SCALE" | "SHIFT" | "REDRAW" | "FLOWS" | "INFLOWS" | "BALANCE"
+  word is "FORECAST" | "MEASURE" | "SCALE" | "SHIFT" | "REDRAW" | "WITHDRAW" | "FLOWS" | "INFLOWS"
+    | "BALANCE"
 }
 
 fn adjust(valley: Str, label: Str, hours: Span, change: Change) -> Request {

@@ -24,6 +24,8 @@ pub table Refusal       | explanation: Str {
   too_large             | "that would make a flow of over 1000000"
   exists                | "the valley already has an adjustment with that label"
   too_many_adjustments  | "a valley holds at most 100 adjustments"
+  no_such_adjustment    | "the valley has no adjustment with that label"
+  moved                 | "a later shift has moved some of its hours, so withdraw that first"
   too_long              | "the line is too long"
   busy                  | "the server is too busy, so try again later"
   not_saved             | "the change couldn't be saved, so try again later"

@@ -73,3 +73,8 @@ pub fn State.adjust(edit self, name: Name, adjustment: Adjustment) {
   @revision += 1
   @edit_valley(name, valley => valley.adjust(adjustment))
 }
+
+pub fn State.withdraw(edit self, name: Name, label: Name) {
+  @revision += 1
+  @edit_valley(name, valley => valley.withdraw(label))
+}

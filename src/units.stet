@@ -25,6 +25,8 @@ pub fn Span.has(self, hour: Hour) -> Bool { @start <= hour < @end }
 
 pub fn Span.covers(self, other: Span) -> Bool { @start <= other.start and other.end <= @end }
 
+pub fn Span.overlaps(self, other: Span) -> Bool { @start < other.end and other.start < @end }
+
 pub fn Span.hours(self) -> List<Hour> { List.filled_by(@size(), at => @start + at) }
 
 pub fn hour_of(moment: Moment) -> Hour { moment.seconds().floor_div(seconds_per_hour) }

@@ -4,7 +4,7 @@
 import server/store
 import ./adjustment { Adjustment }
 import ./refusal { Refusal }
-import ./units { Flow, Hour, Span }
+import ./units { Flow, Hour, Name, Span }
 
 const max_measured_hours = 2_000
 const max_adjustments = 100
@@ -100,4 +100,19 @@ pub fn Valley.adjust(edit self, adjustment: Adjustment) {
   }
 
   @adjustments.push(adjustment)
+}
+
+pub fn Valley.position_of(self, label: Name) -> Size {
+  @adjustments.find_where(adjustment => adjustment.label == label)
+    else fail Refusal.no_such_adjustment
+}
+
+pub fn Valley.withdraw(edit self, label: Name) {
+  position = @position_of(label)
+  touched = @adjustments[position].touched()
+
+  // A later shift may have taken its water to earlier hours, which withdrawing it would then
+  // change.
+  if @adjustments[position + 1..].any(later => later.moves_any_of(touched)) { fail Refusal.moved }
+  _ = @adjustments.remove(position)
 }
