@@ -10,6 +10,14 @@ pub type Offset = Int where -384 <= it <= 384 and it != 0
 
 pub type Change = scale(Factor) | shift(Offset) | redraw(List<Flow>)
 
+pub fn Change.summary(self) -> Text {
+  match self {
+    :scale(factor) => "scale {units.thousandths_text(factor)}"
+    :shift(offset) => "shift {offset}"
+    :redraw(_) => "redraw"
+  }
+}
+
 pub data Adjustment { label: Name, author: Name, hours: Span, change: Change }
   where 0 <= hours.start
     and hours.end <= units.max_hour

@@ -1,30 +1,56 @@
 // The picture that all desks share, worked out from one revision of the saved state.
 import ./delivery { Balance, Delivery }
-import ./river { River }
+import ./river { Course, River }
 import ./state { State }
 import ./units { Name, Span }
+import ./valley { Status, Valley }
+
+// What desks are told of an adjustment. `position` is its turn among the valley's, from 1.
+pub data Notice { position: Int, author: Name, status: Status, hours: Span, summary: Text }
+
+// One valley's part of the board. Its notices are keyed by label.
+pub data Panel { delivery: Delivery, notices: Map<Name, Notice> }
 
 pub type Board {
   pub readonly window: Span,
+  pub readonly panels: Map<Name, Panel>,
   pub readonly inflows: Map<Name, List<Int>>,  // Each reservoir's, for the window's hours.
-  deliveries: List<Delivery>,
 }
 
 pub fn Board.new(state: State, river: River) -> Board {
   window = state.window()
-  hours = river.hours_that_feed(window)
-  deliveries = river.courses.map((name, course) => {
-    Delivery(course, state.valley(name).flows(hours), window.start - hours.start)
-  })
-
-  inflows = Map.of(river.reservoirs, name => (name, inflow(deliveries, name, window.size())))
-  Board { window, inflows, deliveries }
+  lead = river.lead_hours()
+  panels = Map.of_pairs(
+    river.courses.map((name, course) => (name, Panel(state.valley(name), course, window, lead)))
+  )
+  inflows = Map.of(river.reservoirs, name => (name, inflow(panels, name, window.size())))
+  Board { window, panels, inflows }
 }
 
-fn inflow(deliveries: [Delivery], reservoir: Name, hours: Size) -> List<Int> {
+fn Panel.new(valley: Valley, course: Course, window: Span, lead: Size) -> Panel {
+  flows = valley.flows(window.with_lead(lead))
+  Panel { delivery: Delivery(course, flows, lead), notices: notices(valley) }
+}
+
+fn notices(valley: Valley) -> Map<Name, Notice> {
+  var by_label = Map<Name, Notice>()
+  for at, adjustment in valley.adjustments {
+    by_label[adjustment.label] = Notice {
+      position: at + 1,
+      author: adjustment.author,
+      status: valley.status_of(adjustment),
+      hours: adjustment.hours,
+      summary: adjustment.change.summary(),
+    }
+  }
+
+  by_label
+}
+
+fn inflow(panels: Map<Name, Panel>, reservoir: Name, hours: Size) -> List<Int> {
   var total = List.filled(hours, 0)
-  for delivery in deliveries {
-    arrivals = delivery.arrivals_at(reservoir) else continue
+  for _, panel in panels {
+    arrivals = panel.delivery.arrivals_at(reservoir) else continue
     for hour, flow in arrivals { total[hour] += flow }
   }
 
@@ -32,7 +58,7 @@ fn inflow(deliveries: [Delivery], reservoir: Name, hours: Size) -> List<Int> {
 }
 
 pub fn Board.balance(self) -> Balance {
-  balances = @deliveries.map(delivery => delivery.balance)
+  balances = @panels.map((_, panel) => panel.delivery.balance)
   Balance {
     in_river_at_start: balances.sum(balance => balance.in_river_at_start),
     entered: balances.sum(balance => balance.entered),

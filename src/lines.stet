@@ -1,4 +1,5 @@
 // The lines of data that the server sends. README.md describes them.
+import ./board { Notice }
 import ./delivery { Balance }
 import ./units { Flow, Hour, Name, flows_text, hour_text, volume_text }
 
@@ -14,4 +15,9 @@ pub fn measured(valley: Name, start: Hour, readings: [Flow?]) -> Text {
 pub fn balance(water: Balance) -> Text {
   "BALANCE at-start={volume_text(water.in_river_at_start)} entered={volume_text(water.entered)}"
     + " left={volume_text(water.left)} at-end={volume_text(water.in_river_at_end)}\n"
+}
+
+pub fn adjustment(valley: Name, label: Name, notice: Notice) -> Text {
+  "ADJUSTMENT {valley} {label} {notice.position} {notice.author} {notice.status.name}"
+    + " {hour_text(notice.hours.start)} {hour_text(notice.hours.end - 1)} {notice.summary}\n"
 }

@@ -9,7 +9,7 @@ const max_series_hours = 16 * 24
 
 pub type Request = query(Query) | command(Command)
 
-pub type Query = flows(valley: Name) | inflows | balance
+pub type Query = flows(valley: Name) | inflows | balance | adjustments
 
 pub type Command =
   | forecast(Forecast)
@@ -42,6 +42,7 @@ pub fn parse(line: [u8]) -> Request {
     ["FLOWS", valley] => :query(:flows(parse_name(valley)))
     ["INFLOWS"] => :query(:inflows)
     ["BALANCE"] => :query(:balance)
+    ["ADJUSTMENTS"] => :query(:adjustments)
     [word, ..] if is_command(word) => fail Refusal.bad_arguments
     else => fail Refusal.unknown_command
   }
@@ -49,7 +50,7 @@ pub fn parse(line: [u8]) -> Request {
 
 fn is_command(word: Str) -> Bool {
   word is "FORECAST" | "MEASURE" | "SCALE" | "SHIFT" | "REDRAW" | "WITHDRAW" | "FLOWS" | "INFLOWS"
-    | "BALANCE"
+    | "BALANCE" | "ADJUSTMENTS"
 }
 
 fn adjust(valley: Str, label: Str, hours: Span, change: Change) -> Request {

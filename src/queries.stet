@@ -12,6 +12,7 @@ pub fn run(state: State, river: River, query: Query) -> Text {
     :flows(valley) => flows(state, river.course(valley).valley)
     :inflows => inflows(Board(state, river))
     :balance => lines.balance(Board(state, river).balance())
+    :adjustments => adjustments(Board(state, river))
   }
 
   "{body}OK {state.revision}\n"
@@ -29,4 +30,13 @@ fn inflows(board: Board) -> Text {
   board.inflows
     .map((name, inflow) => lines.series("INFLOW", name, board.window.start, inflow))
     .join("")
+}
+
+fn adjustments(board: Board) -> Text {
+  var text = ""
+  for valley, panel in board.panels {
+    for label, notice in panel.notices { text.add(lines.adjustment(valley, label, notice)) }
+  }
+
+  text
 }

@@ -1,4 +1,4 @@
-import ./helpers { Bench }
+import ./helpers { Bench, bench_with_flood }
 
 test "a flood reaches each reservoir downstream, later and flatter" {
   var bench = Bench()
@@ -22,4 +22,19 @@ test "water that's on its way when a fresh forecast starts still arrives" {
 test "there's nothing to show before the first forecast" {
   var bench = Bench()
   expect bench.ask(each("INFLOWS", "BALANCE", "FLOWS alder")) fails :no_forecast
+}
+
+test "adjustments are flagged as measurements overtake them, and stay so in a fresh forecast" {
+  var bench = bench_with_flood()
+  bench.tell("SCALE alder wetter 2026-05-01T01 2026-05-01T02 1.5", "ann")
+  bench.tell("SHIFT alder late 2026-05-01T01 2026-05-01T02 1", "ann")
+  bench.tell("REDRAW birch shower 2026-05-01T01 9", "bo")
+  bench.tell("MEASURE alder 2026-05-01T00 1,2,3")
+  bench.tell("FORECAST 2026-05-01T03 alder=5,5 birch=2,2")
+  expect bench.ask("ADJUSTMENTS") == [
+    "ADJUSTMENT alder wetter 1 ann overtaken 2026-05-01T01 2026-05-01T02 scale 1.5",
+    "ADJUSTMENT alder late 2 ann partly_overtaken 2026-05-01T01 2026-05-01T02 shift 1",
+    "ADJUSTMENT birch shower 1 bo live 2026-05-01T01 2026-05-01T01 redraw",
+    "OK 6",
+  ]
 }

@@ -2,11 +2,11 @@
 import json { Json }
 import ./refusal { Refusal }
 import ./routing { Reach, max_travel_hours }
-import ./units { Name, Span }
+import ./units { Name }
 
 const max_sites_of_a_kind = 200
 const max_reaches_in_a_course = 50
-const min_history_hours = 24
+const min_lead_hours = 24
 
 pub type Kind = valley | junction | reservoir
 
@@ -112,8 +112,7 @@ fn River.travel_hours(self) -> Int {
   @courses.map((_, course) => course.travel_hours()).max() else 0
 }
 
-// The window, and the hours before it whose water may still be in the river. That's a day at least,
-// so that even on a short river a desk gets to see what became of yesterday's adjustments.
-pub fn River.hours_that_feed(self, window: Span) -> Span {
-  Span { start: window.start - max(@travel_hours(), min_history_hours), end: window.end }
-}
+// How many hours before the window are routed too, since their water may still be in the river.
+// It's a day at least, so that even on a short river a desk sees what became of yesterday's
+// adjustments.
+pub fn River.lead_hours(self) -> Size { max(@travel_hours(), min_lead_hours) }

@@ -51,7 +51,7 @@ pub fn State.take_forecast(edit self, river: River, forecast: Forecast, now: Hou
   if start > now + max_hours_ahead { fail Refusal.future }
 
   window = Span { start, end: max(previous.end, forecast.hours.end) }
-  horizon = river.hours_that_feed(window).start
+  horizon = start - river.lead_hours()
   @revision += 1
   @forecast_hours = window
   for name, flows in forecast.flows {

@@ -27,6 +27,8 @@ pub fn Span.covers(self, other: Span) -> Bool { @start <= other.start and other.
 
 pub fn Span.overlaps(self, other: Span) -> Bool { @start < other.end and other.start < @end }
 
+pub fn Span.with_lead(self, hours: Size) -> Span { Span { start: @start - hours, end: @end } }
+
 pub fn Span.hours(self) -> List<Hour> { List.filled_by(@size(), at => @start + at) }
 
 pub fn hour_of(moment: Moment) -> Hour { moment.seconds().floor_div(seconds_per_hour) }

@@ -92,9 +92,8 @@ pub fn Valley.adjust(edit self, adjustment: Adjustment) {
   // A valley that's new to the river may have no forecast, though the others do.
   if adjustment.touched().end > @automatic.end() { fail Refusal.outside }
 
-  hours = adjustment.touched().hours()
-  if hours.all(hour => @measured.has(hour)) { fail Refusal.measured }
-  for hour in hours {
+  if @status_of(adjustment) is :overtaken { fail Refusal.measured }
+  for hour in adjustment.touched().hours() {
     source_flow = adjusted(@automatic, @adjustments, adjustment.source_of(hour))
     if adjustment.wanted_flow(hour, source_flow) > units.max_flow { fail Refusal.too_large }
   }
@@ -115,4 +114,15 @@ pub fn Valley.withdraw(edit self, label: Name) {
   // change.
   if @adjustments[position + 1..].any(later => later.moves_any_of(touched)) { fail Refusal.moved }
   _ = @adjustments.remove(position)
+}
+
+// ## Flags
+
+// Whether none, some or all of the hours that an adjustment touches have been measured.
+pub type Status = live | partly_overtaken | overtaken
+
+pub fn Valley.status_of(self, adjustment: Adjustment) -> Status {
+  hours = adjustment.touched().hours()
+  if hours.all(hour => @measured.has(hour)) { return :overtaken }
+  if hours.any(hour => @measured.has(hour)) { :partly_overtaken } else { :live }
 }
