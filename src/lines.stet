@@ -1,5 +1,6 @@
 // The lines of data that the server sends. README.md describes them.
 import ./board { Notice }
+import ./contributions { Breakdown }
 import ./delivery { Balance }
 import ./units { Flow, Hour, Name, flows_text, hour_text, volume_text }
 
@@ -20,4 +21,9 @@ pub fn balance(water: Balance) -> Text {
 pub fn adjustment(valley: Name, label: Name, notice: Notice) -> Text {
   "ADJUSTMENT {valley} {label} {notice.position} {notice.author} {notice.status.name}"
     + " {hour_text(notice.hours.start)} {hour_text(notice.hours.end - 1)} {notice.summary}\n"
+}
+
+pub fn breakdown(whole: Breakdown) -> Text {
+  parts = whole.parts.map(part => "PART {part.valley} {part.label} {volume_text(part.water)}\n")
+  "BASE {volume_text(whole.base)}\n{parts.join("")}TOTAL {volume_text(whole.total)}\n"
 }

@@ -9,7 +9,13 @@ const max_series_hours = 16 * 24
 
 pub type Request = query(Query) | command(Command)
 
-pub type Query = flows(valley: Name) | inflows | balance | adjustments
+pub type Query =
+  | flows(valley: Name)
+  | inflows
+  | balance
+  | adjustments
+  | contributions(reservoir: Name, hours: Span?)
+  | effect(valley: Name, label: Name)
 
 pub type Command =
   | forecast(Forecast)
@@ -43,6 +49,10 @@ pub fn parse(line: [u8]) -> Request {
     ["INFLOWS"] => :query(:inflows)
     ["BALANCE"] => :query(:balance)
     ["ADJUSTMENTS"] => :query(:adjustments)
+    ["CONTRIBUTIONS", reservoir] => :query(:contributions(parse_name(reservoir), none))
+    ["CONTRIBUTIONS", reservoir, first, last] =>
+      :query(:contributions(parse_name(reservoir), parse_span(first, last)))
+    ["EFFECT", valley, label] => :query(:effect(parse_name(valley), parse_name(label)))
     [word, ..] if is_command(word) => fail Refusal.bad_arguments
     else => fail Refusal.unknown_command
   }
@@ -50,7 +60,7 @@ pub fn parse(line: [u8]) -> Request {
 
 fn is_command(word: Str) -> Bool {
   word is "FORECAST" | "MEASURE" | "SCALE" | "SHIFT" | "REDRAW" | "WITHDRAW" | "FLOWS" | "INFLOWS"
-    | "BALANCE" | "ADJUSTMENTS"
+    | "BALANCE" | "ADJUSTMENTS" | "CONTRIBUTIONS" | "EFFECT"
 }
 
 fn adjust(valley: Str, label: Str, hours: Span, change: Change) -> Request {

@@ -1,18 +1,23 @@
 // The requests that only read.
 import ./board { Board }
+import ./contributions
 import ./lines
 import ./protocol { Query }
 import ./river { River }
 import ./state { State }
-import ./units { Name, flows_text, hour_text, volume_text }
+import ./units { Name, Span }
 
 // Returns the reply.
 pub fn run(state: State, river: River, query: Query) -> Text {
   body = match query {
     :flows(valley) => flows(state, river.course(valley).valley)
-    :inflows => inflows(Board(state, river))
+    :inflows => each_series("INFLOW", state.window(), Board(state, river).inflows)
     :balance => lines.balance(Board(state, river).balance())
     :adjustments => adjustments(Board(state, river))
+    :contributions(reservoir, hours) =>
+      lines.breakdown(contributions.breakdown(state, river, reservoir, hours else state.window()))
+    :effect(valley, label) =>
+      each_series("EFFECT", state.window(), contributions.effect(state, river, valley, label))
   }
 
   "{body}OK {state.revision}\n"
@@ -26,10 +31,8 @@ fn flows(state: State, name: Name) -> Text {
     + lines.measured(name, window.start, window.hours().map(hour => valley.measured.get(hour)))
 }
 
-fn inflows(board: Board) -> Text {
-  board.inflows
-    .map((name, inflow) => lines.series("INFLOW", name, board.window.start, inflow))
-    .join("")
+fn each_series(keyword: Str, window: Span, by_site: Map<Name, List<Int>>) -> Text {
+  by_site.map((site, series) => lines.series(keyword, site, window.start, series)).join("")
 }
 
 fn adjustments(board: Board) -> Text {

@@ -14,12 +14,13 @@ pub table Refusal       | explanation: Str {
   future                | "those hours are too far ahead of the server's clock"
   no_forecast           | "no forecast has arrived yet"
   no_such_valley        | "the river has no valley of that name"
+  no_such_reservoir     | "the river has no reservoir of that name"
   not_signed_in         | "begin with LOGIN and your token"
   bad_token             | "that token isn't known"
   not_a_feed            | "only a feed sends forecasts and measurements"
   too_many_measurements | "a valley holds at most 2000 measured hours"
   not_yours             | "you don't look after that valley"
-  outside               | "an adjustment has to stay inside the forecast's hours"
+  outside               | "that reaches outside the forecast's hours"
   measured              | "all of those hours have been measured"
   too_large             | "that would make a flow of over 1000000"
   exists                | "the valley already has an adjustment with that label"

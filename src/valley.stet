@@ -38,11 +38,15 @@ fn adjusted(automatic: Series, adjustments: [Adjustment], hour: Hour) -> Flow {
   latest.flow(hour, adjusted(automatic, earlier, latest.source_of(hour)))
 }
 
-fn Valley.flow_at(self, hour: Hour) -> Flow {
-  @measured.get(hour) else adjusted(@automatic, @adjustments, hour)
+// The flows as they'd be with only the first `count` adjustments.
+pub fn Valley.flows_with(self, count: Size, span: Span) -> List<Int> {
+  require count <= @adjustments.size
+
+  applied = @adjustments[..count]
+  span.hours().map(hour => Int(@measured.get(hour) else adjusted(@automatic, applied, hour)))
 }
 
-pub fn Valley.flows(self, span: Span) -> List<Int> { span.hours().map(hour => Int(@flow_at(hour))) }
+pub fn Valley.flows(self, span: Span) -> List<Int> { @flows_with(@adjustments.size, span) }
 
 pub fn Valley.automatic_flows(self, span: Span) -> List<Int> {
   span.hours().map(hour => Int(@automatic.at_or_dry(hour)))
