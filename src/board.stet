@@ -17,8 +17,9 @@ pub type Board {
   pub readonly inflows: Map<Name, List<Int>>,  // Each reservoir's, for the window's hours.
 }
 
-pub fn Board.new(state: State, river: River) -> Board {
-  window = state.window()
+// Returns none until the first forecast has arrived.
+pub fn Board.of(state: State, river: River) -> Board? {
+  window = try state.forecast_hours
   lead = river.lead_hours()
   panels = Map.of_pairs(
     river.courses.map((name, course) => (name, Panel(state.valley(name), course, window, lead)))

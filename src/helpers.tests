@@ -27,6 +27,7 @@ pub fn Bench.ask(edit self, line: Str, user: Name = "model") -> List<Text> {
   reply = match protocol.parse(line) {
     :query(query) => queries.run(draft, @river, query)
     :command(command) => commands.run(edit draft, @river, user, now, command)
+    :watch => panic("only a connection can watch")
   }
 
   @state = draft

@@ -8,6 +8,10 @@ pub fn series(keyword: Str, site: Name, start: Hour, flows: [Int]) -> Text {
   "{keyword} {site} {hour_text(start)} {flows_text(flows)}\n"
 }
 
+pub fn each_series(keyword: Str, start: Hour, by_site: Map<Name, List<Int>>) -> Text {
+  by_site.map((site, flows) => series(keyword, site, start, flows)).join("")
+}
+
 pub fn measured(valley: Name, start: Hour, readings: [Flow?]) -> Text {
   cells = readings.map(reading => reading.map(flow => units.thousandths_text(flow)) else "-")
   "MEASURED {valley} {hour_text(start)} {cells.join(",")}\n"

@@ -1,5 +1,5 @@
 // These tests run the real main on a simulated network, disk and clock.
-import server/scenarios { power_loss, start, write_bytes }
+import server/scenarios { checkpoint, power_loss, send_sigterm, start, wait, write_bytes }
 import ./helpers { example_file }
 
 with scenarios
@@ -19,6 +19,10 @@ fn with_server(scenario: fn()) {
 // Sends a line on the named connection, which stays open, and returns what comes back.
 fn send(connection: Str, line: Str) -> Text {
   write_bytes(connection, "{line}\n", 10s).bytes().utf8_lossy().trim_end()
+}
+
+fn receive(connection: Str) -> Text {
+  write_bytes(connection, "", 1s).bytes().utf8_lossy().trim_end()
 }
 
 // Gives each user a connection, under their own name.
@@ -71,5 +75,76 @@ test "only a feed may send a forecast, or a line that long" {
     expect send("ann", forecast).starts_with("ERR not_a_feed ")
     expect send("ann", forecast.pad_end(9_000)) == "ERR too_long the line is too long"
     expect send("model", forecast.pad_end(9_000)) == "OK 1"
+  })
+}
+
+// ## Watching
+
+const flood = "FORECAST 2026-05-01T00 alder=80,0,0,0,0 birch=2,2,2,2,2"
+
+test "a desk gets the whole board, and then just what each change does to it" {
+  with_server(() => {
+    sign_in(["model", "ann", "bo"])
+    expect send("ann", "WATCH") == "OK 0\nUPDATE 0\nEND"
+    expect send("model", flood) == "OK 1"
+    expect receive("ann") == """
+      UPDATE 1
+      WINDOW 2026-05-01T00 5
+      INFLOW high-dam 2026-05-01T00 0,20,40,20,0
+      INFLOW low-dam 2026-05-01T00 0,1,12,32,32
+      END
+      """
+
+    expect send("bo", "REDRAW birch shower 2026-05-01T01 12") == "OK 2"
+    expect receive("ann") == """
+      UPDATE 2
+      INFLOW low-dam 2026-05-01T02 17,37
+      ADJUSTMENT birch shower 1 bo live 2026-05-01T01 2026-05-01T01 redraw
+      END
+      """
+
+    expect send("model", "MEASURE birch 2026-05-01T01 12") == "OK 3"
+    expect receive("ann") == """
+      UPDATE 3
+      ADJUSTMENT birch shower 1 bo overtaken 2026-05-01T01 2026-05-01T01 redraw
+      END
+      """
+
+    expect send("bo", "WITHDRAW birch shower") == "OK 4"
+    expect receive("ann") == "UPDATE 4\nGONE birch shower\nEND"
+  })
+}
+
+test "a watching desk gets its own edit's reply, and then the update" {
+  with_server(() => {
+    sign_in(["model", "ann"])
+    expect send("model", flood) == "OK 1"
+    snapshot = send("ann", "WATCH")
+    expect send("ann", "WATCH") == snapshot
+    expect send("ann", "WITHDRAW birch x") == "ERR not_yours you don't look after that valley"
+    expect send("ann", "SCALE alder drier 2026-05-01T00 2026-05-01T00 0.5") == """
+      OK 2
+      UPDATE 2
+      INFLOW high-dam 2026-05-01T01 10,20,10
+      INFLOW low-dam 2026-05-01T02 7,17,17
+      ADJUSTMENT alder drier 1 ann live 2026-05-01T00 2026-05-01T00 scale 0.5
+      END
+      """
+  })
+}
+
+test "a desk may listen for hours, and doesn't hold up a shutdown" {
+  with_server(() => {
+    sign_in(["ann"])
+    _ = send("ann", "WATCH")
+    wait(3h, jumps: 10)
+    sign_in(["model"])
+    expect send("model", flood) == "OK 1"
+    expect receive("ann").starts_with("UPDATE 1\n")
+
+    since = checkpoint()
+    send_sigterm()
+    expect since.exit_codes() == [0]
+    expect checkpoint().at - since.at < 1_000
   })
 }

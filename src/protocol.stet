@@ -7,7 +7,7 @@ import ./valley { Series }
 
 const max_series_hours = 16 * 24
 
-pub type Request = query(Query) | command(Command)
+pub type Request = query(Query) | command(Command) | watch
 
 pub type Query =
   | flows(valley: Name)
@@ -53,6 +53,7 @@ pub fn parse(line: [u8]) -> Request {
     ["CONTRIBUTIONS", reservoir, first, last] =>
       :query(:contributions(parse_name(reservoir), parse_span(first, last)))
     ["EFFECT", valley, label] => :query(:effect(parse_name(valley), parse_name(label)))
+    ["WATCH"] => :watch
     [word, ..] if is_command(word) => fail Refusal.bad_arguments
     else => fail Refusal.unknown_command
   }
@@ -60,7 +61,7 @@ pub fn parse(line: [u8]) -> Request {
 
 fn is_command(word: Str) -> Bool {
   word is "FORECAST" | "MEASURE" | "SCALE" | "SHIFT" | "REDRAW" | "WITHDRAW" | "FLOWS" | "INFLOWS"
-    | "BALANCE" | "ADJUSTMENTS" | "CONTRIBUTIONS" | "EFFECT"
+    | "BALANCE" | "ADJUSTMENTS" | "CONTRIBUTIONS" | "EFFECT" | "WATCH"
 }
 
 fn adjust(valley: Str, label: Str, hours: Span, change: Change) -> Request {

@@ -3,24 +3,32 @@ import ./board { Board }
 import ./contributions
 import ./lines
 import ./protocol { Query }
+import ./refusal { Refusal }
 import ./river { River }
 import ./state { State }
-import ./units { Name, Span }
+import ./units { Name }
 
 // Returns the reply.
 pub fn run(state: State, river: River, query: Query) -> Text {
   body = match query {
     :flows(valley) => flows(state, river.course(valley).valley)
-    :inflows => each_series("INFLOW", state.window(), Board(state, river).inflows)
-    :balance => lines.balance(Board(state, river).balance())
-    :adjustments => adjustments(Board(state, river))
+    :inflows => lines.each_series("INFLOW", state.window().start, board_of(state, river).inflows)
+    :balance => lines.balance(board_of(state, river).balance())
+    :adjustments => adjustments(board_of(state, river))
     :contributions(reservoir, hours) =>
       lines.breakdown(contributions.breakdown(state, river, reservoir, hours else state.window()))
-    :effect(valley, label) =>
-      each_series("EFFECT", state.window(), contributions.effect(state, river, valley, label))
+    :effect(valley, label) => lines.each_series(
+      "EFFECT",
+      state.window().start,
+      contributions.effect(state, river, valley, label),
+    )
   }
 
   "{body}OK {state.revision}\n"
+}
+
+fn board_of(state: State, river: River) -> Board {
+  Board.of(state, river) else fail Refusal.no_forecast
 }
 
 fn flows(state: State, name: Name) -> Text {
@@ -29,10 +37,6 @@ fn flows(state: State, name: Name) -> Text {
   lines.series("FLOW", name, window.start, valley.flows(window))
     + lines.series("AUTOMATIC", name, window.start, valley.automatic_flows(window))
     + lines.measured(name, window.start, window.hours().map(hour => valley.measured.get(hour)))
-}
-
-fn each_series(keyword: Str, window: Span, by_site: Map<Name, List<Int>>) -> Text {
-  by_site.map((site, series) => lines.series(keyword, site, window.start, series)).join("")
 }
 
 fn adjustments(board: Board) -> Text {

@@ -15,7 +15,7 @@ pub data Forecast { hours: Span, flows: Map<Name, List<Flow>> }
 
 pub type State {
   pub readonly revision: Int = 0,  // The number of changes so far.
-  forecast_hours: Span? = none,
+  pub readonly forecast_hours: Span? = none,
   valleys: store.Table<Name, Valley> = store.Table(),
 }
 

@@ -6,7 +6,9 @@ import server/auth_throttle
 import server/config
 import server/listener
 import server/rules
+import ./board { Board }
 import ./commands
+import ./mirror { Mirror }
 import ./protocol
 import ./queries
 import ./refusal { Refusal }
@@ -33,10 +35,12 @@ pub fn handle_connection(
   }
 
   max_line_size = if river.is_feed(user) { max_feed_line_size } else { max_desk_line_size }
+  var mirror: Mirror? = none
   loop {
+    if edit mirror is some(watching) { send_update(edit connection, edit watching, river) }
     connection.mark_idle()  // A shutdown doesn't wait for a connection that is between requests.
-    line = connection.read_line(max_line_size)
-    reply = respond(river, user, line) catch e {
+    line = next_request(edit connection, max_line_size, mirror) else continue
+    reply = respond(river, user, edit mirror, line) catch e {
       match e {
         // The client may be speaking another protocol, so its later lines mustn't run as commands.
         Refusal(:unknown_command) => return connection.send(error_line(:unknown_command))
@@ -65,12 +69,39 @@ fn sign_in(edit connection: listener.Connection, tokens: config.Tokens) -> Name 
   }
 }
 
-fn respond(river: River, user: Name, line: [u8]) -> Text {
+fn send_update(edit connection: listener.Connection, edit mirror: Mirror, river: River) {
+  state = database.state()
+  if mirror.is_at(state.revision) { return }
+  board = Board.of(state, river).map(latest => Frozen.of(latest))
+  connection.send(mirror.advance(state.revision, board))
+}
+
+// Returns none if the desk's mirror falls behind before a request arrives.
+fn next_request(
+  edit connection: listener.Connection,
+  max_size: Size,
+  mirror: Mirror?,
+) -> List<u8>? {
+  watching = mirror else return connection.read_line(max_size)
+  news = database.watch(state => not watching.is_at(state.revision)) catch e {
+    Log.line("can't watch for changes: {e}")
+    fail listener.EndReason.aborted
+  }
+
+  connection.idle_timeout = forever  // A desk may only listen. TCP keepalive drops a dead one.
+  connection.read_line_or(max_size, news.key, () => news.is_due())
+}
+
+fn respond(river: River, user: Name, edit mirror: Mirror?, line: [u8]) -> Text {
   match protocol.parse(line) {
     :query(query) => queries.run(database.state(), river, query)
     :command(command) => database.change(rules.no_caller(), (state, tx) => {
       commands.run(edit state, river, user, units.hour_of(tx.now), command)
     })
+    :watch => {
+      mirror = Mirror()
+      "OK {database.state().revision}\n"
+    }
   }
 }
 
