@@ -179,3 +179,11 @@ test "a withdrawal can't reach earlier hours through a later shift" {
   for label in ["early", "wetter"] { bench.tell("WITHDRAW alder {label}", "ann") }
   expect bench.flows("alder") == "0,40,80,40,0,0,0,0"
 }
+
+test "a fresh forecast keeps an adjustment that withdrawing a shift would bring back into play" {
+  var bench = bench_with_flood()
+  bench.tell("SCALE birch wetter 2026-05-01T01 2026-05-01T03 2", "bo")
+  bench.tell("SHIFT birch late 2026-05-01T01 2026-05-01T03 1", "bo")
+  bench.tell("FORECAST 2026-05-02T03 alder=0 birch=0")
+  expect bench.ask("ADJUSTMENTS")[0].starts_with("ADJUSTMENT birch wetter ")
+}

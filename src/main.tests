@@ -1,5 +1,8 @@
 // These tests run the real main on a simulated network, disk and clock.
-import server/scenarios { checkpoint, power_loss, send_sigterm, start, wait, write_bytes }
+import tasks
+import server/scenarios {
+  checkpoint, power_loss, send_sigterm, set_disk_fault, start, wait, write_bytes,
+}
 import ./helpers { example_file }
 
 with scenarios
@@ -146,5 +149,93 @@ test "a desk may listen for hours, and doesn't hold up a shutdown" {
     send_sigterm()
     expect since.exit_codes() == [0]
     expect checkpoint().at - since.at < 1_000
+  })
+}
+
+// ## Races and failures
+
+test "when two desks use one label at once, the valley is scaled once" {
+  with_server(() => {
+    sign_in(["model", "bo", "cy"])
+    expect send("model", flood) == "OK 1"
+    replies = simulate(only: [], () => {
+      tasks.map(
+        ["bo", "cy"],
+        user => send(user, "SCALE birch wetter 2026-05-01T00 2026-05-01T01 2"),
+      )
+    })
+
+    expect replies.sorted()
+      == ["ERR exists the valley already has an adjustment with that label", "OK 2"]
+    expect send("bo", "FLOWS birch").starts_with("FLOW birch 2026-05-01T00 4,4,2,2,2\n")
+  })
+}
+
+test "edits that race with a forecast and a measurement all count, and a watcher hears of the last" {
+  with_server(() => {
+    sign_in(["model", "ann", "bo", "cy"])
+    expect send("gauge", "LOGIN {token_of("model")}") == "OK model"
+    expect send("model", flood) == "OK 1"
+    _ = send("cy", "WATCH")
+    requests = [
+      ("ann", "SCALE alder wetter 2026-05-01T00 2026-05-01T00 2"),
+      ("bo", "REDRAW birch shower 2026-05-01T00 10,10"),
+      ("gauge", "MEASURE birch 2026-05-01T00 4"),
+      ("model", "FORECAST 2026-05-01T00 alder=8,0,0,0,0 birch=0,0,0,0,0"),
+    ]
+    replies = simulate(only: [], () => tasks.map(requests, ((user, line)) => send(user, line)))
+
+    expect replies.sorted() == ["OK 2", "OK 3", "OK 4", "OK 5"]
+    expect receive("cy").contains("UPDATE 5\n")
+    expect send("ann", "INFLOWS") == """
+      INFLOW high-dam 2026-05-01T00 0,4,8,4,0
+      INFLOW low-dam 2026-05-01T00 0,2,9,11,6
+      OK 5
+      """
+  })
+}
+
+test "a desk that stops reading holds nobody up, and skips ahead when it reads again" {
+  with_server(() => {
+    sign_in(["model", "ann"])
+    _ = send("ann", "WATCH")
+    for revision in 1..=30 {
+      flows = List.filled(384, "{100_000 + revision}.125").join(",")
+      expect send("model", "FORECAST 2026-05-01T00 alder={flows} birch={flows}") == "OK {revision}"
+    }
+
+    backlog = receive("ann")
+    expect backlog.contains("UPDATE 30\n") and backlog.count("UPDATE ") < 30
+  })
+}
+
+test "an edit that can't be saved reaches no desk" {
+  with_server(() => {
+    sign_in(["model", "ann", "bo"])
+    expect send("model", flood) == "OK 1"
+    _ = send("bo", "WATCH")
+    set_disk_fault(:full)
+    expect send("ann", "REDRAW alder x 2026-05-01T01 5").starts_with("ERR not_saved ")
+    expect receive("bo") == ""
+
+    set_disk_fault(:ok)
+    expect send("ann", "REDRAW alder x 2026-05-01T01 5") == "OK 2"
+    expect receive("bo").starts_with("UPDATE 2\n")
+  })
+}
+
+test "whatever fails, a confirmed adjustment is kept, and one that's sent again counts once" {
+  set_time_limit(120s)
+  with_server(() => {
+    sign_in(["model", "ann"])
+    expect send("model", flood) == "OK 1"
+    expect send("model", "MEASURE alder 2026-05-01T01 7") == "OK 2"
+    request = "SCALE alder wetter 2026-05-01T00 2026-05-01T01 2"
+    was_confirmed = simulate(() => send("ann", request)) == "OK 3"
+
+    expect send("retry", "LOGIN {token_of("ann")}") == "OK ann"
+    again = send("retry", request)
+    expect again.starts_with("ERR exists ") or (again == "OK 3" and not was_confirmed)
+    expect send("retry", "FLOWS alder").starts_with("FLOW alder 2026-05-01T00 160,7,0,0,0\n")
   })
 }

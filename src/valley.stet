@@ -71,11 +71,15 @@ pub fn Valley.take_forecast(edit self, fresh: Series, horizon: Hour) {
 
 // Returns the adjustments that touch `span`, or whose water a later shift has moved into it.
 fn bearing_on(adjustments: [Adjustment], span: Span) -> List<Adjustment> {
-  var kept = List<Adjustment>(), needed = span.hours()
+  var kept = List<Adjustment>(), needed = Set.of(span.hours())
   for adjustment in reverse adjustments {
     if not needed.any(hour => adjustment.touched().has(hour)) { continue }
     kept.push(adjustment)
-    needed = needed.map(hour => adjustment.source_of(hour))
+
+    // The hours that a shift fills are still needed too, since it may yet be withdrawn.
+    if adjustment.change is :shift(_) {
+      needed.extend(needed.map(hour => adjustment.source_of(hour)))
+    }
   }
 
   kept.reversed()
