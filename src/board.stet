@@ -8,29 +8,40 @@ import ./valley { Status, Valley }
 // What desks are told of an adjustment. `position` is its turn among the valley's, from 1.
 pub data Notice { position: Int, author: Name, status: Status, hours: Span, summary: Text }
 
-// One valley's part of the board. Its notices are keyed by label.
-pub data Panel { delivery: Delivery, notices: Map<Name, Notice> }
+// One valley's part of the board, as of the valley's last change. Its notices are keyed by label.
+pub data Panel { revision: Int?, delivery: Delivery, notices: Map<Name, Notice> }
 
 pub type Board {
+  pub readonly revision: Int,
   pub readonly window: Span,
-  pub readonly panels: Map<Name, Panel>,
+  pub readonly panels: Map<Name, Frozen<Panel>>,
   pub readonly inflows: Map<Name, List<Int>>,  // Each reservoir's, for the window's hours.
 }
 
+// Routes only the valleys that have changed since `previous`, an earlier board of the same river.
 // Returns none until the first forecast has arrived.
-pub fn Board.of(state: State, river: River) -> Board? {
+pub fn Board.of(state: State, river: River, previous: Frozen<Board>?) -> Frozen<Board>? {
+  if previous?.revision == state.revision { return previous }
+
   window = try state.forecast_hours
   lead = river.lead_hours()
-  panels = Map.of_pairs(
-    river.courses.map((name, course) => (name, Panel(state.valley(name), course, window, lead)))
-  )
+  var panels = previous?.panels else Map<Name, Frozen<Panel>>()
+  for name, course in river.courses {
+    if panels.get(name) is some(panel) and panel.revision == state.revision_of(name) { continue }
+    panels[name] = Frozen.of(Panel(state, course, window, lead))
+  }
+
   inflows = Map.of(river.reservoirs, name => (name, inflow(panels, name, window.size())))
-  Board { window, panels, inflows }
+  Frozen.of(Board { revision: state.revision, window, panels, inflows })
 }
 
-fn Panel.new(valley: Valley, course: Course, window: Span, lead: Size) -> Panel {
-  flows = valley.flows(window.with_lead(lead))
-  Panel { delivery: Delivery(course, flows, lead), notices: notices(valley) }
+fn Panel.new(state: State, course: Course, window: Span, lead: Size) -> Panel {
+  valley = state.valley(course.valley)
+  Panel {
+    revision: state.revision_of(course.valley),
+    delivery: Delivery(course, valley.flows(window.with_lead(lead)), lead),
+    notices: notices(valley),
+  }
 }
 
 fn notices(valley: Valley) -> Map<Name, Notice> {
@@ -48,7 +59,7 @@ fn notices(valley: Valley) -> Map<Name, Notice> {
   by_label
 }
 
-fn inflow(panels: Map<Name, Panel>, reservoir: Name, hours: Size) -> List<Int> {
+fn inflow(panels: Map<Name, Frozen<Panel>>, reservoir: Name, hours: Size) -> List<Int> {
   var total = List.filled(hours, 0)
   for _, panel in panels {
     arrivals = panel.delivery.arrivals_at(reservoir) else continue

@@ -1,8 +1,10 @@
 // What several modules' tests share.
 import json
+import ./board { Board }
 import ./commands
 import ./protocol
 import ./queries
+import ./refusal { Refusal }
 import ./river { Description, River }
 import ./state { State }
 import ./units { Name }
@@ -16,7 +18,7 @@ pub fn example_river() -> River {
 }
 
 // The example river, with the clock standing at 2026-06-01T00.
-pub type Bench { pub river: River, pub state: State }
+pub type Bench { pub river: River, pub state: State, pub board: Frozen<Board>? = none }
 
 pub fn Bench.new() -> Bench { Bench { river: example_river(), state: State() } }
 
@@ -25,12 +27,13 @@ pub fn Bench.ask(edit self, line: Str, user: Name = "model") -> List<Text> {
   now = units.read_hour("2026-06-01T00") else panic("that's an hour")
   var draft = copy @state
   reply = match protocol.parse(line) {
-    :query(query) => queries.run(draft, @river, query)
+    :query(query) => queries.run(draft, @river, @board else fail Refusal.no_forecast, query)
     :command(command) => commands.run(edit draft, @river, user, now, command)
     :watch => panic("only a connection can watch")
   }
 
   @state = draft
+  @board = Board.of(@state, @river, @board)
   reply.lines().map(reply_line => Text(reply_line))
 }
 

@@ -10,6 +10,7 @@ import tasks
 import server/config
 import server/listener
 import server/saved_state
+import ./latest { Latest }
 import ./river { Description, River }
 import ./state { database }
 import ./talk
@@ -53,7 +54,7 @@ fn main() {
   options = cli.read<Options>("river-desk")
   river = read_river(options.river)
   tokens = read_tokens()
-  with saved_state.Store = database.open() {
+  with saved_state.Store = database.open(), Latest = latest.Cache {} {
     database.upkeep().run(() => serve(options.listen, river, tokens))
   }
 }

@@ -33,6 +33,7 @@ fn changes(shown: Frozen<Board>?, board: Board) -> Text {
 
   for name, panel in board.panels {
     if shown is some(before) and before.panels.get(name) is some(old_panel) {
+      if old_panel.revision == panel.revision { continue }
       text.add(changed_notices(name, old_panel.notices, panel.notices))
     } else {
       text.add(changed_notices(name, Map(), panel.notices))

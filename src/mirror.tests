@@ -217,8 +217,7 @@ fn Trial.withdraw(edit self, choice: Int) {
 }
 
 fn Trial.catch_up(edit self) {
-  board = Board.of(@bench.state, @bench.river) else panic("there's a forecast")
-  @client.apply(@mirror.advance(@bench.state.revision, Frozen.of(board)))
+  @client.apply(@mirror.advance(@bench.state.revision, @bench.board))
   expect @client.inflows == @model.inflows()
 
   listed = @bench.ask("ADJUSTMENTS")

@@ -3,32 +3,27 @@ import ./board { Board }
 import ./contributions
 import ./lines
 import ./protocol { Query }
-import ./refusal { Refusal }
 import ./river { River }
 import ./state { State }
 import ./units { Name }
 
 // Returns the reply.
-pub fn run(state: State, river: River, query: Query) -> Text {
+pub fn run(state: State, river: River, board: Board, query: Query) -> Text {
   body = match query {
     :flows(valley) => flows(state, river.course(valley).valley)
-    :inflows => lines.each_series("INFLOW", state.window().start, board_of(state, river).inflows)
-    :balance => lines.balance(board_of(state, river).balance())
-    :adjustments => adjustments(board_of(state, river))
+    :inflows => lines.each_series("INFLOW", board.window.start, board.inflows)
+    :balance => lines.balance(board.balance())
+    :adjustments => adjustments(board)
     :contributions(reservoir, hours) =>
-      lines.breakdown(contributions.breakdown(state, river, reservoir, hours else state.window()))
+      lines.breakdown(contributions.breakdown(state, river, reservoir, hours else board.window))
     :effect(valley, label) => lines.each_series(
       "EFFECT",
-      state.window().start,
+      board.window.start,
       contributions.effect(state, river, valley, label),
     )
   }
 
   "{body}OK {state.revision}\n"
-}
-
-fn board_of(state: State, river: River) -> Board {
-  Board.of(state, river) else fail Refusal.no_forecast
 }
 
 fn flows(state: State, name: Name) -> Text {

@@ -13,10 +13,13 @@ const max_hours_ahead = 24
 // One run of the automatic forecast, with each valley's flows.
 pub data Forecast { hours: Span, flows: Map<Name, List<Flow>> }
 
+// `revision` is the last that changed the valley. A forecast changes all of them.
+data ValleyRow { valley: Valley, revision: Int }
+
 pub type State {
   pub readonly revision: Int = 0,  // The number of changes so far.
   pub readonly forecast_hours: Span? = none,
-  valleys: store.Table<Name, Valley> = store.Table(),
+  valleys: store.Table<Name, ValleyRow> = store.Table(),
 }
 
 pub State is store.Tables
@@ -33,12 +36,14 @@ pub fn State.new() -> State { State {} }
 pub fn State.window(self) -> Span { @forecast_hours else fail Refusal.no_forecast }
 
 // A valley that's new to the river has no row yet.
-pub fn State.valley(self, name: Name) -> Valley { @valleys.get(name) else Valley() }
+pub fn State.valley(self, name: Name) -> Valley { @valleys.get(name)?.valley else Valley() }
+
+pub fn State.revision_of(self, name: Name) -> Int? { @valleys.read(name, row => row.revision) }
 
 fn State.edit_valley(edit self, name: Name, make_edit: fn(edit Valley) fails Refusal) {
   var valley = @valley(name)
   make_edit(edit valley)
-  @valleys.put(name, valley)
+  @valleys.put(name, ValleyRow { valley, revision: @revision })
 }
 
 pub fn State.take_forecast(edit self, river: River, forecast: Forecast, now: Hour) {

@@ -1,13 +1,14 @@
 // Handles one connection. A write is confirmed only once it's on disk, and a read sees only what's
 // on disk.
+import cores
 import error
 import net
 import server/auth_throttle
 import server/config
 import server/listener
 import server/rules
-import ./board { Board }
 import ./commands
+import ./latest
 import ./mirror { Mirror }
 import ./protocol
 import ./queries
@@ -72,8 +73,7 @@ fn sign_in(edit connection: listener.Connection, tokens: config.Tokens) -> Name 
 fn send_update(edit connection: listener.Connection, edit mirror: Mirror, river: River) {
   state = database.state()
   if mirror.is_at(state.revision) { return }
-  board = Board.of(state, river).map(latest => Frozen.of(latest))
-  connection.send(mirror.advance(state.revision, board))
+  connection.send(mirror.advance(state.revision, latest.board_for(state, river)))
 }
 
 // Returns none if the desk's mirror falls behind before a request arrives.
@@ -94,7 +94,7 @@ fn next_request(
 
 fn respond(river: River, user: Name, edit mirror: Mirror?, line: [u8]) -> Text {
   match protocol.parse(line) {
-    :query(query) => queries.run(database.state(), river, query)
+    :query(query) => answer(river, query)
     :command(command) => database.change(rules.no_caller(), (state, tx) => {
       commands.run(edit state, river, user, units.hour_of(tx.now), command)
     })
@@ -103,6 +103,14 @@ fn respond(river: River, user: Name, edit mirror: Mirror?, line: [u8]) -> Text {
       "OK {database.state().revision}\n"
     }
   }
+}
+
+fn answer(river: River, query: protocol.Query) -> Text {
+  state = database.state()
+  board = latest.board_for(state, river) else fail Refusal.no_forecast
+
+  // CONTRIBUTIONS routes a valley once for each adjustment, and other desks mustn't wait for that.
+  cores.compute(() => queries.run(state, river, board, query)) else fail Refusal.busy
 }
 
 fn error_line(refusal: Refusal) -> Text { "ERR {refusal.name} {refusal.explanation}\n" }
