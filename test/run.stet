@@ -1,9 +1,4 @@
-// A short check of the built server, for what a simulation can't show: real sockets, speed and
-// memory. Add your spec's largest sizes and loads here. Tests of behavior, races and failures go in
-// src/main.tests.
-//
-// stet runs this in an empty folder, with the program's path in PROGRAM and a free port in PORT.
-// For more ports, use the next few.
+// Has 100 clients write to the built server at once, over real sockets, and then stops it.
 import exec
 import io
 import net

@@ -1,0 +1,139 @@
+#!/usr/bin/env python3
+"""Runs every command on the largest river that the limits allow, while desks watch.
+
+It has 200 valleys, 200 reservoirs, courses of 50 reaches and 240 hours, and forecasts of 384 hours.
+The argument is how many valleys get all 100 adjustments. That's 2 by default, to keep this short.
+"""
+import json
+import os
+import socket
+import subprocess
+import sys
+import threading
+import time
+from decimal import Decimal
+
+START, LAST = "2026-05-01T00", "2026-05-16T23"
+HOURS = 384
+WATCHERS = 20
+VALLEYS = [f"valley-{number:025}" for number in range(200)]
+
+
+def river():
+    def site(name, kind, to, weights):
+        return {"name": name, "kind": kind, "to": to, "reach": {"weights": [10_000] * weights}}
+
+    sites = [{"name": "dam-47", "kind": "reservoir"}]
+    sites += [site(f"dam-{n}", "reservoir", f"dam-{n + 1}", 6) for n in range(47)]
+    sites += [site(f"pond-{n}", "reservoir", "dam-0", 3) for n in range(152)]
+    for n, name in enumerate(VALLEYS):
+        sites.append(site(name, "valley", f"pond-{n % 152}", 4) | {"forecasters": ["ann"]})
+    return {"feeds": ["model"], "sites": sites}
+
+
+def token_of(user):
+    return f"{user}-0123456789abcdef"
+
+
+def steady(flow):
+    return ",".join([flow] * HOURS)
+
+
+class Client:
+    def __init__(self, user):
+        self.socket = socket.create_connection(("127.0.0.1", int(os.environ["PORT"])), timeout=300)
+        self.lines = self.socket.makefile()
+        self.inflows = {}
+        self.ask(f"LOGIN {token_of(user)}")
+
+    def ask(self, request):
+        self.socket.sendall(f"{request}\n".encode())
+        reply = []
+        for line in self.lines:
+            assert not line.startswith("ERR"), (request[:60], line)
+            if line.startswith("OK"):
+                return reply
+            reply.append(line.split())
+        raise AssertionError(f"the server hung up on {request[:60]}")
+
+    def timed(self, request):
+        began = time.monotonic()
+        reply = self.ask(request)
+        print(f"{request.split()[0]}: {time.monotonic() - began:.3f} s")
+        return reply
+
+    def mirror_until_a_withdrawal(self):
+        self.ask("WATCH")
+        is_last_update = False
+        for line in self.lines:
+            words = line.split()
+            if words[0] == "INFLOW":
+                day, hour = words[2].removeprefix("2026-05-").split("T")
+                first, flows = (int(day) - 1) * 24 + int(hour), words[3].split(",")
+                self.inflows.setdefault(words[1], [None] * HOURS)[first:first + len(flows)] = flows
+            is_last_update |= words[0] == "GONE"
+            if words[0] == "END" and is_last_update:
+                return
+
+
+def run(adjusted_valleys):
+    feed, ann = Client("model"), Client("ann")
+    desks = [Client("ann") for _ in range(WATCHERS)]
+    threads = [threading.Thread(target=desk.mirror_until_a_withdrawal, daemon=True) for desk in desks]
+
+    forecast = f"FORECAST {START} " + " ".join(f"{name}={steady('999999.999')}" for name in VALLEYS)
+    feed.timed(forecast)
+    for name in adjusted_valleys:
+        for number in range(98):
+            ann.ask(f"SHIFT {name} late-{number} {START} 2026-05-16T22 1")
+        ann.ask(f"REDRAW {name} drawn {START} {steady('888888.888')}")
+        ann.ask(f"SCALE {name} drier {START} {LAST} 0.999")
+
+    for thread in threads:
+        thread.start()
+    feed.timed(forecast)
+    ann.timed("INFLOWS")
+
+    # Each of these changes 49 reservoirs, and BALANCE waits until it has been routed.
+    began = time.monotonic()
+    for flow in range(20):
+        feed.ask(f"MEASURE {VALLEYS[-1]} {START} {steady(str(flow))}")
+        feed.ask("BALANCE")
+    print(f"a change, routed and mirrored: {(time.monotonic() - began) / 20:.3f} s")
+
+    assert len(ann.timed("ADJUSTMENTS")) == 100 * len(adjusted_valleys)
+    assert len(ann.timed(f"EFFECT {VALLEYS[0]} drier")) == 49
+    assert ann.timed(f"FLOWS {VALLEYS[0]}")[0][3] == steady("887999.999")
+    ann.timed(f"WITHDRAW {VALLEYS[0]} drier")
+
+    at_start, entered, left, at_end = (Decimal(w.split("=")[1]) for w in ann.timed("BALANCE")[0][1:])
+    assert at_start + entered == left + at_end and at_end > 0
+
+    inflows = {name: flows.split(",") for _, name, _, flows in ann.ask("INFLOWS")}
+    meanwhile = threading.Timer(0.1, feed.timed, [f"FLOWS {VALLEYS[0]}"])
+    meanwhile.start()
+    *parts, total = (Decimal(words[-1]) for words in ann.timed("CONTRIBUTIONS dam-47"))
+    meanwhile.join()
+    assert sum(parts) == total == left == 3600 * sum(map(Decimal, inflows["dam-47"]))
+
+    for desk, thread in zip(desks, threads):
+        thread.join(60)
+        assert desk.inflows == inflows
+
+
+def main():
+    with open("river.json", "w") as file:
+        json.dump(river(), file)
+    tokens = ",".join(f"{user}:{token_of(user)}" for user in ["model", "ann"])
+    address = f"127.0.0.1:{os.environ['PORT']}"
+    command = [os.environ["PROGRAM"], "--listen", address, "--river", "river.json"]
+    with subprocess.Popen(command, env=os.environ | {"TOKENS": tokens}, stdout=subprocess.PIPE) as server:
+        try:
+            assert server.stdout.readline().startswith(b"listening")
+            run(VALLEYS[:int(sys.argv[1]) if sys.argv[1:] else 2])
+        finally:
+            server.terminate()
+    assert server.returncode == 0
+
+
+main()
