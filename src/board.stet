@@ -60,6 +60,11 @@ fn notices(valley: Valley) -> Map<Name, Notice> {
 }
 
 fn inflow(panels: Map<Name, Frozen<Panel>>, reservoir: Name, hours: Size) -> List<Int> {
+  claim result.size == hours
+  claim every hour, flow in result {
+    flow == panels.values().sum(panel => panel.delivery.arrival(reservoir, hour))
+  }
+
   var total = List.filled(hours, 0)
   for _, panel in panels {
     arrivals = panel.delivery.arrivals_at(reservoir) else continue

@@ -8,6 +8,12 @@ import ./units { Hour, Name }
 
 // Returns the reply.
 pub fn run(edit state: State, river: River, user: Name, now: Hour, command: Command) -> Text {
+  claim before State.adjust(_, name, _) { river.looks_after(user, name) }
+  claim before State.withdraw(_, name, _) { river.looks_after(user, name) }
+  claim if not river.feeds.has(user) {
+    State.measure never called and State.take_forecast never called
+  }
+
   check_permission(river, user, command)
   match command {
     :forecast(forecast) => state.take_forecast(river, forecast, now)

@@ -38,6 +38,11 @@ pub fn Delivery.new(course: Course, flows: [Int], lead: Size) -> Delivery {
 // Returns none for a site that isn't downstream of the valley.
 pub fn Delivery.arrivals_at(self, site: Name) -> [Int]? { @arrivals[try @sites.find(site)] }
 
+pub spec fn Delivery.arrival(self, site: Name, hour: Int) -> Int {
+  arrivals = @arrivals_at(site) else return 0
+  arrivals.get(hour) else 0
+}
+
 pub proof fn nothing_flows_upstream(course: Course, flows: [Int], lead: Size, site: Name) {
   require lead <= flows.size
   claim (Delivery(course, flows, lead).arrivals_at(site) is not none) == course.sites.has(site)

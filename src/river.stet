@@ -105,6 +105,10 @@ pub fn River.course(self, valley: Name) -> read Course {
   @courses.get(valley) else fail Refusal.no_such_valley
 }
 
+pub spec fn River.looks_after(self, user: Name, valley: Name) -> Bool {
+  @courses.get(valley) is some(course) and course.forecasters.has(user)
+}
+
 pub fn River.is_feed(self, user: Name) -> Bool { @feeds.has(user) }
 
 // The longest that any water stays in the river.

@@ -33,6 +33,9 @@ pub fn Valley.new() -> Valley { Valley {} }
 // ## Flows
 
 fn adjusted(automatic: Series, adjustments: [Adjustment], hour: Hour) -> Flow {
+  claim terminates
+  claim result == layered(automatic, adjustments, hour)
+
   latest = adjustments.last() else return automatic.at_or_dry(hour)
   earlier = adjustments[..adjustments.size - 1]
   latest.flow(hour, adjusted(automatic, earlier, latest.source_of(hour)))
@@ -41,6 +44,13 @@ fn adjusted(automatic: Series, adjustments: [Adjustment], hour: Hour) -> Flow {
 // The flows as they'd be with only the first `count` adjustments.
 pub fn Valley.flows_with(self, count: Size, span: Span) -> List<Int> {
   require count <= @adjustments.size
+  claim result.size == span.size()
+  claim every at, flow in result { flow == @flow_with(count, span.start + at) }
+
+  // A measured flow is given as it was measured, whatever the adjustments say.
+  claim every at, flow in result {
+    if @measured.get(span.start + at) is some(reading) { flow == reading }
+  }
 
   applied = @adjustments[..count]
   span.hours().map(hour => Int(@measured.get(hour) else adjusted(@automatic, applied, hour)))
@@ -94,6 +104,10 @@ pub fn Valley.measure(edit self, readings: Series) {
 // ## What forecasters do
 
 pub fn Valley.adjust(edit self, adjustment: Adjustment) {
+  claim identical(@measured, old @measured)
+  claim same_outside(self, old self, adjustment.touched())
+  claim if succeeds { @adjustments == old @adjustments + [adjustment] }
+
   if @adjustments.any(other => other.label == adjustment.label) { fail Refusal.exists }
   if @adjustments.size >= max_adjustments { fail Refusal.too_many_adjustments }
 
@@ -115,12 +129,28 @@ pub fn Valley.position_of(self, label: Name) -> Size {
 }
 
 pub fn Valley.withdraw(edit self, label: Name) {
+  claim identical(@measured, old @measured)
+  claim if (old @adjustments).first_where(adjustment => adjustment.label == label)
+      is some(withdrawn) {
+    same_outside(self, old self, withdrawn.touched())
+  }
+
   position = @position_of(label)
   touched = @adjustments[position].touched()
 
   // A later shift may have taken its water to earlier hours, which withdrawing it would then
   // change.
   if @adjustments[position + 1..].any(later => later.moves_any_of(touched)) { fail Refusal.moved }
+
+  prove every hour: Hour {
+    if not touched.has(hour) {
+      layered(@automatic, @adjustments.without(position), hour)
+        == layered(@automatic, @adjustments, hour)
+    }
+  } by {
+    removal_stays_in_its_hours(@automatic, @adjustments, position, hour)
+  }
+
   _ = @adjustments.remove(position)
 }
 
@@ -133,4 +163,40 @@ pub fn Valley.status_of(self, adjustment: Adjustment) -> Status {
   hours = adjustment.touched().hours()
   if hours.all(hour => @measured.has(hour)) { return :overtaken }
   if hours.any(hour => @measured.has(hour)) { :partly_overtaken } else { :live }
+}
+
+// ## An edit stays in its hours
+
+spec fn layered(automatic: Series, adjustments: [Adjustment], hour: Hour) -> Flow {
+  latest = adjustments.last() else return automatic.at_or_dry(hour)
+  latest.flow(hour, layered(automatic, adjustments[..adjustments.size - 1], latest.source_of(hour)))
+}
+
+spec fn Valley.flow_with(self, count: Int, hour: Hour) -> Flow {
+  @measured.get(hour) else layered(@automatic, @adjustments.first_items(count), hour)
+}
+
+pub spec fn same_outside(a: Valley, b: Valley, span: Span) -> Bool {
+  every hour: Hour {
+    if not span.has(hour) {
+      a.flow_with(a.adjustments.size, hour) == b.flow_with(b.adjustments.size, hour)
+    }
+  }
+}
+
+proof fn removal_stays_in_its_hours(
+  automatic: Series,
+  all: [Adjustment],
+  position: Size,
+  hour: Hour,
+) {
+  require position < all.size
+  require every at in position + 1..all.size { not all[at].moves_any_of(all[position].touched()) }
+  require not all[position].touched().has(hour)
+  claim layered(automatic, all.without(position), hour) == layered(automatic, all, hour)
+
+  last = all.size - 1
+  if position < last {
+    removal_stays_in_its_hours(automatic, all[..last], position, all[last].source_of(hour))
+  }
 }
