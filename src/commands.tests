@@ -187,3 +187,30 @@ test "a fresh forecast keeps an adjustment that withdrawing a shift would bring 
   bench.tell("FORECAST 2026-05-02T03 alder=0 birch=0")
   expect bench.ask("ADJUSTMENTS")[0].starts_with("ADJUSTMENT birch wetter ")
 }
+
+// ## Odd input
+
+test "an odd word anywhere in a request gets an answer or a refusal" {
+  request = each(
+    "FORECAST 2026-05-01T00 alder=1 birch=1",
+    "MEASURE alder 2026-05-01T00 1",
+    "SCALE alder x 2026-05-01T01 2026-05-01T02 2",
+    "SHIFT alder x 2026-05-01T01 2026-05-01T02 1",
+    "REDRAW alder x 2026-05-01T01 1,2",
+    "CONTRIBUTIONS low-dam 2026-05-01T01 2026-05-01T02",
+  )
+  var words = request.words().list(), bench = bench_with_flood()
+  words[each(0..words.size)] = each(
+    "",
+    ",",
+    "alder=",
+    "=",
+    "é",
+    "1e999",
+    "-9223372036854775808",
+    "1970-01-01T00",
+    "9999-12-31T23",
+  )
+  reply = bench.ask(words.join(" "), each("model", "ann")) catch _ { return }
+  expect reply[reply.size - 1].starts_with("OK ")
+}

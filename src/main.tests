@@ -14,7 +14,11 @@ fn with_server(scenario: fn()) {
   scenarios.run(
     main,
     settings: ["--listen", "127.0.0.1:8090", "--river", "river.json", "TOKENS={tokens}"],
-    files: [("river.json", example_file)],
+    files: [
+      ("river.json", example_file),
+      ("renamed.json", example_file.replace("birch", "cedar")),
+      ("twins.json", example_file.replace("birch", "alder")),
+    ],
     scenario,
   )
 }
@@ -78,6 +82,45 @@ test "only a feed may send a forecast, or a line that long" {
     expect send("ann", forecast).starts_with("ERR not_a_feed ")
     expect send("ann", forecast.pad_end(9_000)) == "ERR too_long the line is too long"
     expect send("model", forecast.pad_end(9_000)) == "OK 1"
+  })
+}
+
+test "a blank line keeps a connection open" {
+  with_server(() => {
+    sign_in(["model"])
+    for _ in 0..2 {
+      wait(8m)
+      expect send("model", "") == ""
+    }
+
+    expect send("model", "MEASURE alder 2026-05-01T00 1") == "OK 1"
+  })
+}
+
+fn restart_with(river_file: Str) { start(["--listen", "127.0.0.1:8090", "--river", river_file]) }
+
+test "a new valley is dry until it's forecast, and one that was left out loses nothing" {
+  with_server(() => {
+    sign_in(["model"])
+    expect send("model", "FORECAST 2026-05-01T00 alder=1,2 birch=3,4") == "OK 1"
+    restart_with("renamed.json")
+    sign_in(["bo"])
+    expect send("bo", "FLOWS cedar").starts_with("FLOW cedar 2026-05-01T00 0,0\n")
+    expect send("bo", "REDRAW cedar x 2026-05-01T00 5").starts_with("ERR outside ")
+
+    restart_with("river.json")
+    sign_in(["cy"])
+    expect send("cy", "FLOWS birch").starts_with("FLOW birch 2026-05-01T00 3,4\n")
+  })
+}
+
+test "the server won't start on a flawed river, and says which site is wrong" {
+  with_server(() => {
+    send_sigterm()
+    since = checkpoint()
+    restart_with("twins.json")
+    expect since.exit_codes() == [2]
+    expect since.was_logged("alder") and since.was_logged("another site has the same name")
   })
 }
 

@@ -41,6 +41,8 @@ pub fn handle_connection(
     if edit mirror is some(watching) { send_update(edit connection, edit watching, river) }
     connection.mark_idle()  // A shutdown doesn't wait for a connection that is between requests.
     line = next_request(edit connection, max_line_size, mirror) else continue
+    if line.trim().is_empty() { continue }
+
     reply = respond(river, user, edit mirror, line) catch e {
       match e {
         // The client may be speaking another protocol, so its later lines mustn't run as commands.
