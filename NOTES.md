@@ -6,6 +6,11 @@
   where the difference should go, so a junction or a reservoir can't be measured.
 - **What does a reservoir release?** SPEC.md has no gates or storage, so each passes on all of its
   inflow. The figures are natural inflows, before any dam is operated.
+- **What should a shift leave behind?** The hours that it displaces fill the gap, so the flood keeps
+  its shape and the valley its volume. That looks right when the whole flood is shifted, and leaves
+  a step when only part of it is.
+- **Is an overtaken adjustment dropped?** No, only flagged. "Overtaken" is taken to mean that its
+  hours have been measured, whether or not the gauge agreed with it.
 
 ## What must always hold
 1. Routing never creates or loses water, counting what's still in the river when the forecast ends,
@@ -16,3 +21,21 @@
    flagged once measurements overtake it.
 5. Every desk sees the same inflows, and the adjustments' contributions add up to them exactly.
 6. Nobody adjusts a valley that they don't look after.
+
+## Other rules
+- Adjustments work on the forecast, and measurements are laid over the result. So a shift never
+  moves a measured flow: a flood that failed to show up can still be put off, and forecast water
+  that's shifted into a measured hour gives way to the reading.
+- An adjustment is refused if all of its hours have been measured.
+- A scale rounds to the nearest liter per second. It's refused if it would pass 1,000,000 m³/s. If a
+  later forecast or withdrawal takes it past that, the flow stops at the limit.
+- An hour with no forecast or measurement is dry, as before the first forecast, in a gap between
+  two, or in a valley that's new to the river file. To start with water in the river, measure the
+  hours before the first forecast.
+- A forecast may start at most 24 hours after the server's clock, and an hour can be measured once
+  it has begun. A measurement can be corrected, but not taken back.
+- The hours before the window are kept for the river's longest travel time, or 24 hours if that's
+  more. A fresh forecast drops older adjustments and measurements, apart from those that a remaining
+  adjustment still draws on.
+- A valley that's taken out of the river file keeps its saved data, in case it's put back.
+- A connection that isn't watching is closed after ten silent minutes. A blank line keeps it open.

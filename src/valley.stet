@@ -38,6 +38,8 @@ fn adjusted(automatic: Series, adjustments: [Adjustment], hour: Hour) -> Flow {
 
   latest = adjustments.last() else return automatic.at_or_dry(hour)
   earlier = adjustments[..adjustments.size - 1]
+
+  // allow(deep-input): a valley has at most `max_adjustments`.
   latest.flow(hour, adjusted(automatic, earlier, latest.source_of(hour)))
 }
 
