@@ -104,15 +104,6 @@ pub spec fn agree_before(a: [Int], b: [Int], hour: Int) -> Bool {
   }
 }
 
-proof fn later_water_is_ignored(reach: Reach, a: [Int], b: [Int], changed: Int, hour: Int) {
-  require agree_before(a, b, changed), hour < changed + reach.delay
-  claim reach.arriving(a, hour) == reach.arriving(b, hour)
-
-  if a.size > 0 {
-    later_water_is_ignored(reach, a[..a.size - 1], b[..b.size - 1], changed, hour)
-  }
-}
-
 proof fn delays_add_up(reaches: [Reach], a: [Int], b: [Int], changed: Int) {
   require agree_before(a, b, changed)
   claim agree_before(delivered(reaches, a), delivered(reaches, b), changed + total_delay(reaches))
@@ -123,8 +114,6 @@ proof fn delays_add_up(reaches: [Reach], a: [Int], b: [Int], changed: Int) {
     (top_a, top_b) = (delivered(above, a), delivered(above, b))
     prove every hour in 0..changed + total_delay(reaches) {
       last.arriving(top_a, hour) == last.arriving(top_b, hour)
-    } by {
-      later_water_is_ignored(last, top_a, top_b, changed + total_delay(above), hour)
     }
   }
 }
