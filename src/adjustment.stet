@@ -25,6 +25,13 @@ pub data Adjustment { label: Name, author: Name, hours: Span, change: Change }
 
 // The hours whose flow it may change. A shift touches those that it moves over as well.
 pub fn Adjustment.touched(self) -> Span {
+  claim if @change is :shift(hours) {
+    result.start == min(@hours.start, @hours.start + hours)
+      and result.end == max(@hours.end, @hours.end + hours)
+  } else {
+    result == @hours
+  }
+
   :shift(offset) = @change else return @hours
   Span { start: @hours.start + min(offset, 0), end: @hours.end + max(offset, 0) }
 }

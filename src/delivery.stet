@@ -20,6 +20,10 @@ pub type Delivery {
 // `flows` begins `lead` hours before the window, since some of that water is still on its way.
 pub fn Delivery.new(course: Course, flows: [Int], lead: Size) -> Delivery {
   require lead <= flows.size
+  claim result.balance.entered == flows[lead..].sum()
+  claim every at, arrivals in result.arrivals {
+    arrivals == routing.delivered(course.reaches[..at + 1], flows)[lead..flows.size]
+  }
 
   stages = routing.follow(course.reaches, flows)
   outflows = stages[stages.size - 1]

@@ -91,7 +91,7 @@ spec fn Reach.carried(self, flows: [Int]) -> [Int] {
   range_list(0, flows.size + @travel_hours()).map(hour => @arriving(flows, hour))
 }
 
-spec fn delivered(reaches: [Reach], flows: [Int]) -> [Int] {
+pub spec fn delivered(reaches: [Reach], flows: [Int]) -> [Int] {
   last = reaches.last() else return flows
   last.carried(delivered(reaches[..reaches.size - 1], flows))
 }
