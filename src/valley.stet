@@ -14,7 +14,8 @@ pub data Series { start: Hour = 0, flows: List<Flow> = [] }
 
 pub fn Series.end(self) -> Hour { @start + @flows.size }
 
-fn Series.at(self, hour: Hour) -> Flow? { @flows.get(hour - @start) }
+// This mustn't panic for any hour, or the claims about every hour would say nothing.
+fn Series.at(self, hour: Hour) -> Flow? { @flows.get(try hour.checked_sub(@start)) }
 
 // An hour that no forecast has covered, such as one before the very first, puts no water in the
 // river.
