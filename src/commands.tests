@@ -41,6 +41,14 @@ test "a measurement stands in for the forecast, and for the next one too" {
   ]
 }
 
+test "a measurement outlasts a forecast that stops short of its hour" {
+  var bench = Bench()
+  bench.tell("MEASURE alder 2026-05-01T02 7,8")
+  bench.tell("FORECAST 2026-05-01T00 alder=1,1 birch=0,0")
+  bench.tell("FORECAST 2026-05-01T01 alder=2,2,2,2 birch=0,0,0,0")
+  expect bench.flows("alder") == "2,7,8,2"
+}
+
 test "measurements from before the first forecast fill the river" {
   var bench = Bench()
   bench.tell("MEASURE birch 2026-04-30T22 6,6")

@@ -35,6 +35,17 @@ test "an adjustment's effect arrives later at each reservoir below it, and at no
     == ["EFFECT low-dam 2026-05-01T00 0,0,0,5,5,0,0,0", "OK 4"]
 }
 
+test "an adjustment from days before the window counts while its water is arriving" {
+  var bench = Bench.on(helpers.slow_river())
+  bench.tell("FORECAST 2026-05-01T00 alder=80 birch=0")
+  bench.tell("SCALE alder wetter 2026-05-01T00 2026-05-01T00 1.5", "ann")
+  bench.tell("FORECAST 2026-05-05T07 alder=0,0 birch=0,0")
+  expect bench.ask("EFFECT alder wetter")
+    == ["EFFECT high-dam 2026-05-05T07 0,0", "EFFECT low-dam 2026-05-05T07 5,0", "OK 3"]
+  expect bench.ask("CONTRIBUTIONS low-dam")
+    == ["BASE 36000", "PART alder wetter 18000", "TOTAL 54000", "OK 3"]
+}
+
 test "an overtaken adjustment contributes nothing" {
   var bench = adjusted_bench()
   bench.tell("MEASURE birch 2026-05-01T02 30")

@@ -13,14 +13,21 @@ import ./units { Name }
 //           birch ── fork ── low-dam
 pub const example_file: [u8] = embed "../example/river.json"
 
-pub fn example_river() -> River {
-  River(json.decode_strict<Description>(example_file)) catch _ { panic("the example is valid") }
+fn river_in(file: [u8]) -> River {
+  River(json.decode_strict<Description>(file)) catch _ { panic("the river is valid") }
 }
 
-// The example river, with the clock standing at 2026-06-01T00.
+pub fn example_river() -> River { river_in(example_file) }
+
+// The same with delays of 50 hours in place of 1, so alder's water takes up to 103 hours to leave.
+pub fn slow_river() -> River { river_in(example_file.replace(`"delay": 1`, `"delay": 50`)) }
+
+// A river, with the clock standing at 2026-06-01T00.
 pub type Bench { pub river: River, pub state: State, pub board: Frozen<Board>? = none }
 
-pub fn Bench.new() -> Bench { Bench { river: example_river(), state: State() } }
+pub fn Bench.on(take river: River) -> Bench { Bench { river, state: State() } }
+
+pub fn Bench.new() -> Bench { Bench.on(example_river()) }
 
 // Returns the lines of the reply, or fails with the refusal.
 pub fn Bench.ask(edit self, line: Str, user: Name = "model") -> List<Text> {

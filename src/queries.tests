@@ -19,6 +19,18 @@ test "water that's on its way when a fresh forecast starts still arrives" {
   expect bench.ask("BALANCE")[0] == "BALANCE at-start=288000 entered=0 left=288000 at-end=0"
 }
 
+test "water that has been on its way for days still arrives, down to its last hour" {
+  var bench = Bench.on(helpers.slow_river())
+  bench.tell("FORECAST 2026-05-01T00 alder=80 birch=0")
+  bench.tell("FORECAST 2026-05-05T04 alder=0,0,0,0 birch=0,0,0,0")
+  expect bench.inflow("low-dam") == "10,30,30,10"
+  expect bench.ask("BALANCE")[0] == "BALANCE at-start=288000 entered=0 left=288000 at-end=0"
+
+  bench.tell("FORECAST 2026-05-05T07 alder=0,0 birch=0,0")
+  expect bench.inflow("low-dam") == "10,0"
+  expect bench.ask("BALANCE")[0] == "BALANCE at-start=36000 entered=0 left=36000 at-end=0"
+}
+
 test "there's nothing to show before the first forecast" {
   var bench = Bench()
   expect bench.ask(each("INFLOWS", "BALANCE", "FLOWS alder")) fails :no_forecast
