@@ -29,6 +29,8 @@
 - An adjustment is refused if all of its hours have been measured.
 - A scale rounds to the nearest liter per second. It's refused if it would pass 1,000,000 m³/s. If a
   later forecast or withdrawal takes it past that, the flow stops at the limit.
+- A reach splits each hour's flow from each valley by itself, into whole liters per second. It rounds
+  down the total that has arrived so far, so a remainder arrives later and isn't lost.
 - An hour with no forecast or measurement is dry, as before the first forecast, in a gap between
   two, or in a valley that's new to the river file. To start with water in the river, measure the
   hours before the first forecast.

@@ -13,8 +13,12 @@ import ./units { Name }
 //           birch ── fork ── low-dam
 pub const example_file: [u8] = embed "../example/river.json"
 
+pub fn description_in(file: [u8]) -> Description {
+  json.decode_strict<Description>(file) catch _ { panic("the file is valid") }
+}
+
 fn river_in(file: [u8]) -> River {
-  River(json.decode_strict<Description>(file)) catch _ { panic("the river is valid") }
+  River(description_in(file)) catch _ { panic("the river is valid") }
 }
 
 pub fn example_river() -> River { river_in(example_file) }

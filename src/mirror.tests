@@ -1,106 +1,74 @@
-// Plays generated days at the desk, and compares what a client mirrors with a plain model of the
-// example river. The model forgets nothing, and calls none of the server's code. Its flows are
-// whole m³/s, which that river's weights split with no rounding.
+// Plays generated days at the desk, and compares what a client sees with the plain model in
+// model.tests.
 import ./helpers { Bench }
+import ./model { Action, Made, Model }
 import ./refusal { Refusal }
+import ./river { Description, River, Site }
+import ./routing { Reach, Weight }
+import ./units { flows_text }
 
 type ValleyName = alder | birch
 type Small = Int where 0 <= it <= 7
 
 data Place { valley: ValleyName, after_start: Small, extra_hours: Small }
-type Action = double | move(Int) | draw(Int)
 
 type Step =
   | forecast(advance: Small, extra_hours: Small, seed: u8)
-  | measure(Place, u8)
-  | double(Place)
+  | measure(Place, distance: Small, seed: u8)
+  | scale(Place, factor: Small)
   | shift(Place, Small, Bool)
-  | redraw(Place, u8)
+  | redraw(Place, seed: u8)
   | withdraw(Small)
   | catch_up
 
 // With no more than this, a valley never runs out of room for adjustments.
 type Steps = List<Step> where it.size <= 100
 
-// ## The model
+const factors = [2_000, 2_000, 333, 1_500, 0, 1_001, 500, 100_000]
 
-data Made { label: Text, valley: ValleyName, first: Int, size: Int, action: Action }
+// From the window's start. Some are days before it, and some are past its end.
+const measuring_distances = [-4, -4, -4, 0, 10, 20, -30, -90]
 
-fn Made.touched(self) -> List<Int> {
-  offset = if @action is :move(hours) { hours } else { 0 }
-  List.filled_by(@size + offset.abs(), at => min(@first, @first + offset) + at)
+// ## Generated rivers
+
+// One site's reach. It passes by `skips` of the sites that are listed after it.
+data Link {
+  skips: Small,
+  delay: Small,
+  first_weights: [Small; 3],
+  spread: Small,
+  is_junction: Bool,
 }
 
-type Model {
-  start: Int = 100,
-  end: Int = 100,
-  forecast: Map<(Text, Int), Int> = Map(),
-  measured: Map<(Text, Int), Int> = Map(),
-  made: List<Made> = [],
+fn Link.reach(self) -> Reach {
+  weights = @first_weights.first_items(@spread).map(weight => Weight(weight))
+  Reach { delay: @delay * @delay, weights: weights + [3] }
 }
 
-// A valley's adjusted forecast from hour 0, in m³/s.
-fn Model.adjusted(self, valley: ValleyName) -> List<Int> {
-  var flows = List.filled_by(@end, hour => @forecast.get((valley.name, hour)) else 0)
-  for made in @made.filter(each_made => each_made.valley == valley) {
-    (first, end) = (made.first, made.first + made.size)
-    match made.action {
-      :double => for hour in first..end { flows[hour] = min(2 * flows[hour], 1_000_000) }
-      :draw(flow) => for hour in first..end { flows[hour] = flow }
-      :move(hours) => {
-        block = copy flows[first..end]
-        flows.remove_range(first, end)
-        for at, flow in block { flows.insert(first + hours + at, flow) }
-      }
-    }
+// Two valleys, above four other sites. A link that skips past the last site ends the river, so the
+// valleys needn't meet. Water may take over 200 hours, and most weights split it with rounding.
+fn river_of(links: [Link; 5]) -> Description {
+  names: List<Name> = ["upper", "middle", "lower", "mouth"]
+  var sites = ValleyName.all.map(valley => Site {
+    name: Name(valley.name),
+    kind: :valley,
+    to: names[links[Int(valley)].skips / 2],
+    reach: links[Int(valley)].reach(),
+    forecasters: [forecaster_of(valley)],
+  })
+
+  for at, link in links[2..] {
+    to: Name? = names.get(at + 1 + link.skips / 4)
+    sites.push(Site {
+      name: names[at],
+      kind: if link.is_junction { :junction } else { :reservoir },
+      to,
+      reach: if to is none { Reach {} } else { link.reach() },
+    })
   }
 
-  flows
-}
-
-// The same with its measurements, in liters per second.
-fn Model.flows(self, valley: ValleyName) -> List<Int> {
-  flows = @adjusted(valley)
-  List.filled_by(@end, hour => 1_000 * (@measured.get((valley.name, hour)) else flows[hour]))
-}
-
-fn Model.inflows(self) -> Map<Text, List<Int>> {
-  (alder, birch) = (@flows(:alder), @flows(:birch))
-  var high = List.filled(@end, 0), fork = List.filled(@end, 0), low = List.filled(@end, 0)
-  for hour in 3..@end {
-    high[hour] = (alder[hour - 1] + 2 * alder[hour - 2] + alder[hour - 3]) / 4
-    fork[hour] = high[hour - 1] + birch[hour - 1]
-    low[hour] = (fork[hour] + fork[hour - 1]) / 2
-  }
-
-  Map.of_pairs([("high-dam", copy high[@start..]), ("low-dam", copy low[@start..])])
-}
-
-fn Model.status(self, made: Made) -> Text {
-  count = made.touched().count(hour => @measured.has((made.valley.name, hour)))
-  if count == 0 {
-    "live"
-  } else if count < made.touched().size {
-    "partly_overtaken"
-  } else {
-    "overtaken"
-  }
-}
-
-fn Model.refusal_of(self, made: Made) -> Refusal? {
-  if not made.touched().all(hour => @start <= hour < @end) { return :outside }
-  if @status(made) == "overtaken" { return :measured }
-  flows = @adjusted(made.valley)
-  if made.action is :double and made.touched().any(hour => flows[hour] > 500_000) {
-    return :too_large
-  }
-
-  none
-}
-
-// The adjustments that the server has to list still.
-fn Model.recent(self) -> List<Made> {
-  @made.filter(made => made.touched().any(hour => hour >= @start - 24))
+  sites.push(Site { name: "mouth", kind: :reservoir, to: none })
+  Description { feeds: ["model"], sites }
 }
 
 // ## A client, written from README.md
@@ -141,7 +109,7 @@ fn Client.apply(edit self, update: Str) {
 
 type Trial {
   bench: Bench,
-  model: Model = Model {},
+  model: Model,
   mirror: Mirror = Mirror {},
   client: Client = Client {},
   labels_used: Int = 0,
@@ -151,47 +119,58 @@ fn forecaster_of(valley: ValleyName) -> Name {
   if valley is :alder { "ann" } else { "bo" }
 }
 
-fn joined(flows: [Int]) -> Text { flows.map(flow => "{flow}").join(",") }
+fn uneven_flows(size: Size, seed: Int) -> List<Int> {
+  List.filled_by(size, at => (seed + 1) * (at + 3) % 97 * 1_009)
+}
 
-fn Trial.refusal_of(edit self, line: Str, valley: ValleyName) -> Refusal? {
-  @bench.tell(line, forecaster_of(valley)) catch refusal { return refusal }
+fn Trial.refusal_of(edit self, line: Str, user: Str) -> Refusal? {
+  @bench.tell(line, Name(user)) catch refusal { return refusal }
   none
 }
 
-fn Trial.forecast(edit self, advance: Int, size: Int, seed: Int) {
+fn Trial.forecast(edit self, advance: Int, size: Size, seed: Int) {
   @model.start += advance
   @model.end = max(@model.end, @model.start + size)
   var line = "FORECAST {hour_text(@model.start)}"
   for valley in ValleyName.all {
-    flows = List.filled_by(size, at => (seed + Int(valley) + 1) * (at + 3) % 97)
+    flows = uneven_flows(size, seed + Int(valley))
     for at, flow in flows { @model.forecast[(valley.name, @model.start + at)] = flow }
-    line.add(" {valley.name}={joined(flows)}")
+    line.add(" {valley.name}={flows_text(flows)}")
   }
 
   @bench.tell(line)
 }
 
-fn Trial.measure(edit self, place: Place, flow: Int) {
-  first = @model.start - 4 + place.after_start
-  flows = List.filled(place.extra_hours + 1, flow)
-  for at in 0..flows.size { @model.measured[(place.valley.name, first + at)] = flow }
-  @bench.tell("MEASURE {place.valley.name} {hour_text(first)} {joined(flows)}")
+fn Trial.measure(edit self, place: Place, distance: Int, seed: Int) {
+  first = @model.start + distance + place.after_start
+  flows = uneven_flows(place.extra_hours + 1, seed + 2)
+  for at, flow in flows { @model.measured[(place.valley.name, first + at)] = flow }
+  @bench.tell("MEASURE {place.valley.name} {hour_text(first)} {flows_text(flows)}")
 }
 
 fn Trial.adjust(edit self, place: Place, action: Action) {
   @labels_used += 1
   (first, size) = (@model.start + place.after_start, place.extra_hours + 1)
-  made = Made { label: "a{@labels_used}", valley: place.valley, first, size, action }
-  head = "{made.valley.name} {made.label} {hour_text(first)}"
+  (label, author) = ("a{@labels_used}", forecaster_of(place.valley))
+  made = Made { valley: place.valley.name, label, author, first, size, action }
+  head = "{made.valley} {label} {hour_text(first)}"
   line = match action {
-    :double => "SCALE {head} {hour_text(first + size - 1)} 2"
+    :scale(factor) => "SCALE {head} {hour_text(first + size - 1)} {units.thousandths_text(factor)}"
     :move(hours) => "SHIFT {head} {hour_text(first + size - 1)} {hours}"
-    :draw(flow) => "REDRAW {head} {joined(List.filled(size, flow))}"
+    :draw(flows) => "REDRAW {head} {flows_text(flows)}"
   }
 
   refusal = @model.refusal_of(made)
-  expect @refusal_of(line, made.valley) == refusal
+  expect @refusal_of(line, author) == refusal
   if refusal is none { @model.made.push(made) }
+}
+
+// The adjustments that the server lists, in its order. They may include some older than it must.
+fn Trial.listed(edit self) -> List<Made> {
+  reply = @bench.ask("ADJUSTMENTS").join("\n")
+  listed = @model.made.filter(made => reply.contains(" {made.label} "))
+  expect @model.recent().all(made => listed.has(made))
+  listed.sorted_by(made => made.valley[..])
 }
 
 fn Trial.withdraw(edit self, choice: Int) {
@@ -199,15 +178,15 @@ fn Trial.withdraw(edit self, choice: Int) {
   position = @model.made.find(made) else panic("it came from that list")
 
   // A shift that has expired can't be withdrawn first, so only a listed one stands in the way.
-  listed = @bench.ask("ADJUSTMENTS").join("\n")
+  listed = @listed()
   is_moved = @model.made[position + 1..].any(later => {
     later.valley == made.valley
-      and listed.contains(" {later.label} ")
+      and listed.has(later)
       and later.action is :move(_)
       and later.touched().any(hour => made.touched().has(hour))
   })
 
-  refusal = @refusal_of("WITHDRAW {made.valley.name} {made.label}", made.valley)
+  refusal = @refusal_of("WITHDRAW {made.valley} {made.label}", made.author)
   if is_moved {
     expect refusal == :moved
   } else {
@@ -223,8 +202,7 @@ fn Trial.catch_up(edit self) {
   listed = @bench.ask("ADJUSTMENTS")
   expect @client.adjustments.values().sorted() == listed[..listed.size - 1].sorted()
   for made in @model.recent() {
-    line =
-      @client.adjustments.get((made.valley.name, made.label)) else panic("an adjustment is lost")
+    line = @client.adjustments.get((made.valley, made.label)) else panic("an adjustment is lost")
     expect line.contains(" {@model.status(made)} ")
   }
 
@@ -232,31 +210,47 @@ fn Trial.catch_up(edit self) {
   for name, inflow in @model.inflows() {
     reply = @bench.ask("CONTRIBUTIONS {name}")
     base = unadjusted.get(name) else panic("the reservoirs are the same")
-    expect reply[0] == "BASE {base.sum() * 3_600 / 1_000}"
-    expect reply[reply.size - 2] == "TOTAL {inflow.sum() * 3_600 / 1_000}"
+    expect reply[0] == "BASE {cubic_meters(base.sum())}"
+    expect reply[reply.size - 2] == "TOTAL {cubic_meters(inflow.sum())}"
   }
 }
 
-test "a desk mirrors the model's inflows and flags, however many revisions it skips" (
-  steps: Steps,
-) {
-  set_time_limit(120s)
-  var trial = Trial { bench: Bench() }
+fn cubic_meters(hourly_flows: Int) -> Text { units.thousandths_text(hourly_flows * 3_600) }
+
+fn play(description: Description, steps: Steps) {
+  river = River(description) catch _ { panic("the river is valid") }
+  var trial = Trial { bench: Bench.on(river), model: Model { sites: description.sites } }
   trial.forecast(0, 20, 0)
   for step in steps {
     match step {
       // Squaring gives both small moves and ones that leave adjustments, or a gap, far behind.
       :forecast(advance, extra_hours, seed) =>
         trial.forecast(advance * advance / 2, 12 + 2 * extra_hours, seed)
-      :measure(place, flow) => trial.measure(place, flow)
-      :double(place) => trial.adjust(place, :double)
+      :measure(place, distance, seed) => trial.measure(place, measuring_distances[distance], seed)
+      :scale(place, factor) => trial.adjust(place, :scale(factors[factor]))
       :shift(place, hours, is_later) =>
         trial.adjust(place, :move(if is_later { hours + 1 } else { -hours - 1 }))
-      :redraw(place, flow) => trial.adjust(place, :draw(flow))
+      :redraw(place, seed) =>
+        trial.adjust(place, :draw(uneven_flows(place.extra_hours + 1, Int(seed) + 3)))
       :withdraw(choice) => trial.withdraw(choice)
       :catch_up => trial.catch_up()
     }
   }
 
   trial.catch_up()
+}
+
+test "a desk mirrors the model's inflows and flags, however many revisions it skips" (
+  steps: Steps,
+) {
+  set_time_limit(120s)
+  play(helpers.description_in(helpers.example_file), steps)
+}
+
+test "it does so on any river, however slow, and whatever its weights" (
+  links: [Link; 5],
+  steps: Steps,
+) {
+  set_time_limit(120s)
+  play(river_of(links), steps)
 }

@@ -1,0 +1,148 @@
+// A plain model of the desk, written from README.md and NOTES.md. It forgets nothing, routes every
+// hour since hour 0, and calls none of the server's code. Its flows are in liters per second.
+import ./refusal { Refusal }
+import ./river { Site }
+
+const flow_limit = 1_000_000_000
+
+pub type Action = scale(thousandths: Int) | move(hours: Int) | draw(List<Int>)
+
+pub data Made { valley: Text, label: Text, author: Text, first: Int, size: Int, action: Action }
+
+pub fn Made.touched(self) -> List<Int> {
+  offset = if @action is :move(hours) { hours } else { 0 }
+  List.filled_by(@size + offset.abs(), at => min(@first, @first + offset) + at)
+}
+
+// The window is `start..end`.
+pub data Model {
+  sites: List<Site>,
+  start: Int = 100,
+  end: Int = 100,
+  forecast: Map<(Text, Int), Int> = Map(),
+  measured: Map<(Text, Int), Int> = Map(),
+  made: List<Made> = [],
+}
+
+// ## A valley's flows
+
+fn scaled(flow: Int, thousandths: Int) -> Int {
+  flow.mul_div(thousandths, 1_000, :half_up) else panic("flows are far smaller than that")
+}
+
+fn Model.adjusted(self, valley: Str) -> List<Int> {
+  var flows = List.filled_by(@end, hour => @forecast.get((valley, hour)) else 0)
+  for made in @made.filter(each_made => each_made.valley == valley) {
+    (first, end) = (made.first, made.first + made.size)
+    match made.action {
+      :scale(factor) => for hour in first..end {
+        flows[hour] = min(scaled(flows[hour], factor), flow_limit)
+      }
+      :draw(drawn) => for at, flow in drawn { flows[first + at] = flow }
+      :move(hours) => {
+        block = copy flows[first..end]
+        flows.remove_range(first, end)
+        for at, flow in block { flows.insert(first + hours + at, flow) }
+      }
+    }
+  }
+
+  flows
+}
+
+pub fn Model.flows(self, valley: Str) -> List<Int> {
+  flows = @adjusted(valley)
+  List.filled_by(@end, hour => @measured.get((valley, hour)) else flows[hour])
+}
+
+// ## The river
+
+pub fn Model.names_of(self, kind: river.Kind) -> List<Text> {
+  @sites.filter(site => site.kind == kind).map(site => Text(site.name))
+}
+
+// The site itself, and then each one that its water passes.
+fn Model.path(self, name: Str) -> List<Site> {
+  site = @sites.first_where(each_site => each_site.name == name) else panic("no such site")
+  below = if site.to is some(next) { @path(next) } else { List<Site>() }
+  [site] + below
+}
+
+// Some water on its way down one reach.
+data Parcel { leaves: Int, arrives: Int, water: Int }
+
+fn parcels_below(site: Site, flows: [Int]) -> List<Parcel> {
+  weights = site.reach.weights
+  var parcels = List<Parcel>()
+  for hour, flow in flows {
+    if flow == 0 { continue }
+    var sent = 0
+    for lag in 0..weights.size {
+      water = flow * weights[..lag + 1].sum() / weights.sum() - sent
+      parcels.push(Parcel { leaves: hour, arrives: hour + site.reach.delay + lag, water })
+      sent += water
+    }
+  }
+
+  parcels
+}
+
+// One valley's water at each site on its path, from hour 0.
+fn Model.routed(self, valley: Str) -> List<(Site, List<Int>)> {
+  var routed = List<(Site, List<Int>)>(), flows = @flows(valley)
+  for site in @path(valley) {
+    parcels = parcels_below(site, flows)
+    routed.push((site, replace(edit flows, List.filled(@end, 0))))
+    for parcel in parcels {
+      if parcel.arrives < @end { flows[parcel.arrives] += parcel.water }
+    }
+  }
+
+  routed
+}
+
+pub fn Model.inflows(self) -> Map<Text, List<Int>> {
+  var inflows = Map.of(@names_of(:reservoir), name => (name, List.filled(@end - @start, 0)))
+  for valley in @names_of(:valley) {
+    for (site, flows) in @routed(valley) {
+      edit inflow = inflows.get(site.name) else continue
+      for at, flow in flows[@start..] { inflow[at] += flow }
+    }
+  }
+
+  inflows
+}
+
+// ## Adjustments
+
+pub fn Model.status(self, made: Made) -> Text {
+  count = made.touched().count(hour => @measured.has((made.valley, hour)))
+  if count == 0 {
+    "live"
+  } else if count < made.touched().size {
+    "partly_overtaken"
+  } else {
+    "overtaken"
+  }
+}
+
+pub fn Model.refusal_of(self, made: Made) -> Refusal? {
+  if not made.touched().all(hour => @start <= hour < @end) { return :outside }
+  if @status(made) == "overtaken" { return :measured }
+  :scale(factor) = made.action else return none
+  flows = @adjusted(made.valley)
+  if made.touched().any(hour => scaled(flows[hour], factor) > flow_limit) { return :too_large }
+
+  none
+}
+
+// The adjustments that the server has to list still.
+pub fn Model.recent(self) -> List<Made> {
+  var kept_hours = 24
+  for valley in @names_of(:valley) {
+    travel_hours = @path(valley).sum(site => site.reach.delay + site.reach.weights.size - 1)
+    kept_hours = max(kept_hours, travel_hours)
+  }
+
+  @made.filter(made => made.touched().any(hour => hour >= @start - kept_hours))
+}
