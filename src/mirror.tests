@@ -113,6 +113,7 @@ type Trial {
   mirror: Mirror = Mirror {},
   client: Client = Client {},
   labels_used: Int = 0,
+  changes_made: Int = 0,
 }
 
 fn forecaster_of(valley: ValleyName) -> Name {
@@ -125,6 +126,7 @@ fn uneven_flows(size: Size, seed: Int) -> List<Int> {
 
 fn Trial.refusal_of(edit self, line: Str, user: Str) -> Refusal? {
   @bench.tell(line, Name(user)) catch refusal { return refusal }
+  @changes_made += 1
   none
 }
 
@@ -138,14 +140,15 @@ fn Trial.forecast(edit self, advance: Int, size: Size, seed: Int) {
     line.add(" {valley.name}={flows_text(flows)}")
   }
 
-  @bench.tell(line)
+  expect @refusal_of(line, "model") is none
 }
 
 fn Trial.measure(edit self, place: Place, distance: Int, seed: Int) {
   first = @model.start + distance + place.after_start
   flows = uneven_flows(place.extra_hours + 1, seed + 2)
   for at, flow in flows { @model.measured[(place.valley.name, first + at)] = flow }
-  @bench.tell("MEASURE {place.valley.name} {hour_text(first)} {flows_text(flows)}")
+  line = "MEASURE {place.valley.name} {hour_text(first)} {flows_text(flows)}"
+  expect @refusal_of(line, "model") is none
 }
 
 fn Trial.adjust(edit self, place: Place, action: Action) {
@@ -195,27 +198,111 @@ fn Trial.withdraw(edit self, choice: Int) {
   }
 }
 
+// ## Comparing the two
+
 fn Trial.catch_up(edit self) {
   @client.apply(@mirror.advance(@bench.state.revision, @bench.board))
   expect @client.inflows == @model.inflows()
+  expect @client.adjustments.values().sorted() == @answer("ADJUSTMENTS").sorted()
 
-  listed = @bench.ask("ADJUSTMENTS")
-  expect @client.adjustments.values().sorted() == listed[..listed.size - 1].sorted()
-  for made in @model.recent() {
-    line = @client.adjustments.get((made.valley, made.label)) else panic("an adjustment is lost")
-    expect line.contains(" {@model.status(made)} ")
+  @compare_flows()
+  @compare_balance()
+  @compare_adjustments()
+  @compare_contributions()
+}
+
+// The lines of a reply before its OK.
+fn Trial.answer(edit self, question: Str) -> List<Text> {
+  var reply = @bench.ask(question)
+  expect reply.pop() == "OK {@changes_made}"
+  reply
+}
+
+fn Trial.series(self, keyword: Str, site: Str, flows: [Int]) -> Text {
+  "{keyword} {site} {hour_text(@model.start)} {flows_text(flows)}"
+}
+
+fn cubic_meters(hourly_flows: Int) -> Text { units.thousandths_text(hourly_flows * 3_600) }
+
+fn Trial.compare_flows(edit self) {
+  expect @answer("INFLOWS") == @model.inflows().map((name, flows) => @series("INFLOW", name, flows))
+
+  hours = List.filled_by(@model.end - @model.start, at => @model.start + at)
+  for valley in @model.names_of(:valley) {
+    readings = hours.map(
+      hour => @model.measured.get((valley, hour)).map(flow => flows_text([flow])) else "-"
+    )
+    expect @answer("FLOWS {valley}") == [
+      @series("FLOW", valley, @model.flows(valley)[@model.start..]),
+      @series("AUTOMATIC", valley, hours.map(hour => @model.forecast.get((valley, hour)) else 0)),
+      "MEASURED {valley} {hour_text(@model.start)} {readings.join(",")}",
+    ]
+  }
+}
+
+fn Trial.compare_balance(edit self) {
+  balance = "BALANCE at-start={cubic_meters(@model.in_river(@model.start))}"
+    + " entered={cubic_meters(@model.entered())} left={cubic_meters(@model.left())}"
+    + " at-end={cubic_meters(@model.in_river(@model.end))}"
+  expect @answer("BALANCE") == [balance]
+}
+
+fn Trial.compare_adjustments(edit self) {
+  listed = @listed()
+  var expected = List<Text>()
+  for at, made in listed {
+    position = listed[..at + 1].count(other => other.valley == made.valley)
+    change = match made.action {
+      :scale(factor) => "scale {units.thousandths_text(factor)}"
+      :move(hours) => "shift {hours}"
+      :draw(_) => "redraw"
+    }
+
+    expected.push(
+      "ADJUSTMENT {made.valley} {made.label} {position} {made.author} {@model.status(made)}"
+        + " {hour_text(made.first)} {hour_text(made.first + made.size - 1)} {change}"
+    )
+  }
+
+  expect @answer("ADJUSTMENTS") == expected
+}
+
+fn Trial.compare_contributions(edit self) {
+  listed = @listed()
+  var parts = Map<Text, List<Text>>()
+  for made in @model.made.sorted_by(each_made => each_made.valley[..]) {
+    var effects = List<Text>()
+    for name, added in @model.effect(made) {
+      if listed.has(made) and @model.is_below(name, made.valley) {
+        effects.push(@series("EFFECT", name, added))
+        parts.get_or_insert(name, [])
+          .push("PART {made.valley} {made.label} {cubic_meters(added.sum())}")
+      } else {
+        // The server may only leave out what makes no difference.
+        expect added.all(flow => flow == 0)
+      }
+    }
+
+    if listed.has(made) {
+      expect @answer("EFFECT {made.valley} {made.label}") == effects
+    }
   }
 
   unadjusted = Model { ..@model, made: [] }.inflows()
   for name, inflow in @model.inflows() {
-    reply = @bench.ask("CONTRIBUTIONS {name}")
     base = unadjusted.get(name) else panic("the reservoirs are the same")
-    expect reply[0] == "BASE {cubic_meters(base.sum())}"
-    expect reply[reply.size - 2] == "TOTAL {cubic_meters(inflow.sum())}"
+    expect @answer("CONTRIBUTIONS {name}")
+      == ["BASE {cubic_meters(base.sum())}"]
+        + (parts.get(name) else [])
+        + ["TOTAL {cubic_meters(inflow.sum())}"]
+
+    some_hours = "{hour_text(@model.start + 2)} {hour_text(@model.start + 8)}"
+    expect @answer("CONTRIBUTIONS {name} {some_hours}").last()
+      == "TOTAL {cubic_meters(inflow[2..9].sum())}"
   }
 }
 
-fn cubic_meters(hourly_flows: Int) -> Text { units.thousandths_text(hourly_flows * 3_600) }
+// ## The runs
 
 fn play(description: Description, steps: Steps) {
   river = River(description) catch _ { panic("the river is valid") }

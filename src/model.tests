@@ -113,7 +113,44 @@ pub fn Model.inflows(self) -> Map<Text, List<Int>> {
   inflows
 }
 
+pub fn Model.is_below(self, site: Str, valley: Str) -> Bool {
+  @path(valley).any(passed => passed.name == site)
+}
+
+// The water that's partway down a reach as `hour` begins. It's counted, where the server takes the
+// difference between what entered and what left.
+pub fn Model.in_river(self, hour: Int) -> Int {
+  @names_of(:valley)
+    .flat_map(valley => @routed(valley))
+    .flat_map(((site, flows)) => parcels_below(site, flows))
+    .filter(parcel => parcel.leaves < hour <= parcel.arrives)
+    .sum(parcel => parcel.water)
+}
+
+pub fn Model.entered(self) -> Int {
+  @names_of(:valley).sum(valley => @flows(valley)[@start..].sum())
+}
+
+pub fn Model.left(self) -> Int {
+  @names_of(:valley)
+    .flat_map(valley => @routed(valley))
+    .sum(((site, flows)) => if site.to is none { flows[@start..].sum() } else { 0 })
+}
+
 // ## Adjustments
+
+// What one adjustment adds to those before it, at every reservoir.
+pub fn Model.effect(self, made: Made) -> Map<Text, List<Int>> {
+  position = @made.find(made) else panic("no such adjustment")
+  before = Model { ..self, made: @made[..position] }.inflows()
+  var added = Model { ..self, made: @made[..position + 1] }.inflows()
+  for name, inflow in before {
+    edit difference = added.get(name) else panic("the reservoirs are the same")
+    for at, flow in inflow { difference[at] -= flow }
+  }
+
+  added
+}
 
 pub fn Model.status(self, made: Made) -> Text {
   count = made.touched().count(hour => @measured.has((made.valley, hour)))
