@@ -1,6 +1,7 @@
 // The picture that all desks share, worked out from one revision of the saved state.
 import ./delivery { Balance, Delivery }
 import ./river { Course, River }
+import ./routing
 import ./state { State }
 import ./units { Name, Span }
 import ./valley { Status, Valley }
@@ -36,10 +37,12 @@ pub fn Board.of(state: State, river: River, previous: Frozen<Board>?) -> Frozen<
 }
 
 fn Panel.new(state: State, course: Course, window: Span, lead: Size) -> Panel {
+  proved require lead >= routing.total_travel(course.reaches)
+
   valley = state.valley(course.valley)
   Panel {
     revision: state.revision_of(course.valley),
-    delivery: Delivery(course, valley.flows(window.with_lead(lead)), lead),
+    delivery: Delivery.of(course, valley, valley.adjustments.size, window, lead),
     notices: notices(valley),
   }
 }

@@ -2,27 +2,15 @@
 // contribution is what it adds to those before it in its valley. That way they add up exactly.
 import ./delivery { Delivery }
 import ./refusal { Refusal }
-import ./river { Course, River }
+import ./river { River }
 import ./state { State }
 import ./units { Name, Span }
-import ./valley { Valley }
 
 // Amounts of water are sums of hourly flows.
 pub data Part { valley: Name, label: Name, water: Int }
 
 // `base` is what would arrive with no adjustments, and `total` is what arrives with all of them.
 pub data Breakdown { base: Int = 0, parts: List<Part> = [], total: Int = 0 }
-
-// What the valley would deliver with only its first `count` adjustments.
-fn delivery_with(
-  valley: Valley,
-  count: Size,
-  course: Course,
-  window: Span,
-  lead: Size,
-) -> Delivery {
-  Delivery(course, valley.flows_with(count, window.with_lead(lead)), lead)
-}
 
 // Splits up the water that reaches a reservoir during `hours`.
 pub fn breakdown(state: State, river: River, reservoir: Name, hours: Span) -> Breakdown {
@@ -40,7 +28,7 @@ pub fn breakdown(state: State, river: River, reservoir: Name, hours: Span) -> Br
     if not course.sites.has(reservoir) { continue }
     valley = state.valley(name)
     water_with = List.filled_by(valley.adjustments.size + 1, count => {
-      delivery = delivery_with(valley, count, course, window, lead)
+      delivery = Delivery.of(course, valley, count, window, lead)
       arrivals = delivery.arrivals_at(reservoir) else panic("the course passes the reservoir")
       arrivals[hours.start - window.start..hours.end - window.start].sum()
     })
@@ -63,8 +51,8 @@ pub fn effect(state: State, river: River, name: Name, label: Name) -> Map<Name, 
   window = state.window()
   valley = state.valley(name)
   position = valley.position_of(label)
-  before = delivery_with(valley, position, course, window, river.lead_hours())
-  after = delivery_with(valley, position + 1, course, window, river.lead_hours())
+  before = Delivery.of(course, valley, position, window, river.lead_hours())
+  after = Delivery.of(course, valley, position + 1, window, river.lead_hours())
 
   var added = Map<Name, List<Int>>()
   for reservoir in river.reservoirs {

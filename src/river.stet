@@ -119,4 +119,9 @@ fn River.travel_hours(self) -> Int {
 // How many hours before the window are routed too, since their water may still be in the river.
 // It's a day at least, so that even on a short river a desk sees what became of yesterday's
 // adjustments.
-pub fn River.lead_hours(self) -> Size { max(@travel_hours(), min_lead_hours) }
+pub fn River.lead_hours(self) -> Size {
+  claim result >= 24
+  claim every _, course in @courses { result >= routing.total_travel(course.reaches) }
+
+  max(@travel_hours(), min_lead_hours)
+}

@@ -92,6 +92,8 @@ spec fn Reach.carried(self, flows: [Int]) -> [Int] {
 }
 
 pub spec fn delivered(reaches: [Reach], flows: [Int]) -> [Int] {
+  claim result.size == flows.size + total_travel(reaches)
+
   last = reaches.last() else return flows
   last.carried(delivered(reaches[..reaches.size - 1], flows))
 }
@@ -134,4 +136,104 @@ pub proof fn a_change_waits_for_the_delays(
   )
 
   delays_add_up(reaches[..at + 1], a, b, changed)
+}
+
+// ## Nor does it arrive late
+
+pub spec fn total_travel(reaches: [Reach]) -> Int {
+  claim result >= total_delay(reaches) >= 0
+
+  reaches.sum(reach => reach.delay + reach.weights.size - 1)
+}
+
+// A series is dry outside its hours.
+pub spec fn flow_at(flows: [Int], hour: Int) -> Int { flows.get(hour) else 0 }
+
+// What `arriving` adds up, but by lag, and only over the first `lags`.
+spec fn Reach.gathered(self, flows: [Int], hour: Int, lags: Int) -> Int {
+  if lags <= 0 { return 0 }
+  lag = lags - 1
+  @gathered(flows, hour, lag) + @share(flow_at(flows, hour - @delay - lag), lag)
+}
+
+proof fn gathering_the_last_hour(reach: Reach, flows: [Int], hour: Int, lags: Int) {
+  require flows.size > 0
+
+  spec last = flows.size - 1
+  spec lag = hour - reach.delay - last
+  claim reach.gathered(flows, hour, lags)
+    == reach.gathered(flows[..last], hour, lags)
+      + if lag < lags { reach.share(flows[last], lag) } else { 0 }
+
+  if lags > 0 { gathering_the_last_hour(reach, flows, hour, lags - 1) }
+}
+
+proof fn nothing_to_gather(reach: Reach, flows: [Int], hour: Int, lags: Int) {
+  require flows.size == 0
+  claim reach.gathered(flows, hour, lags) == 0
+}
+
+proof fn arriving_is_gathered(reach: Reach, flows: [Int], hour: Int) {
+  claim reach.arriving(flows, hour) == reach.gathered(flows, hour, reach.weights.size)
+  claim if not (0 <= hour < flows.size + reach.travel_hours()) { reach.arriving(flows, hour) == 0 }
+
+  if flows.size > 0 {
+    arriving_is_gathered(reach, flows[..flows.size - 1], hour)
+    gathering_the_last_hour(reach, flows, hour, reach.weights.size)
+  } else {
+    nothing_to_gather(reach, flows, hour, reach.weights.size)
+  }
+}
+
+proof fn gathering_the_same(reach: Reach, a: [Int], b: [Int], hour: Int, offset: Int, lags: Int) {
+  require agree_during(a, b, offset, hour - reach.delay - lags + 1, hour - reach.delay)
+  claim reach.gathered(a, hour, lags) == reach.gathered(b, hour + offset, lags)
+
+  if lags > 0 { gathering_the_same(reach, a, b, hour, offset, lags - 1) }
+}
+
+// `b` starts `offset` hours before `a` does, and they agree in a's hours from `first` to `last`.
+pub spec fn agree_during(a: [Int], b: [Int], offset: Int, first: Int, last: Int) -> Bool {
+  every hour in first..=last { flow_at(a, hour) == flow_at(b, hour + offset) }
+}
+
+// What arrives in an hour depends on no flow that's older than the travel time, or newer than the
+// delays. Nor does it matter where the series starts.
+pub proof fn only_water_on_its_way_arrives(
+  reaches: [Reach],
+  a: [Int],
+  b: [Int],
+  hour: Int,
+  offset: Int,
+) {
+  require agree_during(a, b, offset, hour - total_travel(reaches), hour - total_delay(reaches))
+  claim flow_at(delivered(reaches, a), hour) == flow_at(delivered(reaches, b), hour + offset)
+
+  if reaches.last() is some(last) {
+    above = reaches[..reaches.size - 1]
+    (top_a, top_b) = (delivered(above, a), delivered(above, b))
+    prove total_travel(reaches) == total_travel(above) + last.travel_hours()
+    prove total_delay(reaches) == total_delay(above) + last.delay
+    prove every entered in hour - last.travel_hours()..=hour - last.delay {
+      flow_at(top_a, entered) == flow_at(top_b, entered + offset)
+    } by {
+      only_water_on_its_way_arrives(above, a, b, entered, offset)
+    }
+
+    gathering_the_same(last, top_a, top_b, hour, offset, last.weights.size)
+    arriving_is_gathered(last, top_a, hour)
+    arriving_is_gathered(last, top_b, hour + offset)
+  }
+}
+
+pub proof fn old_water_has_left(reaches: [Reach], flows: [Int], lead: Int, older: Int) {
+  require lead >= total_travel(reaches), older >= 0, older + lead <= flows.size
+  claim delivered(reaches, flows[older..])[lead..] == delivered(reaches, flows)[older + lead..]
+
+  prove every hour in lead..delivered(reaches, flows[older..]).size {
+    flow_at(delivered(reaches, flows[older..]), hour)
+      == flow_at(delivered(reaches, flows), hour + older)
+  } by {
+    only_water_on_its_way_arrives(reaches, flows[older..], flows, hour, older)
+  }
 }
