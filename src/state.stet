@@ -5,7 +5,7 @@ import ./adjustment { Adjustment }
 import ./refusal { Refusal }
 import ./river { River }
 import ./units { Flow, Hour, Name, Span }
-import ./valley { Series, Valley }
+import ./valley { Series, Valley, keeps_adjustments, keeps_measurements, reapplies_adjustments }
 
 // The window never moves back, so a forecast with a mistyped year would shut out all the real ones.
 const max_hours_ahead = 24
@@ -47,6 +47,19 @@ fn State.edit_valley(edit self, name: Name, make_edit: fn(edit Valley) fails Ref
 }
 
 pub fn State.take_forecast(edit self, river: River, forecast: Forecast, now: Hour) {
+  // Every valley gets its forecast, and forgets nothing whose water may still be in the river.
+  claim if succeeds {
+    every name, _ in river.courses {
+      horizon = forecast.hours.start - river.lead_hours()
+      forecast.is_taken(name, (old self).valley(name), @valley(name), horizon)
+    }
+  }
+
+  // A valley that has been taken out of the river file keeps all of its data.
+  claim every name: Name {
+    river.courses.has(name) or identical(@valley(name), (old self).valley(name))
+  }
+
   if forecast.flows.any((name, _) => not river.courses.has(name)) { fail Refusal.no_such_valley }
   if forecast.flows.size < river.courses.size { fail Refusal.incomplete }
 
@@ -59,9 +72,31 @@ pub fn State.take_forecast(edit self, river: River, forecast: Forecast, now: Hou
   horizon = start - river.lead_hours()
   @revision += 1
   @forecast_hours = window
+  proof pigeonhole(
+    forecast.flows.entry_list(),
+    entry => entry.key,
+    river.courses.entry_list().map(entry => entry.key),
+  )
+  prove every name, _ in river.courses { forecast.flows.has(name) }
   for name, flows in forecast.flows {
+    invariant every other: Name {
+      if forecast.flows.has(other) and not _rest.has(other) {
+        forecast.is_taken(other, (old self).valley(other), @valley(other), horizon)
+      } else {
+        identical(@valleys.row(other), (old @valleys).row(other))
+      }
+    }
+
     @edit_valley(name, valley => valley.take_forecast(Series { start, flows }, horizon))
   }
+}
+
+spec fn Forecast.is_taken(self, name: Name, before: Valley, after: Valley, horizon: Int) -> Bool {
+  opaque
+  @flows.get(name) is some(flows)
+    and keeps_measurements(before, after, horizon)
+    and keeps_adjustments(before, after, horizon)
+    and reapplies_adjustments(before, after, Series { start: @hours.start, flows }, horizon)
 }
 
 pub fn State.measure(edit self, name: Name, readings: Series, now: Hour) {

@@ -14,6 +14,9 @@ pub type Name = Text
 // Hours are counted from the start of 1970, in UTC.
 pub type Hour = Int
 
+// In a proof an Hour has no limit. This is one that the code can hold.
+pub type CodeHour = Int where Int.min_value() <= it <= Int.max_value()
+
 pub const max_hour = 100_000_000  // This is past the year 9999, the last that can be written.
 
 // The hours from `start` up to `end`, which isn't included.

@@ -4,7 +4,7 @@
 import server/store
 import ./adjustment { Adjustment }
 import ./refusal { Refusal }
-import ./units { Flow, Hour, Name, Span }
+import ./units { CodeHour, Flow, Hour, Name, Span }
 
 const max_measured_hours = 2_000
 const max_adjustments = 100
@@ -26,6 +26,9 @@ pub type Valley {
   pub readonly adjustments: List<Adjustment> = [],
   pub readonly measured: Map<Hour, Flow> = Map(),
 }
+  claim every adjustment in @adjustments {
+    adjustment.touched().end <= @automatic.start + @automatic.flows.size
+  }
 
 pub Valley is store.Row
 
@@ -70,22 +73,62 @@ pub fn Valley.automatic_flows(self, span: Span) -> List<Int> {
 // Replaces the hours that `fresh` covers, and forgets whatever has no bearing on the flows from
 // `horizon` on.
 pub fn Valley.take_forecast(edit self, fresh: Series, horizon: Hour) {
+  claim keeps_measurements(old self, self, horizon)
+  claim keeps_adjustments(old self, self, horizon)
+  claim reapplies_adjustments(old self, self, fresh, horizon)
+
   end = max(@automatic.end(), fresh.end())
   @adjustments = bearing_on(@adjustments, Span { start: horizon, end })
 
   // An adjustment that straddles the horizon still needs all of its hours.
   var start = horizon
-  for adjustment in @adjustments { start = min(start, adjustment.touched().start) }
+  for at, adjustment in @adjustments {
+    invariant start <= horizon
+      and every done in @adjustments[..at] { start <= done.touched().start }
+
+    start = min(start, adjustment.touched().start)
+  }
 
   flows = Span { start, end }.hours().map(hour => fresh.at(hour) else @automatic.at_or_dry(hour))
   @automatic = Series { start, flows }
   @measured.retain((hour, _) => hour >= start)
+
+  prove every hour in horizon..end {
+    layered(@automatic, @adjustments, hour)
+        == applied(@adjustments, hour, @automatic.at_or_dry(origin(@adjustments, hour)))
+      and start <= origin(@adjustments, hour) < end
+  } by {
+    layers_start_at_the_origin(@automatic, @adjustments, hour)
+  }
 }
 
 // Returns the adjustments that touch `span`, or whose water a later shift has moved into it.
 fn bearing_on(adjustments: [Adjustment], span: Span) -> List<Adjustment> {
+  claim every adjustment in result { adjustments.has(adjustment) }
+  claim every adjustment in adjustments {
+    if adjustment.touched().overlaps(span) { result.has(adjustment) }
+  }
+
+  claim every hour in span.start..span.end { act_alike(result, adjustments, hour) }
+
   var kept = List<Adjustment>(), needed = Set.of(span.hours())
-  for adjustment in reverse adjustments {
+  prove every hour in span.start..span.end { span.hours()[hour - span.start] == hour }
+  for at, adjustment in reverse adjustments {
+    invariant every hour in span.start..span.end { needed.has(hour) }
+    invariant every done in kept { adjustments.has(done) }
+    invariant every done in adjustments[at..] {
+      if done.touched().overlaps(span) { kept.has(done) }
+    }
+
+    invariant every hour in span.start..span.end { needed.has(origin(adjustments[at..], hour)) }
+    invariant every hour in span.start..span.end {
+      act_alike(kept.reversed(), adjustments[at..], hour)
+    }
+
+    prove if adjustment.touched().overlaps(span) {
+      needed.has(max(span.start, adjustment.touched().start))
+    }
+
     if not needed.any(hour => adjustment.touched().has(hour)) { continue }
     kept.push(adjustment)
 
@@ -201,5 +244,95 @@ proof fn removal_stays_in_its_hours(
   last = all.size - 1
   if position < last {
     removal_stays_in_its_hours(automatic, all[..last], position, all[last].source_of(hour))
+  }
+}
+
+// ## What a fresh forecast keeps
+
+// No measurement is made up or changed, and none from `horizon` on is lost.
+pub spec fn keeps_measurements(before: Valley, after: Valley, horizon: Int) -> Bool {
+  every hour: Hour {
+    if hour >= horizon or after.measured.has(hour) {
+      after.measured.get(hour) == before.measured.get(hour)
+    }
+  }
+}
+
+// No adjustment that reaches `horizon` is lost, and none is made up. One that's kept still has its
+// measurements, even from before `horizon`, so its flag stays as it was.
+pub spec fn keeps_adjustments(before: Valley, after: Valley, horizon: Int) -> Bool {
+  loses_none = every adjustment in before.adjustments {
+    if adjustment.touched().end > horizon { after.adjustments.has(adjustment) }
+  }
+
+  loses_none and every adjustment in after.adjustments {
+    before.adjustments.has(adjustment)
+      and every hour in adjustment.touched().start..adjustment.touched().end {
+        after.measured.has(hour) == before.measured.has(hour)
+      }
+  }
+}
+
+// From `horizon` to the forecast's end, the flows are what they'd be if nothing had been forgotten.
+pub spec fn reapplies_adjustments(
+  before: Valley,
+  after: Valley,
+  fresh: Series,
+  horizon: Int,
+) -> Bool {
+  end = max(before.automatic.start + before.automatic.flows.size, fresh.start + fresh.flows.size)
+  every hour: Hour {
+    if horizon <= hour < end {
+      after.flow_with(after.adjustments.size, hour) == before.flow_under(fresh, hour)
+    }
+  }
+}
+
+spec fn Valley.flow_under(self, fresh: Series, hour: CodeHour) -> Flow {
+  source = origin(@adjustments, hour)
+  forecast = fresh.at(source) else @automatic.at_or_dry(source)
+  @measured.get(hour) else applied(@adjustments, hour, forecast)
+}
+
+// The hour of the forecast whose water ends up in `hour`.
+spec fn origin(adjustments: [Adjustment], hour: CodeHour) -> CodeHour {
+  claim result == hour or any adjustment in adjustments { adjustment.touched().has(result) }
+
+  first = adjustments.first() else return hour
+  first.source_of(origin(adjustments[1..], hour))
+}
+
+// The flow in `hour`, given the forecast for its origin.
+spec fn applied(adjustments: [Adjustment], hour: CodeHour, forecast: Flow) -> Flow {
+  first = adjustments.first() else return forecast
+  applied(adjustments[1..], hour, first.flow(origin(adjustments[1..], hour), forecast))
+}
+
+// Whatever the forecast is, both give the same flow in `hour`.
+spec fn act_alike(a: [Adjustment], b: [Adjustment], hour: CodeHour) -> Bool {
+  origin(a, hour) == origin(b, hour)
+    and every forecast: Flow { applied(a, hour, forecast) == applied(b, hour, forecast) }
+}
+
+proof fn the_last_applies_last(all: [Adjustment], hour: CodeHour, forecast: Flow) {
+  require all.size > 0
+
+  spec last = all[all.size - 1]
+  spec earlier = all[..all.size - 1]
+  claim origin(all, hour) == origin(earlier, last.source_of(hour))
+  claim applied(all, hour, forecast)
+    == last.flow(hour, applied(earlier, last.source_of(hour), forecast))
+
+  if all.size > 1 {
+    the_last_applies_last(all[1..], hour, all[0].flow(origin(all[1..], hour), forecast))
+  }
+}
+
+proof fn layers_start_at_the_origin(automatic: Series, all: [Adjustment], hour: CodeHour) {
+  claim layered(automatic, all, hour) == applied(all, hour, automatic.at_or_dry(origin(all, hour)))
+
+  if all.last() is some(last) {
+    layers_start_at_the_origin(automatic, all[..all.size - 1], last.source_of(hour))
+    the_last_applies_last(all, hour, automatic.at_or_dry(origin(all, hour)))
   }
 }
