@@ -44,6 +44,11 @@ pub fn Adjustment.moves_any_of(self, span: Span) -> Bool {
 // leaves, so the flood keeps its shape and the valley keeps its volume.
 pub fn Adjustment.source_of(self, hour: Hour) -> Hour {
   claim if @touched().has(hour) { @touched().has(result) } else { result == hour }
+  claim if @change is :shift(hours) {
+    if @hours.start <= hour - hours < @hours.end { result == hour - hours }
+  } else {
+    result == hour
+  }
 
   :shift(offset) = @change else return hour
   if not @touched().has(hour) { return hour }
@@ -70,5 +75,14 @@ pub fn Adjustment.wanted_flow(self, hour: Hour, source_flow: Flow) -> Size {
 // higher, and mustn't be turned away because of one adjustment, so the scale then stops at the
 // limit.
 pub fn Adjustment.flow(self, hour: Hour, source_flow: Flow) -> Flow {
+  claim if not @hours.has(hour) or @change is :shift(_) { result == source_flow }
+  claim if @hours.has(hour) and @change is :redraw(drawn) { result == drawn[hour - @hours.start] }
+
+  // A scale is within half a liter per second of the exact product, or else at the limit.
+  claim if @hours.has(hour) and @change is :scale(factor) {
+    excess = result * 1_000 - source_flow * factor
+    excess <= 500 and (excess > -500 or result == 1_000_000_000)
+  }
+
   min(@wanted_flow(hour, source_flow), max_flow)
 }

@@ -143,6 +143,11 @@ fn bearing_on(adjustments: [Adjustment], span: Span) -> List<Adjustment> {
 
 // A later reading of an hour corrects the earlier one.
 pub fn Valley.measure(edit self, readings: Series) {
+  claim @automatic == old @automatic and @adjustments == old @adjustments
+  claim every hour: Hour {
+    @measured.get(hour) == (readings.at(hour) else (old @measured).get(hour))
+  }
+
   for at, flow in readings.flows { @measured[readings.start + at] = flow }
   if @measured.size > max_measured_hours { fail Refusal.too_many_measurements }
 }
@@ -153,6 +158,7 @@ pub fn Valley.adjust(edit self, adjustment: Adjustment) {
   claim identical(@measured, old @measured)
   claim same_outside(self, old self, adjustment.touched())
   claim if succeeds { @adjustments == old @adjustments + [adjustment] }
+  claim succeeds == (old self).can_take(adjustment)
 
   if @adjustments.any(other => other.label == adjustment.label) { fail Refusal.exists }
   if @adjustments.size >= max_adjustments { fail Refusal.too_many_adjustments }
@@ -169,6 +175,22 @@ pub fn Valley.adjust(edit self, adjustment: Adjustment) {
   @adjustments.push(adjustment)
 }
 
+pub spec fn Valley.can_take(self, adjustment: Adjustment) -> Bool {
+  touched = adjustment.touched()
+  is_new = every other in @adjustments { other.label != adjustment.label }
+  is_live = any hour in touched.start..touched.end { not @measured.has(hour) }
+  is_within_limit = every hour in touched.start..touched.end {
+    source_flow = layered(@automatic, @adjustments, adjustment.source_of(hour))
+    adjustment.wanted_flow(hour, source_flow) <= 1_000_000_000
+  }
+
+  is_new
+    and is_live
+    and is_within_limit
+    and @adjustments.size < 100
+    and touched.end <= @automatic.start + @automatic.flows.size
+}
+
 pub fn Valley.position_of(self, label: Name) -> Size {
   @adjustments.find_where(adjustment => adjustment.label == label)
     else fail Refusal.no_such_adjustment
@@ -179,6 +201,15 @@ pub fn Valley.withdraw(edit self, label: Name) {
   claim if (old @adjustments).first_where(adjustment => adjustment.label == label)
       is some(withdrawn) {
     same_outside(self, old self, withdrawn.touched())
+  }
+
+  // It removes that adjustment and no other, unless a later shift touches its hours.
+  claim if (old @adjustments).find_where(adjustment => adjustment.label == label) is some(at) {
+    before = old @adjustments
+    is_moved = any later in before[at + 1..] { later.moves_any_of(before[at].touched()) }
+    if is_moved { fails } else { succeeds and @adjustments == before.without(at) }
+  } else {
+    fails
   }
 
   position = @position_of(label)
@@ -206,7 +237,12 @@ pub fn Valley.withdraw(edit self, label: Name) {
 pub type Status = live | partly_overtaken | overtaken
 
 pub fn Valley.status_of(self, adjustment: Adjustment) -> Status {
+  spec span = adjustment.touched()
+  claim (result is :overtaken) == every hour in span.start..span.end { @measured.has(hour) }
+  claim (result is :live) == every hour in span.start..span.end { not @measured.has(hour) }
+
   hours = adjustment.touched().hours()
+  prove every hour in span.start..span.end { hours[hour - span.start] == hour }
   if hours.all(hour => @measured.has(hour)) { return :overtaken }
   if hours.any(hour => @measured.has(hour)) { :partly_overtaken } else { :live }
 }
