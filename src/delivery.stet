@@ -3,9 +3,9 @@
 // Each valley's water is routed by itself, and only added to the others' at the end. So rounding
 // never lets an edit in one valley disturb what another delivers.
 import ./river { Course }
-import ./routing { delivered, flow_at, total_travel }
+import ./routing { Reach, delivered, total_delay, flow_at, total_travel }
 import ./units { Name, Span }
-import ./valley { Valley }
+import ./valley { Valley, same_outside }
 
 // Where a window's water comes from and goes. Each amount is a sum of hourly flows.
 pub data Balance { in_river_at_start: Int, entered: Int, left: Int, in_river_at_end: Int }
@@ -28,8 +28,19 @@ pub fn Delivery.of(
 ) -> Delivery {
   // A shorter lead would lose water that's on its way, and the balance would still add up.
   proved require lead >= total_travel(course.reaches)
+  claim result.is_of(course, valley, count, window)
 
-  Delivery(course, valley.flows_with(count, window.with_lead(lead)), lead)
+  flows = valley.flows_with(count, window.with_lead(lead))
+  prove every at in 0..course.reaches.size {
+    every hour in 0..window.end - window.start {
+      delivered(course.reaches[..at + 1], flows)[lead + hour]
+        == carried_down(course.reaches[..at + 1], valley, count, window.start + hour)
+    }
+  } by {
+    any_long_lead_will_do(course.reaches[..at + 1], valley, count, window.start - lead, flows)
+  }
+
+  Delivery(course, flows, lead)
 }
 
 // `flows` begins `lead` hours before the window, since some of that water is still on its way.
@@ -78,5 +89,85 @@ pub proof fn no_older_water_is_missed(course: Course, flows: [Int], lead: Size, 
       == delivered(course.reaches[..at + 1], flows)[older + lead..]
   } by {
     routing.old_water_has_left(course.reaches[..at + 1], flows, lead, older)
+  }
+}
+
+// ## What ought to arrive
+
+// The valley's water that reaches a site in one hour, with only its first `count` adjustments. This
+// knows nothing of windows or leads, and is what the figures that desks see are proved against.
+pub spec fn due_at(site: Name, course: Course, valley: Valley, count: Size, hour: Int) -> Int {
+  at = course.sites.find(site) else return 0
+  carried_down(course.reaches[..at + 1], valley, count, hour)
+}
+
+spec fn carried_down(reaches: [Reach], valley: Valley, count: Size, hour: Int) -> Int {
+  opaque
+  travel = total_travel(reaches)
+  flow_at(delivered(reaches, valley.history(count, hour - travel, travel + 1)), travel)
+}
+
+pub spec fn Delivery.is_of(
+  self,
+  course: Course,
+  valley: Valley,
+  count: Size,
+  window: Span,
+) -> Bool {
+  @sites == course.sites and every site: Name {
+    if @arrivals_at(site) is some(arrivals) {
+      arrivals.size == window.end - window.start and every at, flow in arrivals {
+        flow == due_at(site, course, valley, count, window.start + at)
+      }
+    }
+  }
+}
+
+// Routing the valley's whole history, from however far back, gives just what's due.
+pub proof fn any_long_lead_will_do(
+  reaches: [Reach],
+  valley: Valley,
+  count: Size,
+  start: Int,
+  flows: [Int],
+) {
+  require flows == valley.history(count, start, flows.size)
+  claim every at in total_travel(reaches)..flows.size {
+    delivered(reaches, flows)[at] == carried_down(reaches, valley, count, start + at)
+  }
+
+  travel = total_travel(reaches)
+  prove every at in travel..flows.size {
+    delivered(reaches, flows)[at] == carried_down(reaches, valley, count, start + at)
+  } by {
+    recent = valley.history(count, start + at - travel, travel + 1)
+    routing.only_water_on_its_way_arrives(reaches, recent, flows, travel, at - travel)
+  }
+}
+
+// An edit changes nothing at a site that isn't below its valley. At one that is, it changes nothing
+// until its first hour and the delays down to there have passed.
+pub proof fn an_edit_shows_only_below_and_later(
+  site: Name,
+  course: Course,
+  before: Valley,
+  after: Valley,
+  touched: Span,
+  hour: Int,
+) {
+  require same_outside(after, before, touched)
+  require if course.sites.find(site) is some(at) {
+    hour < touched.start + total_delay(course.reaches[..at + 1])
+  }
+
+  claim due_at(site, course, after, after.adjustments.size, hour)
+    == due_at(site, course, before, before.adjustments.size, hour)
+
+  if course.sites.find(site) is some(at) {
+    reaches = course.reaches[..at + 1]
+    travel = total_travel(reaches)
+    a = after.history(after.adjustments.size, hour - travel, travel + 1)
+    b = before.history(before.adjustments.size, hour - travel, travel + 1)
+    routing.only_water_on_its_way_arrives(reaches, a, b, travel, 0)
   }
 }

@@ -33,6 +33,7 @@ pub type River {
   pub readonly courses: Map<Name, Course>,
   pub readonly reservoirs: List<Name>,
 }
+  claim every name, course in @courses { course.valley == name }
 
 pub table Flaw   | explanation: Str {
   repeated       | "another site has the same name"

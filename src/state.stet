@@ -2,10 +2,13 @@
 import server/saved_state
 import server/store
 import ./adjustment { Adjustment }
+import ./delivery
 import ./refusal { Refusal }
-import ./river { River }
+import ./river { Course, River }
 import ./units { Flow, Hour, Name, Span }
-import ./valley { Series, Valley, keeps_adjustments, keeps_measurements, reapplies_adjustments }
+import ./valley {
+  Series, Valley, keeps_adjustments, keeps_measurements, reapplies_adjustments, same_outside,
+}
 
 // The window never moves back, so a forecast with a mistyped year would shut out all the real ones.
 const max_hours_ahead = 24
@@ -100,6 +103,8 @@ spec fn Forecast.is_taken(self, name: Name, before: Valley, after: Valley, horiz
 }
 
 pub fn State.measure(edit self, name: Name, readings: Series, now: Hour) {
+  claim @differs_only_in(old self, name)
+
   last_hour = readings.end() - 1
   if last_hour > now { fail Refusal.future }
 
@@ -108,6 +113,15 @@ pub fn State.measure(edit self, name: Name, readings: Series, now: Hour) {
 }
 
 pub fn State.adjust(edit self, name: Name, adjustment: Adjustment) {
+  claim @is_edit_of(old self, name, adjustment.touched())
+  claim succeeds
+    == (@forecast_hours is some(window)
+      and window.covers(adjustment.touched())
+      and (old self).valley(name).can_take(adjustment))
+  claim if succeeds {
+    @valley(name).adjustments == (old self).valley(name).adjustments + [adjustment]
+  }
+
   if not @window().covers(adjustment.touched()) { fail Refusal.outside }
 
   @revision += 1
@@ -115,6 +129,65 @@ pub fn State.adjust(edit self, name: Name, adjustment: Adjustment) {
 }
 
 pub fn State.withdraw(edit self, name: Name, label: Name) {
+  claim if succeeds {
+    (old self).valley(name).adjustments.first_where(adjustment => adjustment.label == label)
+        is some(withdrawn)
+      and @is_edit_of(old self, name, withdrawn.touched())
+  }
+
   @revision += 1
   @edit_valley(name, valley => valley.withdraw(label))
+}
+
+// ## What an edit leaves alone
+
+spec fn State.differs_only_in(self, before: State, name: Name) -> Bool {
+  @forecast_hours == before.forecast_hours and @valleys.differs_only_at(before.valleys, name)
+}
+
+// It changed no other valley, no measurement, and no flow outside `touched`.
+pub spec fn State.is_edit_of(self, before: State, name: Name, touched: Span) -> Bool {
+  @differs_only_in(before, name)
+    and identical(@valley(name).measured, before.valley(name).measured)
+    and same_outside(@valley(name), before.valley(name), touched)
+}
+
+pub spec fn State.due_from(self, course: Course, site: Name, hour: Int) -> Int {
+  valley = @valley(course.valley)
+  delivery.due_at(site, course, valley, valley.adjustments.size, hour)
+}
+
+// All the water that reaches a site in one hour.
+pub spec fn State.inflow(self, river: River, site: Name, hour: Int) -> Int {
+  river.courses.values().sum(course => @due_from(course, site, hour))
+}
+
+pub proof fn an_edit_changes_nothing_upstream_or_earlier(
+  river: River,
+  before: State,
+  after: State,
+  name: Name,
+  touched: Span,
+  site: Name,
+  hour: Int,
+) {
+  require after.is_edit_of(before, name, touched)
+  require hour < touched.start
+    or not (river.courses.get(name) is some(course) and course.sites.has(site))
+  claim after.inflow(river, site, hour) == before.inflow(river, site, hour)
+
+  prove every _, course in river.courses {
+    after.due_from(course, site, hour) == before.due_from(course, site, hour)
+  } by {
+    if course.valley == name {
+      delivery.an_edit_shows_only_below_and_later(
+        site,
+        course,
+        before.valley(name),
+        after.valley(name),
+        touched,
+        hour,
+      )
+    }
+  }
 }

@@ -254,8 +254,16 @@ spec fn layered(automatic: Series, adjustments: [Adjustment], hour: Hour) -> Flo
   latest.flow(hour, layered(automatic, adjustments[..adjustments.size - 1], latest.source_of(hour)))
 }
 
-spec fn Valley.flow_with(self, count: Int, hour: Hour) -> Flow {
+pub spec fn Valley.flow_with(self, count: Int, hour: Hour) -> Flow {
   @measured.get(hour) else layered(@automatic, @adjustments.first_items(count), hour)
+}
+
+// The flows of the `size` hours from `start`.
+pub spec fn Valley.history(self, count: Size, start: Int, size: Int) -> [Int] {
+  range_list(0, size).map(at => {
+    hour = start + at
+    if Int.min_value() <= hour <= Int.max_value() { Int(@flow_with(count, hour)) } else { 0 }
+  })
 }
 
 pub spec fn same_outside(a: Valley, b: Valley, span: Span) -> Bool {
