@@ -1,10 +1,12 @@
 // How much each adjustment contributed downstream. Adjustments build on each other, so one's
 // contribution is what it adds to those before it in its valley. That way they add up exactly.
-import ./delivery { Delivery }
+import ./delivery { Delivery, due_at }
 import ./refusal { Refusal }
-import ./river { River }
+import ./river { Course, River }
+import ./routing
 import ./state { State }
 import ./units { Name, Span }
+import ./valley { Valley }
 
 // Amounts of water are sums of hourly flows.
 pub data Part { valley: Name, label: Name, water: Int }
@@ -18,35 +20,116 @@ pub fn breakdown(state: State, river: River, reservoir: Name, hours: Span) -> Br
     result.base + result.parts.sum(part => part.water) == result.total
   }
 
+  claim if succeeds {
+    result.is_for(state, river.courses.values(), reservoir, hours)
+  }
+
+  // The total is the sum of the inflows that desks see.
+  claim if succeeds {
+    result.total
+      == range_list(hours.start, hours.end).sum(hour => state.inflow(river, reservoir, hour))
+  }
+
+  claim succeeds
+    == (state.forecast_hours is some(shown)
+      and shown.covers(hours)
+      and river.reservoirs.has(reservoir))
+
   window = state.window()
   if not river.reservoirs.has(reservoir) { fail Refusal.no_such_reservoir }
   if not window.covers(hours) { fail Refusal.outside }
 
   lead = river.lead_hours()
   var whole = Breakdown {}
-  for name, course in river.courses {
-    if not course.sites.has(reservoir) { continue }
-    valley = state.valley(name)
-    water_with = List.filled_by(valley.adjustments.size + 1, count => {
-      delivery = Delivery.of(course, valley, count, window, lead)
-      arrivals = delivery.arrivals_at(reservoir) else panic("the course passes the reservoir")
-      arrivals[hours.start - window.start..hours.end - window.start].sum()
-    })
+  spec courses = river.courses.values()
+  spec var done = 0
+  for _, course in river.courses {
+    invariant done == courses.size - _rest.size()
+    invariant whole.base + whole.parts.sum(part => part.water) == whole.total
+    invariant whole.is_for(state, courses[..done], reservoir, hours)
 
-    whole.base += water_with[0]
-    for at, adjustment in valley.adjustments {
-      water = water_with[at + 1] - water_with[at]
-      whole.parts.push(Part { valley: name, label: adjustment.label, water })
-    }
-
-    whole.total += water_with[valley.adjustments.size]
+    share = valley_share(state, course, reservoir, hours, window, lead)
+    prove courses[..done + 1] == courses[..done] + [course]
+    spec done += 1
+    whole.base += share.base
+    whole.parts.extend(share.parts)
+    whole.total += share.total
   }
+
+  proof sum_by_rows_or_columns(
+    courses,
+    range_list(hours.start, hours.end),
+    (course, hour) => state.due_from(course, reservoir, hour),
+    course => range_list(hours.start, hours.end)
+      .sum(hour => state.due_from(course, reservoir, hour)),
+    hour => state.inflow(river, reservoir, hour),
+  )
 
   whole
 }
 
+fn valley_share(
+  state: State,
+  course: Course,
+  reservoir: Name,
+  hours: Span,
+  window: Span,
+  lead: Size,
+) -> Breakdown {
+  require window.covers(hours)
+  proved require lead >= routing.total_travel(course.reaches)
+  claim result.base + result.parts.sum(part => part.water) == result.total
+  claim result.is_for(state, [course], reservoir, hours)
+
+  if not course.sites.has(reservoir) { return Breakdown {} }
+  valley = state.valley(course.valley)
+  water_with = List.filled_by(valley.adjustments.size + 1, count => {
+    delivery = Delivery.of(course, valley, count, window, lead)
+    arrivals = delivery.arrivals_at(reservoir) else panic("the course passes the reservoir")
+    arrivals[hours.start - window.start..hours.end - window.start].sum()
+  })
+
+  prove every count, water in water_with {
+    water == due_during(hours, reservoir, course, valley, count)
+  }
+
+  parts = List.filled_by(valley.adjustments.size, at => Part {
+    valley: course.valley,
+    label: valley.adjustments[at].label,
+    water: water_with[at + 1] - water_with[at],
+  })
+
+  prove every count in 0..=parts.size {
+    parts[..count].sum(part => part.water) == water_with[count] - water_with[0]
+  }
+
+  prove every at, part in parts {
+    part.water == range_list(hours.start, hours.end)
+      .sum(hour => added_at(reservoir, course, valley, at, hour))
+  }
+
+  prove parts.map(part => (part.valley, part.label, part.water))
+    == parts_due(hours, reservoir, course, valley)
+
+  Breakdown { base: water_with[0], parts, total: water_with[valley.adjustments.size] }
+}
+
 // What one adjustment adds to the inflow of each reservoir below it, in each of the window's hours.
 pub fn effect(state: State, river: River, name: Name, label: Name) -> Map<Name, List<Int>> {
+  claim if succeeds {
+    own = state.valley(name)
+    state.forecast_hours is some(shown)
+      and river.courses.get(name) is some(way)
+      and own.adjustments.find_where(adjustment => adjustment.label == label) is some(turn)
+      and (every site: Name {
+        result.has(site) == (river.reservoirs.has(site) and way.sites.has(site))
+      })
+      and every site, flows in result {
+        flows.size == shown.end - shown.start
+          and every at, flow in flows { flow == added_at(site, way, own, turn, shown.start + at) }
+      }
+  }
+
   course = river.course(name)
   window = state.window()
   valley = state.valley(name)
@@ -62,4 +145,35 @@ pub fn effect(state: State, river: River, name: Name, label: Name) -> Map<Name, 
   }
 
   added
+}
+
+// ## What each figure means
+
+// What the adjustment at `position` adds to a site's inflow in one hour.
+spec fn added_at(site: Name, course: Course, valley: Valley, position: Size, hour: Int) -> Int {
+  require position < valley.adjustments.size
+
+  due_at(site, course, valley, position + 1, hour) - due_at(site, course, valley, position, hour)
+}
+
+spec fn due_during(hours: Span, site: Name, course: Course, valley: Valley, count: Size) -> Int {
+  range_list(hours.start, hours.end).sum(hour => due_at(site, course, valley, count, hour))
+}
+
+// A part is the sum of its adjustment's hourly effect.
+spec fn parts_due(hours: Span, site: Name, course: Course, valley: Valley) -> [(Name, Name, Int)] {
+  if not course.sites.has(site) { return [] }
+  range_list(0, valley.adjustments.size).map(at => {
+    water = range_list(hours.start, hours.end).sum(hour => added_at(site, course, valley, at, hour))
+    (course.valley, valley.adjustments[at].label, water)
+  })
+}
+
+spec fn Breakdown.is_for(self, state: State, courses: [Course], site: Name, hours: Span) -> Bool {
+  @base == courses.sum(course => due_during(hours, site, course, state.valley(course.valley), 0))
+    and @total == courses.sum(
+      course => range_list(hours.start, hours.end).sum(hour => state.due_from(course, site, hour))
+    )
+    and @parts.map(part => (part.valley, part.label, part.water))
+      == courses.flat_map(course => parts_due(hours, site, course, state.valley(course.valley)))
 }
