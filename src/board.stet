@@ -22,22 +22,65 @@ pub type Board {
 // Routes only the valleys that have changed since `previous`, an earlier board of the same river.
 // Returns none until the first forecast has arrived.
 pub fn Board.of(state: State, river: River, previous: Frozen<Board>?) -> Frozen<Board>? {
+  claim if can_build_on(previous, state, river) {
+    if result is some(board) { board.shows(state, river) } else { state.forecast_hours is none }
+  }
+
   if previous?.revision == state.revision { return previous }
 
   window = try state.forecast_hours
   lead = river.lead_hours()
   var panels = previous?.panels else Map<Name, Frozen<Panel>>()
+  spec is_sound = can_build_on(previous, state, river)
   for name, course in river.courses {
+    invariant if is_sound {
+      panels.keys()
+        == river.courses.keys()[
+          ..if previous is none { river.courses.size - _rest.size() } else { river.courses.size }
+        ]
+    }
+
+    invariant if is_sound {
+      every other, way in river.courses {
+        if panels.get(other) is some(panel) {
+          if not _rest.has(other) or panel.revision == state.revision_of(other) {
+            panel.shows(state, way, window)
+          }
+        } else {
+          _rest.has(other)
+        }
+      }
+    }
+
     if panels.get(name) is some(panel) and panel.revision == state.revision_of(name) { continue }
     panels[name] = Frozen.of(Panel(state, course, window, lead))
   }
 
+  prove every site: Name {
+    every hour in 0..window.end - window.start {
+      if is_sound {
+        panels.values().sum(panel => panel.delivery.arrival(site, hour))
+          == state.inflow(river, site, window.start + hour)
+      }
+    }
+  } by {
+    panels_add_up(panels, state, river, window, site, hour)
+  }
+
   inflows = Map.of(river.reservoirs, name => (name, inflow(panels, name, window.size())))
+  prove every site in river.reservoirs { inflows.has(site) }
+  prove every site, flows in inflows {
+    flows.size == window.end - window.start and every hour, flow in flows {
+      flow == panels.values().sum(panel => panel.delivery.arrival(site, hour))
+    }
+  }
+
   Frozen.of(Board { revision: state.revision, window, panels, inflows })
 }
 
 fn Panel.new(state: State, course: Course, window: Span, lead: Size) -> Panel {
   proved require lead >= routing.total_travel(course.reaches)
+  claim result.shows(state, course, window)
 
   valley = state.valley(course.valley)
   Panel {
@@ -48,6 +91,8 @@ fn Panel.new(state: State, course: Course, window: Span, lead: Size) -> Panel {
 }
 
 fn notices(valley: Valley) -> Map<Name, Notice> {
+  claim flags_each_adjustment(result, valley)
+
   var by_label = Map<Name, Notice>()
   for at, adjustment in valley.adjustments {
     by_label[adjustment.label] = Notice {
@@ -78,6 +123,8 @@ fn inflow(panels: Map<Name, Frozen<Panel>>, reservoir: Name, hours: Size) -> Lis
 }
 
 pub fn Board.balance(self) -> Balance {
+  claim result.in_river_at_start + result.entered == result.left + result.in_river_at_end
+
   balances = @panels.map((_, panel) => panel.delivery.balance)
   Balance {
     in_river_at_start: balances.sum(balance => balance.in_river_at_start),
@@ -85,4 +132,83 @@ pub fn Board.balance(self) -> Balance {
     left: balances.sum(balance => balance.left),
     in_river_at_end: balances.sum(balance => balance.in_river_at_end),
   }
+}
+
+// ## What a board has to show
+
+pub spec fn Board.shows(self, state: State, river: River) -> Bool {
+  has_each_inflow = every site in river.reservoirs {
+    @inflows.get(site) is some(flows)
+      and flows.size == @window.end - @window.start
+      and every at, flow in flows { flow == state.inflow(river, site, @window.start + at) }
+  }
+
+  @revision == state.revision
+    and state.forecast_hours == @window
+    and has_each_inflow
+    and all_show(@panels, state, river, @window)
+}
+
+spec fn all_show(
+  panels: Map<Name, Frozen<Panel>>,
+  state: State,
+  river: River,
+  window: Span,
+) -> Bool {
+  panels.keys() == river.courses.keys() and every name, course in river.courses {
+    panels.get(name) is some(panel) and panel.shows(state, course, window)
+  }
+}
+
+spec fn Panel.shows(self, state: State, course: Course, window: Span) -> Bool {
+  opaque
+  valley = state.valley(course.valley)
+  @revision == state.revision_of(course.valley)
+    and @delivery.is_of(course, valley, valley.adjustments.size, window)
+    and flags_each_adjustment(@notices, valley)
+}
+
+spec fn flags_each_adjustment(notices: Map<Name, Notice>, valley: Valley) -> Bool {
+  (every adjustment in valley.adjustments { notices.has(adjustment.label) })
+    and every label, notice in notices {
+      valley.adjustments.get(notice.position - 1) is some(adjustment)
+        and adjustment.label == label
+        and valley.has_status(adjustment, notice.status)
+    }
+}
+
+// Whatever has the same revision as in `state` is still right.
+spec fn can_build_on(previous: Frozen<Board>?, state: State, river: River) -> Bool {
+  board = previous else return true
+  if board.revision == state.revision { return board.shows(state, river) }
+  window = state.forecast_hours else return true
+  board.panels.keys() == river.courses.keys() and every name, course in river.courses {
+    if board.panels.get(name) is some(panel) and panel.revision == state.revision_of(name) {
+      panel.shows(state, course, window)
+    }
+  }
+}
+
+proof fn panels_add_up(
+  panels: Map<Name, Frozen<Panel>>,
+  state: State,
+  river: River,
+  window: Span,
+  site: Name,
+  hour: Int,
+) {
+  require all_show(panels, state, river, window), 0 <= hour < window.end - window.start
+  claim panels.values().sum(panel => panel.delivery.arrival(site, hour))
+    == state.inflow(river, site, window.start + hour)
+
+  prove every at, course in river.courses.values() {
+    panels.values()[at].delivery.arrival(site, hour)
+      == state.due_from(course, site, window.start + hour)
+  } by {
+    prove panels.keys()[at] == river.courses.keys()[at]
+    prove panels.values()[at].shows(state, course, window)
+  }
+
+  prove panels.values().map(panel => panel.delivery.arrival(site, hour))
+    == river.courses.values().map(course => state.due_from(course, site, window.start + hour))
 }

@@ -40,6 +40,15 @@ pub fn Delivery.of(
     any_long_lead_will_do(course.reaches[..at + 1], valley, count, window.start - lead, flows)
   }
 
+  spec travel = total_travel(course.reaches)
+  prove flows[lead..] == valley.history(count, window.start, window.end - window.start)
+  prove flows[flows.size - travel..] == valley.history(count, window.end - travel, travel)
+  proof routing.old_water_has_left(course.reaches, flows, travel, flows.size - travel)
+  proof any_long_lead_will_do(course.reaches, valley, count, window.start - lead, flows)
+  prove delivered(course.reaches, flows)[lead..flows.size]
+    == range_list(window.start, window.end)
+      .map(hour => carried_down(course.reaches, valley, count, hour))
+
   Delivery(course, flows, lead)
 }
 
@@ -114,13 +123,24 @@ pub spec fn Delivery.is_of(
   count: Size,
   window: Span,
 ) -> Bool {
-  @sites == course.sites and every site: Name {
+  @sites == course.sites and @balance.is_of(course, valley, count, window) and every site: Name {
     if @arrivals_at(site) is some(arrivals) {
       arrivals.size == window.end - window.start and every at, flow in arrivals {
         flow == due_at(site, course, valley, count, window.start + at)
       }
     }
   }
+}
+
+// The fourth amount follows, since a Delivery's balance adds up.
+pub spec fn Balance.is_of(self, course: Course, valley: Valley, count: Size, window: Span) -> Bool {
+  opaque
+  travel = total_travel(course.reaches)
+  last_flows = valley.history(count, window.end - travel, travel)
+  @entered == valley.history(count, window.start, window.end - window.start).sum()
+    and @left == range_list(window.start, window.end)
+      .sum(hour => carried_down(course.reaches, valley, count, hour))
+    and @in_river_at_end == delivered(course.reaches, last_flows)[travel..].sum()
 }
 
 // Routing the valley's whole history, from however far back, gives just what's due.

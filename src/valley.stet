@@ -237,14 +237,20 @@ pub fn Valley.withdraw(edit self, label: Name) {
 pub type Status = live | partly_overtaken | overtaken
 
 pub fn Valley.status_of(self, adjustment: Adjustment) -> Status {
-  spec span = adjustment.touched()
-  claim (result is :overtaken) == every hour in span.start..span.end { @measured.has(hour) }
-  claim (result is :live) == every hour in span.start..span.end { not @measured.has(hour) }
+  claim @has_status(adjustment, result)
 
+  spec span = adjustment.touched()
   hours = adjustment.touched().hours()
   prove every hour in span.start..span.end { hours[hour - span.start] == hour }
   if hours.all(hour => @measured.has(hour)) { return :overtaken }
   if hours.any(hour => @measured.has(hour)) { :partly_overtaken } else { :live }
+}
+
+pub spec fn Valley.has_status(self, adjustment: Adjustment, status: Status) -> Bool {
+  span = adjustment.touched()
+  has_all = every hour in span.start..span.end { @measured.has(hour) }
+  has_none = every hour in span.start..span.end { not @measured.has(hour) }
+  (status is :overtaken) == has_all and (status is :live) == has_none
 }
 
 // ## An edit stays in its hours
