@@ -189,6 +189,18 @@ spec fn can_build_on(previous: Frozen<Board>?, state: State, river: River) -> Bo
   }
 }
 
+// A board is never stale for having been built on an earlier one, however many changes it skips.
+pub proof fn any_earlier_board_will_do(
+  board: Frozen<Board>,
+  river: River,
+  earlier: State,
+  later: State,
+) {
+  require earlier.follows(State(), river), later.follows(earlier, river)
+  require board.shows(earlier, river)
+  claim can_build_on(board, later, river)
+}
+
 proof fn panels_add_up(
   panels: Map<Name, Frozen<Panel>>,
   state: State,

@@ -14,6 +14,10 @@ pub fn run(edit state: State, river: River, user: Name, now: Hour, command: Comm
     State.measure never called and State.take_forecast never called
   }
 
+  claim if succeeds {
+    state.follows(old state, river) and state.revision == old state.revision + 1
+  }
+
   check_permission(river, user, command)
   match command {
     :forecast(forecast) => state.take_forecast(river, forecast, now)

@@ -63,6 +63,8 @@ pub fn State.take_forecast(edit self, river: River, forecast: Forecast, now: Hou
     river.courses.has(name) or identical(@valley(name), (old self).valley(name))
   }
 
+  claim if succeeds { @follows(old self, river) and @revision == old @revision + 1 }
+
   if forecast.flows.any((name, _) => not river.courses.has(name)) { fail Refusal.no_such_valley }
   if forecast.flows.size < river.courses.size { fail Refusal.incomplete }
 
@@ -85,6 +87,7 @@ pub fn State.take_forecast(edit self, river: River, forecast: Forecast, now: Hou
     invariant every other: Name {
       if forecast.flows.has(other) and not _rest.has(other) {
         forecast.is_taken(other, (old self).valley(other), @valley(other), horizon)
+          and @valleys.row(other)?.revision == @revision
       } else {
         identical(@valleys.row(other), (old @valleys).row(other))
       }
@@ -190,4 +193,24 @@ pub proof fn an_edit_changes_nothing_upstream_or_earlier(
       )
     }
   }
+}
+
+// ## Revisions tell what has changed
+
+// This is `earlier`, or comes from it by some changes, each of which marked the valleys it
+// affected.
+pub spec fn State.follows(self, earlier: State, river: River) -> Bool {
+  is_same_window = @forecast_hours == earlier.forecast_hours
+  has_marked_changes = every name, _ in river.courses {
+    (is_same_window and identical(@valleys.row(name), earlier.valleys.row(name)))
+      or (@valleys.row(name) is some(row) and earlier.revision < row.revision <= @revision)
+  }
+
+  has_marked_changes
+    and (@revision > earlier.revision or (@revision == earlier.revision and is_same_window))
+}
+
+pub proof fn changes_add_up(river: River, first: State, second: State, third: State) {
+  require second.follows(first, river), third.follows(second, river)
+  claim third.follows(first, river)
 }
