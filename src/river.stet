@@ -48,13 +48,23 @@ pub table Flaw   | explanation: Str {
 pub data BadSite { name: Name, flaw: Flaw }
 
 pub fn River.new(description: Description) -> River {
+  claim if succeeds { result.is_as_in(description) }
+
   sites = Map.of(description.sites, site => (site.name, site))
   var courses = Map<Name, Course>(), reservoirs = List<Name>()
   for site in description.sites {
     if site.flaw_among(description.sites) is some(flaw) { fail BadSite { name: site.name, flaw } }
   }
 
-  for site in description.sites {
+  for at, site in description.sites {
+    invariant every done in description.sites[..at] {
+      if done.kind is :valley { courses.has(done.name) }
+    }
+
+    invariant every _, course in courses { course.is_among(description.sites) }
+    invariant reservoirs
+      == description.sites[..at].filter(done => done.kind is :reservoir).map(done => done.name)
+
     match site.kind {
       :valley => courses[site.name] = trace_course(site, sites)
       :reservoir => reservoirs.push(site.name)
@@ -82,8 +92,18 @@ fn Site.flaw_among(self, sites: [Site]) -> Flaw? {
 }
 
 fn trace_course(valley: Site, sites: Map<Name, Site>) -> Course {
+  proved require every name, site in sites { site.name == name }
+  claim if succeeds {
+    result.valley == valley.name
+      and result.forecasters == valley.forecasters
+      and is_traced(valley.name, result.reaches, result.sites, sites.values())
+      and any site in sites.values() { result.sites.last() == site.name and site.to is none }
+  }
+
   var reaches = List<Reach>(), passed = List<Name>()
   loop {
+    invariant is_traced(valley.name, reaches, passed, sites.values())
+
     site = sites.get(passed.last() else valley.name) else panic("every `to` has been checked")
     next = site.to else break
     if reaches.size == max_reaches_in_a_course {
@@ -125,4 +145,37 @@ pub fn River.lead_hours(self) -> Size {
   claim every _, course in @courses { result >= routing.total_travel(course.reaches) }
 
   max(@travel_hours(), min_lead_hours)
+}
+
+// ## The river is the one that was described
+
+spec fn River.is_as_in(self, description: Description) -> Bool {
+  sites = description.sites
+  has_each_valley = every site in sites {
+    if site.kind is :valley { @courses.has(site.name) }
+  }
+
+  @feeds == description.feeds
+    and @reservoirs == sites.filter(site => site.kind is :reservoir).map(site => site.name)
+    and has_each_valley
+    and every _, course in @courses { course.is_among(sites) }
+}
+
+spec fn Course.is_among(self, sites: [Site]) -> Bool {
+  starts_at_its_valley = any site in sites {
+    site.name == @valley and site.kind is :valley and site.forecasters == @forecasters
+  }
+
+  ends_with_the_river = any site in sites { @sites.last() == site.name and site.to is none }
+  starts_at_its_valley and is_traced(@valley, @reaches, @sites, sites) and ends_with_the_river
+}
+
+// Each step goes down the reach of the site before it, to that site's `to`.
+spec fn is_traced(valley: Name, reaches: [Reach], passed: [Name], sites: [Site]) -> Bool {
+  reaches.size == passed.size and every at, reach in reaches {
+    from = if at == 0 { valley } else { passed[at - 1] }
+    any site in sites {
+      site.name == from and site.reach == reach and site.to == passed[at]
+    }
+  }
 }
