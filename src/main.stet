@@ -10,11 +10,15 @@ import tasks
 import server/config
 import server/listener
 import server/saved_state
+import ./commands
 import ./latest { Latest }
 import ./river { Description, River }
 import ./state { database }
 import ./talk
 import ./units { Name }
+
+// Only `commands.run` changes a valley, so nothing gets round its test of who may.
+claim never uses state.State.edit_valley except [commands.run]
 
 data Options is cli.Cli {
   listen: net.Address,  // where clients connect

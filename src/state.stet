@@ -30,7 +30,34 @@ pub State is store.Tables
 pub const database = saved_state.Database<State>.new()
 
 pub State is saved_state.Stored {
-  fn rules(_before: State, _after: State, edit _tx: saved_state.Tx) {}
+  // These cover every change, whichever command makes it.
+  fn rules(before: State, after: State, edit tx: saved_state.Tx) {
+    // Desks would never hear of a change that didn't.
+    is_marked = after.valleys.all_changes(before.valleys, (_, _, row) => {
+      row?.revision == after.revision and after.revision > before.revision
+    })
+
+    kept_marks = tx.keeps_rule("a changed valley gets a new revision", is_marked)
+    proved require kept_marks
+
+    is_safe = after.valleys.all_changes(before.valleys, (_, old_row, new_row) => {
+      was = old_row else return true
+      new_row is some(row) and spares_measurements(was.valley, row.valley, after.forecast_hours)
+    })
+
+    kept_measurements = tx.keeps_rule("measurements outlast edits and forecasts", is_safe)
+    proved require kept_measurements
+  }
+}
+
+// A measurement only goes once the window has passed it, and never changes along with the
+// adjustments.
+fn spares_measurements(before: Valley, after: Valley, window: Span?) -> Bool {
+  may_correct = after.adjustments == before.adjustments
+  before.measured.all((hour, flow) => match after.measured.get(hour) {
+    some(reading) => reading == flow or may_correct
+    none => window is some(shown) and hour < shown.start
+  })
 }
 
 pub fn State.new() -> State { State {} }

@@ -7,6 +7,7 @@ import server/auth_throttle
 import server/config
 import server/listener
 import server/rules
+import server/saved_state
 import ./commands
 import ./latest
 import ./mirror { Mirror }
@@ -31,6 +32,15 @@ pub fn handle_connection(
   river: River,
   tokens: config.Tokens,
 ) {
+  // Nothing is changed or shown until a token has been accepted, and a change is made as its owner.
+  claim before commands.run(_, _, author, _, _) {
+    any auth_throttle.verify_token_text(_, _, _) returned outcome {
+      outcome is :valid(name) and name == author
+    }
+  }
+
+  claim before saved_state.Database.state(_) { auth_throttle.verify_token_text returned :valid(_) }
+
   user = sign_in(edit connection, tokens) catch Refusal(refusal) {
     return connection.send(error_line(refusal))
   }
