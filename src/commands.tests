@@ -74,6 +74,14 @@ test "a forecast makes room for more measurements" {
   expect bench.ask("MEASURE alder 2025-06-01T00 {readings}") == ["OK 7"]
 }
 
+test "a valley holds 2,000 measurements, which can still be corrected" {
+  var bench = Bench()
+  readings = List.filled(250, "1").join(",")
+  for month in 1..=8 { bench.tell("MEASURE alder 2025-0{month}-01T00 {readings}") }
+  expect bench.ask("MEASURE alder 2025-09-01T00 1") fails :too_many_measurements
+  expect bench.ask("MEASURE alder 2025-08-01T00 2") == ["OK 9"]
+}
+
 // ## Adjustments
 
 test "adjustments apply in the order that they were made" {
@@ -128,6 +136,11 @@ test "only those who look after a valley may adjust it" {
   var bench = bench_with_flood()
   expect bench.ask("REDRAW alder x 2026-05-01T01 1", each("bo", "model")) fails :not_yours
   expect bench.ask("REDRAW low-dam x 2026-05-01T01 1", "ann") fails :no_such_valley
+}
+
+test "there's nothing to adjust before the first forecast" {
+  var bench = Bench()
+  expect bench.ask("REDRAW alder x 2026-05-01T01 1", "ann") fails :no_forecast
 }
 
 test "an adjustment that makes no sense is refused" {

@@ -97,6 +97,32 @@ test "a blank line keeps a connection open" {
   })
 }
 
+test "a silent connection is closed after ten minutes" {
+  with_server(() => {
+    sign_in(["ann"])
+    wait(11m)
+    expect write_bytes("ann", "", 1s).is_closed()
+  })
+}
+
+test "a desk's line has room for the longest redraw" {
+  with_server(() => {
+    sign_in(["model", "ann"])
+    flows = List.filled(384, "999999.999").join(",")
+    expect send("model", "FORECAST 2026-05-01T00 alder={flows} birch={flows}") == "OK 1"
+    expect send("ann", "REDRAW alder {"x".repeat(32)} 2026-05-01T00 {flows}") == "OK 2"
+  })
+}
+
+// The simulated clock starts just after 2027-03-01T09.
+test "the server's own clock says which hours are in the future" {
+  with_server(() => {
+    sign_in(["model"])
+    expect send("model", "MEASURE alder 2027-03-01T09 1") == "OK 1"
+    expect send("model", "MEASURE alder 2027-03-01T10 1").starts_with("ERR future ")
+  })
+}
+
 fn restart_with(river_file: Str) { start(["--listen", "127.0.0.1:8090", "--river", river_file]) }
 
 test "a new valley is dry until it's forecast, and one that was left out loses nothing" {
@@ -121,6 +147,16 @@ test "the server won't start on a flawed river, and says which site is wrong" {
     restart_with("twins.json")
     expect since.exit_codes() == [2]
     expect since.was_logged("alder") and since.was_logged("another site has the same name")
+  })
+}
+
+test "the server won't start if a token's owner has no valid name" {
+  with_server(() => {
+    send_sigterm()
+    since = checkpoint()
+    start(["TOKENS=Ann:{token_of("ann")}"])
+    expect since.exit_codes() == [2]
+    expect since.was_logged("a name is 1 to 32") and not since.was_logged(token_of("ann"))
   })
 }
 
@@ -267,6 +303,22 @@ test "an edit that can't be saved reaches no desk" {
   })
 }
 
+test "an edit whose sync fails isn't reported as unsaved, and counts once if it's sent again" {
+  with_server(() => {
+    sign_in(["model", "ann"])
+    expect send("model", flood) == "OK 1"
+    request = "SCALE alder wetter 2026-05-01T00 2026-05-01T01 2"
+    set_disk_fault(:error)
+    expect send("ann", request) == "ERR unsure the change may or may not have been saved"
+
+    set_disk_fault(:ok)
+    start([])
+    expect send("retry", "LOGIN {token_of("ann")}") == "OK ann"
+    _ = send("retry", request)
+    expect send("retry", "FLOWS alder").starts_with("FLOW alder 2026-05-01T00 160,0,0,0,0\n")
+  })
+}
+
 test "whatever fails, a confirmed adjustment is kept, and one that's sent again counts once" {
   set_time_limit(120s)
   with_server(() => {
@@ -274,11 +326,13 @@ test "whatever fails, a confirmed adjustment is kept, and one that's sent again 
     expect send("model", flood) == "OK 1"
     expect send("model", "MEASURE alder 2026-05-01T01 7") == "OK 2"
     request = "SCALE alder wetter 2026-05-01T00 2026-05-01T01 2"
-    was_confirmed = simulate(() => send("ann", request)) == "OK 3"
+    first = simulate(() => send("ann", request))
+    was_confirmed = first == "OK 3"
 
     expect send("retry", "LOGIN {token_of("ann")}") == "OK ann"
     again = send("retry", request)
     expect again.starts_with("ERR exists ") or (again == "OK 3" and not was_confirmed)
+    expect again == "OK 3" or not first.starts_with("ERR not_saved ")
     expect send("retry", "FLOWS alder").starts_with("FLOW alder 2026-05-01T00 160,7,0,0,0\n")
   })
 }

@@ -47,3 +47,10 @@ test "a river has at most 200 sites of a kind" {
   expect river_of(sites[..200]).reservoirs.size == 200
   expect river_of(sites) fails BadSite { flaw: :too_many, .. }
 }
+
+test "a course has at most 50 reaches" {
+  chain = List.filled_by(50, n => site("j{n}", :junction, Name("j{n + 1}")))
+    + [site("j50", :reservoir, none)]
+  expect river_of(chain + [site("a", :valley, "j1")]).course("a").reaches.size == 50
+  expect river_of(chain + [site("a", :valley, "j0")]) fails BadSite { name: "a", flaw: :endless }
+}
