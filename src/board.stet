@@ -216,11 +216,5 @@ proof fn panels_add_up(
   prove every at, course in river.courses.values() {
     panels.values()[at].delivery.arrival(site, hour)
       == state.due_from(course, site, window.start + hour)
-  } by {
-    prove panels.keys()[at] == river.courses.keys()[at]
-    prove panels.values()[at].shows(state, course, window)
   }
-
-  prove panels.values().map(panel => panel.delivery.arrival(site, hour))
-    == river.courses.values().map(course => state.due_from(course, site, window.start + hour))
 }

@@ -57,10 +57,6 @@ pub fn River.new(description: Description) -> River {
   }
 
   for at, site in description.sites {
-    invariant every done in description.sites[..at] {
-      if done.kind is :valley { courses.has(done.name) }
-    }
-
     invariant every _, course in courses { course.is_among(description.sites) }
     invariant reservoirs
       == description.sites[..at].filter(done => done.kind is :reservoir).map(done => done.name)
@@ -102,8 +98,6 @@ fn trace_course(valley: Site, sites: Map<Name, Site>) -> Course {
 
   var reaches = List<Reach>(), passed = List<Name>()
   loop {
-    invariant is_traced(valley.name, reaches, passed, sites.values())
-
     site = sites.get(passed.last() else valley.name) else panic("every `to` has been checked")
     next = site.to else break
     if reaches.size == max_reaches_in_a_course {

@@ -168,11 +168,6 @@ proof fn gathering_the_last_hour(reach: Reach, flows: [Int], hour: Int, lags: In
   if lags > 0 { gathering_the_last_hour(reach, flows, hour, lags - 1) }
 }
 
-proof fn nothing_to_gather(reach: Reach, flows: [Int], hour: Int, lags: Int) {
-  require flows.size == 0
-  claim reach.gathered(flows, hour, lags) == 0
-}
-
 proof fn arriving_is_gathered(reach: Reach, flows: [Int], hour: Int) {
   claim reach.arriving(flows, hour) == reach.gathered(flows, hour, reach.weights.size)
   claim if not (0 <= hour < flows.size + reach.travel_hours()) { reach.arriving(flows, hour) == 0 }
@@ -180,8 +175,6 @@ proof fn arriving_is_gathered(reach: Reach, flows: [Int], hour: Int) {
   if flows.size > 0 {
     arriving_is_gathered(reach, flows[..flows.size - 1], hour)
     gathering_the_last_hour(reach, flows, hour, reach.weights.size)
-  } else {
-    nothing_to_gather(reach, flows, hour, reach.weights.size)
   }
 }
 
@@ -213,7 +206,6 @@ pub proof fn only_water_on_its_way_arrives(
     above = reaches[..reaches.size - 1]
     (top_a, top_b) = (delivered(above, a), delivered(above, b))
     prove total_travel(reaches) == total_travel(above) + last.travel_hours()
-    prove total_delay(reaches) == total_delay(above) + last.delay
     prove every entered in hour - last.travel_hours()..=hour - last.delay {
       flow_at(top_a, entered) == flow_at(top_b, entered + offset)
     } by {

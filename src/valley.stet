@@ -115,7 +115,6 @@ fn bearing_on(adjustments: [Adjustment], span: Span) -> List<Adjustment> {
   prove every hour in span.start..span.end { span.hours()[hour - span.start] == hour }
   for at, adjustment in reverse adjustments {
     invariant every hour in span.start..span.end { needed.has(hour) }
-    invariant every done in kept { adjustments.has(done) }
     invariant every done in adjustments[at..] {
       if done.touched().overlaps(span) { kept.has(done) }
     }
