@@ -209,6 +209,26 @@ test "a fresh forecast keeps an adjustment that withdrawing a shift would bring 
   expect bench.ask("ADJUSTMENTS")[0].starts_with("ADJUSTMENT birch wetter ")
 }
 
+test "months of shifts that pass water on fill a valley's measurements, until the last is withdrawn" {
+  var bench = Bench()
+  first = units.read_hour("2025-01-01T00") else panic("that's an hour")
+  flows = List.filled(250, "1").join(",")
+  starts = List.filled_by(10, round => units.hour_text(first + 250 * round))
+  for round, start in starts[..9] {
+    bench.tell("FORECAST {start} alder={flows},1 birch={flows},1")
+    bench.tell("SHIFT alder late{round} {start} {start} 250", "ann")
+    if round < 8 { bench.tell("MEASURE alder {start} {flows}") }
+  }
+
+  forecast = "FORECAST {starts[9]} alder=1 birch=1"
+  bench.tell(forecast)
+  expect bench.ask("MEASURE alder {starts[8]} 1") fails :too_many_measurements
+
+  bench.tell("WITHDRAW alder late8", "ann")
+  bench.tell(forecast)
+  expect bench.ask("MEASURE alder {starts[8]} 1") succeeds
+}
+
 // ## Odd input
 
 test "an odd word anywhere in a request gets an answer or a refusal" {
