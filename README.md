@@ -115,25 +115,65 @@ desks watching, a change to one valley takes about 50 ms, and a fresh forecast a
 
 ## What's proved
 
-- Routing never creates or loses a valley's water. What was in the river plus what entered equals
-  what left plus what's still in it.
-- Making or withdrawing an adjustment changes none of its valley's flows outside the hours that it
-  touches. A changed flow doesn't show at a site until the delays down to there have passed.
-- A valley delivers only to the sites on its course, and a reservoir's inflow is the sum of what's
-  delivered to it.
+**Water**
+- Routing never creates or loses water. What was in the river plus what entered equals what left
+  plus what's still in it, for each valley and for the whole river.
+- No water from before the window is missed. Routing from any further back would give the same
+  inflows, balance, contributions and effects.
+- Each valley's water follows the reaches in the river file to the river's end, and arrives nowhere
+  else. A reservoir's inflow is the sum of what arrives from all the valleys.
+
+**Edits**
+- Making or withdrawing an adjustment changes no other valley, and none of its own valley's flows
+  outside the hours that it touches. It changes no inflow at a site that isn't below the valley, and
+  none at one that is until the delays down to there have passed.
 - No adjustment changes a measurement, and a valley's flow in a measured hour is the measurement.
-- The base and the parts of `CONTRIBUTIONS` add up to its total.
-- Only a valley's forecasters can adjust it or withdraw from it, and only feeds can send forecasts
-  or measurements.
+- A scale, a shift or a redraw gives the flows that were asked for, rounded and limited as NOTES.md
+  says. An adjustment in the window is accepted if its label is new, it has an unmeasured hour, its
+  valley's forecast reaches that far and it's within the limits.
+
+**Fresh forecasts**
+- Going back from its start by the river's longest travel time, or a day if that's more, a fresh
+  forecast loses no measurement from then on, and no adjustment that touches those hours. Their
+  flows, up to the last forecast hour, are what they'd be if nothing had been dropped.
+- It changes no measurement or flag that it keeps, and leaves alone a valley that's out of the
+  river file.
+
+**What desks see**
+- The board that desks share has those inflows, and lists each adjustment with the right flag. That
+  holds when it reuses parts of an earlier board too.
+- `EFFECT` is what an adjustment adds to those before it, and its `PART` is the sum of that over the
+  hours asked for. The base and the parts add up to the total, which is the sum of the inflows.
+
+**Who may do what**
+- A connection reads no saved data until its token is accepted, and its commands run as that token's
+  owner. Only a valley's forecasters can adjust it or withdraw from it, and only feeds can send
+  forecasts or measurements.
+
+### Where the proofs stop
+
+They start from a parsed request, and end at the figures, before those are written as lines. They're
+about calls that return, and take the word of Stet's libraries for the store and for checking tokens.
+The one about a fresh forecast covers the flows just after it, and not after a later withdrawal.
+The one about reusing a board assumes that the server hands it an earlier board of the same river.
+
+## What's checked at run time
+
+Arithmetic is checked for overflow. The store also refuses any change that alters a valley without a
+new revision, loses a measurement that the window hasn't passed, or changes a measurement along with
+the valley's adjustments. It's proved that no command makes such a change.
 
 ## What's only tested
 
-The proofs are about each step, and that the steps are joined up rightly is only tested. So are
-tracing each course from the river file, signing in, reading and writing lines, the amounts that an
-adjustment gives, and the flags. Generated runs compare a client's mirror with a plain model, across
-fresh forecasts. Simulations cover racing desks, slow desks, crashes and a full disk, and
-test/largest.py runs the built server on the largest river. Arithmetic is checked for overflow at
-run time.
+- Reading and writing lines, the updates that each desk is sent, and the adding up of the valleys'
+  balances into the amounts that `BALANCE` shows.
+- Which forecasts, measurements and river files are accepted, and that old data is dropped at all.
+- Whole days at the desk. Generated runs compare a client's mirror, and the answer to each kind of
+  question, with a plain model that forgets nothing. They use the example river and generated ones,
+  which take up to nine days and whose weights round.
+- That a confirmed change is on disk. Simulations cover crashes, a full or failing disk, racing desks
+  and slow desks.
+- The largest river, on which test/largest.py runs the built server.
 
 ## The code in src/
 

@@ -32,7 +32,7 @@ pub const database = saved_state.Database<State>.new()
 pub State is saved_state.Stored {
   // These cover every change, whichever command makes it.
   fn rules(before: State, after: State, edit tx: saved_state.Tx) {
-    // Desks would never hear of a change that didn't.
+    // Without a new revision, desks would never hear of the change.
     is_marked = after.valleys.all_changes(before.valleys, (_, _, row) => {
       row?.revision == after.revision and after.revision > before.revision
     })
