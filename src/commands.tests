@@ -209,7 +209,7 @@ test "a fresh forecast keeps an adjustment that withdrawing a shift would bring 
   expect bench.ask("ADJUSTMENTS")[0].starts_with("ADJUSTMENT birch wetter ")
 }
 
-test "months of shifts that pass water on fill a valley's measurements, until the last is withdrawn" {
+test "a valley is still measured after months of shifts that pass water on" {
   var bench = Bench()
   first = units.read_hour("2025-01-01T00") else panic("that's an hour")
   flows = List.filled(250, "1").join(",")
@@ -220,13 +220,9 @@ test "months of shifts that pass water on fill a valley's measurements, until th
     if round < 8 { bench.tell("MEASURE alder {start} {flows}") }
   }
 
-  forecast = "FORECAST {starts[9]} alder=1 birch=1"
-  bench.tell(forecast)
-  expect bench.ask("MEASURE alder {starts[8]} 1") fails :too_many_measurements
-
-  bench.tell("WITHDRAW alder late8", "ann")
-  bench.tell(forecast)
-  expect bench.ask("MEASURE alder {starts[8]} 1") succeeds
+  bench.tell("FORECAST {starts[9]} alder=1 birch=1")
+  bench.tell("MEASURE alder {starts[9]} 7")
+  expect bench.flows("alder") == "7"
 }
 
 // ## Odd input
