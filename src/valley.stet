@@ -147,6 +147,9 @@ pub fn Valley.measure(edit self, readings: Series) {
     @measured.get(hour) == (readings.at(hour) else (old @measured).get(hour))
   }
 
+  // Whatever forecasters have done, there's room to measure the hours that have a forecast.
+  claim if @automatic.start <= readings.start and readings.end() <= @automatic.end() { succeeds }
+
   for at, flow in readings.flows { @measured[readings.start + at] = flow }
   if @measured.size > max_measured_hours { fail Refusal.too_many_measurements }
 }
