@@ -13,9 +13,6 @@
   hours have been measured, whether or not the gauge agreed with it.
 - **How much history should be kept?** Only what today's river needs. If the river file is changed
   to a longer travel time, the hours that were already forgotten count as dry.
-- **Should shifts keep history alive without limit?** They do, as long as each passes on water from
-  the one before. After 83 days of that, a valley that's measured hourly is full and refuses more
-  readings, until the chain is ended or withdrawn and a fresh forecast drops it.
 
 ## What must always hold
 1. Routing never creates or loses water, counting what's still in the river when the forecast ends,
@@ -40,7 +37,8 @@
   two, or in a valley that's new to the river file. To start with water in the river, measure the
   hours before the first forecast.
 - A forecast may start at most 24 hours after the server's clock, and an hour can be measured once
-  it has begun. A measurement can be corrected, but not taken back. A valley holds at most 2,000.
+  it has begun. A measurement can be corrected, but not taken back. A valley holds at most 2,000
+  outside the hours that it keeps for the forecast, and always has room for those inside.
 - The hours before the window are kept for the river's longest travel time, or 24 hours if that's
   more. A fresh forecast drops older adjustments, apart from those that a remaining shift still draws
   on. It keeps older measurements only as far back as the remaining adjustments reach.

@@ -74,12 +74,22 @@ test "a forecast makes room for more measurements" {
   expect bench.ask("MEASURE alder 2025-06-01T00 {readings}") == ["OK 7"]
 }
 
-test "a valley holds 2,000 measurements, which can still be corrected" {
+test "a valley holds 2,000 measurements with no forecast, which can still be corrected" {
   var bench = Bench()
   readings = List.filled(250, "1").join(",")
   for month in 1..=8 { bench.tell("MEASURE alder 2025-0{month}-01T00 {readings}") }
   expect bench.ask("MEASURE alder 2025-09-01T00 1") fails :too_many_measurements
   expect bench.ask("MEASURE alder 2025-08-01T00 2") == ["OK 9"]
+}
+
+test "measurements of forecast hours neither need room nor use it up" {
+  var bench = Bench()
+  bench.tell("FORECAST 2024-12-01T00 alder=0,0 birch=0,0")
+  bench.tell("MEASURE alder 2024-12-01T00 1")
+  readings = List.filled(250, "1").join(",")
+  for month in 1..=8 { bench.tell("MEASURE alder 2025-0{month}-01T00 {readings}") }
+  expect bench.ask("MEASURE alder 2024-12-01T01 1,1") fails :too_many_measurements
+  expect bench.ask("MEASURE alder 2024-12-01T01 1") == ["OK 11"]
 }
 
 // ## Adjustments

@@ -18,7 +18,7 @@ pub table Refusal       | explanation: Str {
   not_signed_in         | "begin with LOGIN and your token"
   bad_token             | "that token isn't known"
   not_a_feed            | "only a feed sends forecasts and measurements"
-  too_many_measurements | "a valley holds at most 2000 measured hours"
+  too_many_measurements | "a valley holds at most 2000 measured hours outside its forecasts"
   not_yours             | "you don't look after that valley"
   outside               | "that reaches outside the forecast's hours"
   measured              | "all of those hours have been measured"

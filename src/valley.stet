@@ -6,7 +6,7 @@ import ./adjustment { Adjustment }
 import ./refusal { Refusal }
 import ./units { CodeHour, Flow, Hour, Name, Span }
 
-const max_measured_hours = 2_000
+const max_stray_measurements = 2_000  // Those outside the hours of the valley's kept forecast.
 const max_adjustments = 100
 
 // Flows for consecutive hours.
@@ -151,7 +151,10 @@ pub fn Valley.measure(edit self, readings: Series) {
   claim if @automatic.start <= readings.start and readings.end() <= @automatic.end() { succeeds }
 
   for at, flow in readings.flows { @measured[readings.start + at] = flow }
-  if @measured.size > max_measured_hours { fail Refusal.too_many_measurements }
+  if @automatic.start <= readings.start and readings.end() <= @automatic.end() { return }
+
+  strays = @measured.count((hour, _) => @automatic.at(hour) is none)
+  if strays > max_stray_measurements { fail Refusal.too_many_measurements }
 }
 
 // ## What forecasters do
