@@ -1,4 +1,5 @@
 // These tests send request lines straight to a State, with no network or disk.
+import random
 import ./helpers { Bench, bench_with_flood }
 
 test "a forecast has to give every valley once, for the same hours" {
@@ -233,6 +234,18 @@ test "a valley is still measured after months of shifts that pass water on" {
   bench.tell("FORECAST {starts[9]} alder=1 birch=1")
   bench.tell("MEASURE alder {starts[9]} 7")
   expect bench.flows("alder") == "7"
+}
+
+test "a forecaster who nudges a flood at every forecast doesn't run out of room" {
+  var bench = Bench(), rng = random.new(each(0..4))
+  flows = List.filled(120, "1").join(",")
+  for start in 0..120 * 24 by 6 {
+    bench.tell("FORECAST {units.hour_text(start)} alder={flows} birch={flows}")
+    first = start + 6 + rng.below(43)
+    flood = "{units.hour_text(first)} {units.hour_text(first + 12 + rng.below(37))}"
+    hours = (1 + rng.below(6)) * [1, -1][rng.below(2)]
+    bench.tell("SHIFT alder s{start} {flood} {hours}", "ann")
+  }
 }
 
 // ## Odd input
