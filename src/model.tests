@@ -183,3 +183,22 @@ pub fn Model.recent(self) -> List<Made> {
 
   @made.filter(made => made.touched().any(hour => hour >= @start - kept_hours))
 }
+
+// The adjustments that acted on water which is now in `hour` or later, or would be if the newest
+// few were withdrawn. Each hour's water carries the labels of those that have touched it.
+pub fn Model.still_bearing(self, valley: Str, hour: Int) -> List<Made> {
+  own = @made.filter(made => made.valley == valley)
+  var waters = List.filled(@end, List<Text>()), bearing = Set<Text>()
+  for made in own {
+    for touched in made.touched() { waters[touched].push(made.label) }
+    if made.action is :move(hours) {
+      block = copy waters[made.first..made.first + made.size]
+      waters.remove_range(made.first, made.first + made.size)
+      for at, labels in block { waters.insert(made.first + hours + at, labels) }
+    }
+
+    for labels in waters[hour..] { bearing.extend(labels) }
+  }
+
+  own.filter(made => bearing.has(made.label))
+}

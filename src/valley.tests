@@ -1,0 +1,74 @@
+// These tests crowd adjustments around a fresh forecast's horizon, and compare what's left with the
+// plain model, which forgets nothing.
+import ./model { Made, Model }
+
+const forecast_hours = 60
+
+type Near = Int where 10 <= it <= 40
+type Length = Int where 1 <= it <= 10
+type Nudge = Int where -10 <= it <= 10
+
+// A shift, or a scale if it would move nothing.
+data Edit { first: Near, size: Length, nudge: Nudge }
+
+type Edits = List<Edit> where it.size <= 30
+
+fn forgetting_before(horizon: Hour, edits: Edits) -> (Valley, Model) {
+  forecast = Series { start: 0, flows: List.filled_by(forecast_hours, at => Flow(1_000 + at)) }
+  var valley = Valley(), plain = Model { sites: [], end: forecast_hours }
+  valley.take_forecast(forecast, 0)
+  for hour, flow in forecast.flows { plain.forecast[("alder", hour)] = flow }
+
+  for at, each_edit in edits {
+    Edit { first, size, nudge } = each_edit
+    label = Name("a{at}")
+    valley.adjust(Adjustment {
+      label,
+      author: "ann",
+      hours: Span { start: first, end: first + size },
+      change: if nudge == 0 { :scale(1_500) } else { :shift(nudge) },
+    })
+
+    plain.made.push(Made {
+      valley: "alder",
+      label,
+      author: "ann",
+      first,
+      size,
+      action: if nudge == 0 { :scale(1_500) } else { :move(nudge) },
+    })
+  }
+
+  valley.take_forecast(forecast, horizon)
+  (valley, plain)
+}
+
+test "a fresh forecast keeps just the adjustments whose water can still matter" (
+  edits: Edits,
+  horizon: Near,
+) {
+  (valley, plain) = forgetting_before(horizon, edits)
+  expect valley.adjustments.map(kept => Text(kept.label))
+    == plain.still_bearing("alder", horizon).map(made => made.label)
+}
+
+test "whatever is withdrawn after a fresh forecast, the flows are as if nothing was forgotten" (
+  edits: Edits,
+  horizon: Near,
+  choices: [u8; 30],
+) {
+  var (valley, plain) = forgetting_before(horizon, edits)
+  for choice in choices[..valley.adjustments.size] {
+    // The newest can always be withdrawn.
+    for adjustment in copy valley.adjustments[choice % valley.adjustments.size..] {
+      valley.withdraw(adjustment.label) catch :moved { continue }
+      plain.made.retain(made => made.label != adjustment.label)
+      break
+    }
+
+    expect valley.flows(Span { start: horizon, end: forecast_hours })
+      == plain.flows("alder")[horizon..]
+  }
+
+  expect valley.adjustments.is_empty()
+}
