@@ -13,6 +13,11 @@
   hours have been measured, whether or not the gauge agreed with it.
 - **How much history should be kept?** Only what today's river needs. If the river file is changed
   to a longer travel time, the hours that were already forgotten count as dry.
+- **Should old shifts count toward a valley's 100 adjustments?** They do, while later shifts pass their
+  water on into today's river, so that desks see where it came from. In simulated years, one shift
+  every six hours kept up to 40, but one every three hours usually filled the valley at some point.
+  New adjustments are then refused until the newest are withdrawn or have passed. The alternative is
+  to fold old ones into the forecast, where they'd count as `BASE`.
 
 ## What must always hold
 1. Routing never creates or loses water, counting what's still in the river when the forecast ends,

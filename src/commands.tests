@@ -244,7 +244,7 @@ test "a forecaster who nudges a flood at every forecast doesn't run out of room"
     first = start + 6 + rng.below(43)
     flood = "{units.hour_text(first)} {units.hour_text(first + 12 + rng.below(37))}"
     hours = (1 + rng.below(6)) * [1, -1][rng.below(2)]
-    bench.tell("SHIFT alder s{start} {flood} {hours}", "ann")
+    expect bench.ask("SHIFT alder s{start} {flood} {hours}", "ann") succeeds
   }
 }
 

@@ -131,9 +131,10 @@ fn bearing_on(adjustments: [Adjustment], span: Span) -> List<Adjustment> {
     if not needed.any(hour => adjustment.touched().has(hour)) { continue }
     kept.push(adjustment)
 
-    // The hours that a shift fills are still needed too, since it may yet be withdrawn.
+    // `span` itself is still needed, since the shift may yet be withdrawn. Older hours are only
+    // needed for later shifts, which would have to be withdrawn first.
     if adjustment.change is :shift(_) {
-      needed.extend(needed.map(hour => adjustment.source_of(hour)))
+      needed = Set.of(span.hours() + needed.map(hour => adjustment.source_of(hour)))
     }
   }
 
