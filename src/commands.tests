@@ -143,6 +143,14 @@ test "an adjustment that's sent again isn't applied twice" {
   expect bench.ask(request, "ann") fails :exists
 }
 
+test "an adjustment that's sent again is known, even once the window has moved on" {
+  var bench = bench_with_flood()
+  request = "SCALE alder wetter 2026-05-01T01 2026-05-01T03 2"
+  bench.tell(request, "ann")
+  bench.tell("FORECAST 2026-05-01T02 alder=80,40 birch=2,2")
+  expect bench.ask(request, "ann") fails :exists
+}
+
 test "only those who look after a valley may adjust it" {
   var bench = bench_with_flood()
   expect bench.ask("REDRAW alder x 2026-05-01T01 1", each("bo", "model")) fails :not_yours
