@@ -152,6 +152,12 @@ pub fn State.adjust(edit self, name: Name, adjustment: Adjustment) {
     @valley(name).adjustments == (old self).valley(name).adjustments + [adjustment]
   }
 
+  // A retry learns whether the first try took effect, whatever else has changed since.
+  claim if @forecast_hours is not none {
+    (fails :exists)
+      == any other in (old self).valley(name).adjustments { other.label == adjustment.label }
+  }
+
   if not @window().covers(adjustment.touched()) { fail Refusal.outside }
 
   @revision += 1
