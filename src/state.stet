@@ -158,10 +158,9 @@ pub fn State.adjust(edit self, name: Name, adjustment: Adjustment) {
       == any other in (old self).valley(name).adjustments { other.label == adjustment.label }
   }
 
-  if not @window().covers(adjustment.touched()) { fail Refusal.outside }
-
+  shown = @window()
   @revision += 1
-  @edit_valley(name, valley => valley.adjust(adjustment))
+  @edit_valley(name, valley => valley.adjust(adjustment, shown))
 }
 
 pub fn State.withdraw(edit self, name: Name, label: Name) {

@@ -160,13 +160,14 @@ pub fn Valley.measure(edit self, readings: Series) {
 
 // ## What forecasters do
 
-pub fn Valley.adjust(edit self, adjustment: Adjustment) {
+pub fn Valley.adjust(edit self, adjustment: Adjustment, window: Span) {
   claim identical(@measured, old @measured)
   claim same_outside(self, old self, adjustment.touched())
   claim if succeeds { @adjustments == old @adjustments + [adjustment] }
-  claim succeeds == (old self).can_take(adjustment)
+  claim succeeds == (window.covers(adjustment.touched()) and (old self).can_take(adjustment))
 
   if @adjustments.any(other => other.label == adjustment.label) { fail Refusal.exists }
+  if not window.covers(adjustment.touched()) { fail Refusal.outside }
   if @adjustments.size >= max_adjustments { fail Refusal.too_many_adjustments }
 
   // A valley that's new to the river may have no forecast, though the others do.

@@ -22,13 +22,14 @@ fn forgetting_before(horizon: Hour, edits: Edits) -> (Valley, Model) {
   for at, each_edit in edits {
     Edit { first, size, nudge } = each_edit
     label = Name("a{at}")
-    valley.adjust(Adjustment {
+    adjustment = Adjustment {
       label,
       author: "ann",
       hours: Span { start: first, end: first + size },
       change: if nudge == 0 { :scale(1_500) } else { :shift(nudge) },
-    })
+    }
 
+    valley.adjust(adjustment, Span { start: 0, end: forecast_hours })
     plain.made.push(Made {
       valley: "alder",
       label,
