@@ -17,6 +17,7 @@ fn with_server(scenario: fn()) {
     files: [
       ("river.json", example_file),
       ("renamed.json", example_file.replace("birch", "cedar")),
+      ("slow.json", example_file.replace(`"delay": 1`, `"delay": 50`)),
       ("twins.json", example_file.replace("birch", "alder")),
     ],
     scenario,
@@ -137,6 +138,23 @@ test "a new valley is dry until it's forecast, and one that was left out loses n
     restart_with("river.json")
     sign_in(["cy"])
     expect send("cy", "FLOWS birch").starts_with("FLOW birch 2026-05-01T00 3,4\n")
+  })
+}
+
+test "a steady river stays steady when the river file's delays are lengthened" {
+  with_server(() => {
+    sign_in(["model"])
+    (tens, twelves) = (List.filled(120, "10").join(","), List.filled(120, "12").join(","))
+    expect send("model", "FORECAST 2026-05-01T00 alder={tens} birch={tens}") == "OK 1"
+    expect send("model", "MEASURE alder 2026-05-01T00 {twelves}") == "OK 2"
+    expect send("model", "FORECAST 2026-05-06T00 alder=12,12 birch=10,10") == "OK 3"
+    restart_with("slow.json")
+    sign_in(["ann"])
+    expect send("ann", "INFLOWS") == """
+      INFLOW high-dam 2026-05-06T00 12,12
+      INFLOW low-dam 2026-05-06T00 22,22
+      OK 3
+      """
   })
 }
 
