@@ -7,7 +7,8 @@ import ./refusal { Refusal }
 import ./river { Course, River }
 import ./units { Flow, Hour, Name, Span }
 import ./valley {
-  Series, Valley, keeps_adjustments, keeps_measurements, reapplies_adjustments, same_outside,
+  Series, Valley, keeps_adjustments, keeps_history, keeps_measurements, reapplies_adjustments,
+  same_outside,
 }
 
 // The window never moves back, so a forecast with a mistyped year would shut out all the real ones.
@@ -129,6 +130,7 @@ spec fn Forecast.is_taken(self, name: Name, before: Valley, after: Valley, horiz
   @flows.get(name) is some(flows)
     and keeps_measurements(before, after, horizon)
     and keeps_adjustments(before, after, horizon)
+    and keeps_history(before, after, Series { start: @hours.start, flows })
     and reapplies_adjustments(before, after, Series { start: @hours.start, flows }, horizon)
 }
 

@@ -4,6 +4,7 @@
 import server/store
 import ./adjustment { Adjustment }
 import ./refusal { Refusal }
+import ./routing { max_travel_hours }
 import ./units { CodeHour, Flow, Hour, Name, Span }
 
 const max_stray_measurements = 2_000  // Those outside the hours of the valley's kept forecast.
@@ -76,6 +77,7 @@ pub fn Valley.take_forecast(edit self, fresh: Series, horizon: Hour) {
   claim keeps_measurements(old self, self, horizon)
   claim keeps_adjustments(old self, self, horizon)
   claim reapplies_adjustments(old self, self, fresh, horizon)
+  claim keeps_history(old self, self, fresh)
 
   end = max(@automatic.end(), fresh.end())
   @adjustments = bearing_on(@adjustments, Span { start: horizon, end })
@@ -311,6 +313,16 @@ pub spec fn keeps_measurements(before: Valley, after: Valley, horizon: Int) -> B
   every hour: Hour {
     if hour >= horizon or after.measured.has(hour) {
       after.measured.get(hour) == before.measured.get(hour)
+    }
+  }
+}
+
+// No forecast or measurement is lost that the slowest river allowed could still be carrying.
+pub spec fn keeps_history(before: Valley, after: Valley, fresh: Series) -> Bool {
+  every hour: Hour {
+    if fresh.start - max_travel_hours <= hour < fresh.start {
+      after.automatic.at_or_dry(hour) == before.automatic.at_or_dry(hour)
+        and after.measured.get(hour) == before.measured.get(hour)
     }
   }
 }
