@@ -11,8 +11,9 @@
   a step when only part of it is.
 - **Is an overtaken adjustment dropped?** No, only flagged. "Overtaken" is taken to mean that its
   hours have been measured, whether or not the gauge agreed with it.
-- **How much history should be kept?** Only what today's river needs. If the river file is changed
-  to a longer travel time, the hours that were already forgotten count as dry.
+- **How long should adjustments be kept?** Only as long as today's river needs them. If the river file
+  is changed to a longer travel time, older hours that weren't measured lack the adjustments that were
+  already dropped. Keeping them all for ten days would leave less room for new ones.
 - **Should old shifts count toward a valley's 100 adjustments?** They do, while later shifts pass their
   water on into today's river, so that desks see where it came from. In simulated years, one shift
   every six hours kept up to 40, but one every three hours usually filled the valley at some point.
@@ -44,8 +45,9 @@
 - A forecast may start at most 24 hours after the server's clock, and an hour can be measured once
   it has begun. A measurement can be corrected, but not taken back. A valley holds at most 2,000
   outside the hours that it keeps for the forecast, and always has room for those inside.
-- The hours before the window are kept for the river's longest travel time, or 24 hours if that's
-  more. A fresh forecast drops older adjustments, apart from those that a remaining shift still draws
-  on. It keeps older measurements only as far back as the remaining adjustments reach.
+- A fresh forecast drops the adjustments that are older than the river's longest travel time, or 24
+  hours if that's more, unless a shift has carried their water past then, or would have with later
+  shifts withdrawn. It keeps 240 hours of forecasts and measurements, and older
+  ones that a remaining adjustment touches.
 - A valley that's taken out of the river file keeps its saved data, in case it's put back.
 - A connection that isn't watching is closed after ten silent minutes. A blank line keeps it open.

@@ -42,7 +42,7 @@ test "a measurement in the window can't be lost" {
   before = measured_state()
   var after = copy before
   after.revision += 1
-  start = before.window().start + 1
+  start = before.window().start + 241
   after.edit_valley("alder", valley => valley.take_forecast(Series { start, flows: [1] }, start))
   expect not is_allowed(before, after)
 }

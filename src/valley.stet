@@ -71,8 +71,9 @@ pub fn Valley.automatic_flows(self, span: Span) -> List<Int> {
 
 // ## What the feed sends
 
-// Replaces the hours that `fresh` covers, and forgets whatever has no bearing on the flows from
-// `horizon` on.
+// Replaces the hours that `fresh` covers, and forgets the adjustments that have no bearing on the
+// flows from `horizon` on. Forecasts and measurements last longer, since the river file may be
+// changed to a slower river.
 pub fn Valley.take_forecast(edit self, fresh: Series, horizon: Hour) {
   claim keeps_measurements(old self, self, horizon)
   claim keeps_adjustments(old self, self, horizon)
@@ -83,9 +84,10 @@ pub fn Valley.take_forecast(edit self, fresh: Series, horizon: Hour) {
   @adjustments = bearing_on(@adjustments, Span { start: horizon, end })
 
   // An adjustment that straddles the horizon still needs all of its hours.
-  var start = horizon
+  history_start = min(horizon, fresh.start - max_travel_hours)
+  var start = history_start
   for at, adjustment in @adjustments {
-    invariant start <= horizon
+    invariant start <= history_start
       and every done in @adjustments[..at] { start <= done.touched().start }
 
     start = min(start, adjustment.touched().start)
