@@ -306,6 +306,16 @@ test "a desk that stops reading holds nobody up, and skips ahead when it reads a
   })
 }
 
+test "a reply doesn't wait for the next request's" {
+  with_server(() => {
+    sign_in(["model"])
+    set_disk_fault(:slow(2s))
+    requests = "MEASURE alder 2026-05-01T00 1\nMEASURE birch 2026-05-01T00 1"
+    expect send("model", requests) == "OK 1"
+    expect send("model", "") == "OK 2"
+  })
+}
+
 test "an edit that can't be saved reaches no desk" {
   with_server(() => {
     sign_in(["model", "ann", "bo"])
