@@ -53,6 +53,7 @@ pub fn handle_connection(
     line = next_request(edit connection, max_line_size, mirror) else continue
     if line.trim().is_empty() { continue }
 
+    connection.flush()  // Earlier replies mustn't wait for this one, which may be slow.
     reply = respond(river, user, edit mirror, line) catch e {
       match e {
         // The client may be speaking another protocol, so its later lines mustn't run as commands.
