@@ -62,6 +62,15 @@ class Client:
         print(f"{request.split()[0]}: {time.monotonic() - began:.3f} s")
         return reply
 
+    def seconds_for(self, request):
+        began = time.monotonic()
+        self.ask(request)
+        return time.monotonic() - began
+
+    def ask_and_leave(self, request):
+        with self.socket, self.lines:
+            self.socket.sendall(f"{request}\n".encode())
+
     def mirror_until_a_withdrawal(self):
         self.ask("WATCH")
         is_last_update = False
@@ -120,11 +129,23 @@ def run(adjusted_valleys):
         thread.join(60)
         assert desk.inflows == inflows
 
+    crowd_out(ann)
+
+
+def crowd_out(ann):
+    """Has one account ask on many connections at once, which mustn't hold up another for long."""
+    patience = 20 * ann.seconds_for("CONTRIBUTIONS dam-47")
+    for client in [Client("eve") for _ in range(200)]:
+        client.ask_and_leave("CONTRIBUTIONS dam-47")
+    time.sleep(0.5)
+    for _ in range(10):
+        assert ann.seconds_for("INFLOWS") < patience
+
 
 def main():
     with open("river.json", "w") as file:
         json.dump(river(), file)
-    tokens = ",".join(f"{user}:{token_of(user)}" for user in ["model", "ann"])
+    tokens = ",".join(f"{user}:{token_of(user)}" for user in ["model", "ann", "eve"])
     address = f"127.0.0.1:{os.environ['PORT']}"
     command = [os.environ["PROGRAM"], "--listen", address, "--river", "river.json"]
     with subprocess.Popen(command, env=os.environ | {"TOKENS": tokens}, stdout=subprocess.PIPE) as server:
