@@ -134,12 +134,17 @@ def run(adjusted_valleys):
 
 def crowd_out(ann):
     """Has one account ask on many connections at once, which mustn't hold up another for long."""
-    patience = 20 * ann.seconds_for("CONTRIBUTIONS dam-47")
-    for client in [Client("eve") for _ in range(200)]:
-        client.ask_and_leave("CONTRIBUTIONS dam-47")
-    time.sleep(0.5)
-    for _ in range(10):
-        assert ann.seconds_for("INFLOWS") < patience
+    questions = ["BALANCE", "ADJUSTMENTS", "INFLOWS", f"FLOWS {VALLEYS[0]}",
+                 f"EFFECT {VALLEYS[0]} drawn", "CONTRIBUTIONS dam-47"]
+    edits = [f"SCALE {VALLEYS[0]} drier {START} {LAST} 0.5", f"WITHDRAW {VALLEYS[0]} drier"]
+    alone = sum(map(ann.seconds_for, edits + questions))
+    for question in questions:
+        for client in [Client("eve") for _ in range(200)]:
+            client.ask_and_leave(question)
+        time.sleep(0.1)
+        crowded = sum(map(ann.seconds_for, edits + questions))
+        print(f"beside 200 of {question.split()[0]}: {crowded:.3f} s, against {alone:.3f} s alone")
+        assert crowded < 20 * alone
 
 
 def main():
