@@ -50,4 +50,5 @@
   shifts withdrawn. It keeps 240 hours of forecasts and measurements, and older
   ones that a remaining adjustment touches.
 - A valley that's taken out of the river file keeps its saved data, in case it's put back.
+- An account's `CONTRIBUTIONS` run one at a time. One that waits ten minutes for its turn gets `ERR busy`.
 - A connection that isn't watching is closed after ten silent minutes. A blank line keeps it open.

@@ -292,6 +292,18 @@ test "edits that race with a forecast and a measurement all count, and a watcher
   })
 }
 
+test "twenty desks that share a token all get their turn at CONTRIBUTIONS" {
+  with_server(() => {
+    sign_in(["model", "ann"])
+    expect send("model", flood) == "OK 1"
+    expect send("ann", "CONTRIBUTIONS fork").starts_with("ERR no_such_reservoir ")
+    desks = List.filled_by(20, number => "desk{number}")
+    for desk in desks { expect send(desk, "LOGIN {token_of("ann")}") == "OK ann" }
+    expect tasks.map(desks, desk => send(desk, "CONTRIBUTIONS high-dam"))
+      == List.filled(20, "BASE 288000\nTOTAL 288000\nOK 1")
+  })
+}
+
 test "a desk that stops reading holds nobody up, and skips ahead when it reads again" {
   with_server(() => {
     sign_in(["model", "ann"])

@@ -8,6 +8,8 @@ import server/config
 import server/listener
 import server/rules
 import server/saved_state
+import server/slots
+import ./board { Board }
 import ./commands
 import ./latest
 import ./mirror { Mirror }
@@ -15,11 +17,12 @@ import ./protocol
 import ./queries
 import ./refusal { Refusal }
 import ./river { River }
-import ./state { database }
+import ./state { State, database }
 import ./units { Name }
 
 const max_desk_line_size = 8 << 10
 const max_feed_line_size = 1 << 20  // A whole forecast is one line.
+const max_wait_for_turn = 10m       // Twenty desks may share a token, even on the largest river.
 
 pub const options: listener.Options = listener.Options {
   idle_timeout: 10m,
@@ -107,7 +110,7 @@ fn next_request(
 
 fn respond(river: River, user: Name, edit mirror: Mirror?, line: [u8]) -> Text {
   match protocol.parse(line) {
-    :query(query) => answer(river, query)
+    :query(query) => answer(river, user, query)
     :command(command) => database.change(rules.no_caller(), (state, tx) => {
       commands.run(edit state, river, user, units.hour_of(tx.now), command)
     })
@@ -118,12 +121,28 @@ fn respond(river: River, user: Name, edit mirror: Mirror?, line: [u8]) -> Text {
   }
 }
 
-fn answer(river: River, query: protocol.Query) -> Text {
-  state = database.state()
-  board = latest.board_for(state, river) else fail Refusal.no_forecast
+fn answer(river: River, user: Name, query: protocol.Query) -> Text {
+  if query is not :contributions(..) {
+    (state, board) = snapshot(river)
+    return queries.run(state, river, board, query)
+  }
 
   // CONTRIBUTIONS routes a valley once for each adjustment, and other desks mustn't wait for that.
-  cores.compute(() => queries.run(state, river, board, query)) else fail Refusal.busy
+  // So it runs in the background, and each account has only one running at a time.
+  slots.run_when_free(user, slots_per_account, max_wait_for_turn, () => {
+    (state, board) = snapshot(river)
+    cores.compute(() => queries.run(state, river, board, query)) else fail Refusal.busy
+  }) else fail Refusal.busy
+}
+
+// At a shutdown, those who are waiting give up.
+fn slots_per_account() -> Int? {
+  if listener.is_draining() { none } else { 1 }
+}
+
+fn snapshot(river: River) -> (Frozen<State>, Frozen<Board>) {
+  state = database.state()
+  (state, latest.board_for(state, river) else fail Refusal.no_forecast)
 }
 
 fn error_line(refusal: Refusal) -> Text { "ERR {refusal.name} {refusal.explanation}\n" }
