@@ -18,6 +18,21 @@ pub fn run(edit state: State, river: River, user: Name, now: Hour, command: Comm
     state.follows(old state, river) and state.revision == old state.revision + 1
   }
 
+  claim if succeeds { is_carried_out(command, user, old state, state) }
+
+  // A fair adjustment by one of the valley's forecasters is never turned away.
+  claim if command is :adjust(name, label, hours, change) {
+    every asked: Adjustment {
+      if (asked.label, asked.author, asked.hours, asked.change) == (label, user, hours, change) {
+        succeeds
+          == (river.looks_after(user, name)
+            and (old state).forecast_hours is some(window)
+            and window.covers(asked.touched())
+            and (old state).valley(name).can_take(asked))
+      }
+    }
+  }
+
   check_permission(river, user, command)
   match command {
     :forecast(forecast) => state.take_forecast(river, forecast, now)
@@ -36,6 +51,37 @@ fn check_permission(river: River, user: Name, command: Command) {
     :adjust(valley, _, _, _) | :withdraw(valley, _) => if not river.course(valley).forecasters
         .has(user) {
       fail Refusal.not_yours
+    }
+  }
+}
+
+// What was saved is what was asked for, in the layer that it was meant for and no other.
+spec fn is_carried_out(command: Command, user: Name, before: State, after: State) -> Bool {
+  match command {
+    :forecast(forecast) => after.forecast_hours is some(window)
+      and window.start == forecast.hours.start
+      and window.end == max(forecast.hours.end, (before.forecast_hours else forecast.hours).end)
+    :measure(name, readings) => {
+      (was, now) = (before.valley(name), after.valley(name))
+      now.automatic == was.automatic and now.adjustments == was.adjustments and every hour: Hour {
+        now.measured.get(hour)
+          == (readings.flows.get(hour - readings.start) else was.measured.get(hour))
+      }
+    }
+    :adjust(name, label, hours, change) => {
+      (was, now) = (before.valley(name), after.valley(name))
+      now.automatic == was.automatic
+        and now.adjustments.last() is some(made)
+        and now.adjustments == was.adjustments + [made]
+        and (made.label, made.author, made.hours, made.change) == (label, user, hours, change)
+        and after.is_edit_of(before, name, made.touched())
+    }
+    :withdraw(name, label) => {
+      (was, now) = (before.valley(name), after.valley(name))
+      now.automatic == was.automatic
+        and was.adjustments.find_where(made => made.label == label) is some(at)
+        and now.adjustments == was.adjustments.without(at)
+        and after.is_edit_of(before, name, was.adjustments[at].touched())
     }
   }
 }
