@@ -11,6 +11,13 @@
   a step when only part of it is.
 - **Is an overtaken adjustment dropped?** No, only flagged. "Overtaken" is taken to mean that its
   hours have been measured, whether or not the gauge agreed with it.
+- **Should a shift still act once the gauge contradicts it?** It does, flagged `partly_overtaken`. If a
+  flood is put off but comes on time, desks see it twice, measured and then shifted. If it's brought
+  forward but doesn't come early, they don't see it at all. Both last until the shift is withdrawn.
+  The alternative is to suspend such a shift, which needs a rule for when the gauge disagrees.
+- **Should a flag follow the water?** It goes by the adjustment's own hours. So a scale whose flood was
+  later shifted can be `overtaken` while its water is still to come, or `live` when the hours that it
+  went to have all been measured.
 - **How long should adjustments be kept?** Only as long as today's river needs them. If the river file
   is changed to a longer travel time, older hours that weren't measured lack the adjustments that were
   already dropped. Keeping them all for ten days would leave less room for new ones.
@@ -50,5 +57,4 @@
   shifts withdrawn. It keeps 240 hours of forecasts and measurements, and older
   ones that a remaining adjustment touches.
 - A valley that's taken out of the river file keeps its saved data, in case it's put back.
-- An account's `CONTRIBUTIONS` run one at a time. One that waits ten minutes for its turn gets `ERR busy`.
 - A connection that isn't watching is closed after ten silent minutes. A blank line keeps it open.

@@ -86,7 +86,8 @@ forecast to the last hour that has one.
 
 An adjustment has to lie inside the window, and a valley's adjustments apply in the order that they
 were made. A change is on disk before its `OK`. After `ERR unsure` or a lost reply, send the
-adjustment again: a valley can't have two with the same `label`, so it won't apply twice.
+adjustment again: a valley can't have two with the same `label`, so it won't apply twice, and
+`ERR exists` says that it's there.
 
 | Question | Lines of the answer |
 |-|-|
@@ -99,7 +100,7 @@ adjustment again: a valley can't have two with the same `label`, so it won't app
 
 `WATCH` makes the connection a mirror. It gets the whole picture, and then the differences after each
 change. An update runs from `UPDATE revision` to `END`, and never comes inside a reply. A slow desk
-skips revisions.
+skips revisions. After each `WATCH`'s `OK`, a desk starts again from an empty picture.
 
 | In an update | What a desk does |
 |-|-|
@@ -112,13 +113,14 @@ skips revisions.
 hours. A forecast has up to 384 hours, and a valley 100 adjustments. With all of those at once and 20
 desks watching, a change to one valley takes about 50 ms, and a fresh forecast about a second.
 `CONTRIBUTIONS` takes a millisecond for each adjustment there, so 20 seconds, while other desks carry on.
+An account's `CONTRIBUTIONS` run one at a time, and one that waits ten minutes gets `ERR busy`.
 
 ## What's proved
 
 **Water**
 - Routing never creates or loses water. What was in the river plus what entered equals what left
   plus what's still in it, for each valley and for the whole river.
-- No water from before the window is missed. Routing from any further back would give the same
+- No saved water from before the window is missed. Routing from any further back would give the same
   inflows, balance, contributions and effects.
 - Each valley's water follows the reaches in the river file to the river's end, and arrives nowhere
   else. A reservoir's inflow is the sum of what arrives from all the valleys.
@@ -130,12 +132,17 @@ desks watching, a change to one valley takes about 50 ms, and a fresh forecast a
 - No adjustment changes a measurement, and a valley's flow in a measured hour is the measurement.
 - A scale, a shift or a redraw gives the flows that were asked for, rounded and limited as NOTES.md
   says. An adjustment in the window is accepted if its label is new, it has an unmeasured hour, its
-  valley's forecast reaches that far and it's within the limits.
+  valley's forecast reaches that far and it's within the limits. The answer is `ERR exists` just when
+  its label is in use.
+- A confirmed adjustment, withdrawal or measurement changes the valley just as it asked, and a
+  forecast sets the window as described above.
+- A valley always has room for measurements of the hours that it has a forecast for.
 
 **Fresh forecasts**
 - Going back from its start by the river's longest travel time, or a day if that's more, a fresh
   forecast loses no measurement from then on, and no adjustment that touches those hours. Their
   flows, up to the last forecast hour, are what they'd be if nothing had been dropped.
+- It keeps the forecasts and measurements of the 240 hours before its start, whatever the river.
 - It changes no measurement or flag that it keeps, and leaves alone a valley that's out of the
   river file.
 
@@ -167,13 +174,16 @@ the valley's adjustments. It's proved that no command makes such a change.
 
 - Reading and writing lines, the updates that each desk is sent, and the adding up of the valleys'
   balances into the amounts that `BALANCE` shows.
-- Which forecasts, measurements and river files are accepted, and that old data is dropped at all.
+- Which forecasts, measurements and river files are accepted.
+- That a fresh forecast drops every adjustment that can no longer matter, and none that a later
+  withdrawal would need.
 - Whole days at the desk. Generated runs compare a client's mirror, and the answer to each kind of
   question, with a plain model that forgets nothing. They use the example river and generated ones,
   which take up to nine days and whose weights round.
 - That a confirmed change is on disk. Simulations cover crashes, a full or failing disk, racing desks
   and slow desks.
-- The largest river, on which test/largest.py runs the built server.
+- The largest river, on which test/largest.py runs the built server, and checks that a flood of
+  questions from one account doesn't stall another.
 
 ## The code in src/
 
