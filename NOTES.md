@@ -13,8 +13,8 @@
   hours have been measured, whether or not the gauge agreed with it.
 - **Should a shift still act once the gauge contradicts it?** It does, flagged `partly_overtaken`. If a
   flood is put off but comes on time, desks see it twice, measured and then shifted. If it's brought
-  forward but doesn't come early, they don't see it at all. Both last until the shift is withdrawn.
-  The alternative is to suspend such a shift, which needs a rule for when the gauge disagrees.
+  forward but doesn't come early, they don't see it at all. Both last until the shift is withdrawn
+  or wholly overtaken. The alternative is to suspend it, which needs a rule for when the gauge disagrees.
 - **Should a flag follow the water?** It goes by the adjustment's own hours. So a scale whose flood was
   later shifted can be `overtaken` while its water is still to come, or `live` when the hours that it
   went to have all been measured.
@@ -54,7 +54,7 @@
   outside the hours that it keeps for the forecast, and always has room for those inside.
 - A fresh forecast drops the adjustments that are older than the river's longest travel time, or 24
   hours if that's more, unless a shift has carried their water past then, or would have with later
-  shifts withdrawn. It keeps 240 hours of forecasts and measurements, and older
-  ones that a remaining adjustment touches.
+  shifts withdrawn. It keeps 240 hours of forecasts and measurements, and older ones that a remaining
+  adjustment touches.
 - A valley that's taken out of the river file keeps its saved data, in case it's put back.
 - A connection that isn't watching is closed after ten silent minutes. A blank line keeps it open.
