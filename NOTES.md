@@ -1,31 +1,13 @@
 # Notes
 
 ## Open questions
-- **Where are flows measured?** Taken to be at the mouth of each valley, where they're also forecast
-  and adjusted. A gauge further down would disagree with the routed water, and SPEC.md doesn't say
-  where the difference should go, so a junction or a reservoir can't be measured.
-- **What does a reservoir release?** SPEC.md has no gates or storage, so each passes on all of its
-  inflow. The figures are natural inflows, before any dam is operated.
 - **What should a shift leave behind?** The hours that it displaces fill the gap, so the flood keeps
   its shape and the valley its volume. That looks right when the whole flood is shifted, and leaves
   a step when only part of it is.
-- **Is an overtaken adjustment dropped?** No, only flagged. "Overtaken" is taken to mean that its
-  hours have been measured, whether or not the gauge agreed with it.
 - **Should a shift still act once the gauge contradicts it?** It does, flagged `partly_overtaken`. If a
   flood is put off but comes on time, desks see it twice, measured and then shifted. If it's brought
   forward but doesn't come early, they don't see it at all. Both last until the shift is withdrawn
   or wholly overtaken. The alternative is to suspend it, which needs a rule for when the gauge disagrees.
-- **Should a flag follow the water?** It goes by the adjustment's own hours. So a scale whose flood was
-  later shifted can be `overtaken` while its water is still to come, or `live` when the hours that it
-  went to have all been measured.
-- **How long should adjustments be kept?** Only as long as today's river needs them. If the river file
-  is changed to a longer travel time, older hours that weren't measured lack the adjustments that were
-  already dropped. Keeping them all for ten days would leave less room for new ones.
-- **Should old shifts count toward a valley's 100 adjustments?** They do, while later shifts pass their
-  water on into today's river, so that desks see where it came from. In simulated years, one shift
-  every six hours kept up to 40, but one every three hours usually filled the valley at some point.
-  New adjustments are then refused until the newest are withdrawn or have passed. The alternative is
-  to fold old ones into the forecast, where they'd count as `BASE`.
 
 ## What must always hold
 1. Routing never creates or loses water, counting what's still in the river when the forecast ends,
@@ -38,6 +20,10 @@
 6. Nobody adjusts a valley that they don't look after.
 
 ## Other rules
+- Flows are measured only at valleys, where they're also forecast and adjusted.
+- A reservoir passes on all of its inflow, so the figures are those before any dam is operated.
+- An overtaken adjustment is flagged, and not dropped.
+- A status goes by the adjustment's own hours, wherever a later shift takes its water.
 - Adjustments work on the forecast, and measurements are laid over the result. So a shift never
   moves a measured flow: a flood that failed to show up can still be put off, and forecast water
   that's shifted into a measured hour gives way to the reading.
@@ -56,5 +42,8 @@
   hours if that's more, unless a shift has carried their water past then, or would have with later
   shifts withdrawn. It keeps 240 hours of forecasts and measurements, and older ones that a remaining
   adjustment touches.
+- Adjustments are kept only as long as today's river needs them. If the river file is changed to a
+  longer travel time, older hours that weren't measured lack those that were already dropped.
+- Old shifts that are kept count toward a valley's 100 adjustments.
 - A valley that's taken out of the river file keeps its saved data, in case it's put back.
 - A connection that isn't watching is closed after ten silent minutes. A blank line keeps it open.
