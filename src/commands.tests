@@ -1,6 +1,6 @@
 // These tests send request lines straight to a State, with no network or disk.
 import random
-import ./helpers { Bench, bench_with_flood }
+import ./helpers { Bench, bench_with_flood, bench_with_slow_flood }
 
 test "a forecast has to give every valley once, for the same hours" {
   var bench = Bench()
@@ -196,6 +196,44 @@ test "a flood that was scaled and then put off by days stays scaled when its fir
   bench.tell("SHIFT alder late 2026-05-01T00 2026-05-01T00 60", "ann")
   bench.tell("FORECAST 2026-05-03T11 alder=0,0 birch=0,0")
   expect bench.flows("alder") == "0,100"
+}
+
+// ## What a shift leaves behind
+
+test "a flood that's put off waits at its first hour's flow, in a fresh forecast too" {
+  var bench = bench_with_slow_flood()
+  bench.tell("SHIFT alder late 2026-05-01T01 2026-05-01T05 2", "ann")
+  expect bench.flows("alder") == "10,10,10,10,40,100,70,50,20,20,20,20"
+  expect bench.ask("CONTRIBUTIONS high-dam")
+    == ["BASE 1404000", "PART alder late -180000", "TOTAL 1224000", "OK 2"]
+
+  bench.tell(
+    "FORECAST 2026-05-01T02 alder=20,60,120,80,60,40,30,20,20,20 birch=0,0,0,0,0,0,0,0,0,0"
+  )
+  expect bench.flows("alder") == "10,10,20,60,120,80,30,20,20,20"
+}
+
+test "a flood that's brought forward stays at its last hour's flow" {
+  var bench = bench_with_slow_flood()
+  bench.tell("SHIFT alder early 2026-05-01T02 2026-05-01T06 -2", "ann")
+  expect bench.flows("alder") == "40,100,70,50,40,40,40,30,20,20,20,20"
+}
+
+test "a shift holds the forecast, and not a measurement, in all of the hours that it passes" {
+  var bench = bench_with_slow_flood()
+  bench.tell("SHIFT alder far 2026-05-01T01 2026-05-01T03 5", "ann")
+  bench.tell("MEASURE alder 2026-05-01T01 12")
+  expect bench.flows("alder") == "10,12,10,10,10,10,10,40,100,20,20,20"
+  expect bench.ask("ADJUSTMENTS")[0]
+    == "ADJUSTMENT alder far 1 ann partly_overtaken 2026-05-01T01 2026-05-01T03 shift 5"
+}
+
+test "the flow that a shift holds has the earlier adjustments in it, and not the later ones" {
+  var bench = bench_with_slow_flood()
+  bench.tell("REDRAW alder before 2026-05-01T01 15", "ann")
+  bench.tell("SHIFT alder late 2026-05-01T01 2026-05-01T05 2", "ann")
+  bench.tell("REDRAW alder after 2026-05-01T01 12", "ann")
+  expect bench.flows("alder") == "10,12,15,15,40,100,70,50,20,20,20,20"
 }
 
 // ## Withdrawing

@@ -69,3 +69,13 @@ pub fn bench_with_flood() -> Bench {
   bench.tell("FORECAST 2026-05-01T00 alder=0,40,80,40,0,0,0,0 birch=2,2,2,2,2,2,2,2")
   bench
 }
+
+// A flood in alder that rises from a steady flow, and is slow to recede.
+pub const slow_flood = "FORECAST 2026-05-01T00 alder=10,10,40,100,70,50,40,30,20,20,20,20"
+  + " birch=0,0,0,0,0,0,0,0,0,0,0,0"
+
+pub fn bench_with_slow_flood() -> Bench {
+  var bench = Bench()
+  bench.tell(slow_flood)
+  bench
+}

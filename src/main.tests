@@ -9,7 +9,9 @@ with scenarios
 
 fn token_of(user: Str) -> Text { "{user}-0123456789abcdef" }
 
-fn with_server(scenario: fn()) {
+fn with_server(scenario: fn()) { with_saved_files([], scenario) }
+
+fn with_saved_files(saved: [(Str, [u8])], scenario: fn()) {
   tokens = ["model", "ann", "bo", "cy"].map(user => "{user}:{token_of(user)}").join(",")
   scenarios.run(
     main,
@@ -19,7 +21,7 @@ fn with_server(scenario: fn()) {
       ("renamed.json", example_file.replace("birch", "cedar")),
       ("slow.json", example_file.replace(`"delay": 1`, `"delay": 50`)),
       ("twins.json", example_file.replace("birch", "alder")),
-    ],
+    ] + saved,
     scenario,
   )
 }
@@ -51,6 +53,18 @@ test "a confirmed forecast survives a power failure" {
       MEASURED alder 2026-05-01T00 -,-
       OK 1
       """
+  })
+}
+
+// A build whose shifts swapped hours saved these, after `helpers.slow_flood` and
+// SHIFT alder late 2026-05-01T01 2026-05-01T05 2.
+const old_store: [(Str, [u8])] = embed "../test/old-store/"
+
+test "a shift that an older build saved follows today's rule" {
+  with_saved_files(old_store, () => {
+    sign_in(["ann"])
+    expect send("ann", "FLOWS alder").lines()[0]
+      == "FLOW alder 2026-05-01T00 10,10,10,10,40,100,70,50,20,20,20,20"
   })
 }
 
