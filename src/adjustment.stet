@@ -45,7 +45,11 @@ pub fn Adjustment.moves_any_of(self, span: Span) -> Bool {
 pub fn Adjustment.source_of(self, hour: Hour) -> Hour {
   claim if @touched().has(hour) { @touched().has(result) } else { result == hour }
   claim if @change is :shift(hours) {
-    if @hours.start <= hour - hours < @hours.end { result == hour - hours }
+    if @hours.start <= hour - hours < @hours.end {
+      result == hour - hours
+    } else if @touched().has(hour) {
+      result == if hours > 0 { @hours.start } else { @hours.end - 1 }
+    }
   } else {
     result == hour
   }
@@ -59,6 +63,12 @@ pub fn Adjustment.source_of(self, hour: Hour) -> Hour {
 pub proof fn a_shift_uses_no_hour_twice(adjustment: Adjustment, a: Hour, b: Hour) {
   require a != b
   claim adjustment.source_of(a) != adjustment.source_of(b)
+}
+
+// Hours stay in order, so a shift can't make a peak or a dip that wasn't there.
+pub proof fn a_shift_keeps_hours_in_order(adjustment: Adjustment, earlier: Hour, later: Hour) {
+  require earlier <= later
+  claim adjustment.source_of(earlier) <= adjustment.source_of(later)
 }
 
 // The flow that it asks for in `hour`, given the flow in `source_of(hour)`.

@@ -30,6 +30,14 @@ fn scaled(flow: Int, thousandths: Int) -> Int {
   flow.mul_div(thousandths, 1_000, :half_up) else panic("flows are far smaller than that")
 }
 
+// The chosen hours replace those where they land, and the other touched hours hold one of them.
+fn shift<T: Copy>(edit hourly: List<T>, made: Made, hours: Int) {
+  chosen = copy hourly[made.first..made.first + made.size]
+  held = if hours > 0 { chosen[0] } else { chosen[chosen.size - 1] }
+  for hour in made.touched() { hourly[hour] = held }
+  for at, moved in chosen { hourly[made.first + hours + at] = moved }
+}
+
 fn Model.adjusted(self, valley: Str) -> List<Int> {
   var flows = List.filled_by(@end, hour => @forecast.get((valley, hour)) else 0)
   for made in @made.filter(each_made => each_made.valley == valley) {
@@ -39,11 +47,7 @@ fn Model.adjusted(self, valley: Str) -> List<Int> {
         flows[hour] = min(scaled(flows[hour], factor), flow_limit)
       }
       :draw(drawn) => for at, flow in drawn { flows[first + at] = flow }
-      :move(hours) => {
-        block = copy flows[first..end]
-        flows.remove_range(first, end)
-        for at, flow in block { flows.insert(first + hours + at, flow) }
-      }
+      :move(hours) => shift(edit flows, made, hours)
     }
   }
 
@@ -191,12 +195,7 @@ pub fn Model.still_bearing(self, valley: Str, hour: Int) -> List<Made> {
   var waters = List.filled(@end, List<Text>()), bearing = Set<Text>()
   for made in own {
     for touched in made.touched() { waters[touched].push(made.label) }
-    if made.action is :move(hours) {
-      block = copy waters[made.first..made.first + made.size]
-      waters.remove_range(made.first, made.first + made.size)
-      for at, labels in block { waters.insert(made.first + hours + at, labels) }
-    }
-
+    if made.action is :move(hours) { shift(edit waters, made, hours) }
     for labels in waters[hour..] { bearing.extend(labels) }
   }
 

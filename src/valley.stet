@@ -170,6 +170,15 @@ pub fn Valley.adjust(edit self, adjustment: Adjustment, window: Span) {
   claim if succeeds { @adjustments == old @adjustments + [adjustment] }
   claim succeeds == (window.covers(adjustment.touched()) and (old self).can_take(adjustment))
 
+  // Every flow that a shift puts in an hour was forecast for one of the hours that were chosen.
+  claim if succeeds and adjustment.change is :shift(_) {
+    every hour in adjustment.touched().start..adjustment.touched().end {
+      any chosen in adjustment.hours.start..adjustment.hours.end {
+        @adjusted_forecast(hour) == (old self).adjusted_forecast(chosen)
+      }
+    }
+  }
+
   if @adjustments.any(other => other.label == adjustment.label) { fail Refusal.exists }
   if not window.covers(adjustment.touched()) { fail Refusal.outside }
   if @adjustments.size >= max_adjustments { fail Refusal.too_many_adjustments }
@@ -269,6 +278,11 @@ pub spec fn Valley.has_status(self, adjustment: Adjustment, status: Status) -> B
 spec fn layered(automatic: Series, adjustments: [Adjustment], hour: Hour) -> Flow {
   latest = adjustments.last() else return automatic.at_or_dry(hour)
   latest.flow(hour, layered(automatic, adjustments[..adjustments.size - 1], latest.source_of(hour)))
+}
+
+// The forecast with all of the adjustments, before measurements are laid over it.
+spec fn Valley.adjusted_forecast(self, hour: Hour) -> Flow {
+  layered(@automatic, @adjustments, hour)
 }
 
 pub spec fn Valley.flow_with(self, count: Int, hour: Hour) -> Flow {

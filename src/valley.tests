@@ -1,5 +1,5 @@
-// These tests crowd adjustments around a fresh forecast's horizon, and compare what's left with the
-// plain model, which forgets nothing.
+// These tests crowd adjustments around a flood's peak, or around a fresh forecast's horizon. There
+// they compare what's left with the plain model, which forgets nothing.
 import ./model { Made, Model }
 
 const forecast_hours = 60
@@ -12,6 +12,23 @@ type Nudge = Int where -10 <= it <= 10
 data Edit { first: Near, size: Length, nudge: Nudge }
 
 type Edits = List<Edit> where it.size <= 30
+
+test "however it's shifted, one flood rises once and falls once" (edits: Edits, peak: Near) {
+  window = Span { start: 0, end: forecast_hours }
+  flood = window.hours().map(hour => Flow(100 - (hour - peak).abs()))
+  var valley = Valley()
+  valley.take_forecast(Series { start: 0, flows: flood }, 0)
+  for at, shift in edits {
+    if shift.nudge == 0 { continue }
+    hours = Span { start: shift.first, end: shift.first + shift.size }
+    change = adjustment.Change.shift(shift.nudge)
+    valley.adjust(Adjustment { label: Name("a{at}"), author: "ann", hours, change }, window)
+
+    flows = valley.flows(window)
+    top = flows.find_max_by(flow => flow) else panic("the window has hours")
+    expect flows[..top].is_sorted() and flows[top..].reversed().is_sorted()
+  }
+}
 
 fn forgetting_before(horizon: Hour, edits: Edits) -> (Valley, Model) {
   forecast = Series { start: 0, flows: List.filled_by(forecast_hours, at => Flow(1_000 + at)) }
