@@ -1,9 +1,6 @@
 # Notes
 
 ## Open questions
-- **What should a shift leave behind?** The hours that it displaces fill the gap, so the flood keeps
-  its shape and the valley its volume. That looks right when the whole flood is shifted, and leaves
-  a step when only part of it is.
 - **Should a shift still act once the gauge contradicts it?** It does, flagged `partly_overtaken`. If a
   flood is put off but comes on time, desks see it twice, measured and then shifted. If it's brought
   forward but doesn't come early, they don't see it at all. Both last until the shift is withdrawn
@@ -18,6 +15,7 @@
    flagged once measurements overtake it.
 5. Every desk sees the same inflows, and the adjustments' contributions add up to them exactly.
 6. Nobody adjusts a valley that they don't look after.
+7. Every flow that a shift puts in an hour comes from one of the hours that the forecaster chose.
 
 ## Other rules
 - Flows are measured only at valleys, where they're also forecast and adjusted.
@@ -27,6 +25,7 @@
 - Adjustments work on the forecast, and measurements are laid over the result. So a shift never
   moves a measured flow: a flood that failed to show up can still be put off, and forecast water
   that's shifted into a measured hour gives way to the reading.
+- A shift follows README.md's rule whichever build saved it.
 - An adjustment is refused if all of its hours have been measured.
 - A scale rounds to the nearest liter per second. It's refused if it would pass 1,000,000 m³/s. If a
   later forecast or withdrawal takes it past that, the flow stops at the limit.

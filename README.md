@@ -80,7 +80,7 @@ forecast to the last hour that has one.
 | `FORECAST first valley=flows …` | Replaces these hours in every valley, and reapplies the adjustments. It can't start before the last one did. |
 | `MEASURE valley first flows` | Records or corrects measured flows. |
 | `SCALE valley label first last factor` | Multiplies these hours. |
-| `SHIFT valley label first last hours` | Moves them later, or earlier if negative. The hours that they displace fill the gap, and count as touched. |
+| `SHIFT valley label first last hours` | Moves them later, or earlier if negative. It touches them, the hours where they land and any in between. |
 | `REDRAW valley label first flows` | Replaces these hours. |
 | `WITHDRAW valley label` | Removes an adjustment. If a later shift touches its hours, withdraw that first. |
 
@@ -88,6 +88,12 @@ An adjustment has to lie inside the window, and a valley's adjustments apply in 
 were made. A change is on disk before its `OK`. After `ERR unsure` or a lost reply, send the
 adjustment again: a valley can't have two with the same `label`, so it won't apply twice, and
 `ERR exists` says that it's there.
+
+A shift replaces the flows where its hours land. Every other hour that it touches holds one flow:
+that of `first` if the shift is later, and that of `last` if it's earlier. That's the hour's forecast
+with the earlier adjustments applied, never a measurement. So a shift may change the valley's volume,
+and the difference shows in its `PART` and `EFFECT`. Choose the flood from the foot of its rise to
+the end of its recession, so that the flow that's held and those that are replaced are low ones.
 
 | Question | Lines of the answer |
 |-|-|
@@ -130,10 +136,12 @@ An account's `CONTRIBUTIONS` run one at a time, and one that waits ten minutes g
   outside the hours that it touches. It changes no inflow at a site that isn't below the valley, and
   none at one that is until the delays down to there have passed.
 - No adjustment changes a measurement, and a valley's flow in a measured hour is the measurement.
-- A scale, a shift or a redraw gives the flows that were asked for, rounded and limited as NOTES.md
+- A scale, a shift or a redraw gives the flows described above, rounded and limited as NOTES.md
   says. An adjustment in the window is accepted if its label is new, it has an unmeasured hour, its
   valley's forecast reaches that far and it's within the limits. The answer is `ERR exists` just when
   its label is in use.
+- Every flow that a shift puts in an hour comes from one of the chosen hours. It keeps hours in
+  their order, so it can't swap a flood's rise and fall.
 - A confirmed adjustment, withdrawal or measurement changes the valley just as it asked, and a
   forecast sets the window as described above.
 - A valley always has room for measurements of the hours that it has a forecast for.
@@ -177,6 +185,8 @@ the valley's adjustments. It's proved that no command makes such a change.
 - Which forecasts, measurements and river files are accepted.
 - That a fresh forecast drops every adjustment that can no longer matter, and none that a later
   withdrawal would need.
+- That one flood still rises once and falls once after many shifts.
+- That data saved by an older build opens.
 - Whole days at the desk. Generated runs compare a client's mirror, and the answer to each kind of
   question, with a plain model that forgets nothing. They use the example river and generated ones,
   which take up to nine days and whose weights round.

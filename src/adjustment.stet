@@ -40,8 +40,8 @@ pub fn Adjustment.moves_any_of(self, span: Span) -> Bool {
   @change is :shift(_) and @touched().overlaps(span)
 }
 
-// The hour whose flow ends up in `hour`. The hours that a shift displaces fill the gap that it
-// leaves, so the flood keeps its shape and the valley keeps its volume.
+// The hour whose flow ends up in `hour`. The gap that a shift leaves holds the flow of the chosen
+// hour that's nearest to it: the first if they move later, and the last if earlier.
 pub fn Adjustment.source_of(self, hour: Hour) -> Hour {
   claim if @touched().has(hour) { @touched().has(result) } else { result == hour }
   claim if @change is :shift(hours) {
@@ -57,12 +57,7 @@ pub fn Adjustment.source_of(self, hour: Hour) -> Hour {
   :shift(offset) = @change else return hour
   if not @touched().has(hour) { return hour }
   if @hours.has(hour - offset) { return hour - offset }
-  if offset > 0 { hour + @hours.size() } else { hour - @hours.size() }
-}
-
-pub proof fn a_shift_uses_no_hour_twice(adjustment: Adjustment, a: Hour, b: Hour) {
-  require a != b
-  claim adjustment.source_of(a) != adjustment.source_of(b)
+  if offset > 0 { @hours.start } else { @hours.end - 1 }
 }
 
 // Hours stay in order, so a shift can't make a peak or a dip that wasn't there.

@@ -100,10 +100,10 @@ test "adjustments apply in the order that they were made" {
   bench.tell("SCALE alder wetter 2026-05-01T01 2026-05-01T02 1.5", "ann")
   expect bench.flows("alder") == "0,60,120,40,0,0,0,0"
   bench.tell("SHIFT alder late 2026-05-01T01 2026-05-01T03 +2", "ann")
-  expect bench.flows("alder") == "0,0,0,60,120,40,0,0"
+  expect bench.flows("alder") == "0,60,60,60,120,40,0,0"
   bench.tell("REDRAW alder tail 2026-05-01T05 80,20", "ann")
-  expect bench.flows("alder") == "0,0,0,60,120,80,20,0"
-  expect bench.inflow("high-dam") == "0,0,0,0,15,60,95,75"
+  expect bench.flows("alder") == "0,60,60,60,120,80,20,0"
+  expect bench.inflow("high-dam") == "0,0,15,45,60,75,95,75"
 }
 
 test "an edit shows only downstream, and only after the delay" {
@@ -195,7 +195,7 @@ test "a flood that was scaled and then put off by days stays scaled when its fir
   bench.tell("SCALE alder wetter 2026-05-01T00 2026-05-01T00 2", "ann")
   bench.tell("SHIFT alder late 2026-05-01T00 2026-05-01T00 60", "ann")
   bench.tell("FORECAST 2026-05-03T11 alder=0,0 birch=0,0")
-  expect bench.flows("alder") == "0,100"
+  expect bench.flows("alder") == "100,100"
 }
 
 // ## What a shift leaves behind

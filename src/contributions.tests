@@ -10,14 +10,19 @@ fn adjusted_bench() -> Bench {
 
 test "a reservoir's water is split among the adjustments above it" {
   var bench = adjusted_bench()
-  expect bench.ask("CONTRIBUTIONS high-dam")
-    == ["BASE 576000", "PART alder wetter 288000", "PART alder late 0", "TOTAL 864000", "OK 4"]
+  expect bench.ask("CONTRIBUTIONS high-dam") == [
+    "BASE 576000",
+    "PART alder wetter 288000",
+    "PART alder late 216000",
+    "TOTAL 1080000",
+    "OK 4",
+  ]
   expect bench.ask("CONTRIBUTIONS low-dam 2026-05-01T04 2026-05-01T04") == [
     "BASE 97200",
     "PART alder wetter 45000",
-    "PART alder late -108000",
+    "PART alder late -27000",
     "PART birch shower 18000",
-    "TOTAL 52200",
+    "TOTAL 133200",
     "OK 4",
   ]
 }
@@ -29,8 +34,7 @@ test "an adjustment's effect arrives later at each reservoir below it, and at no
     "EFFECT low-dam 2026-05-01T00 0,0,0,2.5,12.5,25,25,12.5",
     "OK 4",
   ]
-  expect bench.ask("EFFECT alder late")[0]
-    == "EFFECT high-dam 2026-05-01T00 0,0,-15,-45,-30,30,45,15"
+  expect bench.ask("EFFECT alder late")[0] == "EFFECT high-dam 2026-05-01T00 0,0,0,-15,-15,30,45,15"
   expect bench.ask("EFFECT birch shower")
     == ["EFFECT low-dam 2026-05-01T00 0,0,0,5,5,0,0,0", "OK 4"]
 }
