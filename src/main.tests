@@ -247,6 +247,31 @@ test "a watching desk gets its own edit's reply, and then the update" {
   })
 }
 
+test "desks are warned of a flood that didn't come early, until the gauge is corrected" {
+  with_server(() => {
+    sign_in(["model", "ann", "bo"])
+    expect send("model", helpers.slow_flood) == "OK 1"
+    expect send("ann", "SHIFT alder early 2026-05-01T02 2026-05-01T06 -2") == "OK 2"
+    _ = send("bo", "WATCH")
+    expect send("model", "MEASURE alder 2026-05-01T00 10,10,40") == "OK 3"
+    warning = "ADJUSTMENT alder early 1 ann contradicted 2026-05-01T02 2026-05-01T06 shift -2"
+    flow = "FLOW alder 2026-05-01T00 10,10,40,50,40,40,40,30,20,20,20,20\n"
+    expect receive("bo").ends_with("\n{warning}\nEND")
+    expect send("ann", "FLOWS alder").starts_with(flow)
+
+    power_loss()
+    start([])
+    expect send("gauge", "LOGIN {token_of("model")}") == "OK model"
+    sign_in(["cy"])
+    expect send("cy", "FLOWS alder").starts_with(flow)
+    expect send("cy", "ADJUSTMENTS") == "{warning}\nOK 3"
+    expect send("cy", "WATCH").ends_with("\n{warning}\nEND")
+
+    expect send("gauge", "MEASURE alder 2026-05-01T00 40,100,70") == "OK 4"
+    expect receive("cy").ends_with("\n{warning.replace("contradicted", "partly_overtaken")}\nEND")
+  })
+}
+
 test "a desk may listen for hours, and doesn't hold up a shutdown" {
   with_server(() => {
     sign_in(["ann"])

@@ -1,4 +1,5 @@
-import ./helpers { Bench, bench_with_flood }
+import ./helpers { Bench, bench_with_flood, bench_with_slow_flood }
+import ./mirror
 
 test "a flood reaches each reservoir downstream, later and flatter" {
   var bench = Bench()
@@ -49,4 +50,75 @@ test "adjustments are flagged as measurements overtake them, and stay so in a fr
     "ADJUSTMENT birch shower 1 bo live 2026-05-01T01 2026-05-01T01 redraw",
     "OK 6",
   ]
+}
+
+// ## When the gauge disagrees
+
+fn Bench.statuses(edit self) -> List<Text> {
+  @ask("ADJUSTMENTS").filter_map(line => line.words().get(5).map(status => Text(status)))
+}
+
+fn steady_forecast(first: Str, hours: Size) -> Text {
+  (tens, zeros) = (List.filled(hours, "10").join(","), List.filled(hours, "0").join(","))
+  "FORECAST {first} alder={tens} birch={zeros}"
+}
+
+test "an adjustment is contradicted once it's worse by more than a tenth, until it's overtaken" {
+  var bench = bench_with_slow_flood()
+  bench.tell("SCALE alder wet 2026-05-01T02 2026-05-01T05 1.1", "ann")
+  bench.tell("MEASURE alder 2026-05-01T02 40")
+  expect bench.statuses() == ["partly_overtaken"]
+  bench.tell("MEASURE alder 2026-05-01T02 39.999")
+  expect bench.statuses() == ["contradicted"]
+  bench.tell("MEASURE alder 2026-05-01T03 100,70,50")
+  expect bench.statuses() == ["overtaken"]
+}
+
+test "overlapping adjustments are judged together" {
+  var bench = bench_with_slow_flood()
+  bench.tell("SCALE alder wet 2026-05-01T02 2026-05-01T05 2", "ann")
+  bench.tell("SHIFT alder late 2026-05-01T01 2026-05-01T05 2", "ann")
+  bench.tell("MEASURE alder 2026-05-01T00 10,10,10,10,80")
+  expect bench.statuses() == ["partly_overtaken", "partly_overtaken"]
+  bench.tell("MEASURE alder 2026-05-01T00 10,10,40,100,70")
+  expect bench.statuses() == ["contradicted", "contradicted"]
+}
+
+test "a reading counts from 24 hours before the window, however slow the river is" {
+  var bench = Bench.on(each(helpers.example_river(), helpers.slow_river()))
+  bench.tell(steady_forecast("2026-05-01T00", 48))
+  bench.tell("SCALE alder wet 2026-05-01T00 2026-05-02T23 2", "ann")
+  bench.tell("MEASURE alder 2026-05-01T00 10")
+  expect bench.statuses() == ["contradicted"]
+  bench.tell(steady_forecast("2026-05-02T00", 24))
+  expect bench.statuses() == ["contradicted"]
+
+  var desk = mirror.Mirror()
+  _ = desk.advance(bench.state.revision, bench.board)
+  bench.tell(steady_forecast("2026-05-02T01", 24))
+  expect bench.statuses() == ["partly_overtaken"]
+  expect desk.advance(bench.state.revision, bench.board)
+    .contains("\nADJUSTMENT alder wet 1 ann partly_overtaken 2026-05-01T00 2026-05-02T23 scale 2\n")
+}
+
+test "another adjustment, a withdrawal or a fresh forecast can raise the warning or clear it" {
+  var bench = bench_with_slow_flood()
+  bench.tell("MEASURE alder 2026-05-01T02 40")
+  bench.tell("SCALE alder wet 2026-05-01T02 2026-05-01T05 2", "ann")
+  expect bench.statuses() == ["contradicted"]
+  bench.tell("REDRAW alder mend 2026-05-01T02 40,100", "ann")
+  expect bench.statuses() == ["partly_overtaken", "partly_overtaken"]
+  bench.tell("WITHDRAW alder mend", "ann")
+  expect bench.statuses() == ["contradicted"]
+  bench.tell("FORECAST 2026-05-01T02 alder=20 birch=0")
+  expect bench.statuses() == ["partly_overtaken"]
+}
+
+test "a dry gauge contradicts any water that's added, but only in the adjustment's own hours" {
+  var bench = bench_with_flood()
+  bench.tell("REDRAW alder trickle 2026-05-01T04 0.001,0", "ann")
+  bench.tell("REDRAW alder dry 2026-05-01T06 0,0", "ann")
+  bench.tell("REDRAW alder unmeasured 2026-05-01T05 9", "ann")
+  for hour in ["04", "06"] { bench.tell("MEASURE alder 2026-05-01T{hour} 0") }
+  expect bench.statuses() == ["contradicted", "partly_overtaken", "live"]
 }
