@@ -86,19 +86,20 @@ fn Panel.new(state: State, course: Course, window: Span, lead: Size) -> Panel {
   Panel {
     revision: state.revision_of(course.valley),
     delivery: Delivery.of(course, valley, valley.adjustments.size, window, lead),
-    notices: notices(valley),
+    notices: notices(valley, window),
   }
 }
 
-fn notices(valley: Valley) -> Map<Name, Notice> {
-  claim flags_each_adjustment(result, valley)
+fn notices(valley: Valley, window: Span) -> Map<Name, Notice> {
+  claim flags_each_adjustment(result, valley, window)
 
+  statuses = valley.statuses(window)
   var by_label = Map<Name, Notice>()
   for at, adjustment in valley.adjustments {
     by_label[adjustment.label] = Notice {
       position: at + 1,
       author: adjustment.author,
-      status: valley.status_of(adjustment),
+      status: statuses[at],
       hours: adjustment.hours,
       summary: adjustment.change.summary(),
     }
@@ -165,15 +166,15 @@ spec fn Panel.shows(self, state: State, course: Course, window: Span) -> Bool {
   valley = state.valley(course.valley)
   @revision == state.revision_of(course.valley)
     and @delivery.is_of(course, valley, valley.adjustments.size, window)
-    and flags_each_adjustment(@notices, valley)
+    and flags_each_adjustment(@notices, valley, window)
 }
 
-spec fn flags_each_adjustment(notices: Map<Name, Notice>, valley: Valley) -> Bool {
+spec fn flags_each_adjustment(notices: Map<Name, Notice>, valley: Valley, window: Span) -> Bool {
   (every adjustment in valley.adjustments { notices.has(adjustment.label) })
     and every label, notice in notices {
       valley.adjustments.get(notice.position - 1) is some(adjustment)
         and adjustment.label == label
-        and valley.has_status(adjustment, notice.status)
+        and valley.has_status(adjustment, window, notice.status)
     }
 }
 

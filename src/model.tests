@@ -156,12 +156,26 @@ pub fn Model.effect(self, made: Made) -> Map<Text, List<Int>> {
   added
 }
 
+fn Model.is_contradicted(self, made: Made) -> Bool {
+  adjusted = @adjusted(made.valley)
+  var adjusted_miss = 0, automatic_miss = 0, readings = 0
+  for hour in made.touched() {
+    reading = @measured.get((made.valley, hour)) else continue
+    if hour < @start - 24 { continue }
+    adjusted_miss += (reading - adjusted[hour]).abs()
+    automatic_miss += (reading - (@forecast.get((made.valley, hour)) else 0)).abs()
+    readings += reading
+  }
+
+  10 * adjusted_miss > 10 * automatic_miss + readings
+}
+
 pub fn Model.status(self, made: Made) -> Text {
   count = made.touched().count(hour => @measured.has((made.valley, hour)))
   if count == 0 {
     "live"
   } else if count < made.touched().size {
-    "partly_overtaken"
+    if @is_contradicted(made) { "contradicted" } else { "partly_overtaken" }
   } else {
     "overtaken"
   }

@@ -253,12 +253,19 @@ pub fn Valley.withdraw(edit self, label: Name) {
 
 // ## Flags
 
-// Whether none, some or all of the hours that an adjustment touches have been measured.
-pub type Status = live | partly_overtaken | overtaken
+// Whether none, some or all of the hours that an adjustment touches have been measured. With some,
+// it's `contradicted` if the gauge disagrees.
+pub type Status = live | partly_overtaken | contradicted | overtaken
 
-pub fn Valley.status_of(self, adjustment: Adjustment) -> Status {
-  claim @has_status(adjustment, result)
+// Each adjustment's status, in order.
+pub fn Valley.statuses(self, window: Span) -> List<Status> {
+  claim result.size == @adjustments.size
+  claim every at, status in result { @has_status(@adjustments[at], window, status) }
 
+  @adjustments.map(adjustment => @status_of(adjustment))
+}
+
+fn Valley.status_of(self, adjustment: Adjustment) -> Status {
   spec span = adjustment.touched()
   hours = adjustment.touched().hours()
   prove every hour in span.start..span.end { hours[hour - span.start] == hour }
@@ -266,11 +273,41 @@ pub fn Valley.status_of(self, adjustment: Adjustment) -> Status {
   if hours.any(hour => @measured.has(hour)) { :partly_overtaken } else { :live }
 }
 
-pub spec fn Valley.has_status(self, adjustment: Adjustment, status: Status) -> Bool {
+pub spec fn Valley.has_status(self, adjustment: Adjustment, window: Span, status: Status) -> Bool {
   span = adjustment.touched()
   has_all = every hour in span.start..span.end { @measured.has(hour) }
   has_none = every hour in span.start..span.end { not @measured.has(hour) }
-  (status is :overtaken) == has_all and (status is :live) == has_none
+  (status is :overtaken) == has_all
+    and (status is :live) == has_none
+    and (status is :contradicted)
+      == (not has_all and not has_none and @gauge_disagrees(span, window))
+}
+
+// In `touched`, from a day before the window on, the adjusted forecast misses the readings by more
+// than the automatic one does, and by over a tenth of those readings.
+spec fn Valley.gauge_disagrees(self, touched: Span, window: Span) -> Bool {
+  hours = range_list(max(touched.start, window.start - 24), touched.end)
+  adjusted_miss = hours.sum(hour => @miss(hour, @adjusted_forecast(hour)))
+  automatic_miss = hours.sum(hour => @miss(hour, @automatic.at_or_dry(hour)))
+  10 * (adjusted_miss - automatic_miss) > hours.sum(hour => @measured.get(hour) else 0)
+}
+
+spec fn Valley.miss(self, hour: Hour, forecast: Flow) -> Int {
+  reading = @measured.get(hour) else return 0
+  max(reading - forecast, forecast - reading)
+}
+
+// Desks aren't warned off an adjustment whose valley matches the gauge.
+pub proof fn a_right_forecast_raises_no_alarm(
+  valley: Valley,
+  adjustment: Adjustment,
+  window: Span,
+) {
+  require every hour in adjustment.touched().start..adjustment.touched().end {
+    if valley.measured.get(hour) is some(reading) { reading == valley.adjusted_forecast(hour) }
+  }
+
+  claim not valley.has_status(adjustment, window, :contradicted)
 }
 
 // ## An edit stays in its hours

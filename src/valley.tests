@@ -90,3 +90,24 @@ test "whatever is withdrawn after a fresh forecast, the flows are as if nothing 
 
   expect valley.adjustments.is_empty()
 }
+
+// One hour's reading, as a percentage of its forecast.
+type Percent = Int where 0 <= it <= 200
+
+test "after a fresh forecast, each status is as if nothing was forgotten" (
+  edits: Edits,
+  horizon: Near,
+  readings: Map<Near, Percent>,
+) {
+  var (valley, plain) = forgetting_before(horizon, edits)
+  plain.start = horizon + 24
+  for hour, percent in readings {
+    reading = Flow((1_000 + hour) * percent / 100)
+    valley.measure(Series { start: hour, flows: [reading] })
+    plain.measured[("alder", hour)] = reading
+  }
+
+  window = Span { start: plain.start, end: plain.start + 1 }
+  expect valley.statuses(window).map(status => Text(status.name))
+    == plain.still_bearing("alder", horizon).map(made => plain.status(made))
+}
