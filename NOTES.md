@@ -1,10 +1,7 @@
 # Notes
 
 ## Open questions
-- **Should a shift still act once the gauge contradicts it?** It does, flagged `partly_overtaken`. If a
-  flood is put off but comes on time, desks see it twice, measured and then shifted. If it's brought
-  forward but doesn't come early, they don't see it at all. Both last until the shift is withdrawn
-  or wholly overtaken. The alternative is to suspend it, which needs a rule for when the gauge disagrees.
+None.
 
 ## What must always hold
 1. Routing never creates or loses water, counting what's still in the river when the forecast ends,
@@ -16,6 +13,7 @@
 5. Every desk sees the same inflows, and the adjustments' contributions add up to them exactly.
 6. Nobody adjusts a valley that they don't look after.
 7. Every flow that a shift puts in an hour comes from one of the hours that the forecaster chose.
+8. Every desk sees `contradicted` just when README.md's rule says so, also after a restart.
 
 ## Other rules
 - Flows are measured only at valleys, where they're also forecast and adjusted.

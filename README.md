@@ -2,7 +2,7 @@
 
 A TCP server where forecasters scale, shift and redraw the flows of their own valleys, and every
 desk sees the effect arrive at each reservoir downstream. Adjustments carry over to each fresh
-automatic forecast, and are flagged as measurements overtake them.
+automatic forecast, and are flagged as measurements overtake or contradict them.
 
 ## Run it
 
@@ -99,10 +99,24 @@ the end of its recession, so that the flow that's held and those that are replac
 |-|-|
 | `INFLOWS` | `INFLOW reservoir first flows` |
 | `FLOWS valley` | `FLOW`, `AUTOMATIC` and `MEASURED`, each with `valley first flows`. An unmeasured hour is `-`. |
-| `ADJUSTMENTS` | `ADJUSTMENT valley label position author status first last change`. The status is `live`, `partly_overtaken` or `overtaken`, as none, some or all of the hours that it touches are measured. |
+| `ADJUSTMENTS` | `ADJUSTMENT valley label position author status first last change`. The status is `live`, `partly_overtaken` or `overtaken`, as none, some or all of the hours that it touches are measured, or else `contradicted`, as below. |
 | `CONTRIBUTIONS reservoir [first last]` | `BASE volume` with no adjustments, a `PART valley label volume` for each one upstream, and `TOTAL volume`. A part is what that adjustment adds to those before it. |
 | `EFFECT valley label` | `EFFECT reservoir first flows`, which is one adjustment's part, hour by hour, at each reservoir below it. |
 | `BALANCE` | The volumes in the river at the window's start and end, and those that entered and left it. |
+
+An adjustment of any kind that would be `partly_overtaken` is `contradicted` if the gauge disagrees:
+
+1. Take the measured hours that it touches, from 24 hours before the window's start onward.
+2. Add up how far each reading is, above or below, from the adjusted forecast. That's the automatic
+   forecast with all of the valley's adjustments, before measurements are laid over it. Do the same
+   for the automatic forecast alone.
+3. The gauge disagrees if the first sum exceeds the second by more than a tenth of the sum of those
+   readings, with no rounding.
+
+It's only a warning, and changes no flow and no refusal. It goes by what's saved now, so a reading, a
+correction, a fresh forecast, or another adjustment or withdrawal in that valley can raise or clear
+it. It can't say which of several overlapping adjustments is wrong, and it says nothing until one of
+the adjustment's hours is measured.
 
 `WATCH` makes the connection a mirror. It gets the whole picture, and then the differences after each
 change. An update runs from `UPDATE revision` to `END`, and never comes inside a reply. A slow desk
@@ -151,12 +165,13 @@ An account's `CONTRIBUTIONS` run one at a time, and one that waits ten minutes g
   forecast loses no measurement from then on, and no adjustment that touches those hours. Their
   flows, up to the last forecast hour, are what they'd be if nothing had been dropped.
 - It keeps the forecasts and measurements of the 240 hours before its start, whatever the river.
-- It changes no measurement or flag that it keeps, and leaves alone a valley that's out of the
-  river file.
+- It changes no measurement that it keeps, and drops none in the hours of an adjustment that it
+  keeps. It leaves alone a valley that's out of the river file.
 
 **What desks see**
-- The board that desks share has those inflows, and lists each adjustment with the right flag. That
-  holds when it reuses parts of an earlier board too.
+- The board that desks share has those inflows, and lists each adjustment with the right status.
+  So it says `contradicted` just when the rule above does, and never if the adjusted forecast matches
+  every reading in the adjustment's hours. That holds when it reuses parts of an earlier board too.
 - `EFFECT` is what an adjustment adds to those before it, and its `PART` is the sum of that over the
   hours asked for. The base and the parts add up to the total, which is the sum of the inflows.
 
@@ -182,6 +197,7 @@ the valley's adjustments. It's proved that no command makes such a change.
 
 - Reading and writing lines, the updates that each desk is sent, and the adding up of the valleys'
   balances into the amounts that `BALANCE` shows.
+- That a `contradicted` reaches a watching desk in the update for its cause, and outlasts a restart.
 - Which forecasts, measurements and river files are accepted.
 - That a fresh forecast drops every adjustment that can no longer matter, and none that a later
   withdrawal would need.
@@ -198,7 +214,7 @@ the valley's adjustments. It's proved that no command makes such a change.
 ## The code in src/
 
 - **routing**, **river** and **delivery** carry one valley's water downstream.
-- **adjustment** and **valley** work out a valley's flows, and **state** saves them.
+- **adjustment** and **valley** work out a valley's flows and statuses, and **state** saves them.
 - **board** adds up the inflows, **latest** shares it, and **mirror** sends each desk the differences.
   **contributions** splits it by adjustment.
 - **talk** handles a connection, with **protocol**, **commands**, **queries** and **lines**.

@@ -9,6 +9,7 @@ import ./units { CodeHour, Flow, Hour, Name, Span }
 
 const max_stray_measurements = 2_000  // Those outside the hours of the valley's kept forecast.
 const max_adjustments = 100
+const judged_lead_hours = 24  // How far before the window a reading can contradict an adjustment.
 
 // Flows for consecutive hours.
 pub data Series { start: Hour = 0, flows: List<Flow> = [] }
@@ -186,7 +187,7 @@ pub fn Valley.adjust(edit self, adjustment: Adjustment, window: Span) {
   // A valley that's new to the river may have no forecast, though the others do.
   if adjustment.touched().end > @automatic.end() { fail Refusal.outside }
 
-  if @status_of(adjustment) is :overtaken { fail Refusal.measured }
+  if @is_overtaken(adjustment) { fail Refusal.measured }
   for hour in adjustment.touched().hours() {
     source_flow = adjusted(@automatic, @adjustments, adjustment.source_of(hour))
     if adjustment.wanted_flow(hour, source_flow) > units.max_flow { fail Refusal.too_large }
@@ -262,15 +263,61 @@ pub fn Valley.statuses(self, window: Span) -> List<Status> {
   claim result.size == @adjustments.size
   claim every at, status in result { @has_status(@adjustments[at], window, status) }
 
-  @adjustments.map(adjustment => @status_of(adjustment))
+  // Adjustments may share hundreds of hours, so each hour is only worked out once.
+  since = window.start - judged_lead_hours
+  doubts = List.filled_by(max(@automatic.end() - since, 0), at => @doubt(since + at))
+  @adjustments.map(adjustment => @status_of(adjustment, window, doubts))
 }
 
-fn Valley.status_of(self, adjustment: Adjustment) -> Status {
+// `doubts` has each hour's, from `judged_lead_hours` before the window to the forecast's end.
+fn Valley.status_of(self, adjustment: Adjustment, window: Span, doubts: [Int]) -> Status {
   spec span = adjustment.touched()
+  spec start = window.start - judged_lead_hours
+  proved require span.end <= start + doubts.size
+  proved require every hour in max(span.start, start)..span.end {
+    doubts.get(hour - start) is some(doubt) and doubt == @doubt_due(hour)
+  }
+
+  claim @has_status(adjustment, window, result)
+
+  touched = adjustment.touched()
+  hours = touched.hours()
+  prove every hour in touched.start..touched.end { hours[hour - touched.start] == hour }
+  if @is_overtaken(adjustment) { return :overtaken }
+  if not hours.any(hour => @measured.has(hour)) { return :live }
+
+  since = window.start - judged_lead_hours
+  own = doubts[max(touched.start - since, 0)..max(touched.end - since, 0)]
+  prove own == range_list(max(touched.start, since), touched.end).map(hour => @doubt_due(hour))
+  prove own.sum()
+    == range_list(max(touched.start, since), touched.end).sum(hour => @doubt_due(hour))
+  proof doubts_add_up(self, range_list(max(touched.start, since), touched.end))
+  if own.sum() > 0 { :contradicted } else { :partly_overtaken }
+}
+
+fn Valley.is_overtaken(self, adjustment: Adjustment) -> Bool {
+  spec span = adjustment.touched()
+  claim result == every hour in span.start..span.end { @measured.has(hour) }
+
   hours = adjustment.touched().hours()
   prove every hour in span.start..span.end { hours[hour - span.start] == hour }
-  if hours.all(hour => @measured.has(hour)) { return :overtaken }
-  if hours.any(hour => @measured.has(hour)) { :partly_overtaken } else { :live }
+  hours.all(hour => @measured.has(hour))
+}
+
+// How much further the adjustments put the forecast from an hour's reading, less a tenth of that
+// reading. It's in tenths of a liter per second, so that nothing is rounded.
+fn Valley.doubt(self, hour: Hour) -> Int {
+  claim result == @doubt_due(hour)
+
+  reading = @measured.get(hour) else return 0
+  adjusted_miss = (reading - adjusted(@automatic, @adjustments, hour)).abs()
+  automatic_miss = (reading - @automatic.at_or_dry(hour)).abs()
+  10 * (adjusted_miss - automatic_miss) - reading
+}
+
+spec fn Valley.doubt_due(self, hour: Hour) -> Int {
+  10 * (@miss(hour, @adjusted_forecast(hour)) - @miss(hour, @automatic.at_or_dry(hour)))
+    - (@measured.get(hour) else 0)
 }
 
 pub spec fn Valley.has_status(self, adjustment: Adjustment, window: Span, status: Status) -> Bool {
@@ -295,6 +342,15 @@ spec fn Valley.gauge_disagrees(self, touched: Span, window: Span) -> Bool {
 spec fn Valley.miss(self, hour: Hour, forecast: Flow) -> Int {
   reading = @measured.get(hour) else return 0
   max(reading - forecast, forecast - reading)
+}
+
+proof fn doubts_add_up(valley: Valley, hours: [CodeHour]) {
+  claim hours.sum(hour => valley.doubt_due(hour))
+    == 10 * hours.sum(hour => valley.miss(hour, valley.adjusted_forecast(hour)))
+      - 10 * hours.sum(hour => valley.miss(hour, valley.automatic.at_or_dry(hour)))
+      - hours.sum(hour => valley.measured.get(hour) else 0)
+
+  if hours.size > 0 { doubts_add_up(valley, hours[..hours.size - 1]) }
 }
 
 // Desks aren't warned off an adjustment whose valley matches the gauge.
@@ -381,7 +437,7 @@ pub spec fn keeps_history(before: Valley, after: Valley, fresh: Series) -> Bool 
 }
 
 // No adjustment that reaches `horizon` is lost, and none is made up. One that's kept still has its
-// measurements, even from before `horizon`, so its flag stays as it was.
+// measurements, even from before `horizon`, so it's as far overtaken as it was.
 pub spec fn keeps_adjustments(before: Valley, after: Valley, horizon: Int) -> Bool {
   loses_none = every adjustment in before.adjustments {
     if adjustment.touched().end > horizon { after.adjustments.has(adjustment) }

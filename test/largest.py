@@ -130,6 +130,16 @@ def run(adjusted_valleys):
         assert desk.inflows == inflows
 
     crowd_out(ann)
+    contradict(feed, ann, forecast, adjusted_valleys)
+
+
+def contradict(feed, ann, forecast, adjusted_valleys):
+    """Measures all but the last hour, so that every adjustment is compared with the most readings."""
+    for name in adjusted_valleys:
+        feed.ask(f"MEASURE {name} {START} {','.join(['999999.999'] * (HOURS - 1))}")
+    feed.timed(forecast)
+    statuses = [words[5] for words in ann.timed("ADJUSTMENTS")]
+    assert statuses == ["contradicted"] * (100 * len(adjusted_valleys) - 1)  # One was withdrawn.
 
 
 def crowd_out(ann):
