@@ -163,7 +163,8 @@ An account's `CONTRIBUTIONS` run one at a time, and one that waits ten minutes g
 **Fresh forecasts**
 - Going back from its start by the river's longest travel time, or a day if that's more, a fresh
   forecast loses no measurement from then on, and no adjustment that touches those hours. Their
-  flows, up to the last forecast hour, are what they'd be if nothing had been dropped.
+  flows, up to the last forecast hour, are what they'd be if nothing had been dropped, and so are the
+  forecasts that their readings are compared with.
 - It keeps the forecasts and measurements of the 240 hours before its start, whatever the river.
 - It changes no measurement that it keeps, and drops none in the hours of an adjustment that it
   keeps. It leaves alone a valley that's out of the river file.

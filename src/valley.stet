@@ -452,6 +452,7 @@ pub spec fn keeps_adjustments(before: Valley, after: Valley, horizon: Int) -> Bo
 }
 
 // From `horizon` to the forecast's end, the flows are what they'd be if nothing had been forgotten.
+// So are the forecasts that a reading is compared with.
 pub spec fn reapplies_adjustments(
   before: Valley,
   after: Valley,
@@ -461,15 +462,20 @@ pub spec fn reapplies_adjustments(
   end = max(before.automatic.start + before.automatic.flows.size, fresh.start + fresh.flows.size)
   every hour: Hour {
     if horizon <= hour < end {
-      after.flow_with(after.adjustments.size, hour) == before.flow_under(fresh, hour)
+      adjusted_forecast = before.adjusted_under(fresh, hour)
+      after.flow_with(after.adjustments.size, hour)
+          == (before.measured.get(hour) else adjusted_forecast)
+        and after.adjusted_forecast(hour) == adjusted_forecast
+        and after.automatic.at_or_dry(hour)
+          == (fresh.at(hour) else before.automatic.at_or_dry(hour))
     }
   }
 }
 
-spec fn Valley.flow_under(self, fresh: Series, hour: CodeHour) -> Flow {
+spec fn Valley.adjusted_under(self, fresh: Series, hour: CodeHour) -> Flow {
   source = origin(@adjustments, hour)
   forecast = fresh.at(source) else @automatic.at_or_dry(source)
-  @measured.get(hour) else applied(@adjustments, hour, forecast)
+  applied(@adjustments, hour, forecast)
 }
 
 // The hour of the forecast whose water ends up in `hour`.
