@@ -23,7 +23,8 @@ None.
 - Adjustments work on the forecast, and measurements are laid over the result. So a shift never
   moves a measured flow: a flood that failed to show up can still be put off, and forecast water
   that's shifted into a measured hour gives way to the reading.
-- A shift follows README.md's rule whichever build saved it.
+- A shift follows README.md's rule whichever build saved it. The flow that it holds lacks any
+  adjustment that an older build had already dropped.
 - An adjustment is refused if all of its hours have been measured.
 - A scale rounds to the nearest liter per second. It's refused if it would pass 1,000,000 m³/s. If a
   later forecast or withdrawal takes it past that, the flow stops at the limit.
