@@ -120,6 +120,8 @@ fn bearing_on(adjustments: [Adjustment], span: Span) -> List<Adjustment> {
   prove every hour in span.start..span.end { span.hours()[hour - span.start] == hour }
   for at, adjustment in reverse adjustments {
     invariant every hour in span.start..span.end { needed.has(hour) }
+
+    // Since `span` is always needed, nothing that touches it is dropped.
     invariant every done in adjustments[at..] {
       if done.touched().overlaps(span) { kept.has(done) }
     }
@@ -288,10 +290,10 @@ fn Valley.status_of(self, adjustment: Adjustment, window: Span, doubts: [Int]) -
 
   since = window.start - judged_lead_hours
   own = doubts[max(touched.start - since, 0)..max(touched.end - since, 0)]
-  prove own == range_list(max(touched.start, since), touched.end).map(hour => @doubt_due(hour))
-  prove own.sum()
-    == range_list(max(touched.start, since), touched.end).sum(hour => @doubt_due(hour))
-  proof doubts_add_up(self, range_list(max(touched.start, since), touched.end))
+  spec judged = range_list(max(touched.start, since), touched.end)
+  prove own == judged.map(hour => @doubt_due(hour))
+  prove own.sum() == judged.sum(hour => @doubt_due(hour))
+  proof doubts_add_up(self, judged)
   if own.sum() > 0 { :contradicted } else { :partly_overtaken }
 }
 
@@ -315,10 +317,7 @@ fn Valley.doubt(self, hour: Hour) -> Int {
   10 * (adjusted_miss - automatic_miss) - reading
 }
 
-spec fn Valley.doubt_due(self, hour: Hour) -> Int {
-  10 * (@miss(hour, @adjusted_forecast(hour)) - @miss(hour, @automatic.at_or_dry(hour)))
-    - (@measured.get(hour) else 0)
-}
+// ## What a status has to be
 
 pub spec fn Valley.has_status(self, adjustment: Adjustment, window: Span, status: Status) -> Bool {
   span = adjustment.touched()
@@ -344,6 +343,12 @@ spec fn Valley.miss(self, hour: Hour, forecast: Flow) -> Int {
   max(reading - forecast, forecast - reading)
 }
 
+spec fn Valley.doubt_due(self, hour: Hour) -> Int {
+  10 * (@miss(hour, @adjusted_forecast(hour)) - @miss(hour, @automatic.at_or_dry(hour)))
+    - (@measured.get(hour) else 0)
+}
+
+// The rule's three sums can be taken as one, an hour at a time.
 proof fn doubts_add_up(valley: Valley, hours: [CodeHour]) {
   claim hours.sum(hour => valley.doubt_due(hour))
     == 10 * hours.sum(hour => valley.miss(hour, valley.adjusted_forecast(hour)))
