@@ -1,12 +1,18 @@
 # Notes
 
 ## Open questions
-None.
+- The ticket for joins says that a fresh forecast changes no joined flow before its start. But a
+  shift to earlier hours is reapplied to each fresh forecast, and so can bring its flows to hours
+  before its start. Should those hours be frozen in a joined valley? For now rules 4 and 7 win: they
+  follow the fresh forecast, as they do without a join, and so does the gap of a reading among them.
+- Two hours are alike by the `FORECAST` that gave their own `AUTOMATIC` flows, even where a shift
+  fills one of them from another run's hours. Should it go by where the shifted water came from?
 
 ## What must always hold
 1. Routing never creates or loses water, counting what's still in the river when the forecast ends,
    and what's already in it when a fresh one starts.
-2. An edit never changes anything upstream, or earlier than the hours it touches.
+2. An edit never changes anything upstream, or earlier than the hours it touches. In its own valley
+   it changes no later flow either, except, if that's joined, less than `fade` hours after them.
 3. A measured flow is never overwritten by an adjustment.
 4. An adjustment that the server confirmed is never lost to a fresh forecast or a crash, and it's
    flagged once measurements overtake it.
@@ -14,6 +20,12 @@ None.
 6. Nobody adjusts a valley that they don't look after.
 7. Every flow that a shift puts in an hour comes from one of the hours that the forecaster chose.
 8. Every desk sees `contradicted` just when README.md's rule says so, also after a restart.
+9. A join changes no measured hour, and moves any other only in the direction of the latest earlier
+   reading's gap, never by more than that gap.
+10. A fresh forecast changes no joined flow before its start whose water may still be in the river,
+    except through a shift to earlier hours (see the first open question).
+11. Taking back a reading leaves the flows and statuses as if that hour had never been measured.
+12. A reading is only lost to a `RETRACT` of its hour, or to a fresh forecast that it's too old for.
 
 ## Other rules
 - Flows are measured only at valleys, where they're also forecast and adjusted.
@@ -34,14 +46,20 @@ None.
   two, or in a valley that's new to the river file. To start with water in the river, measure the
   hours before the first forecast.
 - A forecast may start at most 24 hours after the server's clock, and an hour can be measured once
-  it has begun. A measurement can be corrected, but not taken back. A valley holds at most 2,000
-  outside the hours that it keeps for the forecast, and always has room for those inside.
+  it has begun. A valley holds at most 2,000 measurements outside the hours that it keeps for the
+  forecast, and always has room for those inside.
+- `RETRACT` needs no forecast, and its hours may be outside the window or in the future.
 - A fresh forecast drops the adjustments that are older than the river's longest travel time, or 24
   hours if that's more, unless a shift has carried their water past then, or would have with later
   shifts withdrawn. It keeps 240 hours of forecasts and measurements, and older ones that a remaining
-  adjustment touches.
+  adjustment touches. In a joined valley, both of those times are `fade` hours longer.
+- A `JOIN` drops nothing and brings nothing back. What a shorter fade no longer needs goes with the
+  next forecast.
+- A valley that's new to the river file can be joined before it has a forecast of its own.
+- In data from before joins, the window as it was saved counts as one `FORECAST`, and earlier hours
+  are like no other. That holds too for a valley that's only put back in the river file later.
 - Adjustments are kept only as long as today's river needs them. If the river file is changed to a
   longer travel time, older hours that weren't measured lack those that were already dropped.
-- Old shifts that are kept count toward a valley's 100 adjustments.
+- Old adjustments that are kept, for a shift or for a join, count toward a valley's 100.
 - A valley that's taken out of the river file keeps its saved data, in case it's put back.
 - A connection that isn't watching is closed after ten silent minutes. A blank line keeps it open.
