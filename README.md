@@ -79,6 +79,7 @@ forecast to the last hour that has one.
 |-|-|
 | `FORECAST first valley=flows …` | Replaces these hours in every valley, and reapplies the adjustments. It can't start before the last one did. |
 | `MEASURE valley first flows` | Records or corrects measured flows. |
+| `RETRACT valley first last` | Takes back the readings in up to 384 hours, as if they'd never been measured, so a status can go back. Only feeds may send it. If there are none, it's `ERR no_reading`. |
 | `SCALE valley label first last factor` | Multiplies these hours. |
 | `SHIFT valley label first last hours` | Moves them later, or earlier if negative. It touches them, the hours where they land and any in between. |
 | `REDRAW valley label first flows` | Replaces these hours. |

@@ -11,7 +11,7 @@ pub fn run(edit state: State, river: River, user: Name, now: Hour, command: Comm
   claim before State.adjust(_, name, _) { river.looks_after(user, name) }
   claim before State.withdraw(_, name, _) { river.looks_after(user, name) }
   claim if not river.feeds.has(user) {
-    State.measure never called and State.take_forecast never called
+    State.measure never called and State.retract never called and State.take_forecast never called
   }
 
   claim if succeeds {
@@ -37,6 +37,7 @@ pub fn run(edit state: State, river: River, user: Name, now: Hour, command: Comm
   match command {
     :forecast(forecast) => state.take_forecast(river, forecast, now)
     :measure(valley, readings) => state.measure(river.course(valley).valley, readings, now)
+    :retract(valley, hours) => state.retract(river.course(valley).valley, hours)
     :adjust(valley, label, hours, change) =>
       state.adjust(valley, Adjustment { label, author: user, hours, change })
     :withdraw(valley, label) => state.withdraw(valley, label)
@@ -47,7 +48,9 @@ pub fn run(edit state: State, river: River, user: Name, now: Hour, command: Comm
 
 fn check_permission(river: River, user: Name, command: Command) {
   match command {
-    :forecast(_) | :measure(_, _) => if not river.is_feed(user) { fail Refusal.not_a_feed }
+    :forecast(_) | :measure(_, _) | :retract(_, _) => {
+      if not river.is_feed(user) { fail Refusal.not_a_feed }
+    }
     :adjust(valley, _, _, _) | :withdraw(valley, _) => if not river.course(valley).forecasters
         .has(user) {
       fail Refusal.not_yours
@@ -68,6 +71,7 @@ spec fn is_carried_out(command: Command, user: Name, before: State, after: State
           == (readings.flows.get(hour - readings.start) else was.measured.get(hour))
       }
     }
+    :retract(name, hours) => after.valley(name).is_unmeasured_copy_of(before.valley(name), hours)
     :adjust(name, label, hours, change) => {
       (was, now) = (before.valley(name), after.valley(name))
       now.automatic == was.automatic

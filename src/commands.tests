@@ -93,6 +93,41 @@ test "measurements of forecast hours neither need room nor use it up" {
   expect bench.ask("MEASURE alder 2024-12-01T01 1") == ["OK 11"]
 }
 
+// ## Taking readings back
+
+test "an hour whose reading is taken back can be adjusted or measured again" {
+  var bench = bench_with_flood()
+  bench.tell("MEASURE alder 2026-05-01T00 1,0,0,4")
+  expect bench.ask("REDRAW alder x 2026-05-01T01 50", "ann") fails :measured
+  expect bench.ask("RETRACT alder 2026-05-01T01 2026-05-01T02") == ["OK 3"]
+  expect bench.flows("alder") == "1,40,80,4,0,0,0,0"
+  expect bench.ask("FLOWS alder")[2] == "MEASURED alder 2026-05-01T00 1,-,-,4,-,-,-,-"
+
+  bench.tell("REDRAW alder x 2026-05-01T01 50", "ann")
+  bench.tell("MEASURE alder 2026-05-01T02 70")
+  expect bench.flows("alder") == "1,50,70,4,0,0,0,0"
+}
+
+test "a reading can be taken back before the first forecast, or from before the window" {
+  var bench = Bench()
+  bench.tell("MEASURE birch 2026-04-30T22 6,6")
+  bench.tell("RETRACT birch 2026-04-30T00 2026-04-30T22")
+  bench.tell("FORECAST 2026-05-01T00 alder=0,0,0 birch=2,2,2")
+  expect bench.inflow("low-dam") == "3,4,2"
+  bench.tell("RETRACT birch 2026-04-30T23 2026-05-09T00")
+  expect bench.inflow("low-dam") == "0,1,2"
+}
+
+test "only a feed takes readings back, and only where there are some" {
+  var bench = bench_with_flood()
+  bench.tell("MEASURE alder 2026-05-01T00 10,20,80")
+  expect bench.ask("RETRACT alder 2026-05-01T00 2026-05-01T02", "ann") fails :not_a_feed
+  expect bench.ask("RETRACT alder 2026-05-01T03 2026-05-01T05") fails :no_reading
+  expect bench.ask("RETRACT birch 2026-05-01T00 2026-05-01T02") fails :no_reading
+  expect bench.ask("RETRACT fork 2026-05-01T00 2026-05-01T02") fails :no_such_valley
+  expect bench.ask("RETRACT alder 2026-05-01T02 2026-05-01T00") fails :backwards
+}
+
 // ## Adjustments
 
 test "adjustments apply in the order that they were made" {
@@ -300,6 +335,7 @@ test "an odd word anywhere in a request gets an answer or a refusal" {
   request = each(
     "FORECAST 2026-05-01T00 alder=1 birch=1",
     "MEASURE alder 2026-05-01T00 1",
+    "RETRACT alder 2026-05-01T00 2026-05-01T01",
     "SCALE alder x 2026-05-01T01 2026-05-01T02 2",
     "SHIFT alder x 2026-05-01T01 2026-05-01T02 1",
     "REDRAW alder x 2026-05-01T01 1,2",

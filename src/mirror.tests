@@ -15,6 +15,7 @@ data Place { valley: ValleyName, after_start: Small, extra_hours: Small }
 type Step =
   | forecast(advance: Small, extra_hours: Small, seed: u8)
   | measure(Place, distance: Small, seed: u8)
+  | retract(Place, distance: Small)
   | scale(Place, factor: Small)
   | shift(Place, Small, Bool)
   | redraw(Place, seed: u8)
@@ -149,6 +150,16 @@ fn Trial.measure(edit self, place: Place, distance: Int, seed: Int) {
   for at, flow in flows { @model.measured[(place.valley.name, first + at)] = flow }
   line = "MEASURE {place.valley.name} {hour_text(first)} {flows_text(flows)}"
   expect @refusal_of(line, "model") is none
+}
+
+fn Trial.retract(edit self, place: Place, distance: Int) {
+  first = @model.start + distance + place.after_start
+  last = first + place.extra_hours
+  count = @model.measured.size
+  for hour in first..=last { _ = @model.measured.swap_remove((place.valley.name, hour)) }
+  refusal: Refusal? = if @model.measured.size == count { :no_reading } else { none }
+  line = "RETRACT {place.valley.name} {hour_text(first)} {hour_text(last)}"
+  expect @refusal_of(line, "model") == refusal
 }
 
 fn Trial.adjust(edit self, place: Place, action: Action) {
@@ -314,6 +325,7 @@ fn play(description: Description, steps: Steps) {
       :forecast(advance, extra_hours, seed) =>
         trial.forecast(advance * advance / 2, 12 + 2 * extra_hours, seed)
       :measure(place, distance, seed) => trial.measure(place, measuring_distances[distance], seed)
+      :retract(place, distance) => trial.retract(place, measuring_distances[distance])
       :scale(place, factor) => trial.adjust(place, :scale(factors[factor]))
       :shift(place, hours, is_later) =>
         trial.adjust(place, :move(if is_later { hours + 1 } else { -hours - 1 }))

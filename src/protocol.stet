@@ -20,6 +20,7 @@ pub type Query =
 pub type Command =
   | forecast(Forecast)
   | measure(valley: Name, readings: Series)
+  | retract(valley: Name, hours: Span)
   | adjust(valley: Name, label: Name, hours: Span, change: Change)
   | withdraw(valley: Name, label: Name)
 
@@ -36,6 +37,11 @@ pub fn parse(line: [u8]) -> Request {
     ["FORECAST", start, _, ..] => :command(:forecast(parse_forecast(start, words[2..])))
     ["MEASURE", valley, start, flows] =>
       :command(:measure(parse_name(valley), parse_series(start, flows)))
+    ["RETRACT", valley, first, last] => {
+      (name, hours) = (parse_name(valley), parse_span(first, last))
+      if hours.size() > max_series_hours { fail Refusal.too_many_hours }
+      :command(:retract(name, hours))
+    }
     ["SCALE", valley, label, first, last, factor] =>
       adjust(valley, label, parse_span(first, last), :scale(parse_factor(factor)))
     ["SHIFT", valley, label, first, last, offset] =>
@@ -60,8 +66,8 @@ pub fn parse(line: [u8]) -> Request {
 }
 
 fn is_command(word: Str) -> Bool {
-  word is "FORECAST" | "MEASURE" | "SCALE" | "SHIFT" | "REDRAW" | "WITHDRAW" | "FLOWS" | "INFLOWS"
-    | "BALANCE" | "ADJUSTMENTS" | "CONTRIBUTIONS" | "EFFECT" | "WATCH"
+  word is "FORECAST" | "MEASURE" | "RETRACT" | "SCALE" | "SHIFT" | "REDRAW" | "WITHDRAW" | "FLOWS"
+    | "INFLOWS" | "BALANCE" | "ADJUSTMENTS" | "CONTRIBUTIONS" | "EFFECT" | "WATCH"
 }
 
 fn adjust(valley: Str, label: Str, hours: Span, change: Change) -> Request {

@@ -3,6 +3,9 @@ test "a request may go up to each limit, and no further" {
   expect parse("MEASURE alder 2026-05-01T00 {flows}") succeeds
   expect parse("MEASURE alder 2026-05-01T00 {flows},1") fails :too_many_hours
 
+  expect parse("RETRACT alder 2026-05-01T00 2026-05-16T23") succeeds
+  expect parse("RETRACT alder 2026-05-01T00 2026-05-17T00") fails :too_many_hours
+
   expect parse("FLOWS {"a".repeat(32)}") succeeds
   expect parse("FLOWS {"a".repeat(33)}") fails :bad_name
 
@@ -17,7 +20,7 @@ test "a request may go up to each limit, and no further" {
 
 // Only a line that isn't a command closes the connection.
 test "a command with the wrong words is still a command, and bytes that aren't text are not" {
-  for word in "FORECAST MEASURE SCALE SHIFT REDRAW WITHDRAW FLOWS CONTRIBUTIONS EFFECT".words() {
+  for word in "FORECAST MEASURE RETRACT SCALE SHIFT REDRAW WITHDRAW FLOWS CONTRIBUTIONS EFFECT".words() {
     expect parse(word) fails :bad_arguments
   }
 

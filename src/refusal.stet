@@ -19,6 +19,7 @@ pub table Refusal       | explanation: Str {
   bad_token             | "that token isn't known"
   not_a_feed            | "only a feed sends forecasts and measurements"
   too_many_measurements | "a valley holds at most 2000 measured hours outside its forecasts"
+  no_reading            | "none of those hours has been measured"
   not_yours             | "you don't look after that valley"
   outside               | "that reaches outside the forecast's hours"
   measured              | "all of those hours have been measured"

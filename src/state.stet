@@ -17,8 +17,10 @@ const max_hours_ahead = 24
 // One run of the automatic forecast, with each valley's flows.
 pub data Forecast { hours: Span, flows: Map<Name, List<Flow>> }
 
-// `revision` is the last that changed the valley. A forecast changes all of them.
-data ValleyRow { valley: Valley, revision: Int }
+// `revision` is the last that changed the valley. A forecast changes all of them. If that change
+// was a RETRACT, `retracted` has its hours, so that the store can tell it from losing a
+// measurement.
+data ValleyRow { valley: Valley, revision: Int, retracted: Span? = none }
 
 pub type State {
   pub readonly revision: Int = 0,  // The number of changes so far.
@@ -43,7 +45,7 @@ pub State is saved_state.Stored {
 
     is_safe = after.valleys.all_changes(before.valleys, (_, old_row, new_row) => {
       was = old_row else return true
-      new_row is some(row) and spares_measurements(was.valley, row.valley, after.forecast_hours)
+      new_row is some(row) and spares_measurements(was.valley, row, after.forecast_hours)
     })
 
     kept_measurements = tx.keeps_rule("measurements outlast edits and forecasts", is_safe)
@@ -51,13 +53,14 @@ pub State is saved_state.Stored {
   }
 }
 
-// A measurement only goes once the window has passed it, and never changes along with the
-// adjustments.
-fn spares_measurements(before: Valley, after: Valley, window: Span?) -> Bool {
-  may_correct = after.adjustments == before.adjustments
-  before.measured.all((hour, flow) => match after.measured.get(hour) {
+// A measurement only goes once the window has passed it or it's taken back, and never changes along
+// with the adjustments.
+fn spares_measurements(before: Valley, after: ValleyRow, window: Span?) -> Bool {
+  may_correct = after.valley.adjustments == before.adjustments
+  before.measured.all((hour, flow) => match after.valley.measured.get(hour) {
     some(reading) => reading == flow or may_correct
-    none => window is some(shown) and hour < shown.start
+    none => (window is some(shown) and hour < shown.start)
+      or (may_correct and after.retracted is some(hours) and hours.has(hour))
   })
 }
 
@@ -71,10 +74,15 @@ pub fn State.valley(self, name: Name) -> Valley { @valleys.get(name)?.valley els
 
 pub fn State.revision_of(self, name: Name) -> Int? { @valleys.read(name, row => row.revision) }
 
-fn State.edit_valley(edit self, name: Name, make_edit: fn(edit Valley) fails Refusal) {
+fn State.edit_valley(
+  edit self,
+  name: Name,
+  make_edit: fn(edit Valley) fails Refusal,
+  retracted: Span? = none,
+) {
   var valley = @valley(name)
   make_edit(edit valley)
-  @valleys.put(name, ValleyRow { valley, revision: @revision })
+  @valleys.put(name, ValleyRow { valley, revision: @revision, retracted })
 }
 
 pub fn State.take_forecast(edit self, river: River, forecast: Forecast, now: Hour) {
@@ -142,6 +150,13 @@ pub fn State.measure(edit self, name: Name, readings: Series, now: Hour) {
 
   @revision += 1
   @edit_valley(name, valley => valley.measure(readings))
+}
+
+pub fn State.retract(edit self, name: Name, hours: Span) {
+  claim @differs_only_in(old self, name)
+
+  @revision += 1
+  @edit_valley(name, valley => valley.retract(hours), retracted: hours)
 }
 
 pub fn State.adjust(edit self, name: Name, adjustment: Adjustment) {

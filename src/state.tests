@@ -46,3 +46,23 @@ test "a measurement in the window can't be lost" {
   after.edit_valley("alder", valley => valley.take_forecast(Series { start, flows: [1] }, start))
   expect not is_allowed(before, after)
 }
+
+test "a change can only lose a measurement in the hours that it says were taken back" {
+  before = measured_state()
+  var after = copy before
+  after.revision += 1
+  hours = before.window()
+  choices: List<Span?> = [none, Span { start: hours.start + 1, end: hours.end }, hours]
+  retracted = choices[each(0..3)]
+  after.edit_valley("alder", valley => valley.retract(hours), retracted)
+  expect is_allowed(before, after) == (retracted == hours)
+}
+
+test "an adjustment can't be saved along with taking a measurement back" {
+  before = measured_state()
+  var after = copy before
+  hours = before.window()
+  after.adjust("alder", Adjustment { label: "x", author: "ann", hours, change: :scale(2_000) })
+  after.retract("alder", hours)
+  expect not is_allowed(before, after)
+}

@@ -165,6 +165,21 @@ pub fn Valley.measure(edit self, readings: Series) {
   if strays > max_stray_measurements { fail Refusal.too_many_measurements }
 }
 
+pub fn Valley.retract(edit self, hours: Span) {
+  claim @is_unmeasured_copy_of(old self, hours)
+  claim fails == every hour in hours.start..hours.end { not (old @measured).has(hour) }
+
+  if not @measured.any((hour, _) => hours.has(hour)) { fail Refusal.no_reading }
+  @measured.retain((hour, _) => not hours.has(hour))
+}
+
+// It has no readings in `hours`, and no other trace of them, since all the rest is as in `other`.
+pub spec fn Valley.is_unmeasured_copy_of(self, other: Valley, hours: Span) -> Bool {
+  @automatic == other.automatic and @adjustments == other.adjustments and every hour: Hour {
+    @measured.get(hour) == if hours.has(hour) { none } else { other.measured.get(hour) }
+  }
+}
+
 // ## What forecasters do
 
 pub fn Valley.adjust(edit self, adjustment: Adjustment, window: Span) {
