@@ -1,5 +1,6 @@
 // The picture that all desks share, worked out from one revision of the saved state.
 import ./delivery { Balance, Delivery }
+import ./join { Fade }
 import ./river { Course, River }
 import ./routing
 import ./state { State }
@@ -10,7 +11,7 @@ import ./valley { Status, Valley }
 pub data Notice { position: Int, author: Name, status: Status, hours: Span, summary: Text }
 
 // One valley's part of the board, as of the valley's last change. Its notices are keyed by label.
-pub data Panel { revision: Int?, delivery: Delivery, notices: Map<Name, Notice> }
+pub data Panel { revision: Int?, delivery: Delivery, notices: Map<Name, Notice>, fade: Fade }
 
 pub type Board {
   pub readonly revision: Int,
@@ -87,6 +88,7 @@ fn Panel.new(state: State, course: Course, window: Span, lead: Size) -> Panel {
     revision: state.revision_of(course.valley),
     delivery: Delivery.of(course, valley, valley.adjustments.size, window, lead),
     notices: notices(valley, window),
+    fade: valley.fade,
   }
 }
 
@@ -167,6 +169,7 @@ spec fn Panel.shows(self, state: State, course: Course, window: Span) -> Bool {
   @revision == state.revision_of(course.valley)
     and @delivery.is_of(course, valley, valley.adjustments.size, window)
     and flags_each_adjustment(@notices, valley, window)
+    and @fade == valley.fade
 }
 
 spec fn flags_each_adjustment(notices: Map<Name, Notice>, valley: Valley, window: Span) -> Bool {

@@ -10,6 +10,7 @@ import ./units { Hour, Name }
 pub fn run(edit state: State, river: River, user: Name, now: Hour, command: Command) -> Text {
   claim before State.adjust(_, name, _) { river.looks_after(user, name) }
   claim before State.withdraw(_, name, _) { river.looks_after(user, name) }
+  claim before State.join(_, name, _) { river.looks_after(user, name) }
   claim if not river.feeds.has(user) {
     State.measure never called and State.retract never called and State.take_forecast never called
   }
@@ -41,6 +42,7 @@ pub fn run(edit state: State, river: River, user: Name, now: Hour, command: Comm
     :adjust(valley, label, hours, change) =>
       state.adjust(valley, Adjustment { label, author: user, hours, change })
     :withdraw(valley, label) => state.withdraw(valley, label)
+    :join(valley, fade) => state.join(valley, fade)
   }
 
   "OK {state.revision}\n"
@@ -51,9 +53,8 @@ fn check_permission(river: River, user: Name, command: Command) {
     :forecast(_) | :measure(_, _) | :retract(_, _) => {
       if not river.is_feed(user) { fail Refusal.not_a_feed }
     }
-    :adjust(valley, _, _, _) | :withdraw(valley, _) => if not river.course(valley).forecasters
-        .has(user) {
-      fail Refusal.not_yours
+    :adjust(valley, _, _, _) | :withdraw(valley, _) | :join(valley, _) => {
+      if not river.course(valley).forecasters.has(user) { fail Refusal.not_yours }
     }
   }
 }
@@ -86,6 +87,13 @@ spec fn is_carried_out(command: Command, user: Name, before: State, after: State
         and was.adjustments.find_where(made => made.label == label) is some(at)
         and now.adjustments == was.adjustments.without(at)
         and after.is_edit_of(before, name, was.adjustments[at].touched())
+    }
+    :join(name, fade) => {
+      (was, now) = (before.valley(name), after.valley(name))
+      now.fade == fade
+        and now.automatic == was.automatic
+        and now.adjustments == was.adjustments
+        and identical(now.measured, was.measured)
     }
   }
 }

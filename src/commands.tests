@@ -339,6 +339,7 @@ test "an odd word anywhere in a request gets an answer or a refusal" {
     "SCALE alder x 2026-05-01T01 2026-05-01T02 2",
     "SHIFT alder x 2026-05-01T01 2026-05-01T02 1",
     "REDRAW alder x 2026-05-01T01 1,2",
+    "JOIN alder 4",
     "CONTRIBUTIONS low-dam 2026-05-01T01 2026-05-01T02",
   )
   var words = request.words().list(), bench = bench_with_flood()

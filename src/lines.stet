@@ -2,6 +2,7 @@
 import ./board { Notice }
 import ./contributions { Breakdown }
 import ./delivery { Balance }
+import ./join { Fade }
 import ./units { Flow, Hour, Name, flows_text, hour_text, volume_text }
 
 pub fn series(keyword: Str, site: Name, start: Hour, flows: [Int]) -> Text {
@@ -26,6 +27,8 @@ pub fn adjustment(valley: Name, label: Name, notice: Notice) -> Text {
   "ADJUSTMENT {valley} {label} {notice.position} {notice.author} {notice.status.name}"
     + " {hour_text(notice.hours.start)} {hour_text(notice.hours.end - 1)} {notice.summary}\n"
 }
+
+pub fn fade(valley: Name, hours: Fade) -> Text { "JOIN {valley} {hours}\n" }
 
 pub fn breakdown(whole: Breakdown) -> Text {
   parts = whole.parts.map(part => "PART {part.valley} {part.label} {volume_text(part.water)}\n")

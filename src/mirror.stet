@@ -35,8 +35,10 @@ fn changes(shown: Frozen<Board>?, board: Board) -> Text {
     if shown is some(before) and before.panels.get(name) is some(old_panel) {
       if old_panel.revision == panel.revision { continue }
       text.add(changed_notices(name, old_panel.notices, panel.notices))
+      if panel.fade != old_panel.fade { text.add(lines.fade(name, panel.fade)) }
     } else {
       text.add(changed_notices(name, Map(), panel.notices))
+      if panel.fade > 0 { text.add(lines.fade(name, panel.fade)) }
     }
   }
 

@@ -1,5 +1,6 @@
 // Parses a line into a request. README.md describes the commands.
 import ./adjustment { Change, Factor, Offset }
+import ./join { Fade }
 import ./refusal { Refusal }
 import ./state { Forecast }
 import ./units { Flow, Hour, Name, Span }
@@ -23,6 +24,7 @@ pub type Command =
   | retract(valley: Name, hours: Span)
   | adjust(valley: Name, label: Name, hours: Span, change: Change)
   | withdraw(valley: Name, label: Name)
+  | join(valley: Name, fade: Fade)
 
 // Returns the token from a connection's first line.
 pub fn parse_login(line: [u8]) -> Text {
@@ -51,6 +53,7 @@ pub fn parse(line: [u8]) -> Request {
       adjust(valley, label, Span { start: drawn.start, end: drawn.end() }, :redraw(drawn.flows))
     }
     ["WITHDRAW", valley, label] => :command(:withdraw(parse_name(valley), parse_name(label)))
+    ["JOIN", valley, fade] => :command(:join(parse_name(valley), parse_fade(fade)))
     ["FLOWS", valley] => :query(:flows(parse_name(valley)))
     ["INFLOWS"] => :query(:inflows)
     ["BALANCE"] => :query(:balance)
@@ -66,8 +69,8 @@ pub fn parse(line: [u8]) -> Request {
 }
 
 fn is_command(word: Str) -> Bool {
-  word is "FORECAST" | "MEASURE" | "RETRACT" | "SCALE" | "SHIFT" | "REDRAW" | "WITHDRAW" | "FLOWS"
-    | "INFLOWS" | "BALANCE" | "ADJUSTMENTS" | "CONTRIBUTIONS" | "EFFECT" | "WATCH"
+  word is "FORECAST" | "MEASURE" | "RETRACT" | "SCALE" | "SHIFT" | "REDRAW" | "WITHDRAW" | "JOIN"
+    | "FLOWS" | "INFLOWS" | "BALANCE" | "ADJUSTMENTS" | "CONTRIBUTIONS" | "EFFECT" | "WATCH"
 }
 
 fn adjust(valley: Str, label: Str, hours: Span, change: Change) -> Request {
@@ -92,6 +95,11 @@ fn parse_factor(word: Str) -> Factor {
 fn parse_offset(word: Str) -> Offset {
   hours = word.to_int() else fail Refusal.bad_offset
   Offset.of(hours) else fail Refusal.bad_offset
+}
+
+fn parse_fade(word: Str) -> Fade {
+  hours = word.to_int() else fail Refusal.bad_fade
+  Fade.of(hours) else fail Refusal.bad_fade
 }
 
 fn parse_flows(word: Str) -> List<Flow> {

@@ -38,6 +38,7 @@ fn adjustments(board: Board) -> Text {
   var text = ""
   for valley, panel in board.panels {
     for label, notice in panel.notices { text.add(lines.adjustment(valley, label, notice)) }
+    if panel.fade > 0 { text.add(lines.fade(valley, panel.fade)) }
   }
 
   text

@@ -7,6 +7,7 @@ pub table Refusal       | explanation: Str {
   bad_flow              | "a flow is 0 to 1000000, with at most three decimals"
   bad_factor            | "a factor is 0 to 100, with at most three decimals"
   bad_offset            | "a shift is by -384 to 384 whole hours, and not by 0"
+  bad_fade              | "a fade is 0 to 72 whole hours"
   backwards             | "the last hour is before the first"
   too_many_hours        | "a series has at most 384 hours"
   incomplete            | "a forecast gives every valley once, each with the same number of hours"

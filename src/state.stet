@@ -3,6 +3,7 @@ import server/saved_state
 import server/store
 import ./adjustment { Adjustment }
 import ./delivery
+import ./join { Fade }
 import ./refusal { Refusal }
 import ./river { Course, River }
 import ./units { Flow, Hour, Name, Span }
@@ -189,6 +190,15 @@ pub fn State.withdraw(edit self, name: Name, label: Name) {
 
   @revision += 1
   @edit_valley(name, valley => valley.withdraw(label))
+}
+
+pub fn State.join(edit self, name: Name, fade: Fade) {
+  claim @differs_only_in(old self, name)
+
+  if @forecast_hours is none { fail Refusal.no_forecast }
+
+  @revision += 1
+  @edit_valley(name, valley => valley.join(fade))
 }
 
 // ## What an edit leaves alone

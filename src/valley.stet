@@ -3,6 +3,7 @@
 // top.
 import server/store
 import ./adjustment { Adjustment }
+import ./join { Fade }
 import ./refusal { Refusal }
 import ./routing { max_travel_hours }
 import ./units { CodeHour, Flow, Hour, Name, Span }
@@ -27,6 +28,7 @@ pub type Valley {
   pub readonly automatic: Series = Series {},
   pub readonly adjustments: List<Adjustment> = [],
   pub readonly measured: Map<Hour, Flow> = Map(),
+  pub readonly fade: Fade = 0,
 }
   claim every adjustment in @adjustments {
     adjustment.touched().end <= @automatic.start + @automatic.flows.size
@@ -175,9 +177,12 @@ pub fn Valley.retract(edit self, hours: Span) {
 
 // It has no readings in `hours`, and no other trace of them, since all the rest is as in `other`.
 pub spec fn Valley.is_unmeasured_copy_of(self, other: Valley, hours: Span) -> Bool {
-  @automatic == other.automatic and @adjustments == other.adjustments and every hour: Hour {
-    @measured.get(hour) == if hours.has(hour) { none } else { other.measured.get(hour) }
-  }
+  @automatic == other.automatic
+    and @adjustments == other.adjustments
+    and @fade == other.fade
+    and every hour: Hour {
+      @measured.get(hour) == if hours.has(hour) { none } else { other.measured.get(hour) }
+    }
 }
 
 // ## What forecasters do
@@ -268,6 +273,8 @@ pub fn Valley.withdraw(edit self, label: Name) {
 
   _ = @adjustments.remove(position)
 }
+
+pub fn Valley.join(edit self, fade: Fade) { @fade = fade }
 
 // ## Flags
 
