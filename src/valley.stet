@@ -29,6 +29,9 @@ pub type Valley {
   pub readonly adjustments: List<Adjustment> = [],
   pub readonly measured: Map<Hour, Flow> = Map(),
   pub readonly fade: Fade = 0,
+
+  // For each hour of `automatic`, a number for the FORECAST that it came from, if any did.
+  pub readonly runs: List<Int?> = [],
 }
   claim every adjustment in @adjustments {
     adjustment.touched().end <= @automatic.start + @automatic.flows.size
@@ -72,6 +75,17 @@ pub fn Valley.automatic_flows(self, span: Span) -> List<Int> {
   span.hours().map(hour => Int(@automatic.at_or_dry(hour)))
 }
 
+// ## The join
+
+fn Valley.run_at(self, hour: Hour) -> Int? { try @runs.get(try hour.checked_sub(@automatic.start)) }
+
+// A gap is only carried between such hours, since a fresher run or an adjustment may allow for it.
+pub fn Valley.are_alike(self, a: Hour, b: Hour) -> Bool {
+  run = @run_at(a) else return false
+  @run_at(b) == run
+    and @adjustments.all(adjustment => adjustment.touched().has(a) == adjustment.touched().has(b))
+}
+
 // ## What the feed sends
 
 // Replaces the hours that `fresh` covers, and forgets the adjustments that have no bearing on the
@@ -96,7 +110,10 @@ pub fn Valley.take_forecast(edit self, fresh: Series, horizon: Hour) {
     start = min(start, adjustment.touched().start)
   }
 
-  flows = Span { start, end }.hours().map(hour => fresh.at(hour) else @automatic.at_or_dry(hour))
+  hours = Span { start, end }.hours()
+  fresh_run = (@runs.filter_map(run => run).max() else 0) + 1
+  @runs = hours.map(hour => if fresh.at(hour) is none { @run_at(hour) } else { fresh_run })
+  flows = hours.map(hour => fresh.at(hour) else @automatic.at_or_dry(hour))
   @automatic = Series { start, flows }
   @measured.retain((hour, _) => hour >= start)
 
@@ -180,6 +197,7 @@ pub spec fn Valley.is_unmeasured_copy_of(self, other: Valley, hours: Span) -> Bo
   @automatic == other.automatic
     and @adjustments == other.adjustments
     and @fade == other.fade
+    and @runs == other.runs
     and every hour: Hour {
       @measured.get(hour) == if hours.has(hour) { none } else { other.measured.get(hour) }
     }

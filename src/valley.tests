@@ -111,3 +111,31 @@ test "after a fresh forecast, each status is as if nothing was forgotten" (
   expect valley.statuses(window).map(status => Text(status.name))
     == plain.still_bearing("alder", horizon).map(made => plain.status(made))
 }
+
+// ## Which hours are alike
+
+fn Valley.hours_like(self, hour: Hour) -> List<Hour> {
+  Span { start: -2, end: 12 }.hours().filter(other => @are_alike(hour, other))
+}
+
+test "hours are alike if one forecast gave them, and one with no forecast is like no other" {
+  var valley = Valley()
+  for (start, size) in [(0, 5), (1, 2), (1, 1), (7, 2)] {
+    valley.take_forecast(Series { start, flows: List.filled(size, Flow(0)) }, 0)
+  }
+
+  expect valley.hours_like(0) == [0, 3, 4]
+  expect valley.hours_like(1) == [1]
+  expect valley.hours_like(7) == [7, 8]
+  expect valley.hours_like(each(-1, 5, 9)).is_empty()
+}
+
+test "hours are only alike if just the same adjustments touch them" {
+  var valley = Valley()
+  valley.take_forecast(Series { start: 0, flows: List.filled(8, Flow(0)) }, 0)
+  hours = Span { start: 2, end: 3 }
+  late = Adjustment { label: "late", author: "ann", hours, change: :shift(3) }
+  valley.adjust(late, Span { start: 0, end: 8 })
+  expect valley.hours_like(0) == [0, 1, 6, 7]
+  expect valley.hours_like(2) == [2, 3, 4, 5]
+}
