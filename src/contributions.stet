@@ -1,5 +1,6 @@
 // How much each adjustment contributed downstream. Adjustments build on each other, so one's
-// contribution is what it adds to those before it in its valley. That way they add up exactly.
+// contribution is what it adds to those before it in its valley. A join's is what it adds to all of
+// them. That way they add up exactly.
 import ./delivery { Delivery, due_at }
 import ./refusal { Refusal }
 import ./river { Course, River }
@@ -11,15 +12,19 @@ import ./valley { Valley }
 // Amounts of water are sums of hourly flows.
 pub data Part { valley: Name, label: Name, water: Int }
 
-// `base` is what would arrive with no adjustments, and `total` is what arrives with all of them.
-pub data Breakdown { base: Int = 0, parts: List<Part> = [], total: Int = 0 }
+pub data Joined { valley: Name, water: Int }
+
+// `base` is what would arrive with no adjustments or joins, and `total` is what arrives with all.
+pub data Breakdown {
+  base: Int = 0,
+  parts: List<Part> = [],
+  joins: List<Joined> = [],
+  total: Int = 0,
+}
 
 // Splits up the water that reaches a reservoir during `hours`.
 pub fn breakdown(state: State, river: River, reservoir: Name, hours: Span) -> Breakdown {
-  claim if succeeds {
-    result.base + result.parts.sum(part => part.water) == result.total
-  }
-
+  claim if succeeds { result.adds_up() }
   claim if succeeds {
     result.is_for(state, river.courses.values(), reservoir, hours)
   }
@@ -45,7 +50,7 @@ pub fn breakdown(state: State, river: River, reservoir: Name, hours: Span) -> Br
   spec var done = 0
   for _, course in river.courses {
     invariant done == courses.size - _rest.size()
-    invariant whole.base + whole.parts.sum(part => part.water) == whole.total
+    invariant whole.adds_up()
     invariant whole.is_for(state, courses[..done], reservoir, hours)
 
     share = valley_share(state, course, reservoir, hours, window, lead)
@@ -53,6 +58,7 @@ pub fn breakdown(state: State, river: River, reservoir: Name, hours: Span) -> Br
     spec done += 1
     whole.base += share.base
     whole.parts.extend(share.parts)
+    whole.joins.extend(share.joins)
     whole.total += share.total
   }
 
@@ -78,12 +84,12 @@ fn valley_share(
 ) -> Breakdown {
   require window.covers(hours)
   proved require lead >= routing.total_travel(course.reaches)
-  claim result.base + result.parts.sum(part => part.water) == result.total
+  claim result.adds_up()
   claim result.is_for(state, [course], reservoir, hours)
 
   if not course.sites.has(reservoir) { return Breakdown {} }
   valley = state.valley(course.valley)
-  water_with = List.filled_by(valley.adjustments.size + 1, count => {
+  water_with = List.filled_by(valley.step_count() + 1, count => {
     delivery = Delivery.of(course, valley, count, window, lead)
     arrivals = delivery.arrivals_at(reservoir) else panic("the course passes the reservoir")
     arrivals[hours.start - window.start..hours.end - window.start].sum()
@@ -111,7 +117,13 @@ fn valley_share(
   prove parts.map(part => (part.valley, part.label, part.water))
     == parts_due(hours, reservoir, course, valley)
 
-  Breakdown { base: water_with[0], parts, total: water_with[valley.adjustments.size] }
+  total = water_with[valley.step_count()]
+  var joins = List<Joined>()
+  if valley.fade > 0 {
+    joins.push(Joined { valley: course.valley, water: total - water_with[parts.size] })
+  }
+
+  Breakdown { base: water_with[0], parts, joins, total }
 }
 
 // What one adjustment adds to the inflow of each reservoir below it, in each of the window's hours.
@@ -169,6 +181,16 @@ spec fn parts_due(hours: Span, site: Name, course: Course, valley: Valley) -> [(
   })
 }
 
+spec fn joins_due(hours: Span, site: Name, course: Course, valley: Valley) -> [(Name, Int)] {
+  if not course.sites.has(site) or valley.fade == 0 { return [] }
+  with_it = due_during(hours, site, course, valley, valley.step_count())
+  [(course.valley, with_it - due_during(hours, site, course, valley, valley.adjustments.size))]
+}
+
+spec fn Breakdown.adds_up(self) -> Bool {
+  @base + @parts.sum(part => part.water) + @joins.sum(joined => joined.water) == @total
+}
+
 spec fn Breakdown.is_for(self, state: State, courses: [Course], site: Name, hours: Span) -> Bool {
   @base == courses.sum(course => due_during(hours, site, course, state.valley(course.valley), 0))
     and @total == courses.sum(
@@ -176,4 +198,6 @@ spec fn Breakdown.is_for(self, state: State, courses: [Course], site: Name, hour
     )
     and @parts.map(part => (part.valley, part.label, part.water))
       == courses.flat_map(course => parts_due(hours, site, course, state.valley(course.valley)))
+    and @joins.map(joined => (joined.valley, joined.water))
+      == courses.flat_map(course => joins_due(hours, site, course, state.valley(course.valley)))
 }

@@ -18,7 +18,7 @@ pub type Delivery {
   claim @arrivals.size == @sites.size
   claim @balance.in_river_at_start + @balance.entered == @balance.left + @balance.in_river_at_end
 
-// What the valley would deliver with only its first `count` adjustments.
+// What the valley would deliver with only its first `count` steps.
 pub fn Delivery.of(
   course: Course,
   valley: Valley,
@@ -103,7 +103,7 @@ pub proof fn no_older_water_is_missed(course: Course, flows: [Int], lead: Size, 
 
 // ## What ought to arrive
 
-// The valley's water that reaches a site in one hour, with only its first `count` adjustments. This
+// The valley's water that reaches a site in one hour, with only its first `count` steps. This
 // knows nothing of windows or leads, and is what the figures that desks see are proved against.
 pub spec fn due_at(site: Name, course: Course, valley: Valley, count: Size, hour: Int) -> Int {
   at = course.sites.find(site) else return 0
@@ -180,14 +180,14 @@ pub proof fn an_edit_shows_only_below_and_later(
     hour < touched.start + total_delay(course.reaches[..at + 1])
   }
 
-  claim due_at(site, course, after, after.adjustments.size, hour)
-    == due_at(site, course, before, before.adjustments.size, hour)
+  claim due_at(site, course, after, after.step_count(), hour)
+    == due_at(site, course, before, before.step_count(), hour)
 
   if course.sites.find(site) is some(at) {
     reaches = course.reaches[..at + 1]
     travel = total_travel(reaches)
-    a = after.history(after.adjustments.size, hour - travel, travel + 1)
-    b = before.history(before.adjustments.size, hour - travel, travel + 1)
+    a = after.history(after.step_count(), hour - travel, travel + 1)
+    b = before.history(before.step_count(), hour - travel, travel + 1)
     routing.only_water_on_its_way_arrives(reaches, a, b, travel, 0)
   }
 }

@@ -55,3 +55,90 @@ test "a desk is sent a join in its first picture, and then only when the fade ch
   bench.tell("JOIN alder 0", "ann")
   expect bench.update(edit desk) == "UPDATE 6\nJOIN alder 0\nEND\n"
 }
+
+// ## Joined flows
+
+test "the latest reading's gap fades over the hours after it, and is carried downstream" {
+  var bench = bench_with_rise()
+  expect bench.flows("alder") == "10,20,80,130,90,60,40,30,20,20,20,20"
+  expect bench.inflow("high-dam") == "0,2.5,10,32.5,77.5,107.5,92.5,62.5,42.5,30,22.5,20"
+  expect bench.ask("CONTRIBUTIONS high-dam")
+    == ["BASE 1584000", "JOINED alder 216000", "TOTAL 1800000", "OK 3"]
+
+  bench.tell("MEASURE alder 2026-05-01T03 80")
+  expect bench.flows("alder") == "10,20,80,80,55,40,35,30,20,20,20,20"
+  bench.tell("JOIN alder {each(0, 1)}", "ann")
+  expect bench.flows("alder") == "10,20,80,80,70,50,40,30,20,20,20,20"
+}
+
+test "what a join adds is rounded toward zero, and the flow stops at 0" {
+  var bench = bench_with_slow_flood()
+  bench.tell("JOIN alder 3", "ann")
+  bench.tell("MEASURE alder 2026-05-01T00 9.998")
+  bench.tell("MEASURE alder 2026-05-01T03 0")
+  expect bench.flows("alder") == "9.998,9.999,40,0,3.334,16.667,40,30,20,20,20,20"
+  bench.tell("JOIN alder 5", "ann")
+  expect bench.flows("alder") == "9.998,9.999,39.999,0,0,0,0,10,20,20,20,20"
+}
+
+test "a joined flow stops at the limit, and doesn't get a scale refused" {
+  var bench = Bench()
+  bench.tell("FORECAST 2026-05-01T00 alder=0,400000,0 birch=0,0,0")
+  bench.tell("JOIN alder 4", "ann")
+  bench.tell("MEASURE alder 2026-05-01T00 1000000")
+  bench.tell("SCALE alder wet 2026-05-01T00 2026-05-01T02 2", "ann")
+  expect bench.flows("alder") == "1000000,1000000,500000"
+}
+
+test "a fresh run isn't joined until one of its own hours is measured" {
+  var bench = bench_with_rise()
+  bench.tell("FORECAST 2026-05-01T04 alder=140,100,80,60,40,40,40,40 birch=0,0,0,0,0,0,0,0")
+  expect bench.flows("alder") == "140,100,80,60,40,40,40,40"
+  expect bench.inflow("high-dam") == "77.5,120,127.5,105,80,60,45,40"
+  expect bench.ask("CONTRIBUTIONS high-dam")
+    == ["BASE 2250000", "JOINED alder 108000", "TOTAL 2358000", "OK 4"]
+
+  bench.tell("MEASURE alder 2026-05-01T04 120")
+  expect bench.flows("alder") == "120,85,70,55,40,40,40,40"
+}
+
+test "a gap is only carried to hours that the same adjustments touch" {
+  var bench = bench_with_rise()
+  bench.tell("SCALE alder wet 2026-05-01T02 2026-05-01T04 1.5", "ann")
+  expect bench.flows("alder") == "10,20,80,165,115,50,40,30,20,20,20,20"
+  expect bench.ask("CONTRIBUTIONS high-dam")
+    == ["BASE 1584000", "PART alder wet 306000", "JOINED alder 90000", "TOTAL 1980000", "OK 4"]
+  expect bench.ask("EFFECT alder wet")[0]
+    == "EFFECT high-dam 2026-05-01T00 0,0,0,0,12.5,33.75,30,8.75,0,0,0,0"
+
+  bench.tell("WITHDRAW alder wet", "ann")
+  bench.tell("REDRAW alder top 2026-05-01T03 150", "ann")
+  expect bench.flows("alder") == "10,20,80,150,90,60,40,30,20,20,20,20"
+}
+
+test "an earlier reading doesn't stand in for a latest one that isn't alike" {
+  var bench = bench_with_rise()
+  bench.tell("REDRAW alder top 2026-05-01T03 150", "ann")
+  bench.tell("MEASURE alder 2026-05-01T03 160")
+  expect bench.flows("alder") == "10,20,80,160,70,50,40,30,20,20,20,20"
+}
+
+test "a reading of an hour with no forecast isn't carried anywhere" {
+  var bench = bench_with_slow_flood()
+  bench.tell("MEASURE alder 2026-04-30T22 500")
+  unjoined = bench.inflow("high-dam")
+  bench.tell("JOIN alder 72", "ann")
+  expect bench.inflow("high-dam") == unjoined
+}
+
+test "each join upstream is listed after all of the parts, even if it adds nothing" {
+  var bench = bench_with_slow_flood()
+  bench.tell("JOIN birch 1", "bo")
+  bench.tell("REDRAW birch x 2026-05-01T01 1", "bo")
+  bench.tell("JOIN alder 2", "ann")
+  bench.tell("MEASURE alder 2026-05-01T00 8")
+  expect bench.ask("CONTRIBUTIONS low-dam")[1..4]
+    == ["PART birch x 3600", "JOINED alder -3600", "JOINED birch 0"]
+  expect bench.ask("CONTRIBUTIONS high-dam")
+    == ["BASE 1396800", "JOINED alder -3600", "TOTAL 1393200", "OK 5"]
+}

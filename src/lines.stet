@@ -32,5 +32,6 @@ pub fn fade(valley: Name, hours: Fade) -> Text { "JOIN {valley} {hours}\n" }
 
 pub fn breakdown(whole: Breakdown) -> Text {
   parts = whole.parts.map(part => "PART {part.valley} {part.label} {volume_text(part.water)}\n")
-  "BASE {volume_text(whole.base)}\n{parts.join("")}TOTAL {volume_text(whole.total)}\n"
+  joins = whole.joins.map(joined => "JOINED {joined.valley} {volume_text(joined.water)}\n")
+  "BASE {volume_text(whole.base)}\n{(parts + joins).join("")}TOTAL {volume_text(whole.total)}\n"
 }

@@ -288,6 +288,63 @@ test "a desk may listen for hours, and doesn't hold up a shutdown" {
   })
 }
 
+// ## Joins
+
+fn alder_flow(connection: Str) -> Text {
+  send(connection, "FLOWS alder").words().get(3) else panic("a FLOW line has four words")
+}
+
+test "a watching desk follows a join from its start to its end, across a power failure" {
+  with_server(() => {
+    sign_in(["model", "ann", "bo"])
+    expect send("model", helpers.slow_flood) == "OK 1"
+    _ = send("bo", "WATCH")
+    expect send("ann", "JOIN alder 4") == "OK 2"
+    expect receive("bo") == "UPDATE 2\nJOIN alder 4\nEND"
+    expect send("model", "MEASURE alder 2026-05-01T00 10,20,80") == "OK 3"
+    expect receive("bo").lines()[1]
+      == "INFLOW high-dam 2026-05-01T02 10,32.5,77.5,107.5,92.5,62.5,42.5"
+    expect send("model", "MEASURE alder 2026-05-01T03 80") == "OK 4"
+
+    power_loss()
+    start([])
+    expect send("desk", "LOGIN {token_of("ann")}") == "OK ann"
+    sign_in(["cy"])
+    expect alder_flow("desk") == "10,20,80,80,55,40,35,30,20,20,20,20"
+    expect send("cy", "WATCH").ends_with("\nJOIN alder 4\nEND")
+
+    expect send("desk", "JOIN alder 0") == "OK 5"
+    expect alder_flow("desk") == "10,20,80,80,70,50,40,30,20,20,20,20"
+    expect receive("cy").ends_with("\nJOIN alder 0\nEND")
+    expect send("desk", "ADJUSTMENTS") == "OK 5"
+  })
+}
+
+test "taking back a drowned gauge's reading restores the flows and the status, for good" {
+  with_server(() => {
+    sign_in(["model", "ann", "bo"])
+    expect send("model", helpers.slow_flood) == "OK 1"
+    expect send("ann", "JOIN alder 4") == "OK 2"
+    expect send("ann", "SCALE alder wet 2026-05-01T02 2026-05-01T06 1.5") == "OK 3"
+    expect send("model", "MEASURE alder 2026-05-01T02 80,0") == "OK 4"
+    expect alder_flow("ann") == "10,10,80,0,0,0,22.5,30,20,20,20,20"
+    expect send("bo", "WATCH").contains("\nADJUSTMENT alder wet 1 ann contradicted ")
+
+    expect send("model", "RETRACT alder 2026-05-01T03 2026-05-01T05") == "OK 5"
+    expect alder_flow("ann") == "10,10,80,165,115,80,60,30,20,20,20,20"
+    expect send("ann", "FLOWS alder").lines()[2]
+      == "MEASURED alder 2026-05-01T00 -,-,80,-,-,-,-,-,-,-,-,-"
+    expect receive("bo").contains("\nADJUSTMENT alder wet 1 ann partly_overtaken ")
+
+    expect send("model", "RETRACT alder 2026-05-01T02 2026-05-01T02") == "OK 6"
+    power_loss()
+    start([])
+    sign_in(["cy"])
+    expect alder_flow("cy") == "10,10,60,150,105,75,60,30,20,20,20,20"
+    expect send("cy", "ADJUSTMENTS").starts_with("ADJUSTMENT alder wet 1 ann live ")
+  })
+}
+
 // ## Races and failures
 
 test "when two desks use one label at once, the valley is scaled once" {
@@ -328,6 +385,26 @@ test "edits that race with a forecast and a measurement all count, and a watcher
       INFLOW low-dam 2026-05-01T00 0,2,9,11,6
       OK 5
       """
+  })
+}
+
+test "a join that races with a reading, a retraction and a scale ends the same in any order" {
+  with_server(() => {
+    sign_in(["model", "ann"])
+    expect send("gauge", "LOGIN {token_of("model")}") == "OK model"
+    expect send("desk", "LOGIN {token_of("ann")}") == "OK ann"
+    expect send("model", helpers.slow_flood) == "OK 1"
+    expect send("model", "MEASURE alder 2026-05-01T03 0") == "OK 2"
+    requests = [
+      ("ann", "JOIN alder 4"),
+      ("desk", "SCALE alder wet 2026-05-01T02 2026-05-01T06 1.5"),
+      ("gauge", "MEASURE alder 2026-05-01T02 80"),
+      ("model", "RETRACT alder 2026-05-01T03 2026-05-01T05"),
+    ]
+    replies = simulate(only: [], () => tasks.map(requests, ((user, line)) => send(user, line)))
+
+    expect replies.sorted() == ["OK 3", "OK 4", "OK 5", "OK 6"]
+    expect alder_flow("ann") == "10,10,80,165,115,80,60,30,20,20,20,20"
   })
 }
 

@@ -216,7 +216,7 @@ pub spec fn State.is_edit_of(self, before: State, name: Name, touched: Span) -> 
 
 pub spec fn State.due_from(self, course: Course, site: Name, hour: Int) -> Int {
   valley = @valley(course.valley)
-  delivery.due_at(site, course, valley, valley.adjustments.size, hour)
+  delivery.due_at(site, course, valley, valley.step_count(), hour)
 }
 
 // All the water that reaches a site in one hour.

@@ -1,9 +1,9 @@
 // What's known about the flow out of one valley. It has three layers, which are kept apart: the
 // automatic forecast, the adjustments in the order that they were made, and the measurements on
-// top.
+// top. A join is worked out from those three, so only its fade is saved.
 import server/store
 import ./adjustment { Adjustment }
-import ./join { Fade }
+import ./join { Fade, joined_flow }
 import ./refusal { Refusal }
 import ./routing { max_travel_hours }
 import ./units { CodeHour, Flow, Hour, Name, Span }
@@ -54,22 +54,31 @@ fn adjusted(automatic: Series, adjustments: [Adjustment], hour: Hour) -> Flow {
   latest.flow(hour, adjusted(automatic, earlier, latest.source_of(hour)))
 }
 
-// The flows as they'd be with only the first `count` adjustments.
+// The flows are worked out in steps: each adjustment in turn, and then the join if there is one.
+pub fn Valley.step_count(self) -> Size {
+  @adjustments.size + if @fade > 0 { 1 } else { 0 }
+}
+
+// The flows as they'd be with only the first `count` steps.
 pub fn Valley.flows_with(self, count: Size, span: Span) -> List<Int> {
-  require count <= @adjustments.size
+  require count <= @step_count()
   claim result.size == span.size()
   claim every at, flow in result { flow == @flow_with(count, span.start + at) }
 
-  // A measured flow is given as it was measured, whatever the adjustments say.
+  // A measured flow is given as it was measured, whatever the adjustments or the join say.
   claim every at, flow in result {
     if @measured.get(span.start + at) is some(reading) { flow == reading }
+  }
+
+  if count > @adjustments.size {
+    return span.hours().map(hour => Int(@measured.get(hour) else @joined(hour)))
   }
 
   applied = @adjustments[..count]
   span.hours().map(hour => Int(@measured.get(hour) else adjusted(@automatic, applied, hour)))
 }
 
-pub fn Valley.flows(self, span: Span) -> List<Int> { @flows_with(@adjustments.size, span) }
+pub fn Valley.flows(self, span: Span) -> List<Int> { @flows_with(@step_count(), span) }
 
 pub fn Valley.automatic_flows(self, span: Span) -> List<Int> {
   span.hours().map(hour => Int(@automatic.at_or_dry(hour)))
@@ -77,10 +86,25 @@ pub fn Valley.automatic_flows(self, span: Span) -> List<Int> {
 
 // ## The join
 
+// The flow in an hour that hasn't been measured.
+fn Valley.joined(self, hour: Hour) -> Flow {
+  claim result == @joined_forecast(hour)
+
+  forecast = adjusted(@automatic, @adjustments, hour)
+  for age in 1..@fade {
+    reading = @measured.get(hour - age) else continue
+    if not @are_alike(hour - age, hour) { break }
+    gap = reading - adjusted(@automatic, @adjustments, hour - age)
+    return joined_flow(forecast, gap, age, @fade)
+  }
+
+  forecast
+}
+
 fn Valley.run_at(self, hour: Hour) -> Int? { try @runs.get(try hour.checked_sub(@automatic.start)) }
 
 // A gap is only carried between such hours, since a fresher run or an adjustment may allow for it.
-pub fn Valley.are_alike(self, a: Hour, b: Hour) -> Bool {
+fn Valley.are_alike(self, a: Hour, b: Hour) -> Bool {
   run = @run_at(a) else return false
   @run_at(b) == run
     and @adjustments.all(adjustment => adjustment.touched().has(a) == adjustment.touched().has(b))
@@ -423,7 +447,27 @@ spec fn Valley.adjusted_forecast(self, hour: Hour) -> Flow {
   layered(@automatic, @adjustments, hour)
 }
 
+// The latest measured hour among the `reach` hours before `hour`.
+spec fn latest_measured(measured: Map<Hour, Flow>, hour: CodeHour, reach: Int) -> CodeHour? {
+  if reach <= 0 or hour == Int.min_value() { return none }
+  if measured.has(hour - 1) { hour - 1 } else { latest_measured(measured, hour - 1, reach - 1) }
+}
+
+spec fn Valley.joined_forecast(self, hour: CodeHour) -> Flow {
+  forecast = @adjusted_forecast(hour)
+  latest = latest_measured(@measured, hour, @fade - 1) else return forecast
+  if not @are_alike(latest, hour) { return forecast }
+  added = @gap(latest) * (@fade - (hour - latest)) / @fade
+  min(max(forecast + added, 0), 1_000_000_000)
+}
+
+spec fn Valley.gap(self, hour: CodeHour) -> Int {
+  reading = @measured.get(hour) else return 0
+  reading - @adjusted_forecast(hour)
+}
+
 pub spec fn Valley.flow_with(self, count: Int, hour: Hour) -> Flow {
+  if count > @adjustments.size { return @measured.get(hour) else @joined_forecast(hour) }
   @measured.get(hour) else layered(@automatic, @adjustments.first_items(count), hour)
 }
 
@@ -435,10 +479,17 @@ pub spec fn Valley.history(self, count: Size, start: Int, size: Int) -> [Int] {
   })
 }
 
+// Only a join takes a change past `span`, and by less than its fade.
 pub spec fn same_outside(a: Valley, b: Valley, span: Span) -> Bool {
-  every hour: Hour {
+  is_same_unjoined = every hour: Hour {
     if not span.has(hour) {
       a.flow_with(a.adjustments.size, hour) == b.flow_with(b.adjustments.size, hour)
+    }
+  }
+
+  a.fade == b.fade and is_same_unjoined and every hour: Hour {
+    if hour < span.start or hour >= span.end + max(a.fade - 1, 0) {
+      a.flow_with(a.step_count(), hour) == b.flow_with(b.step_count(), hour)
     }
   }
 }
