@@ -26,6 +26,16 @@ pub fn example_river() -> River { river_in(example_file) }
 // The same with delays of 50 hours in place of 1, so alder's water takes up to 103 hours to leave.
 pub fn slow_river() -> River { river_in(example_file.replace(`"delay": 1`, `"delay": 50`)) }
 
+// The last quarter of alder's water takes all of the 240 hours that are allowed.
+pub fn slowest_river() -> River {
+  river_in(
+    `{"feeds": ["model"], "sites": [`
+      + `{"name": "alder", "kind": "valley", "forecasters": ["ann"], "to": "dam",`
+      + ` "reach": {"delay": 239, "weights": [3, 1]}},`
+      + `{"name": "birch", "kind": "valley", "to": "dam"}, {"name": "dam", "kind": "reservoir"}]}`
+  )
+}
+
 // A river, with the clock standing at 2026-06-01T00.
 pub type Bench { pub river: River, pub state: State, pub board: Frozen<Board>? = none }
 
@@ -78,4 +88,9 @@ pub fn bench_with_slow_flood() -> Bench {
   var bench = Bench()
   bench.tell(slow_flood)
   bench
+}
+
+pub fn steady_forecast(first: Str, hours: Size) -> Text {
+  (tens, zeros) = (List.filled(hours, "10").join(","), List.filled(hours, "0").join(","))
+  "FORECAST {first} alder={tens} birch={zeros}"
 }

@@ -1,4 +1,4 @@
-import ./helpers { Bench, bench_with_slow_flood }
+import ./helpers { Bench, bench_with_slow_flood, steady_forecast }
 import ./mirror { Mirror }
 
 fn Bench.update(self, edit desk: Mirror) -> Text { desk.advance(@state.revision, @board) }
@@ -141,4 +141,74 @@ test "each join upstream is listed after all of the parts, even if it adds nothi
     == ["PART birch x 3600", "JOINED alder -3600", "JOINED birch 0"]
   expect bench.ask("CONTRIBUTIONS high-dam")
     == ["BASE 1396800", "JOINED alder -3600", "TOTAL 1393200", "OK 5"]
+}
+
+// ## What a fresh forecast keeps
+
+fn bench_with_old_scale() -> Bench {
+  var bench = Bench()
+  bench.tell(steady_forecast("2026-05-01T00", 48))
+  bench.tell("JOIN alder 72", "ann")
+  bench.tell("SCALE alder wet 2026-05-01T00 2026-05-01T01 2", "ann")
+  bench.tell("MEASURE alder 2026-05-01T01 82")
+  bench.tell(steady_forecast("2026-05-02T06", 4))
+  bench
+}
+
+fn Bench.lists_the_scale(edit self) -> Bool { @ask("ADJUSTMENTS")[0].contains(" wet ") }
+
+test "an old adjustment holds a gap back, until it's withdrawn" {
+  var bench = bench_with_old_scale()
+  expect bench.lists_the_scale()
+  expect bench.flows("alder") == List.filled(18, "10").join(",")
+  bench.tell("WITHDRAW alder wet", "ann")
+  expect bench.flows("alder").starts_with("10,10,10,10,49,48,47,")
+}
+
+test "a joined valley keeps an adjustment longer by its fade" {
+  var bench = bench_with_old_scale()
+  bench.tell(steady_forecast("2026-05-05T01", 4))
+  expect bench.lists_the_scale()
+  bench.tell(steady_forecast("2026-05-05T02", 4))
+  expect not bench.lists_the_scale()
+}
+
+test "a JOIN drops nothing by itself, and brings nothing back" {
+  var bench = bench_with_old_scale()
+  bench.tell("JOIN alder 0", "ann")
+  expect bench.lists_the_scale()
+  bench.tell(steady_forecast("2026-05-02T06", 4))
+  bench.tell("JOIN alder 72", "ann")
+  expect not bench.lists_the_scale()
+  expect bench.flows("alder").starts_with("10,10,10,10,49,48,47,")
+}
+
+test "a joined valley keeps a reading for 240 hours and its fade" {
+  var bench = bench_with_old_scale()
+  bench.tell("MEASURE alder 2026-05-01T00 82")
+  bench.tell(steady_forecast("2026-05-14T01", 4))
+  expect bench.ask("RETRACT alder 2026-05-01T00 2026-05-01T00") fails :no_reading
+  expect bench.ask("RETRACT alder 2026-05-01T01 2026-05-01T01") succeeds
+}
+
+test "joined water still arrives on the slowest river, though its reading is older than that" {
+  var bench = Bench.on(helpers.slowest_river())
+  bench.tell(steady_forecast("2026-05-01T00", 72))
+  bench.tell("JOIN alder 72", "ann")
+  bench.tell("MEASURE alder 2026-05-01T00 82")
+
+  // The last of those hours carries 11, and a quarter of that takes 240 hours.
+  bench.tell(steady_forecast("2026-05-13T23", 2))
+  expect bench.inflow("dam") == "2.75,0"
+}
+
+// NOTES.md has this as an open question.
+test "a shift still brings a fresh forecast's flows to joined hours before its start" {
+  var bench = bench_with_slow_flood()
+  bench.tell("JOIN alder 4", "ann")
+  bench.tell("SHIFT alder early 2026-05-01T02 2026-05-01T06 -2", "ann")
+  bench.tell("MEASURE alder 2026-05-01T00 80")
+  bench.tell("FORECAST 2026-05-01T03 alder=200 birch=0")
+  earlier = bench.state.window().with_lead(3)
+  expect units.flows_text(bench.state.valley("alder").flows(earlier)[..4]) == "80,230,90,50"
 }

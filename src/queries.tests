@@ -1,4 +1,4 @@
-import ./helpers { Bench, bench_with_flood, bench_with_slow_flood }
+import ./helpers { Bench, bench_with_flood, bench_with_slow_flood, steady_forecast }
 import ./mirror
 
 test "a flood reaches each reservoir downstream, later and flatter" {
@@ -56,11 +56,6 @@ test "adjustments are flagged as measurements overtake them, and stay so in a fr
 
 fn Bench.statuses(edit self) -> List<Text> {
   @ask("ADJUSTMENTS").filter_map(line => line.words().get(5).map(status => Text(status)))
-}
-
-fn steady_forecast(first: Str, hours: Size) -> Text {
-  (tens, zeros) = (List.filled(hours, "10").join(","), List.filled(hours, "0").join(","))
-  "FORECAST {first} alder={tens} birch={zeros}"
 }
 
 test "an adjustment is contradicted once it's worse by more than a tenth, until it's overtaken" {

@@ -136,11 +136,13 @@ pub fn State.take_forecast(edit self, river: River, forecast: Forecast, now: Hou
 
 spec fn Forecast.is_taken(self, name: Name, before: Valley, after: Valley, horizon: Int) -> Bool {
   opaque
+  since = horizon - before.fade
   @flows.get(name) is some(flows)
-    and keeps_measurements(before, after, horizon)
-    and keeps_adjustments(before, after, horizon)
+    and after.fade == before.fade
+    and keeps_measurements(before, after, since)
+    and keeps_adjustments(before, after, since)
     and keeps_history(before, after, Series { start: @hours.start, flows })
-    and reapplies_adjustments(before, after, Series { start: @hours.start, flows }, horizon)
+    and reapplies_adjustments(before, after, Series { start: @hours.start, flows }, since)
 }
 
 pub fn State.measure(edit self, name: Name, readings: Series, now: Hour) {

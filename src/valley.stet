@@ -113,19 +113,20 @@ fn Valley.are_alike(self, a: Hour, b: Hour) -> Bool {
 // ## What the feed sends
 
 // Replaces the hours that `fresh` covers, and forgets the adjustments that have no bearing on the
-// flows from `horizon` on. Forecasts and measurements last longer, since the river file may be
-// changed to a slower river.
+// flows from `horizon` on, or on a reading that a join could carry there. Forecasts and
+// measurements last longer, since the river file may be changed to a slower river.
 pub fn Valley.take_forecast(edit self, fresh: Series, horizon: Hour) {
-  claim keeps_measurements(old self, self, horizon)
-  claim keeps_adjustments(old self, self, horizon)
-  claim reapplies_adjustments(old self, self, fresh, horizon)
+  claim keeps_measurements(old self, self, horizon - @fade)
+  claim keeps_adjustments(old self, self, horizon - @fade)
+  claim reapplies_adjustments(old self, self, fresh, horizon - @fade)
   claim keeps_history(old self, self, fresh)
 
+  since = horizon - @fade
   end = max(@automatic.end(), fresh.end())
-  @adjustments = bearing_on(@adjustments, Span { start: horizon, end })
+  @adjustments = bearing_on(@adjustments, Span { start: since, end })
 
-  // An adjustment that straddles the horizon still needs all of its hours.
-  history_start = min(horizon, fresh.start - max_travel_hours)
+  // An adjustment that straddles `since` still needs all of its hours.
+  history_start = min(since, fresh.start - max_travel_hours - @fade)
   var start = history_start
   for at, adjustment in @adjustments {
     invariant start <= history_start
@@ -141,7 +142,7 @@ pub fn Valley.take_forecast(edit self, fresh: Series, horizon: Hour) {
   @automatic = Series { start, flows }
   @measured.retain((hour, _) => hour >= start)
 
-  prove every hour in horizon..end {
+  prove every hour in since..end {
     layered(@automatic, @adjustments, hour)
         == applied(@adjustments, hour, @automatic.at_or_dry(origin(@adjustments, hour)))
       and start <= origin(@adjustments, hour) < end
@@ -525,7 +526,7 @@ pub spec fn keeps_measurements(before: Valley, after: Valley, horizon: Int) -> B
 // No forecast or measurement is lost that the slowest river allowed could still be carrying.
 pub spec fn keeps_history(before: Valley, after: Valley, fresh: Series) -> Bool {
   every hour: Hour {
-    if fresh.start - max_travel_hours <= hour < fresh.start {
+    if fresh.start - max_travel_hours - before.fade <= hour < fresh.start {
       after.automatic.at_or_dry(hour) == before.automatic.at_or_dry(hour)
         and after.measured.get(hour) == before.measured.get(hour)
     }
@@ -547,8 +548,8 @@ pub spec fn keeps_adjustments(before: Valley, after: Valley, horizon: Int) -> Bo
   }
 }
 
-// From `horizon` to the forecast's end, the flows are what they'd be if nothing had been forgotten.
-// So are the forecasts that a reading is compared with.
+// From `horizon` to the forecast's end, the flows without the join are what they'd be if nothing
+// had been forgotten. So are the forecasts that a reading is compared with.
 pub spec fn reapplies_adjustments(
   before: Valley,
   after: Valley,
