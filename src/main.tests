@@ -345,6 +345,48 @@ test "taking back a drowned gauge's reading restores the flows and the status, f
   })
 }
 
+// The last build without joins saved these, after `helpers.slow_flood` and
+// MEASURE alder 2026-05-01T00 10,20,80.
+const store_before_joins: [(Str, [u8])] = embed "../test/store-before-joins/"
+
+test "older data opens with nothing joined, and only its window counts as one forecast" {
+  with_saved_files(store_before_joins, () => {
+    sign_in(["model", "ann"])
+    expect alder_flow("ann") == "10,20,80,100,70,50,40,30,20,20,20,20"
+    expect send("ann", "JOIN alder 4") == "OK 3"
+    expect alder_flow("ann") == "10,20,80,130,90,60,40,30,20,20,20,20"
+
+    expect send("model", "RETRACT alder 2026-05-01T00 2026-05-01T02") == "OK 4"
+    expect send("model", "MEASURE alder 2026-04-30T22 500") == "OK 5"
+    expect send("ann", "CONTRIBUTIONS high-dam").lines()[1] == "JOINED alder 0"
+  })
+}
+
+test "older data's window is still one forecast once a fresh one has started in the middle of it" {
+  with_saved_files(store_before_joins, () => {
+    sign_in(["model", "ann"])
+    expect send("model", "FORECAST 2026-05-01T04 alder=140 birch=0") == "OK 3"
+    expect send("ann", "JOIN alder 4") == "OK 4"
+    expect alder_flow("ann") == "140,60,40,30,20,20,20,20"
+  })
+}
+
+test "that holds for a valley that was out of the river file while the window moved on" {
+  with_saved_files(store_before_joins, () => {
+    restart_with("renamed.json")
+    sign_in(["model"])
+    expect send("model", "FORECAST 2026-05-01T04 alder=1 cedar=1") == "OK 3"
+    expect send("model", "FORECAST 2026-05-01T05 alder=1 cedar=1") == "OK 4"
+
+    restart_with("river.json")
+    sign_in(["bo"])
+    expect send("gauge", "LOGIN {token_of("model")}") == "OK model"
+    expect send("gauge", "MEASURE birch 2026-05-01T03 8") == "OK 5"
+    expect send("bo", "JOIN birch 4") == "OK 6"
+    expect send("bo", "FLOWS birch").starts_with("FLOW birch 2026-05-01T05 4,2,0,0,0,0,0\n")
+  })
+}
+
 // ## Races and failures
 
 test "when two desks use one label at once, the valley is scaled once" {

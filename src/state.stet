@@ -27,6 +27,10 @@ pub type State {
   pub readonly revision: Int = 0,  // The number of changes so far.
   pub readonly forecast_hours: Span? = none,
   valleys: store.Table<Name, ValleyRow> = store.Table(),
+
+  // Where the window started when this build first took a forecast. For data from before joins,
+  // that's the window as it was saved, which a valley that's out of the river file may need later.
+  first_window_start: Hour? = none,
 }
 
 pub State is store.Tables
@@ -114,6 +118,8 @@ pub fn State.take_forecast(edit self, river: River, forecast: Forecast, now: Hou
   horizon = start - river.lead_hours()
   @revision += 1
   @forecast_hours = window
+  first_start = @first_window_start else previous.start
+  @first_window_start = first_start
   proof pigeonhole(
     forecast.flows.entry_list(),
     entry => entry.key,
@@ -130,7 +136,10 @@ pub fn State.take_forecast(edit self, river: River, forecast: Forecast, now: Hou
       }
     }
 
-    @edit_valley(name, valley => valley.take_forecast(Series { start, flows }, horizon))
+    @edit_valley(name, valley => {
+      valley.recover_runs(first_start)
+      valley.take_forecast(Series { start, flows }, horizon)
+    })
   }
 }
 
@@ -197,10 +206,13 @@ pub fn State.withdraw(edit self, name: Name, label: Name) {
 pub fn State.join(edit self, name: Name, fade: Fade) {
   claim @differs_only_in(old self, name)
 
-  if @forecast_hours is none { fail Refusal.no_forecast }
-
+  shown = @window()
+  first_start = @first_window_start else shown.start
   @revision += 1
-  @edit_valley(name, valley => valley.join(fade))
+  @edit_valley(name, valley => {
+    valley.recover_runs(first_start)
+    valley.join(fade)
+  })
 }
 
 // ## What an edit leaves alone

@@ -30,7 +30,8 @@ pub type Valley {
   pub readonly measured: Map<Hour, Flow> = Map(),
   pub readonly fade: Fade = 0,
 
-  // For each hour of `automatic`, a number for the FORECAST that it came from, if any did.
+  // For each hour of `automatic`, a number for the FORECAST that it came from, if any did. Builds
+  // from before joins saved none, so `recover_runs` has to come before a forecast or a join.
   pub readonly runs: List<Int?> = [],
 }
   claim every adjustment in @adjustments {
@@ -102,6 +103,15 @@ fn Valley.joined(self, hour: Hour) -> Flow {
 }
 
 fn Valley.run_at(self, hour: Hour) -> Int? { try @runs.get(try hour.checked_sub(@automatic.start)) }
+
+// If a build from before joins saved the valley, its hours from `window_start` on count as one
+// FORECAST's, and earlier ones as none's.
+pub fn Valley.recover_runs(edit self, window_start: Hour) {
+  if @fade > 0 or not @runs.is_empty() { return }
+  @runs = List.filled_by(@automatic.flows.size, at => {
+    if @automatic.start + at < window_start { none } else { 1 }
+  })
+}
 
 // A gap is only carried between such hours, since a fresher run or an adjustment may allow for it.
 fn Valley.are_alike(self, a: Hour, b: Hour) -> Bool {

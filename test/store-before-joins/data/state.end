@@ -1,0 +1,2 @@
+
+557614049 4219 6 2 1631
