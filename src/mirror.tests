@@ -20,12 +20,14 @@ type Step =
   | shift(Place, Small, Bool)
   | redraw(Place, seed: u8)
   | withdraw(Small)
+  | join(ValleyName, fade: Small)
   | catch_up
 
 // With no more than this, a valley never runs out of room for adjustments.
 type Steps = List<Step> where it.size <= 100
 
 const factors = [2_000, 2_000, 333, 1_500, 0, 1_001, 500, 100_000]
+const fades = [72, 4, 0, 1, 2, 9, 30, 72]
 
 // From the window's start. Some are days before it, and some are past its end.
 const measuring_distances = [-4, -4, -4, 0, 10, 20, -30, -90]
@@ -78,6 +80,7 @@ type Client {
   start: Hour = 0,
   inflows: Map<Text, List<Int>> = Map(),
   adjustments: Map<(Text, Text), Text> = Map(),
+  joins: Map<Text, Text> = Map(),
 }
 
 fn hour_from(word: Str) -> Hour { units.read_hour(word) else panic("not an hour") }
@@ -101,6 +104,8 @@ fn Client.apply(edit self, update: Str) {
       }
       ["ADJUSTMENT", valley, label, ..] => @adjustments[(valley, label)] = line
       ["GONE", valley, label] => expect @adjustments.swap_remove((valley, label)) is not none
+      ["JOIN", valley, "0"] => expect @joins.swap_remove(valley) is not none
+      ["JOIN", valley, _] => expect @joins.put(valley, line) != line
       else => panic("an update has an unknown line")
     }
   }
@@ -137,10 +142,15 @@ fn Trial.forecast(edit self, advance: Int, size: Size, seed: Int) {
   var line = "FORECAST {hour_text(@model.start)}"
   for valley in ValleyName.all {
     flows = uneven_flows(size, seed + Int(valley))
-    for at, flow in flows { @model.forecast[(valley.name, @model.start + at)] = flow }
+    for at, flow in flows {
+      @model.forecast[(valley.name, @model.start + at)] = flow
+      @model.runs[(valley.name, @model.start + at)] = @changes_made
+    }
+
     line.add(" {valley.name}={flows_text(flows)}")
   }
 
+  @model.note_what_is_dropped()
   expect @refusal_of(line, "model") is none
 }
 
@@ -179,16 +189,16 @@ fn Trial.adjust(edit self, place: Place, action: Action) {
   if refusal is none { @model.made.push(made) }
 }
 
-// The adjustments that the server lists, in its order. They may include some older than it must.
-fn Trial.listed(edit self) -> List<Made> {
-  reply = @bench.ask("ADJUSTMENTS").join("\n")
-  listed = @model.made.filter(made => reply.contains(" {made.label} "))
-  expect @model.recent().all(made => listed.has(made))
-  listed.sorted_by(made => made.valley[..])
+fn Trial.join(edit self, valley: ValleyName, fade: Int) {
+  @model.join(valley.name, fade)
+  expect @refusal_of("JOIN {valley.name} {fade}", forecaster_of(valley)) is none
 }
 
+// The adjustments that the server has to list, in its order.
+fn Trial.listed(self) -> List<Made> { @model.kept().sorted_by(made => made.valley[..]) }
+
 fn Trial.withdraw(edit self, choice: Int) {
-  made = @model.recent().get(choice) else return
+  made = @model.kept().get(choice) else return
   position = @model.made.find(made) else panic("it came from that list")
 
   // A shift that has expired can't be withdrawn first, so only a listed one stands in the way.
@@ -214,7 +224,8 @@ fn Trial.withdraw(edit self, choice: Int) {
 fn Trial.catch_up(edit self) {
   @client.apply(@mirror.advance(@bench.state.revision, @bench.board))
   expect @client.inflows == @model.inflows()
-  expect @client.adjustments.values().sorted() == @answer("ADJUSTMENTS").sorted()
+  expect (@client.adjustments.values() + @client.joins.values()).sorted()
+    == @answer("ADJUSTMENTS").sorted()
 
   @compare_flows()
   @compare_balance()
@@ -275,7 +286,12 @@ fn Trial.compare_adjustments(edit self) {
     )
   }
 
-  expect @answer("ADJUSTMENTS") == expected
+  for valley, fade in @model.fades {
+    if fade > 0 { expected.push("JOIN {valley} {fade}") }
+  }
+
+  by_valley = expected.sorted_by(line => line.words().get(1) else panic("a line names its valley"))
+  expect @answer("ADJUSTMENTS") == by_valley
 }
 
 fn Trial.compare_contributions(edit self) {
@@ -299,8 +315,20 @@ fn Trial.compare_contributions(edit self) {
     }
   }
 
-  unadjusted = Model { ..@model, made: [] }.inflows()
-  for name, inflow in @model.inflows() {
+  inflows = @model.inflows()
+  for valley in @model.names_of(:valley).filter(name => @model.fade(name) > 0) {
+    var unjoined = copy @model
+    unjoined.fades[valley] = 0
+    for name, without in unjoined.inflows() {
+      if not @model.is_below(name, valley) { continue }
+      with_it = inflows.get(name) else panic("the reservoirs are the same")
+      parts.get_or_insert(name, [])
+        .push("JOINED {valley} {cubic_meters(with_it.sum() - without.sum())}")
+    }
+  }
+
+  unadjusted = Model { ..@model, made: [], fades: Map() }.inflows()
+  for name, inflow in inflows {
     base = unadjusted.get(name) else panic("the reservoirs are the same")
     expect @answer("CONTRIBUTIONS {name}")
       == ["BASE {cubic_meters(base.sum())}"]
@@ -332,6 +360,7 @@ fn play(description: Description, steps: Steps) {
       :redraw(place, seed) =>
         trial.adjust(place, :draw(uneven_flows(place.extra_hours + 1, Int(seed) + 3)))
       :withdraw(choice) => trial.withdraw(choice)
+      :join(valley, fade) => trial.join(valley, fades[fade])
       :catch_up => trial.catch_up()
     }
   }
@@ -351,6 +380,25 @@ test "it does so on any river, however slow, and whatever its weights" (
   steps: Steps,
 ) {
   set_time_limit(120s)
+  play(river_of(links), steps)
+}
+
+// In the runs above, few joins meet a reading and then a fresh forecast. Here most of them do.
+data Day { reading: Place, other: Step, advance: Small, extra_hours: Small, seed: u8 }
+type Days = List<Day> where it.size <= 24
+
+test "it does so in joined valleys that are measured day after day" (links: [Link; 5], days: Days) {
+  set_time_limit(120s)
+  var steps: List<Step> = [:join(:alder, 0), :join(:birch, 5)]  // These fade in 72 and 9 hours.
+  for day in days {
+    steps.extend([
+      :measure(day.reading, 0, day.seed),
+      day.other,
+      :forecast(day.advance, day.extra_hours, day.seed),
+      :catch_up,
+    ])
+  }
+
   play(river_of(links), steps)
 }
 

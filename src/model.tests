@@ -1,5 +1,6 @@
-// A plain model of the desk, written from README.md and NOTES.md. It forgets nothing, routes every
-// hour since hour 0, and calls none of the server's code. Its flows are in liters per second.
+// A plain model of the desk, written from README.md and NOTES.md. It forgets nothing until a JOIN,
+// routes every hour since hour 0, and calls none of the server's code. Its flows are in liters per
+// second.
 import ./refusal { Refusal }
 import ./river { Site }
 
@@ -22,6 +23,12 @@ pub data Model {
   forecast: Map<(Text, Int), Int> = Map(),
   measured: Map<(Text, Int), Int> = Map(),
   made: List<Made> = [],
+  fades: Map<Text, Int> = Map(),
+  runs: Map<(Text, Int), Int> = Map(),  // Which forecast each hour came from.
+
+  // What fresh forecasts have dropped, which mustn't make any difference until a JOIN.
+  dropped: List<Made> = [],
+  kept_from: Map<Text, Int> = Map(),
 }
 
 // ## A valley's flows
@@ -55,8 +62,33 @@ fn Model.adjusted(self, valley: Str) -> List<Int> {
 }
 
 pub fn Model.flows(self, valley: Str) -> List<Int> {
-  flows = @adjusted(valley)
-  List.filled_by(@end, hour => @measured.get((valley, hour)) else flows[hour])
+  (adjusted, fade) = (@adjusted(valley), @fade(valley))
+  var flows = copy adjusted
+  for hour in 0..@end {
+    reading = @measured.get((valley, hour)) else continue
+    flows[hour] = reading
+    gap = reading - adjusted[hour]
+    for later in hour + 1..min(hour + fade, @end) {
+      if @measured.has((valley, later)) { break }
+      if not @are_alike(valley, hour, later) { continue }
+      added = gap.sign() * (gap.abs() * (hour + fade - later)).floor_div(fade)
+      flows[later] = min(max(adjusted[later] + added, 0), flow_limit)
+    }
+  }
+
+  flows
+}
+
+pub fn Model.fade(self, valley: Str) -> Int { @fades.get(valley) else 0 }
+
+fn Model.are_alike(self, valley: Str, a: Int, b: Int) -> Bool {
+  @runs.has((valley, a))
+    and @runs.get((valley, a)) == @runs.get((valley, b))
+    and @touching(valley, a) == @touching(valley, b)
+}
+
+fn Model.touching(self, valley: Str, hour: Int) -> List<Made> {
+  @made.filter(made => made.valley == valley and made.touched().has(hour))
 }
 
 // ## The river
@@ -146,8 +178,8 @@ pub fn Model.left(self) -> Int {
 // What one adjustment adds to those before it, at every reservoir.
 pub fn Model.effect(self, made: Made) -> Map<Text, List<Int>> {
   position = @made.find(made) else panic("no such adjustment")
-  before = Model { ..self, made: @made[..position] }.inflows()
-  var added = Model { ..self, made: @made[..position + 1] }.inflows()
+  before = Model { ..self, made: @made[..position], fades: Map() }.inflows()
+  var added = Model { ..self, made: @made[..position + 1], fades: Map() }.inflows()
   for name, inflow in before {
     edit difference = added.get(name) else panic("the reservoirs are the same")
     for at, flow in inflow { difference[at] -= flow }
@@ -191,15 +223,38 @@ pub fn Model.refusal_of(self, made: Made) -> Refusal? {
   none
 }
 
+// ## What's kept
+
 // The adjustments that the server has to list still.
-pub fn Model.recent(self) -> List<Made> {
+pub fn Model.kept(self) -> List<Made> { @made.filter(made => not @dropped.has(made)) }
+
+// Call this after each forecast.
+pub fn Model.note_what_is_dropped(edit self) {
   var kept_hours = 24
   for valley in @names_of(:valley) {
     travel_hours = @path(valley).sum(site => site.reach.delay + site.reach.weights.size - 1)
     kept_hours = max(kept_hours, travel_hours)
   }
 
-  @made.filter(made => made.touched().any(hour => hour >= @start - kept_hours))
+  for valley in @names_of(:valley) {
+    start = @start - @fade(valley)
+    bearing = Model { ..self, made: @kept() }.still_bearing(valley, max(start - kept_hours, 0))
+    @dropped.extend(@kept().filter(made => made.valley == valley and not bearing.has(made)))
+
+    oldest = min(start - 240, bearing.flat_map(made => made.touched()).min() else start)
+    @kept_from[valley] = max(oldest, @kept_from.get(valley) else 0)
+  }
+}
+
+// What was dropped before a JOIN stays dropped.
+pub fn Model.join(edit self, valley: Str, fade: Int) {
+  @fades[valley] = fade
+  @made = @made.filter(made => made.valley != valley or not @dropped.has(made))
+  for hour in 0..(@kept_from.get(valley) else 0) {
+    _ = @forecast.swap_remove((valley, hour))
+    _ = @runs.swap_remove((valley, hour))
+    _ = @measured.swap_remove((valley, hour))
+  }
 }
 
 // The adjustments that acted on water which is now in `hour` or later, or would be if the newest
