@@ -118,6 +118,9 @@ fn valley_share(
     == parts_due(hours, reservoir, course, valley)
 
   total = water_with[valley.step_count()]
+  prove total == due_during(hours, reservoir, course, valley, valley.step_count())
+  prove total
+    == range_list(hours.start, hours.end).sum(hour => state.due_from(course, reservoir, hour))
   var joins = List<Joined>()
   if valley.fade > 0 {
     joins.push(Joined { valley: course.valley, water: total - water_with[parts.size] })

@@ -93,7 +93,12 @@ fn Valley.joined(self, hour: Hour) -> Flow {
 
   forecast = adjusted(@automatic, @adjustments, hour)
   for age in 1..@fade {
+    invariant every other: Hour {
+      if hour - age < other < hour { not @measured.has(other) }
+    }
+
     reading = @measured.get(hour - age) else continue
+    prove latest_measured(@measured, hour, @fade - 1) is some(latest) and latest == hour - age
     if not @are_alike(hour - age, hour) { break }
     gap = reading - adjusted(@automatic, @adjustments, hour - age)
     return joined_flow(forecast, gap, age, @fade)
@@ -115,6 +120,8 @@ pub fn Valley.recover_runs(edit self, window_start: Hour) {
 
 // A gap is only carried between such hours, since a fresher run or an adjustment may allow for it.
 fn Valley.are_alike(self, a: Hour, b: Hour) -> Bool {
+  claim result == @may_share_gap(a, b)
+
   run = @run_at(a) else return false
   @run_at(b) == run
     and @adjustments.all(adjustment => adjustment.touched().has(a) == adjustment.touched().has(b))
@@ -269,6 +276,7 @@ pub fn Valley.adjust(edit self, adjustment: Adjustment, window: Span) {
   }
 
   @adjustments.push(adjustment)
+  proof an_edit_reaches_less_than_the_fade(self, old self, adjustment.touched())
 }
 
 pub spec fn Valley.can_take(self, adjustment: Adjustment) -> Bool {
@@ -325,6 +333,7 @@ pub fn Valley.withdraw(edit self, label: Name) {
   }
 
   _ = @adjustments.remove(position)
+  proof an_edit_reaches_less_than_the_fade(self, old self, touched)
 }
 
 pub fn Valley.join(edit self, fade: Fade) { @fade = fade }
@@ -446,6 +455,60 @@ pub proof fn a_right_forecast_raises_no_alarm(
   claim not valley.has_status(adjustment, window, :contradicted)
 }
 
+// ## What a joined flow has to be
+
+// The latest measured hour among the `reach` hours before `hour`.
+spec fn latest_measured(measured: Map<Hour, Flow>, hour: CodeHour, reach: Int) -> CodeHour? {
+  decreases max(reach, 0)
+  claim if result is some(latest) { hour - reach <= latest < hour and measured.has(latest) }
+  claim every other: Hour {
+    if hour - reach <= other < hour and measured.has(other) {
+      result is some(latest) and other <= latest
+    }
+  }
+
+  if reach <= 0 or hour == Int.min_value() { return none }
+  if measured.has(hour - 1) { hour - 1 } else { latest_measured(measured, hour - 1, reach - 1) }
+}
+
+spec fn Valley.joined_forecast(self, hour: CodeHour) -> Flow {
+  opaque
+  forecast = @adjusted_forecast(hour)
+  latest = latest_measured(@measured, hour, @fade - 1) else return forecast
+  if not @may_share_gap(latest, hour) { return forecast }
+  added = @gap(latest) * (@fade - (hour - latest)) / @fade
+  min(max(forecast + added, 0), 1_000_000_000)
+}
+
+spec fn Valley.gap(self, hour: CodeHour) -> Int {
+  reading = @measured.get(hour) else return 0
+  reading - @adjusted_forecast(hour)
+}
+
+spec fn Valley.may_share_gap(self, a: CodeHour, b: CodeHour) -> Bool {
+  @run_at(a) is not none and @run_at(a) == @run_at(b) and every adjustment in @adjustments {
+    span = adjustment.touched()
+    (span.start <= a < span.end) == (span.start <= b < span.end)
+  }
+}
+
+// A joined flow depends on no later hour, and on none that's `fade` or more hours earlier.
+proof fn a_join_looks_back_less_than_its_fade(a: Valley, b: Valley, hour: CodeHour) {
+  require a.fade == b.fade, a.adjusted_forecast(hour) == b.adjusted_forecast(hour)
+  require every earlier: Hour {
+    if hour - a.fade < earlier < hour {
+      a.measured.get(earlier) == b.measured.get(earlier)
+        and a.adjusted_forecast(earlier) == b.adjusted_forecast(earlier)
+        and a.may_share_gap(earlier, hour) == b.may_share_gap(earlier, hour)
+    }
+  }
+
+  claim a.joined_forecast(hour) == b.joined_forecast(hour)
+
+  prove latest_measured(a.measured, hour, a.fade - 1)
+    == latest_measured(b.measured, hour, a.fade - 1)
+}
+
 // ## An edit stays in its hours
 
 spec fn layered(automatic: Series, adjustments: [Adjustment], hour: Hour) -> Flow {
@@ -456,25 +519,6 @@ spec fn layered(automatic: Series, adjustments: [Adjustment], hour: Hour) -> Flo
 // The forecast with all of the adjustments, before measurements are laid over it.
 spec fn Valley.adjusted_forecast(self, hour: Hour) -> Flow {
   layered(@automatic, @adjustments, hour)
-}
-
-// The latest measured hour among the `reach` hours before `hour`.
-spec fn latest_measured(measured: Map<Hour, Flow>, hour: CodeHour, reach: Int) -> CodeHour? {
-  if reach <= 0 or hour == Int.min_value() { return none }
-  if measured.has(hour - 1) { hour - 1 } else { latest_measured(measured, hour - 1, reach - 1) }
-}
-
-spec fn Valley.joined_forecast(self, hour: CodeHour) -> Flow {
-  forecast = @adjusted_forecast(hour)
-  latest = latest_measured(@measured, hour, @fade - 1) else return forecast
-  if not @are_alike(latest, hour) { return forecast }
-  added = @gap(latest) * (@fade - (hour - latest)) / @fade
-  min(max(forecast + added, 0), 1_000_000_000)
-}
-
-spec fn Valley.gap(self, hour: CodeHour) -> Int {
-  reading = @measured.get(hour) else return 0
-  reading - @adjusted_forecast(hour)
 }
 
 pub spec fn Valley.flow_with(self, count: Int, hour: Hour) -> Flow {
@@ -502,6 +546,27 @@ pub spec fn same_outside(a: Valley, b: Valley, span: Span) -> Bool {
     if hour < span.start or hour >= span.end + max(a.fade - 1, 0) {
       a.flow_with(a.step_count(), hour) == b.flow_with(b.step_count(), hour)
     }
+  }
+}
+
+// Only adjustments that touch just `span` are in one valley and not in the other.
+proof fn an_edit_reaches_less_than_the_fade(a: Valley, b: Valley, span: Span) {
+  require a.fade == b.fade, a.runs == b.runs, a.automatic == b.automatic
+  require identical(a.measured, b.measured)
+  require every made in a.adjustments { made.touched() == span or b.adjustments.has(made) }
+  require every made in b.adjustments { made.touched() == span or a.adjustments.has(made) }
+  require every hour: Hour {
+    span.has(hour) or a.adjusted_forecast(hour) == b.adjusted_forecast(hour)
+  }
+
+  claim same_outside(a, b, span)
+
+  prove every hour: Hour {
+    if hour < span.start or hour >= span.end + max(a.fade - 1, 0) {
+      a.joined_forecast(hour) == b.joined_forecast(hour)
+    }
+  } by {
+    a_join_looks_back_less_than_its_fade(a, b, hour)
   }
 }
 
