@@ -67,10 +67,13 @@ spec fn is_carried_out(command: Command, user: Name, before: State, after: State
       and window.end == max(forecast.hours.end, (before.forecast_hours else forecast.hours).end)
     :measure(name, readings) => {
       (was, now) = (before.valley(name), after.valley(name))
-      now.automatic == was.automatic and now.adjustments == was.adjustments and every hour: Hour {
-        now.measured.get(hour)
-          == (readings.flows.get(hour - readings.start) else was.measured.get(hour))
-      }
+      now.automatic == was.automatic
+        and now.adjustments == was.adjustments
+        and (now.fade, now.runs) == (was.fade, was.runs)
+        and every hour: Hour {
+          now.measured.get(hour)
+            == (readings.flows.get(hour - readings.start) else was.measured.get(hour))
+        }
     }
     :retract(name, hours) => after.valley(name).is_unmeasured_copy_of(before.valley(name), hours)
     :adjust(name, label, hours, change) => {
@@ -94,6 +97,7 @@ spec fn is_carried_out(command: Command, user: Name, before: State, after: State
         and now.automatic == was.automatic
         and now.adjustments == was.adjustments
         and identical(now.measured, was.measured)
+        and (was.runs.is_empty() or now.runs == was.runs)
     }
   }
 }

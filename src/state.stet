@@ -8,8 +8,8 @@ import ./refusal { Refusal }
 import ./river { Course, River }
 import ./units { Flow, Hour, Name, Span }
 import ./valley {
-  Series, Valley, keeps_adjustments, keeps_history, keeps_measurements, reapplies_adjustments,
-  same_outside,
+  Series, Valley, keeps_adjustments, keeps_earlier_flows, keeps_history, keeps_measurements,
+  reapplies_adjustments, same_outside, tells_runs_apart,
 }
 
 // The window never moves back, so a forecast with a mistyped year would shut out all the real ones.
@@ -152,6 +152,9 @@ spec fn Forecast.is_taken(self, name: Name, before: Valley, after: Valley, horiz
     and keeps_adjustments(before, after, since)
     and keeps_history(before, after, Series { start: @hours.start, flows })
     and reapplies_adjustments(before, after, Series { start: @hours.start, flows }, since)
+    and keeps_earlier_flows(before, after, Series { start: @hours.start, flows }, horizon)
+    and (before.runs.is_empty()
+      or tells_runs_apart(before, after, Series { start: @hours.start, flows }))
 }
 
 pub fn State.measure(edit self, name: Name, readings: Series, now: Hour) {
@@ -221,9 +224,11 @@ spec fn State.differs_only_in(self, before: State, name: Name) -> Bool {
   @forecast_hours == before.forecast_hours and @valleys.differs_only_at(before.valleys, name)
 }
 
-// It changed no other valley, no measurement, and no flow outside `touched`.
+// It changed no other valley, no measurement, and no flow outside `touched` or a join's reach from
+// it.
 pub spec fn State.is_edit_of(self, before: State, name: Name, touched: Span) -> Bool {
   @differs_only_in(before, name)
+    and @valley(name).runs == before.valley(name).runs
     and identical(@valley(name).measured, before.valley(name).measured)
     and same_outside(@valley(name), before.valley(name), touched)
 }

@@ -137,6 +137,8 @@ pub fn Valley.take_forecast(edit self, fresh: Series, horizon: Hour) {
   claim keeps_adjustments(old self, self, horizon - @fade)
   claim reapplies_adjustments(old self, self, fresh, horizon - @fade)
   claim keeps_history(old self, self, fresh)
+  claim tells_runs_apart(old self, self, fresh)
+  claim keeps_earlier_flows(old self, self, fresh, horizon)
 
   since = horizon - @fade
   end = max(@automatic.end(), fresh.end())
@@ -166,6 +168,20 @@ pub fn Valley.take_forecast(edit self, fresh: Series, horizon: Hour) {
   } by {
     layers_start_at_the_origin(@automatic, @adjustments, hour)
   }
+
+  prove every hour: Hour { (old self).run_at(hour) != fresh_run }
+  prove every hour: Hour {
+    @run_at(hour)
+      == if fresh.at(hour) is not none {
+        some(fresh_run)
+      } else if start <= hour < end {
+        (old self).run_at(hour)
+      } else {
+        none
+      }
+  }
+
+  proof earlier_flows_stay(old self, self, fresh, horizon)
 }
 
 // Returns the adjustments that touch `span`, or whose water a later shift has moved into it.
@@ -243,6 +259,45 @@ pub spec fn Valley.is_unmeasured_copy_of(self, other: Valley, hours: Span) -> Bo
     and every hour: Hour {
       @measured.get(hour) == if hours.has(hour) { none } else { other.measured.get(hour) }
     }
+}
+
+// `never_measured` had the same forecasts, adjustments and join as `before`, and its other
+// readings.
+pub proof fn a_retracted_reading_leaves_no_trace(
+  before: Valley,
+  after: Valley,
+  never_measured: Valley,
+  hours: Span,
+  window: Span,
+) {
+  require after.is_unmeasured_copy_of(before, hours)
+  require never_measured.is_unmeasured_copy_of(before, hours)
+  claim every hour: Hour {
+    after.flow_with(after.step_count(), hour)
+      == never_measured.flow_with(never_measured.step_count(), hour)
+  }
+
+  claim every made in after.adjustments {
+    every status: Status {
+      after.has_status(made, window, status) == never_measured.has_status(made, window, status)
+    }
+  }
+
+  prove every hour: Hour {
+    after.joined_forecast(hour) == never_measured.joined_forecast(hour)
+  } by {
+    a_join_looks_back_less_than_its_fade(after, never_measured, hour)
+  }
+
+  prove every hour: Hour { after.doubt_due(hour) == never_measured.doubt_due(hour) }
+  prove every made in after.adjustments {
+    after.gauge_disagrees(made.touched(), window)
+      == never_measured.gauge_disagrees(made.touched(), window)
+  } by {
+    judged = range_list(max(made.touched().start, window.start - 24), made.touched().end)
+    doubts_add_up(after, judged)
+    doubts_add_up(never_measured, judged)
+  }
 }
 
 // ## What forecasters do
@@ -492,6 +547,19 @@ spec fn Valley.may_share_gap(self, a: CodeHour, b: CodeHour) -> Bool {
   }
 }
 
+// Whatever the rule's arithmetic, a join only leans toward the gauge, and never past it.
+pub proof fn a_join_stays_within_the_gap(valley: Valley, hour: CodeHour) {
+  spec moved =
+    valley.flow_with(valley.step_count(), hour) - valley.flow_with(valley.adjustments.size, hour)
+  claim if valley.measured.has(hour) { moved == 0 }
+  claim if every earlier, _ in valley.measured { earlier >= hour } { moved == 0 }
+  claim every latest, _ in valley.measured {
+    if latest < hour and every other, _ in valley.measured { not (latest < other < hour) } {
+      min(valley.gap(latest), 0) <= moved <= max(valley.gap(latest), 0)
+    }
+  }
+}
+
 // A joined flow depends on no later hour, and on none that's `fade` or more hours earlier.
 proof fn a_join_looks_back_less_than_its_fade(a: Valley, b: Valley, hour: CodeHour) {
   require a.fade == b.fade, a.adjusted_forecast(hour) == b.adjusted_forecast(hour)
@@ -642,6 +710,79 @@ pub spec fn reapplies_adjustments(
           == (fresh.at(hour) else before.automatic.at_or_dry(hour))
     }
   }
+}
+
+// The fresh hours came from one run, which no other hour did. Other hours keep theirs.
+pub spec fn tells_runs_apart(before: Valley, after: Valley, fresh: Series) -> Bool {
+  every hour: Hour {
+    if fresh.at(hour) is not none {
+      after.run_at(hour) is not none and every other: Hour {
+        (after.run_at(other) == after.run_at(hour)) == (fresh.at(other) is not none)
+      }
+    } else if after.automatic.start <= hour < after.automatic.start + after.automatic.flows.size {
+      after.run_at(hour) == before.run_at(hour)
+    }
+  }
+}
+
+// No flow changes from `horizon` to the fresh start, joined or not, unless a shift brings the fresh
+// forecast's own flows back across its start.
+pub spec fn keeps_earlier_flows(
+  before: Valley,
+  after: Valley,
+  fresh: Series,
+  horizon: Int,
+) -> Bool {
+  opaque
+  moves_water_back_across(before.adjustments, fresh.start) or every hour: Hour {
+    if horizon <= hour < fresh.start {
+      after.flow_with(after.step_count(), hour) == before.flow_with(before.step_count(), hour)
+    }
+  }
+}
+
+spec fn moves_water_back_across(adjustments: [Adjustment], start: Int) -> Bool {
+  any made in adjustments {
+    made.change is :shift(hours) and hours < 0 and made.touched().start < start < made.touched().end
+  }
+}
+
+proof fn earlier_flows_stay(before: Valley, after: Valley, fresh: Series, horizon: Int) {
+  spec since = horizon - before.fade
+
+  require after.fade == before.fade, after.automatic.start <= since
+  require fresh.start <= after.automatic.start + after.automatic.flows.size
+  require keeps_measurements(before, after, since), keeps_adjustments(before, after, since)
+  require reapplies_adjustments(before, after, fresh, since), tells_runs_apart(before, after, fresh)
+
+  claim keeps_earlier_flows(before, after, fresh, horizon)
+
+  if not moves_water_back_across(before.adjustments, fresh.start) {
+    prove every hour: Hour {
+      if since <= hour < fresh.start {
+        after.adjusted_forecast(hour) == before.adjusted_forecast(hour)
+          and after.run_at(hour) == before.run_at(hour)
+      }
+    } by {
+      the_origin_is_earlier_too(before.adjustments, hour, fresh.start)
+      layers_start_at_the_origin(before.automatic, before.adjustments, hour)
+    }
+
+    prove every hour: Hour {
+      if horizon <= hour < fresh.start {
+        after.joined_forecast(hour) == before.joined_forecast(hour)
+      }
+    } by {
+      a_join_looks_back_less_than_its_fade(after, before, hour)
+    }
+  }
+}
+
+proof fn the_origin_is_earlier_too(adjustments: [Adjustment], hour: CodeHour, start: Int) {
+  require hour < start, not moves_water_back_across(adjustments, start)
+  claim origin(adjustments, hour) < start
+
+  if adjustments.size > 0 { the_origin_is_earlier_too(adjustments[1..], hour, start) }
 }
 
 spec fn Valley.adjusted_under(self, fresh: Series, hour: CodeHour) -> Flow {
