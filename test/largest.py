@@ -131,15 +131,36 @@ def run(adjusted_valleys):
 
     crowd_out(ann)
     contradict(feed, ann, forecast, adjusted_valleys)
+    join_all(feed, ann, forecast)
 
 
 def contradict(feed, ann, forecast, adjusted_valleys):
     """Measures all but the last hour, so that every adjustment is compared with the most readings."""
+    feed.ask(f"RETRACT {VALLEYS[-1]} {LAST} {LAST}")  # `run` measured all of its hours.
     for name in adjusted_valleys:
         feed.ask(f"MEASURE {name} {START} {','.join(['999999.999'] * (HOURS - 1))}")
     feed.timed(forecast)
     statuses = [words[5] for words in ann.timed("ADJUSTMENTS")]
     assert statuses == ["contradicted"] * (100 * len(adjusted_valleys) - 1)  # One was withdrawn.
+
+
+def join_all(feed, ann, forecast):
+    """Gives every valley the longest fade and a reading every 72 hours, so all the rest are joined."""
+    for name in VALLEYS:
+        ann.ask(f"JOIN {name} 72")
+        feed.ask(f"MEASURE {name} {START} {steady('0')}")
+        feed.ask(f"RETRACT {name} {START} {LAST}")
+        for day in range(1, 17, 3):
+            feed.ask(f"MEASURE {name} 2026-05-{day:02}T00 279999.999")
+    feed.timed(forecast)
+    assert sum(words[0] == "JOIN" for words in ann.timed("ADJUSTMENTS")) == len(VALLEYS)
+    flows = ann.timed(f"FLOWS {VALLEYS[-1]}")[0][3].split(",")
+    assert all((Decimal(flow) < Decimal(flows[hour + 1])) == (hour % 72 < 71)
+               for hour, flow in enumerate(flows[:-1]))
+
+    left = Decimal(ann.timed("BALANCE")[0][3].removeprefix("left="))
+    *parts, total = (Decimal(words[-1]) for words in ann.timed("CONTRIBUTIONS dam-47"))
+    assert sum(parts) == total == left and all(joined < 0 for joined in parts[-len(VALLEYS):])
 
 
 def crowd_out(ann):
