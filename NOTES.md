@@ -56,8 +56,8 @@
 - A `JOIN` drops nothing and brings nothing back. What a shorter fade no longer needs goes with the
   next forecast.
 - A valley that's new to the river file can be joined before it has a forecast of its own.
-- In data from before joins, the window as it was saved counts as one `FORECAST`, and earlier hours
-  are like no other. That holds too for a valley that's only put back in the river file later.
+- In data from before joins, it's the window as it was saved that counts as one `FORECAST`, even for
+  a valley that's only put back in the river file after the window has moved on.
 - Adjustments are kept only as long as today's river needs them. If the river file is changed to a
   longer travel time, older hours that weren't measured lack those that were already dropped.
 - Old adjustments that are kept, for a shift or for a join, count toward a valley's 100.

@@ -2,7 +2,8 @@
 
 A TCP server where forecasters scale, shift and redraw the flows of their own valleys, and every
 desk sees the effect arrive at each reservoir downstream. Adjustments carry over to each fresh
-automatic forecast, and are flagged as measurements overtake or contradict them.
+automatic forecast, and are flagged as measurements overtake or contradict them. A valley's forecast
+can also be joined to its gauge, so that the flow doesn't jump where the readings end.
 
 ## Run it
 
@@ -62,8 +63,8 @@ the river at a site with no `to`. One hour's water starts to arrive after `delay
 spread over consecutive hours in proportion to the whole numbers in `weights`. With no `reach`, it
 all arrives at once.
 
-A valley's `forecasters` may adjust it, the `feeds` may send forecasts and measurements, and anyone
-with a token may look.
+A valley's `forecasters` may adjust or join it, the `feeds` may send forecasts and measurements, and
+anyone with a token may look.
 
 ## The protocol
 
@@ -84,6 +85,7 @@ forecast to the last hour that has one.
 | `SHIFT valley label first last hours` | Moves them later, or earlier if negative. It touches them, the hours where they land and any in between. |
 | `REDRAW valley label first flows` | Replaces these hours. |
 | `WITHDRAW valley label` | Removes an adjustment. If a later shift touches its hours, withdraw that first. |
+| `JOIN valley fade` | Sets how many hours a reading's gap takes to fade, as under [Joins](#joins). |
 
 An adjustment has to lie inside the window, and a valley's adjustments apply in the order that they
 were made. A change is on disk before its `OK`. After `ERR unsure` or a lost reply, send the
@@ -100,8 +102,8 @@ the end of its recession, so that the flow that's held and those that are replac
 |-|-|
 | `INFLOWS` | `INFLOW reservoir first flows` |
 | `FLOWS valley` | `FLOW`, `AUTOMATIC` and `MEASURED`, each with `valley first flows`. An unmeasured hour is `-`. |
-| `ADJUSTMENTS` | `ADJUSTMENT valley label position author status first last change`. The status is `live`, `partly_overtaken` or `overtaken`, as none, some or all of the hours that it touches are measured, or else `contradicted`, as below. |
-| `CONTRIBUTIONS reservoir [first last]` | `BASE volume` with no adjustments, a `PART valley label volume` for each one upstream, and `TOTAL volume`. A part is what that adjustment adds to those before it. |
+| `ADJUSTMENTS` | `ADJUSTMENT valley label position author status first last change`. The status is `live`, `partly_overtaken` or `overtaken`, as none, some or all of the hours that it touches are measured, or else `contradicted`, as below. A joined valley has `JOIN valley fade` after its adjustments. |
+| `CONTRIBUTIONS reservoir [first last]` | `BASE volume` with no adjustments, a `PART valley label volume` for each one upstream, a `JOINED valley volume` for each joined valley upstream, and `TOTAL volume`. A part is what that adjustment adds to those before it, and `JOINED` is what the join adds to them all, even if 0. |
 | `EFFECT valley label` | `EFFECT reservoir first flows`, which is one adjustment's part, hour by hour, at each reservoir below it. |
 | `BALANCE` | The volumes in the river at the window's start and end, and those that entered and left it. |
 
@@ -129,10 +131,48 @@ skips revisions. After each `WATCH`'s `OK`, a desk starts again from an empty pi
 | `INFLOW reservoir first flows` | Overwrites these hours. |
 | `ADJUSTMENT valley label …` | Adds or replaces this adjustment. |
 | `GONE valley label` | Removes one that was withdrawn, or whose water has left the river. |
+| `JOIN valley fade` | Sets this valley's fade. It's 0 when the join ends, and until the desk is told otherwise. |
 
-**Limits.** A river has up to 200 sites of each kind, and water leaves it within 50 reaches and 240
-hours. A forecast has up to 384 hours, and a valley 100 adjustments. With all of those at once and 20
-desks watching, a change to one valley takes about 50 ms, and a fresh forecast about a second.
+### Joins
+
+`JOIN` needs a forecast and one of the valley's forecasters. The `fade` is a whole number from 0 to
+72, or else it's `ERR bad_fade`. 0 means not joined, as every valley starts. It lasts until the
+valley's next `JOIN`, and doesn't count toward the 100 adjustments.
+
+For each unmeasured hour of a joined valley, before the window too, going by what's saved now:
+
+1. Take the latest measured hour before it, k hours earlier. The *gap* is that reading less that
+   hour's adjusted forecast.
+2. If k is less than `fade`, and the two hours are alike, add gap × (fade − k) / fade to the
+   unmeasured hour's adjusted forecast. What's added is rounded toward zero, to a whole liter per
+   second, and the flow stops at 0 and at 1,000,000 m³/s.
+3. Two hours are *alike* if their automatic flows came from the same `FORECAST`, and just the same
+   adjustments touch both. An hour with no forecast is like no other.
+
+So with a fade of 4, readings of `10,20,80` turn a forecast of `10,10,40,100,70,50,40` into
+`10,20,80,130,90,60,40`.
+
+Joined flows show in `FLOW`, and are routed, balanced and mirrored like any others. Adjustments,
+statuses, refusals, `BASE`, `PART` and `EFFECT` go by the forecast without the join. In a joined
+valley, making or withdrawing an adjustment may also change flows less than `fade` hours after those
+that it touches, and a fresh forecast keeps adjustments, forecasts and readings `fade` hours longer.
+What was dropped before a `JOIN` stays dropped.
+
+A join has its limits:
+
+- A fresh run or an adjustment isn't joined until one of its own hours is measured, since it may
+  already allow for the gap. Until then, the flow can still jump where it begins.
+- A join can't tell an early flood from a bigger one. If the flood is only early, shift it.
+- It carries a drowned gauge's zeros forward like any reading, until a feed sends `RETRACT`.
+
+Data from before joins opens with nothing joined. Its window counts as one `FORECAST`, and its earlier
+hours are like no other. An older build can't open what this one has saved.
+
+### Limits
+
+A river has up to 200 sites of each kind, and water leaves it within 50 reaches and 240 hours. A
+forecast has up to 384 hours, and a valley 100 adjustments. With all of those at once and 20 desks
+watching, a change to one valley takes about 50 ms, and a fresh forecast about a second.
 `CONTRIBUTIONS` takes a millisecond for each adjustment there, so 20 seconds, while other desks carry on.
 An account's `CONTRIBUTIONS` run one at a time, and one that waits ten minutes gets `ERR busy`.
 
@@ -148,8 +188,9 @@ An account's `CONTRIBUTIONS` run one at a time, and one that waits ten minutes g
 
 **Edits**
 - Making or withdrawing an adjustment changes no other valley, and none of its own valley's flows
-  outside the hours that it touches. It changes no inflow at a site that isn't below the valley, and
-  none at one that is until the delays down to there have passed.
+  outside the hours that it touches, except in a joined valley those less than `fade` hours after
+  them. It changes no inflow at a site that isn't below the valley, and none at one that is until the
+  delays down to there have passed.
 - No adjustment changes a measurement, and a valley's flow in a measured hour is the measurement.
 - A scale, a shift or a redraw gives the flows described above, rounded and limited as NOTES.md
   says. An adjustment in the window is accepted if its label is new, it has an unmeasured hour, its
@@ -157,57 +198,73 @@ An account's `CONTRIBUTIONS` run one at a time, and one that waits ten minutes g
   its label is in use.
 - Every flow that a shift puts in an hour comes from one of the chosen hours. It keeps hours in
   their order, so it can't swap a flood's rise and fall.
-- A confirmed adjustment, withdrawal or measurement changes the valley just as it asked, and a
-  forecast sets the window as described above.
+- A confirmed adjustment, withdrawal, join, measurement or retraction changes the valley just as it
+  asked, and a forecast sets the window as described above.
 - A valley always has room for measurements of the hours that it has a forecast for.
 
+**Joins and retractions**
+- A joined valley's flows follow the rule above, and those are the flows that are routed. Each
+  `FORECAST`'s hours are marked as one run, apart from all others. Marking the hours of data from
+  before joins is only tested.
+- A join changes no measured hour, and moves any other only in the direction of the latest earlier
+  reading's gap, never by more than that gap.
+- After a `RETRACT`, the flows and statuses are those of a valley with the same forecasts, adjustments,
+  join and other readings, in which those hours were never measured.
+
 **Fresh forecasts**
-- Going back from its start by the river's longest travel time, or a day if that's more, a fresh
-  forecast loses no measurement from then on, and no adjustment that touches those hours. Their
-  flows, up to the last forecast hour, are what they'd be if nothing had been dropped, and so are the
-  forecasts that their readings are compared with.
-- It keeps the forecasts and measurements of the 240 hours before its start, whatever the river.
+- Going back from its start by the river's longest travel time, or a day if that's more, and then by
+  the valley's fade, a fresh forecast loses no measurement from then on, and no adjustment that
+  touches those hours. Their flows without the join, up to the last forecast hour, are what they'd be
+  if nothing had been dropped, and so are the forecasts that their readings are compared with.
+- It changes no flow before its start whose water may still be in the river, joined or not. The
+  exception is a valley with a shift to earlier hours that straddles that start, since the shift
+  brings the fresh flows back across it.
+- It keeps the forecasts and measurements of the 240 + `fade` hours before its start, whatever the
+  river.
 - It changes no measurement that it keeps, and drops none in the hours of an adjustment that it
   keeps. It leaves alone a valley that's out of the river file.
 
 **What desks see**
-- The board that desks share has those inflows, and lists each adjustment with the right status.
-  So it says `contradicted` just when the rule above does, and never if the adjusted forecast matches
-  every reading in the adjustment's hours. That holds when it reuses parts of an earlier board too.
+- The board that desks share has those inflows and each valley's fade, and lists each adjustment with
+  the right status. So it says `contradicted` just when the rule above does, and never if the adjusted
+  forecast matches every reading in the adjustment's hours. That holds when it reuses parts of an
+  earlier board too.
 - `EFFECT` is what an adjustment adds to those before it, and its `PART` is the sum of that over the
-  hours asked for. The base and the parts add up to the total, which is the sum of the inflows.
+  hours asked for. `JOINED` is what a join adds. The base, the parts and the joins add up to the
+  total, which is the sum of the inflows.
 
 **Who may do what**
 - A connection reads no saved data until its token is accepted, and its commands run as that token's
-  owner. Only a valley's forecasters can adjust it or withdraw from it, and only feeds can send
-  forecasts or measurements.
+  owner. Only a valley's forecasters can adjust it, withdraw from it or join it, and only feeds can
+  send forecasts or measurements, or take readings back.
 
 ### Where the proofs stop
 
 They start from a parsed request, and end at the figures, before those are written as lines. They're
 about calls that return, and take the word of Stet's libraries for the store and for checking tokens.
-The one about a fresh forecast covers the flows just after it, and not after a later withdrawal.
+Those about a fresh forecast cover the flows just after it, and not after a later withdrawal.
 The one about reusing a board assumes that the server hands it an earlier board of the same river.
 
 ## What's checked at run time
 
 Arithmetic is checked for overflow. The store also refuses any change that alters a valley without a
-new revision, loses a measurement that the window hasn't passed, or changes a measurement along with
-the valley's adjustments. It's proved that no command makes such a change.
+new revision, loses a measurement that the window hasn't passed outside a `RETRACT`'s own hours, or
+changes a measurement along with the valley's adjustments. It's proved that no command makes such a
+change.
 
 ## What's only tested
 
 - Reading and writing lines, the updates that each desk is sent, and the adding up of the valleys'
   balances into the amounts that `BALANCE` shows.
 - That a `contradicted` reaches a watching desk in the update for its cause, and outlasts a restart.
-- Which forecasts, measurements and river files are accepted.
+- Which forecasts, measurements, retractions, joins and river files are accepted.
 - That a fresh forecast drops every adjustment that can no longer matter, and none that a later
   withdrawal would need.
 - That one flood still rises once and falls once after many shifts.
 - That data saved by an older build opens.
 - Whole days at the desk. Generated runs compare a client's mirror, and the answer to each kind of
-  question, with a plain model that forgets nothing. They use the example river and generated ones,
-  which take up to nine days and whose weights round.
+  question, with a plain model that forgets nothing until a `JOIN`. They use the example river and
+  generated ones, which take up to nine days and whose weights round.
 - That a confirmed change is on disk. Simulations cover crashes, a full or failing disk, racing desks
   and slow desks.
 - The largest river, on which test/largest.py runs the built server, and checks that a flood of
@@ -216,7 +273,8 @@ the valley's adjustments. It's proved that no command makes such a change.
 ## The code in src/
 
 - **routing**, **river** and **delivery** carry one valley's water downstream.
-- **adjustment** and **valley** work out a valley's flows and statuses, and **state** saves them.
+- **adjustment**, **join** and **valley** work out a valley's flows and statuses, and **state** saves
+  them.
 - **board** adds up the inflows, **latest** shares it, and **mirror** sends each desk the differences.
-  **contributions** splits it by adjustment.
+  **contributions** splits it by adjustment and join.
 - **talk** handles a connection, with **protocol**, **commands**, **queries** and **lines**.
