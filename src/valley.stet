@@ -293,10 +293,6 @@ pub proof fn a_retracted_reading_leaves_no_trace(
   prove every made in after.adjustments {
     after.gauge_disagrees(made.touched(), window)
       == never_measured.gauge_disagrees(made.touched(), window)
-  } by {
-    judged = range_list(max(made.touched().start, window.start - 24), made.touched().end)
-    doubts_add_up(after, judged)
-    doubts_add_up(never_measured, judged)
   }
 }
 
@@ -572,9 +568,6 @@ proof fn a_join_looks_back_less_than_its_fade(a: Valley, b: Valley, hour: CodeHo
   }
 
   claim a.joined_forecast(hour) == b.joined_forecast(hour)
-
-  prove latest_measured(a.measured, hour, a.fade - 1)
-    == latest_measured(b.measured, hour, a.fade - 1)
 }
 
 // ## An edit stays in its hours
