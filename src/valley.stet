@@ -57,6 +57,11 @@ fn adjusted(automatic: Series, adjustments: [Adjustment], hour: Hour) -> Flow {
 
 // The flows are worked out in steps: each adjustment in turn, and then the join if there is one.
 pub fn Valley.step_count(self) -> Size {
+  // The claims about what desks see use this too, so they wouldn't notice if it left a step out.
+  claim every hour: Hour {
+    @flow_with(result, hour) == (@measured.get(hour) else @joined_forecast(hour))
+  }
+
   @adjustments.size + if @fade > 0 { 1 } else { 0 }
 }
 
@@ -543,7 +548,7 @@ spec fn Valley.may_share_gap(self, a: CodeHour, b: CodeHour) -> Bool {
   }
 }
 
-// Whatever the rule's arithmetic, a join only leans toward the gauge, and never past it.
+// Whatever the rule's arithmetic, a join only leans the way of the latest gap, and by no more.
 pub proof fn a_join_stays_within_the_gap(valley: Valley, hour: CodeHour) {
   spec moved =
     valley.flow_with(valley.step_count(), hour) - valley.flow_with(valley.adjustments.size, hour)
