@@ -16,8 +16,8 @@
 3. A measured flow is never overwritten by an adjustment.
 4. An adjustment that the server confirmed is never lost to a fresh forecast or a crash, and it's
    flagged once measurements overtake it.
-5. Every desk sees the same inflows, and the adjustments' contributions add up to them exactly.
-6. Nobody adjusts a valley that they don't look after.
+5. Every desk sees the same inflows, and the base, the adjustments and the joins add up to them exactly.
+6. Nobody adjusts or joins a valley that they don't look after.
 7. Every flow that a shift puts in an hour comes from one of the hours that the forecaster chose.
 8. Every desk sees `contradicted` just when README.md's rule says so, also after a restart.
 9. A join changes no measured hour, and moves any other only in the direction of the latest earlier
