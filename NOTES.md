@@ -1,12 +1,10 @@
 # Notes
 
 ## Open questions
-- The ticket for joins says that a fresh forecast changes no joined flow before its start. But a
-  shift to earlier hours is reapplied to each fresh forecast, and so can bring its flows to hours
-  before its start. Should those hours be frozen in a joined valley? For now rules 4 and 7 win: they
-  follow the fresh forecast, as they do without a join, and so does the gap of a reading among them.
-- Two hours are alike by the `FORECAST` that gave their own `AUTOMATIC` flows, even where a shift
-  fills one of them from another run's hours. Should it go by where the shifted water came from?
+- A later shift can carry a scale's water out of the scale's hours, so a `RESCALE` could change flows
+  that rule 2 protects, even earlier ones. Its ticket doesn't name that case. Should the hours where
+  the water lands count as touched? For now rule 2 wins: just when such a flow would change, it's
+  `ERR moved`, and the shift has to be withdrawn first.
 
 ## What must always hold
 1. Routing never creates or loses water, counting what's still in the river when the forecast ends,
@@ -23,9 +21,13 @@
 9. A join changes no measured hour, and moves any other only in the direction of the latest earlier
    reading's gap, never by more than that gap.
 10. A fresh forecast changes no joined flow before its start whose water may still be in the river,
-    except through a shift to earlier hours (see the first open question).
+    except through a shift to earlier hours.
 11. Taking back a reading leaves the flows and statuses as if that hour had never been measured.
 12. A reading is only lost to a `RETRACT` of its hour, or to a fresh forecast that it's too old for.
+13. Once a `RESCALE` is confirmed, the flows, statuses and contributions are as if the scale had been
+    made with the new factor.
+14. No desk ever sees a `RESCALE`'s valley without the scale, or with both factors applied, even after
+    a crash.
 
 ## Other rules
 - Flows are measured only at valleys, where they're also forecast and adjusted.
@@ -37,9 +39,15 @@
   that's shifted into a measured hour gives way to the reading.
 - A shift follows README.md's rule whichever build saved it. The flow that it holds lacks any
   adjustment that an older build had already dropped.
-- An adjustment is refused if all of its hours have been measured.
+- A shift to earlier hours follows each fresh forecast, also before that forecast's start, whether or
+  not the valley is joined.
+- An adjustment or a `RESCALE` is refused if all of its hours have been measured.
 - A scale rounds to the nearest liter per second. It's refused if it would pass 1,000,000 m³/s. If a
-  later forecast or withdrawal takes it past that, the flow stops at the limit.
+  later forecast or withdrawal, or a `RESCALE` of an earlier scale, takes it past that, the flow stops
+  at the limit.
+- A `RESCALE`'s refusals go by all the hours that are kept, before the window too, and by the
+  adjustments that are still listed. If several apply, `not_a_scale` comes first, then `measured`,
+  `too_large` and `moved`.
 - A reach splits each hour's flow from each valley by itself, into whole liters per second. It rounds
   down the total that has arrived so far, so a remainder arrives later and isn't lost.
 - An hour with no forecast or measurement is dry, as before the first forecast, in a gap between

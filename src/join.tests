@@ -202,7 +202,7 @@ test "joined water still arrives on the slowest river, though its reading is old
   expect bench.inflow("dam") == "2.75,0"
 }
 
-// NOTES.md has this as an open question.
+// This is the exception to rule 10 in NOTES.md.
 test "a shift still brings a fresh forecast's flows to joined hours before its start" {
   var bench = bench_with_slow_flood()
   bench.tell("JOIN alder 4", "ann")
