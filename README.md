@@ -146,8 +146,8 @@ For each unmeasured hour of a joined valley, before the window too, going by wha
 2. If k is less than `fade`, and the two hours are alike, add gap × (fade − k) / fade to the
    unmeasured hour's adjusted forecast. What's added is rounded toward zero, to a whole liter per
    second, and the flow stops at 0 and at 1,000,000 m³/s.
-3. Two hours are *alike* if their automatic flows came from the same `FORECAST`, and just the same
-   adjustments touch both. An hour with no forecast is like no other.
+3. Two hours are *alike* if their own automatic flows came from the same `FORECAST`, and just the
+   same adjustments touch both. An hour with no forecast is like no other.
 
 So with a fade of 4, readings of `10,20,80` turn a forecast of `10,10,40,100,70,50,40` into
 `10,20,80,130,90,60,40`.
@@ -162,6 +162,9 @@ A join has its limits:
 
 - A fresh run or an adjustment isn't joined until one of its own hours is measured, since it may
   already allow for the gap. Until then, the flow can still jump where it begins.
+- Hours are alike by their own automatic flows, and not by where a shift took their water from. So
+  under a shift to later hours, a gap measured against an older run can be carried into a fresher
+  run's flows, and so count twice.
 - A join can't tell an early flood from a bigger one. If the flood is only early, shift it.
 - It carries a drowned gauge's zeros forward like any reading, until a feed sends `RETRACT`.
 

@@ -102,6 +102,18 @@ test "a fresh run isn't joined until one of its own hours is measured" {
   expect bench.flows("alder") == "120,85,70,55,40,40,40,40"
 }
 
+// README.md gives this as a limit. The fresh run of 50 already allows for the gauge, but the shift
+// fills T03 from the older run of 10.
+test "under a shift to later hours, an older run's gap is carried into a fresher run's flows" {
+  var bench = Bench()
+  bench.tell(steady_forecast("2026-05-01T00", 8))
+  bench.tell("JOIN alder 4", "ann")
+  bench.tell("SHIFT alder late 2026-05-01T01 2026-05-01T06 1", "ann")
+  bench.tell("FORECAST 2026-05-01T03 alder=50,50,50,50,50 birch=0,0,0,0,0")
+  bench.tell("MEASURE alder 2026-05-01T03 50")
+  expect bench.flows("alder") == "50,80,70,60,50"
+}
+
 test "a gap is only carried to hours that the same adjustments touch" {
   var bench = bench_with_rise()
   bench.tell("SCALE alder wet 2026-05-01T02 2026-05-01T04 1.5", "ann")
