@@ -84,6 +84,7 @@ forecast to the last hour that has one.
 | `SCALE valley label first last factor` | Multiplies these hours. |
 | `SHIFT valley label first last hours` | Moves them later, or earlier if negative. It touches them, the hours where they land and any in between. |
 | `REDRAW valley label first flows` | Replaces these hours. |
+| `RESCALE valley label factor` | Gives a scale a new factor, as under [Rescaling](#rescaling). |
 | `WITHDRAW valley label` | Removes an adjustment. If a later shift touches its hours, withdraw that first. |
 | `JOIN valley fade` | Sets how many hours a reading's gap takes to fade, as under [Joins](#joins). |
 
@@ -117,9 +118,9 @@ An adjustment of any kind that would be `partly_overtaken` is `contradicted` if 
    readings, with no rounding.
 
 It's only a warning, and changes no flow and no refusal. It goes by what's saved now, so a reading, a
-correction, a fresh forecast, or another adjustment or withdrawal in that valley can raise or clear
-it. It can't say which of several overlapping adjustments is wrong, and it says nothing until one of
-the adjustment's hours is measured.
+correction, a fresh forecast, or another adjustment, rescale or withdrawal in that valley can raise or
+clear it. It can't say which of several overlapping adjustments is wrong, and it says nothing until
+one of the adjustment's hours is measured.
 
 `WATCH` makes the connection a mirror. It gets the whole picture, and then the differences after each
 change. An update runs from `UPDATE revision` to `END`, and never comes inside a reply. A slow desk
@@ -132,6 +133,23 @@ skips revisions. After each `WATCH`'s `OK`, a desk starts again from an empty pi
 | `ADJUSTMENT valley label …` | Adds or replaces this adjustment. |
 | `GONE valley label` | Removes one that was withdrawn, or whose water has left the river. |
 | `JOIN valley fade` | Sets this valley's fade. It's 0 when the join ends, and until the desk is told otherwise. |
+
+### Rescaling
+
+`RESCALE` replaces a scale's factor, as if it had been made with the new one. The scale keeps its
+label, hours and position, and its author becomes the sender, who may be any of the valley's
+forecasters. It works on a scale that began before the window, and in a valley with 100 adjustments.
+
+It's one change with one revision, even if the factor is the same, so it's safe to send again. A
+watching desk gets the new `ADJUSTMENT` line and the changed inflows in one update, with no `GONE`.
+
+| Refusal | When |
+|-|-|
+| `no_such_adjustment` | The valley has no such label. |
+| `not_a_scale` | The label is a shift's or a redraw's. |
+| `measured` | All of the scale's hours are measured. |
+| `too_large` | The new factor, after the adjustments before it, would pass 1,000,000 m³/s. |
+| `moved` | Through a later shift, it would change a flow outside the scale's hours. Withdraw that shift first. In a joined valley, flows less than `fade` hours after them may change. |
 
 ### Joins
 
@@ -154,9 +172,9 @@ So with a fade of 4, readings of `10,20,80` turn a forecast of `10,10,40,100,70,
 
 Joined flows show in `FLOW`, and are routed, balanced and mirrored like any others. Adjustments,
 statuses, refusals, `BASE`, `PART` and `EFFECT` go by the forecast without the join. In a joined
-valley, making or withdrawing an adjustment may also change flows less than `fade` hours after those
-that it touches, and a fresh forecast keeps adjustments, forecasts and readings `fade` hours longer.
-What was dropped before a `JOIN` stays dropped.
+valley, making, rescaling or withdrawing an adjustment may also change flows less than `fade` hours
+after those that it touches, and a fresh forecast keeps adjustments, forecasts and readings `fade`
+hours longer. What was dropped before a `JOIN` stays dropped.
 
 A join has its limits:
 

@@ -9,6 +9,7 @@ import ./units { Hour, Name }
 // Returns the reply.
 pub fn run(edit state: State, river: River, user: Name, now: Hour, command: Command) -> Text {
   claim before State.adjust(_, name, _) { river.looks_after(user, name) }
+  claim before State.rescale(_, name, _, _, _) { river.looks_after(user, name) }
   claim before State.withdraw(_, name, _) { river.looks_after(user, name) }
   claim before State.join(_, name, _) { river.looks_after(user, name) }
   claim if not river.feeds.has(user) {
@@ -41,6 +42,7 @@ pub fn run(edit state: State, river: River, user: Name, now: Hour, command: Comm
     :retract(valley, hours) => state.retract(river.course(valley).valley, hours)
     :adjust(valley, label, hours, change) =>
       state.adjust(valley, Adjustment { label, author: user, hours, change })
+    :rescale(valley, label, factor) => state.rescale(valley, label, factor, user)
     :withdraw(valley, label) => state.withdraw(valley, label)
     :join(valley, fade) => state.join(valley, fade)
   }
@@ -53,7 +55,7 @@ fn check_permission(river: River, user: Name, command: Command) {
     :forecast(_) | :measure(_, _) | :retract(_, _) => {
       if not river.is_feed(user) { fail Refusal.not_a_feed }
     }
-    :adjust(valley, _, _, _) | :withdraw(valley, _) | :join(valley, _) => {
+    :adjust(valley, _, _, _) | :rescale(valley, _, _) | :withdraw(valley, _) | :join(valley, _) => {
       if not river.course(valley).forecasters.has(user) { fail Refusal.not_yours }
     }
   }
@@ -84,6 +86,8 @@ spec fn is_carried_out(command: Command, user: Name, before: State, after: State
         and (made.label, made.author, made.hours, made.change) == (label, user, hours, change)
         and after.is_edit_of(before, name, made.touched())
     }
+    :rescale(name, label, factor) =>
+      after.valley(name).is_rescaled_copy_of(before.valley(name), label, factor, user)
     :withdraw(name, label) => {
       (was, now) = (before.valley(name), after.valley(name))
       now.automatic == was.automatic

@@ -271,6 +271,138 @@ test "the flow that a shift holds has the earlier adjustments in it, and not the
   expect bench.flows("alder") == "10,12,15,15,40,100,70,50,20,20,20,20"
 }
 
+// ## Changing a scale's factor
+
+// It begins with the slow flood in alder, and a steady 2 in birch.
+fn bench_after(requests: [Str]) -> Bench {
+  var bench = Bench()
+  bench.tell(helpers.slow_flood.replace("0,0,0,0,0,0,0,0,0,0,0,0", "2,2,2,2,2,2,2,2,2,2,2,2"))
+  for request in requests { bench.tell(request, "ann") }
+  bench
+}
+
+const wet_peak = "SCALE alder wet 2026-05-01T02 2026-05-01T04 1.5"
+const wet_flood = "SCALE alder wet 2026-05-01T02 2026-05-01T06 1.5"
+
+test "a rescaled scale keeps its place, under what was redrawn on top of it" {
+  var bench = bench_after([wet_peak, "REDRAW alder top 2026-05-01T03 90", "RESCALE alder wet 2"])
+  expect bench.flows("alder") == "10,10,80,90,140,50,40,30,20,20,20,20"
+  expect bench.ask("ADJUSTMENTS")[0]
+    == "ADJUSTMENT alder wet 1 ann live 2026-05-01T02 2026-05-01T04 scale 2"
+  expect bench.ask("CONTRIBUTIONS high-dam")
+    == ["BASE 1404000", "PART alder wet 756000", "PART alder top -396000", "TOTAL 1764000", "OK 4"]
+}
+
+test "a scale that began before the window can be eased to 1, and is still listed" {
+  var bench = bench_after([wet_flood])
+  bench.tell("FORECAST 2026-05-01T03 alder=150,105,75,60,30,20,20,20,20 birch=2,2,2,2,2,2,2,2,2")
+  expect bench.flows("alder").starts_with("225,157.5,")
+  bench.tell("RESCALE alder wet 1", "ann")
+  expect bench.flows("alder") == "150,105,75,60,30,20,20,20,20"
+  expect bench.inflow("high-dam") == "17.5,60,111.25,108.75,78.75,56.25,35,22.5,20"
+  expect bench.ask("ADJUSTMENTS")[0].starts_with("ADJUSTMENT alder wet 1 ")
+  expect bench.ask("CONTRIBUTIONS high-dam")[1] == "PART alder wet 0"
+}
+
+test "a new factor changes the scale's status, and the gap that a join carries" {
+  var bench = bench_after(["JOIN alder 4", "SCALE alder wet 2026-05-01T02 2026-05-01T06 2"])
+  bench.tell("MEASURE alder 2026-05-01T02 50")
+  expect bench.ask("ADJUSTMENTS")[0].contains(" contradicted ")
+  bench.tell("RESCALE alder wet 1.2", "ann")
+  expect bench.ask("ADJUSTMENTS")[0].contains(" partly_overtaken ")
+  expect bench.flows("alder") == "10,10,50,121.5,85,60.5,48,30,20,20,20,20"
+}
+
+test "any of the valley's forecasters may rescale, even from 0, and becomes the author" {
+  var bench = bench_after([])
+  bench.tell("SCALE birch wet 2026-05-01T00 2026-05-01T01 2", "bo")
+  for (user, factor, flows) in [("cy", 0, "0,0,2,"), ("bo", 3, "6,6,2,")] {
+    bench.tell("RESCALE birch wet {factor}", Name(user))
+    expect bench.flows("birch").starts_with(flows)
+    expect bench.ask("ADJUSTMENTS")[0]
+      == "ADJUSTMENT birch wet 1 {user} live 2026-05-01T00 2026-05-01T01 scale {factor}"
+  }
+}
+
+test "a rescale that makes no sense is refused, and changes nothing" {
+  var bench = bench_after(["REDRAW alder big 2026-05-01T03 20000", wet_peak])
+  before = bench.ask("FLOWS alder")
+  expect bench.ask("RESCALE alder wet 50.001", "ann") fails :too_large
+  expect bench.ask("RESCALE alder wet 100.001", "ann") fails :bad_factor
+  expect bench.ask("RESCALE alder big 2", "ann") fails :not_a_scale
+  expect bench.ask("RESCALE alder dry 2", "ann") fails :no_such_adjustment
+  expect bench.ask("RESCALE fork wet 2", "ann") fails :no_such_valley
+  expect bench.ask("RESCALE alder wet", "ann") fails :bad_arguments
+  expect bench.ask("RESCALE alder wet 2", each("bo", "model")) fails :not_yours
+  expect bench.ask("FLOWS alder") == before
+
+  expect bench.ask("RESCALE alder wet 50", "ann") == ["OK 4"]
+  expect bench.flows("alder") == "10,10,2000,1000000,3500,50,40,30,20,20,20,20"
+  bench.tell("MEASURE alder 2026-05-01T02 40,100,70")
+  expect bench.ask("RESCALE alder wet 1", "ann") fails :measured
+}
+
+test "only the adjustments before a scale make its factor too large, and a later one stops at the limit" {
+  var bench = bench_after([wet_peak, "SCALE alder more 2026-05-01T03 2026-05-01T03 100"])
+  bench.tell("SCALE alder most 2026-05-01T03 2026-05-01T03 2", "ann")
+  bench.tell("RESCALE alder wet 100", "ann")
+  expect bench.flows("alder") == "10,10,4000,1000000,7000,50,40,30,20,20,20,20"
+}
+
+test "a valley with 100 adjustments has room for a new factor" {
+  var bench = bench_after([wet_peak])
+  for number in 1..100 { bench.tell("REDRAW alder a{number} 2026-05-01T11 1", "ann") }
+  expect bench.ask("RESCALE alder wet 2", "ann") == ["OK 102"]
+}
+
+test "a later shift moves the rescaled flows within the scale's hours, and has no factor itself" {
+  var bench = bench_after([
+    "SCALE alder wet 2026-05-01T02 2026-05-01T07 1.5",
+    "SHIFT alder late 2026-05-01T03 2026-05-01T05 1",
+    "RESCALE alder wet 2",
+  ])
+  expect bench.flows("alder") == "10,10,80,200,200,140,100,60,20,20,20,20"
+  expect bench.ask("RESCALE alder late 2", "ann") fails :not_a_scale
+}
+
+test "a rescale can't reach other hours through a later shift, but may repeat its factor" {
+  var bench = bench_after([wet_peak, "SHIFT alder x 2026-05-01T02 2026-05-01T04 {each(-1, 1)}"])
+  expect bench.ask("RESCALE alder wet 2", "ann") fails :moved
+  expect bench.ask("RESCALE alder wet 1.5", "ann") == ["OK 4"]
+  bench.tell("WITHDRAW alder x", "ann")
+  expect bench.ask("RESCALE alder wet 2", "ann") == ["OK 6"]
+}
+
+test "a later shift is no obstacle once the other hours that it fills are measured or redrawn" {
+  var bench = bench_after([wet_peak, "SHIFT alder early 2026-05-01T02 2026-05-01T04 -2"])
+  bench.tell("MEASURE alder 2026-05-01T00 50")
+  expect bench.ask("RESCALE alder wet 2", "ann") fails :moved
+  bench.tell("REDRAW alder top 2026-05-01T01 120", "ann")
+  bench.tell("RESCALE alder wet 2", "ann")
+  expect bench.flows("alder") == "50,120,140,140,140,50,40,30,20,20,20,20"
+}
+
+test "in a joined valley, a rescale may reach less than the fade past its hours" {
+  var bench = bench_after([wet_peak, "SHIFT alder late 2026-05-01T02 2026-05-01T04 2"])
+  bench.tell("JOIN alder 2", "ann")
+  expect bench.ask("RESCALE alder wet 2", "ann") fails :moved
+  bench.tell("JOIN alder 3", "ann")
+  bench.tell("RESCALE alder wet 2", "ann")
+  expect bench.flows("alder") == "10,10,80,80,80,200,140,30,20,20,20,20"
+}
+
+// The shift takes the scale's water only to T07, which is measured. But its gap is carried to T08.
+test "a rescale can't reach other hours through the gap of a reading that a shift lands on" {
+  var bench = bench_after([
+    "SCALE alder wet 2026-05-01T05 2026-05-01T05 1.5",
+    "SHIFT alder late 2026-05-01T04 2026-05-01T06 2",
+  ])
+  bench.tell("MEASURE alder 2026-05-01T07 70")
+  bench.tell("RESCALE alder wet 1.2", "ann")
+  bench.tell("JOIN alder 2", "ann")
+  expect bench.ask("RESCALE alder wet 2", "ann") fails :moved
+}
+
 // ## Withdrawing
 
 test "anyone who looks after the valley may withdraw an adjustment, and the later ones stay" {
@@ -339,6 +471,7 @@ test "an odd word anywhere in a request gets an answer or a refusal" {
     "SCALE alder x 2026-05-01T01 2026-05-01T02 2",
     "SHIFT alder x 2026-05-01T01 2026-05-01T02 1",
     "REDRAW alder x 2026-05-01T01 1,2",
+    "RESCALE alder x 2",
     "JOIN alder 4",
     "CONTRIBUTIONS low-dam 2026-05-01T01 2026-05-01T02",
   )

@@ -247,6 +247,36 @@ test "a watching desk gets its own edit's reply, and then the update" {
   })
 }
 
+test "a desk gets a new factor and its inflows in one update, and they outlast a repeat and a restart" {
+  with_server(() => {
+    sign_in(["model", "ann", "bo"])
+    expect send("model", helpers.slow_flood) == "OK 1"
+    expect send("ann", "SCALE alder wet 2026-05-01T02 2026-05-01T04 1.5") == "OK 2"
+    _ = send("bo", "WATCH")
+    expect send("ann", "RESCALE alder wet 1.2") == "OK 3"
+    flow = "10,10,48,120,84,50,40,30,20,20,20,20"
+    expect alder_flow("ann") == flow
+    expect receive("bo") == """
+      UPDATE 3
+      INFLOW high-dam 2026-05-01T03 19.5,56.5,93,84.5,56
+      INFLOW low-dam 2026-05-01T04 13.5,38,74.75,88.75,70.25,48
+      ADJUSTMENT alder wet 1 ann live 2026-05-01T02 2026-05-01T04 scale 1.2
+      END
+      """
+
+    expect send("bo", "INFLOWS").lines()[0]
+      == "INFLOW high-dam 2026-05-01T00 0,2.5,7.5,19.5,56.5,93,84.5,56,40,30,22.5,20"
+
+    expect send("ann", "RESCALE alder wet 1.2") == "OK 4"
+    expect receive("bo") == "UPDATE 4\nEND"
+    expect alder_flow("ann") == flow
+    power_loss()
+    start([])
+    sign_in(["cy"])
+    expect alder_flow("cy") == flow
+  })
+}
+
 test "desks are warned of a flood that didn't come early, until the gauge is corrected" {
   with_server(() => {
     sign_in(["model", "ann", "bo"])

@@ -23,6 +23,7 @@ pub type Command =
   | measure(valley: Name, readings: Series)
   | retract(valley: Name, hours: Span)
   | adjust(valley: Name, label: Name, hours: Span, change: Change)
+  | rescale(valley: Name, label: Name, factor: Factor)
   | withdraw(valley: Name, label: Name)
   | join(valley: Name, fade: Fade)
 
@@ -52,6 +53,8 @@ pub fn parse(line: [u8]) -> Request {
       drawn = parse_series(start, flows)
       adjust(valley, label, Span { start: drawn.start, end: drawn.end() }, :redraw(drawn.flows))
     }
+    ["RESCALE", valley, label, factor] =>
+      :command(:rescale(parse_name(valley), parse_name(label), parse_factor(factor)))
     ["WITHDRAW", valley, label] => :command(:withdraw(parse_name(valley), parse_name(label)))
     ["JOIN", valley, fade] => :command(:join(parse_name(valley), parse_fade(fade)))
     ["FLOWS", valley] => :query(:flows(parse_name(valley)))
@@ -69,8 +72,9 @@ pub fn parse(line: [u8]) -> Request {
 }
 
 fn is_command(word: Str) -> Bool {
-  word is "FORECAST" | "MEASURE" | "RETRACT" | "SCALE" | "SHIFT" | "REDRAW" | "WITHDRAW" | "JOIN"
-    | "FLOWS" | "INFLOWS" | "BALANCE" | "ADJUSTMENTS" | "CONTRIBUTIONS" | "EFFECT" | "WATCH"
+  word is "FORECAST" | "MEASURE" | "RETRACT" | "SCALE" | "SHIFT" | "REDRAW" | "RESCALE" | "WITHDRAW"
+    | "JOIN" | "FLOWS" | "INFLOWS" | "BALANCE" | "ADJUSTMENTS" | "CONTRIBUTIONS" | "EFFECT"
+    | "WATCH"
 }
 
 fn adjust(valley: Str, label: Str, hours: Span, change: Change) -> Request {

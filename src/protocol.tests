@@ -20,7 +20,8 @@ test "a request may go up to each limit, and no further" {
 
 // Only a line that isn't a command closes the connection.
 test "a command with the wrong words is still a command, and bytes that aren't text are not" {
-  words = "FORECAST MEASURE RETRACT SCALE SHIFT REDRAW WITHDRAW JOIN FLOWS CONTRIBUTIONS EFFECT"
+  words = "FORECAST MEASURE RETRACT SCALE SHIFT REDRAW RESCALE WITHDRAW JOIN FLOWS"
+    + " CONTRIBUTIONS EFFECT"
   for word in words.words() { expect parse(word) fails :bad_arguments }
 
   for word in "INFLOWS BALANCE ADJUSTMENTS WATCH".words() {

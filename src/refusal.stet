@@ -28,6 +28,7 @@ pub table Refusal       | explanation: Str {
   exists                | "the valley already has an adjustment with that label"
   too_many_adjustments  | "a valley holds at most 100 adjustments"
   no_such_adjustment    | "the valley has no adjustment with that label"
+  not_a_scale           | "that adjustment is a shift or a redraw"
   moved                 | "a later shift has moved some of its hours, so withdraw that first"
   too_long              | "the line is too long"
   busy                  | "the server is too busy, so try again later"

@@ -1,7 +1,7 @@
 // The saved data.
 import server/saved_state
 import server/store
-import ./adjustment { Adjustment }
+import ./adjustment { Adjustment, Factor }
 import ./delivery
 import ./join { Fade }
 import ./refusal { Refusal }
@@ -193,6 +193,11 @@ pub fn State.adjust(edit self, name: Name, adjustment: Adjustment) {
   shown = @window()
   @revision += 1
   @edit_valley(name, valley => valley.adjust(adjustment, shown))
+}
+
+pub fn State.rescale(edit self, name: Name, label: Name, factor: Factor, author: Name) {
+  @revision += 1
+  @edit_valley(name, valley => valley.rescale(label, factor, author))
 }
 
 pub fn State.withdraw(edit self, name: Name, label: Name) {

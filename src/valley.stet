@@ -2,7 +2,7 @@
 // automatic forecast, the adjustments in the order that they were made, and the measurements on
 // top. A join is worked out from those three, so only its fade is saved.
 import server/store
-import ./adjustment { Adjustment }
+import ./adjustment { Adjustment, Factor }
 import ./join { Fade, joined_flow }
 import ./refusal { Refusal }
 import ./routing { max_travel_hours }
@@ -326,13 +326,17 @@ pub fn Valley.adjust(edit self, adjustment: Adjustment, window: Span) {
   if adjustment.touched().end > @automatic.end() { fail Refusal.outside }
 
   if @is_overtaken(adjustment) { fail Refusal.measured }
-  for hour in adjustment.touched().hours() {
-    source_flow = adjusted(@automatic, @adjustments, adjustment.source_of(hour))
-    if adjustment.wanted_flow(hour, source_flow) > units.max_flow { fail Refusal.too_large }
-  }
+  if passes_limit(@automatic, @adjustments, adjustment) { fail Refusal.too_large }
 
   @adjustments.push(adjustment)
   proof an_edit_reaches_less_than_the_fade(self, old self, adjustment.touched())
+}
+
+fn passes_limit(automatic: Series, earlier: [Adjustment], adjustment: Adjustment) -> Bool {
+  adjustment.touched().hours().any(hour => {
+    source_flow = adjusted(automatic, earlier, adjustment.source_of(hour))
+    adjustment.wanted_flow(hour, source_flow) > units.max_flow
+  })
 }
 
 pub spec fn Valley.can_take(self, adjustment: Adjustment) -> Bool {
@@ -354,6 +358,57 @@ pub spec fn Valley.can_take(self, adjustment: Adjustment) -> Bool {
 pub fn Valley.position_of(self, label: Name) -> Size {
   @adjustments.find_where(adjustment => adjustment.label == label)
     else fail Refusal.no_such_adjustment
+}
+
+pub fn Valley.rescale(edit self, label: Name, factor: Factor, author: Name) {
+  position = @position_of(label)
+  if @adjustments[position].change is not :scale(_) { fail Refusal.not_a_scale }
+
+  scale = Adjustment { ..@adjustments[position], author, change: :scale(factor) }
+  if @is_overtaken(scale) { fail Refusal.measured }
+  if passes_limit(@automatic, @adjustments[..position], scale) { fail Refusal.too_large }
+
+  var rescaled = copy self
+  rescaled.adjustments[position] = scale
+
+  // A later shift may have taken its water to hours that an edit of these mustn't change.
+  if not rescaled.matches_outside(self, scale.hours) { fail Refusal.moved }
+  self = rescaled
+}
+
+// Whether the flows are the same outside `span` and a join's reach from it. The two differ only in
+// what their adjustments do, so there's no need to compare hours that none of those touches.
+fn Valley.matches_outside(self, other: Valley, span: Span) -> Bool {
+  var start = span.start
+  for adjustment in @adjustments { start = min(start, adjustment.touched().start) }
+
+  compared = Span { start, end: @automatic.end() }
+  reach = Span { start: span.start, end: span.end + max(@fade - 1, 0) }
+  (own, others) = (@flows(compared), other.flows(compared))
+  for at, flow in own {
+    if flow != others[at] and not reach.has(start + at) { return false }
+  }
+
+  true
+}
+
+// It's `other` as it would be if `author` had made that scale with `factor` in the first place.
+pub spec fn Valley.is_rescaled_copy_of(
+  self,
+  other: Valley,
+  label: Name,
+  factor: Factor,
+  author: Name,
+) -> Bool {
+  position = other.adjustments.find_where(made => made.label == label) else return false
+  was = other.adjustments[position]
+  was.change is :scale(_)
+    and @adjustments.get(position) is some(now)
+    and (now.label, now.hours, now.author) == (label, was.hours, author)
+    and now.change == :scale(factor)
+    and @adjustments == other.adjustments[..position] + [now] + other.adjustments[position + 1..]
+    and (@automatic, @fade, @runs) == (other.automatic, other.fade, other.runs)
+    and identical(@measured, other.measured)
 }
 
 pub fn Valley.withdraw(edit self, label: Name) {
