@@ -19,6 +19,7 @@ type Step =
   | scale(Place, factor: Small)
   | shift(Place, Small, Bool)
   | redraw(Place, seed: u8)
+  | rescale(Small, factor: Small)
   | withdraw(Small)
   | join(ValleyName, fade: Small)
   | catch_up
@@ -57,7 +58,7 @@ fn river_of(links: [Link; 5]) -> Description {
     kind: :valley,
     to: names[links[Int(valley)].skips / 2],
     reach: links[Int(valley)].reach(),
-    forecasters: [forecaster_of(valley)],
+    forecasters: [forecaster_of(valley), "cy"],
   })
 
   for at, link in links[2..] {
@@ -187,6 +188,18 @@ fn Trial.adjust(edit self, place: Place, action: Action) {
   refusal = @model.refusal_of(made)
   expect @refusal_of(line, author) == refusal
   if refusal is none { @model.made.push(made) }
+}
+
+// In birch, it comes from a forecaster who didn't make the scale.
+fn Trial.rescale(edit self, choice: Int, factor: Int) {
+  kept = @model.kept()
+  if kept.is_empty() { return }
+  made = kept[choice % kept.size]
+  author = if made.valley == "birch" { "cy" } else { "ann" }
+  refusal = @model.refusal_of_rescale(made, factor)
+  line = "RESCALE {made.valley} {made.label} {units.thousandths_text(factor)}"
+  expect @refusal_of(line, author) == refusal
+  if refusal is none { @model.rescale(made, factor, author) }
 }
 
 fn Trial.join(edit self, valley: ValleyName, fade: Int) {
@@ -359,6 +372,7 @@ fn play(description: Description, steps: Steps) {
         trial.adjust(place, :move(if is_later { hours + 1 } else { -hours - 1 }))
       :redraw(place, seed) =>
         trial.adjust(place, :draw(uneven_flows(place.extra_hours + 1, Int(seed) + 3)))
+      :rescale(choice, factor) => trial.rescale(choice, factors[factor])
       :withdraw(choice) => trial.withdraw(choice)
       :join(valley, fade) => trial.join(valley, fades[fade])
       :catch_up => trial.catch_up()
@@ -400,6 +414,26 @@ test "it does so in joined valleys that are measured day after day" (links: [Lin
   }
 
   play(river_of(links), steps)
+}
+
+// Here a scale is rescaled after each step, so that it meets shifts, readings and joins.
+data Round { other: Step, factor: Small }
+type Rounds = List<Round> where it.size <= 24
+
+test "it does so while a scale under a shift is rescaled again and again" (
+  scaled: Place,
+  shifted: Place,
+  hours: Small,
+  is_later: Bool,
+  rounds: Rounds,
+) {
+  set_time_limit(120s)
+  var steps: List<Step> = [
+    :scale(scaled, 0),
+    :shift(Place { ..shifted, valley: scaled.valley }, hours, is_later),
+  ]
+  for round in rounds { steps.extend([round.other, :rescale(0, round.factor)]) }
+  play(helpers.description_in(helpers.example_file), steps)
 }
 
 test "a slow desk hears of an adjustment that was replaced under the same label" {

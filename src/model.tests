@@ -223,6 +223,33 @@ pub fn Model.refusal_of(self, made: Made) -> Refusal? {
   none
 }
 
+// From then on, it's as if `author` had made it with this factor.
+pub fn Model.rescale(edit self, made: Made, thousandths: Int, author: Str) {
+  position = @made.find(made) else panic("no such adjustment")
+  @made[position] = Made { ..made, author, action: :scale(thousandths) }
+}
+
+pub fn Model.refusal_of_rescale(self, made: Made, thousandths: Int) -> Refusal? {
+  if made.action is not :scale(_) { return :not_a_scale }
+  if @status(made) == "overtaken" { return :measured }
+
+  listed = Model { ..self, made: @kept() }
+  position = listed.made.find(made) else panic("no such adjustment")
+  below = Model { ..self, made: listed.made[..position] }.adjusted(made.valley)
+  if made.touched().any(hour => scaled(below[hour], thousandths) > flow_limit) { return :too_large }
+
+  var rescaled = copy listed
+  rescaled.rescale(made, thousandths, made.author)
+  (before, after) = (listed.flows(made.valley), rescaled.flows(made.valley))
+  last = made.first + made.size - 1
+  for hour in 0..@end {
+    may_change = made.touched().has(hour) or 0 < hour - last < @fade(made.valley)
+    if before[hour] != after[hour] and not may_change { return :moved }
+  }
+
+  none
+}
+
 // ## What's kept
 
 // The adjustments that the server has to list still.
