@@ -564,3 +564,68 @@ test "whatever fails, a confirmed adjustment is kept, and one that's sent again 
     expect send("retry", "FLOWS alder").starts_with("FLOW alder 2026-05-01T00 160,7,0,0,0\n")
   })
 }
+
+// A desk's picture of `flood` with alder's first two hours scaled by a whole factor.
+fn scaled_picture(factor: Int) -> Text {
+  """
+    INFLOW high-dam 2026-05-01T00 0,{20 * factor},{40 * factor},{20 * factor},0
+    INFLOW low-dam 2026-05-01T00 0,1,{2 + 10 * factor},{2 + 30 * factor},{2 + 30 * factor}
+    ADJUSTMENT alder wetter 1 ann live 2026-05-01T00 2026-05-01T01 scale {factor}
+    END
+    """
+}
+
+test "whatever fails during a rescale, desks see the old factor or the new, and the new once confirmed" {
+  set_time_limit(120s)
+  with_server(() => {
+    sign_in(["model", "ann", "bo"])
+    expect send("model", flood) == "OK 1"
+    expect send("ann", "SCALE alder wetter 2026-05-01T00 2026-05-01T01 2") == "OK 2"
+    expect send("bo", "WATCH").ends_with(scaled_picture(2))
+    request = "RESCALE alder wetter 3"
+    first = simulate(() => send("ann", request))
+
+    // The watcher's connection may have been cut at any point.
+    update = """
+      UPDATE 3
+      INFLOW high-dam 2026-05-01T01 60,120,60
+      INFLOW low-dam 2026-05-01T02 32,92,92
+      ADJUSTMENT alder wetter 1 ann live 2026-05-01T00 2026-05-01T01 scale 3
+      END
+      """
+    heard = receive("bo")
+    expect update.starts_with(heard)
+
+    sign_in(["cy"])
+    picture = send("cy", "WATCH")
+    is_saved = picture.starts_with("OK 3\n")
+    expect picture.ends_with(scaled_picture(if is_saved { 3 } else { 2 }))
+    expect is_saved or (first != "OK 3" and heard == "")
+    expect not (is_saved and first.starts_with("ERR not_saved "))
+
+    expect send("retry", "LOGIN {token_of("ann")}") == "OK ann"
+    expect send("retry", request) == if is_saved { "OK 4" } else { "OK 3" }
+    expect send("cy", "WATCH").ends_with(scaled_picture(3))
+  })
+}
+
+test "when two desks rescale at once, the later one's factor and name stand, and the scale never goes" {
+  with_server(() => {
+    sign_in(["model", "ann", "bo", "cy"])
+    expect send("model", flood) == "OK 1"
+    expect send("bo", "SCALE birch wetter 2026-05-01T00 2026-05-01T01 2") == "OK 2"
+    _ = send("ann", "WATCH")
+    requests = [("bo", 3), ("cy", 5)]
+    replies = simulate(only: [], () => {
+      tasks.map(requests, ((user, factor)) => send(user, "RESCALE birch wetter {factor}"))
+    })
+
+    expect replies.sorted() == ["OK 3", "OK 4"]
+    (author, last) = requests[if replies[0] == "OK 4" { 0 } else { 1 }]
+    expect send("bo", "FLOWS birch")
+      .starts_with("FLOW birch 2026-05-01T00 {2 * last},{2 * last},2,2,2\n")
+    heard = receive("ann")
+    expect heard.ends_with(" 1 {author} live 2026-05-01T00 2026-05-01T01 scale {last}\nEND")
+    expect not heard.contains("GONE")
+  })
+}
