@@ -5,6 +5,7 @@ import ./refusal { Refusal }
 import ./river { River }
 import ./state { State }
 import ./units { Hour, Name }
+import ./valley { Valley }
 
 // Returns the reply.
 pub fn run(edit state: State, river: River, user: Name, now: Hour, command: Command) -> Text {
@@ -31,6 +32,16 @@ pub fn run(edit state: State, river: River, user: Name, now: Hour, command: Comm
             and (old state).forecast_hours is some(window)
             and window.covers(asked.touched())
             and (old state).valley(name).can_take(asked))
+      }
+    }
+  }
+
+  // Nor is a fair rescale.
+  claim if command is :rescale(name, label, factor) {
+    every asked: Valley {
+      if asked.is_rescaled_copy_of((old state).valley(name), label, factor, user) {
+        succeeds
+          == (river.looks_after(user, name) and (old state).valley(name).can_become(asked, label))
       }
     }
   }
@@ -86,8 +97,12 @@ spec fn is_carried_out(command: Command, user: Name, before: State, after: State
         and (made.label, made.author, made.hours, made.change) == (label, user, hours, change)
         and after.is_edit_of(before, name, made.touched())
     }
-    :rescale(name, label, factor) =>
-      after.valley(name).is_rescaled_copy_of(before.valley(name), label, factor, user)
+    :rescale(name, label, factor) => {
+      (was, now) = (before.valley(name), after.valley(name))
+      now.is_rescaled_copy_of(was, label, factor, user)
+        and was.adjustments.first_where(made => made.label == label) is some(scale)
+        and after.is_confined_to(before, name, scale.touched())
+    }
     :withdraw(name, label) => {
       (was, now) = (before.valley(name), after.valley(name))
       now.automatic == was.automatic

@@ -9,7 +9,7 @@ import ./river { Course, River }
 import ./units { Flow, Hour, Name, Span }
 import ./valley {
   Series, Valley, keeps_adjustments, keeps_earlier_flows, keeps_history, keeps_measurements,
-  reapplies_adjustments, same_outside, tells_runs_apart,
+  reapplies_adjustments, same_flows_outside, same_outside, tells_runs_apart,
 }
 
 // The window never moves back, so a forecast with a mistyped year would shut out all the real ones.
@@ -196,6 +196,11 @@ pub fn State.adjust(edit self, name: Name, adjustment: Adjustment) {
 }
 
 pub fn State.rescale(edit self, name: Name, label: Name, factor: Factor, author: Name) {
+  claim if succeeds {
+    (old self).valley(name).adjustments.first_where(made => made.label == label) is some(scale)
+      and @is_confined_to(old self, name, scale.touched())
+  }
+
   @revision += 1
   @edit_valley(name, valley => valley.rescale(label, factor, author))
 }
@@ -231,10 +236,16 @@ spec fn State.differs_only_in(self, before: State, name: Name) -> Bool {
 
 // It changed no other valley, no measurement, and no flow outside `touched` or a join's reach from
 // it.
-pub spec fn State.is_edit_of(self, before: State, name: Name, touched: Span) -> Bool {
+pub spec fn State.is_confined_to(self, before: State, name: Name, touched: Span) -> Bool {
   @differs_only_in(before, name)
     and @valley(name).runs == before.valley(name).runs
     and identical(@valley(name).measured, before.valley(name).measured)
+    and same_flows_outside(@valley(name), before.valley(name), touched)
+}
+
+// And without the join, it changed no flow outside `touched` at all.
+pub spec fn State.is_edit_of(self, before: State, name: Name, touched: Span) -> Bool {
+  @is_confined_to(before, name, touched)
     and same_outside(@valley(name), before.valley(name), touched)
 }
 
@@ -257,7 +268,7 @@ pub proof fn an_edit_changes_nothing_upstream_or_earlier(
   site: Name,
   hour: Int,
 ) {
-  require after.is_edit_of(before, name, touched)
+  require after.is_confined_to(before, name, touched)
   require hour < touched.start
     or not (river.courses.get(name) is some(course) and course.sites.has(site))
   claim after.inflow(river, site, hour) == before.inflow(river, site, hour)

@@ -333,7 +333,15 @@ pub fn Valley.adjust(edit self, adjustment: Adjustment, window: Span) {
 }
 
 fn passes_limit(automatic: Series, earlier: [Adjustment], adjustment: Adjustment) -> Bool {
-  adjustment.touched().hours().any(hour => {
+  spec span = adjustment.touched()
+  claim result == any hour in span.start..span.end {
+    source_flow = layered(automatic, earlier, adjustment.source_of(hour))
+    adjustment.wanted_flow(hour, source_flow) > 1_000_000_000
+  }
+
+  hours = adjustment.touched().hours()
+  prove every hour in span.start..span.end { hours[hour - span.start] == hour }
+  hours.any(hour => {
     source_flow = adjusted(automatic, earlier, adjustment.source_of(hour))
     adjustment.wanted_flow(hour, source_flow) > units.max_flow
   })
@@ -361,6 +369,18 @@ pub fn Valley.position_of(self, label: Name) -> Size {
 }
 
 pub fn Valley.rescale(edit self, label: Name, factor: Factor, author: Name) {
+  claim if succeeds { @is_rescaled_copy_of(old self, label, factor, author) }
+  claim if fails { identical(self, old self) }
+  claim if (old @adjustments).first_where(made => made.label == label) is some(made) {
+    same_flows_outside(self, old self, made.touched())
+  }
+
+  claim every asked: Valley {
+    if asked.is_rescaled_copy_of(old self, label, factor, author) {
+      succeeds == (old self).can_become(asked, label)
+    }
+  }
+
   position = @position_of(label)
   if @adjustments[position].change is not :scale(_) { fail Refusal.not_a_scale }
 
@@ -379,13 +399,33 @@ pub fn Valley.rescale(edit self, label: Name, factor: Factor, author: Name) {
 // Whether the flows are the same outside `span` and a join's reach from it. The two differ only in
 // what their adjustments do, so there's no need to compare hours that none of those touches.
 fn Valley.matches_outside(self, other: Valley, span: Span) -> Bool {
+  proved require @is_laid_out_as(other)
+  claim result == same_flows_outside(self, other, span)
+
   var start = span.start
-  for adjustment in @adjustments { start = min(start, adjustment.touched().start) }
+  for at, adjustment in @adjustments {
+    invariant start <= span.start
+      and every done in @adjustments[..at] { start <= done.touched().start }
+
+    start = min(start, adjustment.touched().start)
+  }
 
   compared = Span { start, end: @automatic.end() }
   reach = Span { start: span.start, end: span.end + max(@fade - 1, 0) }
   (own, others) = (@flows(compared), other.flows(compared))
+  prove every hour: Hour {
+    compared.has(hour)
+      or @flow_with(@step_count(), hour) == other.flow_with(other.step_count(), hour)
+  } by {
+    if not compared.has(hour) { untouched_hours_match(self, other, hour) }
+  }
+
   for at, flow in own {
+    invariant every hour in start..start + at {
+      reach.has(hour)
+        or @flow_with(@step_count(), hour) == other.flow_with(other.step_count(), hour)
+    }
+
     if flow != others[at] and not reach.has(start + at) { return false }
   }
 
@@ -409,6 +449,20 @@ pub spec fn Valley.is_rescaled_copy_of(
     and @adjustments == other.adjustments[..position] + [now] + other.adjustments[position + 1..]
     and (@automatic, @fade, @runs) == (other.automatic, other.fade, other.runs)
     and identical(@measured, other.measured)
+}
+
+// Whether `asked`, in which the scale with that label has a new factor, has to be accepted.
+pub spec fn Valley.can_become(self, asked: Valley, label: Name) -> Bool {
+  position = asked.adjustments.find_where(made => made.label == label) else return false
+  scale = asked.adjustments[position]
+  hours = scale.hours
+  is_live = any hour in hours.start..hours.end { not @measured.has(hour) }
+  is_within_limit = every hour in hours.start..hours.end {
+    source_flow = layered(@automatic, @adjustments.first_items(position), hour)
+    scale.wanted_flow(hour, source_flow) <= 1_000_000_000
+  }
+
+  is_live and is_within_limit and same_flows_outside(asked, self, hours)
 }
 
 pub fn Valley.withdraw(edit self, label: Name) {
@@ -655,7 +709,16 @@ pub spec fn Valley.history(self, count: Size, start: Int, size: Int) -> [Int] {
   })
 }
 
-// Only a join takes a change past `span`, and by less than its fade.
+// No flow differs outside `span`, except in a joined valley less than its fade after it.
+pub spec fn same_flows_outside(a: Valley, b: Valley, span: Span) -> Bool {
+  a.fade == b.fade and every hour: Hour {
+    if hour < span.start or hour >= span.end + max(a.fade - 1, 0) {
+      a.flow_with(a.step_count(), hour) == b.flow_with(b.step_count(), hour)
+    }
+  }
+}
+
+// And only the join takes a change past `span`.
 pub spec fn same_outside(a: Valley, b: Valley, span: Span) -> Bool {
   is_same_unjoined = every hour: Hour {
     if not span.has(hour) {
@@ -663,11 +726,7 @@ pub spec fn same_outside(a: Valley, b: Valley, span: Span) -> Bool {
     }
   }
 
-  a.fade == b.fade and is_same_unjoined and every hour: Hour {
-    if hour < span.start or hour >= span.end + max(a.fade - 1, 0) {
-      a.flow_with(a.step_count(), hour) == b.flow_with(b.step_count(), hour)
-    }
-  }
+  is_same_unjoined and same_flows_outside(a, b, span)
 }
 
 // Only adjustments that touch just `span` are in one valley and not in the other.
@@ -705,6 +764,39 @@ proof fn removal_stays_in_its_hours(
   last = all.size - 1
   if position < last {
     removal_stays_in_its_hours(automatic, all[..last], position, all[last].source_of(hour))
+  }
+}
+
+// The two differ at most in what their adjustments do to the hours that they touch.
+spec fn Valley.is_laid_out_as(self, other: Valley) -> Bool {
+  (@automatic, @fade, @runs) == (other.automatic, other.fade, other.runs)
+    and identical(@measured, other.measured)
+    and @adjustments.size == other.adjustments.size
+    and every at, made in @adjustments { made.touched() == other.adjustments[at].touched() }
+}
+
+// A join only carries a gap to an untouched hour from another untouched one.
+proof fn untouched_hours_match(a: Valley, b: Valley, hour: CodeHour) {
+  require a.is_laid_out_as(b), every made in a.adjustments { not made.touched().has(hour) }
+  claim a.flow_with(a.step_count(), hour) == b.flow_with(b.step_count(), hour)
+
+  an_untouched_hour_is_automatic(a.automatic, a.adjustments, hour)
+  an_untouched_hour_is_automatic(b.automatic, b.adjustments, hour)
+  if latest_measured(a.measured, hour, a.fade - 1) is some(latest) {
+    prove a.may_share_gap(latest, hour) == b.may_share_gap(latest, hour)
+    if a.may_share_gap(latest, hour) {
+      an_untouched_hour_is_automatic(a.automatic, a.adjustments, latest)
+      an_untouched_hour_is_automatic(b.automatic, b.adjustments, latest)
+    }
+  }
+}
+
+proof fn an_untouched_hour_is_automatic(automatic: Series, all: [Adjustment], hour: CodeHour) {
+  require every made in all { not made.touched().has(hour) }
+  claim layered(automatic, all, hour) == automatic.at_or_dry(hour)
+
+  if all.size > 0 {
+    an_untouched_hour_is_automatic(automatic, all[..all.size - 1], hour)
   }
 }
 
