@@ -767,6 +767,67 @@ proof fn removal_stays_in_its_hours(
   }
 }
 
+// A rescale is only refused as `moved` if its factor is new, and a later shift touches hours both
+// inside and outside the scale's. So sending one again is safe.
+pub proof fn only_a_straddling_shift_holds_up_a_rescale(
+  before: Valley,
+  asked: Valley,
+  label: Name,
+  factor: Factor,
+  author: Name,
+  position: Size,
+) {
+  require asked.is_rescaled_copy_of(before, label, factor, author)
+  require before.adjustments.find_where(made => made.label == label) == position
+  require before.adjustments[position].change == :scale(factor)
+    or not is_straddled(before.adjustments, position)
+  claim same_flows_outside(asked, before, before.adjustments[position].hours)
+
+  spec span = before.adjustments[position].hours
+  prove every hour: Hour {
+    span.has(hour) or asked.adjusted_forecast(hour) == before.adjusted_forecast(hour)
+  } by {
+    if not span.has(hour) {
+      a_factor_stays_in_its_hours(
+        before.automatic, before.adjustments, asked.adjustments, position, hour,
+      )
+    }
+  }
+
+  an_edit_reaches_less_than_the_fade(asked, before, span)
+}
+
+spec fn is_straddled(all: [Adjustment], position: Size) -> Bool {
+  require position < all.size
+
+  span = all[position].hours
+  any at in position + 1..all.size {
+    all[at].moves_any_of(span) and not span.covers(all[at].touched())
+  }
+}
+
+proof fn a_factor_stays_in_its_hours(
+  automatic: Series,
+  a: [Adjustment],
+  b: [Adjustment],
+  position: Size,
+  hour: CodeHour,
+) {
+  require position < a.size, a.size == b.size, a[position].hours == b[position].hours
+  require a[position].change is :scale(_), b[position].change is :scale(_)
+  require every at in 0..a.size { at == position or a[at] == b[at] }
+  require a[position].change == b[position].change
+    or (not is_straddled(a, position) and not a[position].hours.has(hour))
+  claim layered(automatic, a, hour) == layered(automatic, b, hour)
+
+  last = a.size - 1
+  if position < last {
+    a_factor_stays_in_its_hours(automatic, a[..last], b[..last], position, a[last].source_of(hour))
+  } else {
+    prove a[..last] == b[..last]
+  }
+}
+
 // The two differ at most in what their adjustments do to the hours that they touch.
 spec fn Valley.is_laid_out_as(self, other: Valley) -> Bool {
   (@automatic, @fade, @runs) == (other.automatic, other.fade, other.runs)
