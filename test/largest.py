@@ -113,6 +113,8 @@ def run(adjusted_valleys):
     assert len(ann.timed("ADJUSTMENTS")) == 100 * len(adjusted_valleys)
     assert len(ann.timed(f"EFFECT {VALLEYS[0]} drier")) == 49
     assert ann.timed(f"FLOWS {VALLEYS[0]}")[0][3] == steady("887999.999")
+    ann.timed(f"RESCALE {VALLEYS[0]} drier 0.5")
+    assert ann.ask(f"FLOWS {VALLEYS[0]}")[0][3] == steady("444444.444")
     ann.timed(f"WITHDRAW {VALLEYS[0]} drier")
 
     at_start, entered, left, at_end = (Decimal(w.split("=")[1]) for w in ann.timed("BALANCE")[0][1:])
@@ -157,6 +159,9 @@ def join_all(feed, ann, forecast):
     flows = ann.timed(f"FLOWS {VALLEYS[-1]}")[0][3].split(",")
     assert all((Decimal(flow) < Decimal(flows[hour + 1])) == (hour % 72 < 71)
                for hour, flow in enumerate(flows[:-1]))
+
+    ann.ask(f"SCALE {VALLEYS[0]} drier {START} {LAST} 0.5")
+    ann.timed(f"RESCALE {VALLEYS[0]} drier 0.999")
 
     left = Decimal(ann.timed("BALANCE")[0][3].removeprefix("left="))
     *parts, total = (Decimal(words[-1]) for words in ann.timed("CONTRIBUTIONS dam-47"))
