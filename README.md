@@ -208,10 +208,11 @@ An account's `CONTRIBUTIONS` run one at a time, and one that waits ten minutes g
   else. A reservoir's inflow is the sum of what arrives from all the valleys.
 
 **Edits**
-- Making or withdrawing an adjustment changes no other valley, and none of its own valley's flows
-  outside the hours that it touches, except in a joined valley those less than `fade` hours after
-  them. It changes no inflow at a site that isn't below the valley, and none at one that is until the
-  delays down to there have passed.
+- Making, rescaling or withdrawing an adjustment changes no other valley, and none of its own
+  valley's flows outside the hours that it touches, except in a joined valley those less than `fade`
+  hours after them. It changes no inflow at a site that isn't below the valley, and none at one that
+  is until the delays down to there have passed. A `RESCALE` keeps to its hours because that's
+  checked on every call.
 - No adjustment changes a measurement, and a valley's flow in a measured hour is the measurement.
 - A scale, a shift or a redraw gives the flows described above, rounded and limited as NOTES.md
   says. An adjustment in the window is accepted if its label is new, it has an unmeasured hour, its
@@ -221,6 +222,11 @@ An account's `CONTRIBUTIONS` run one at a time, and one that waits ten minutes g
   their order, so it can't swap a flood's rise and fall.
 - A confirmed adjustment, withdrawal, join, measurement or retraction changes the valley just as it
   asked, and a forecast sets the window as described above.
+- A confirmed `RESCALE` is one revision. It replaces that scale's factor and author, and nothing else
+  in the valley, so the flows, statuses and contributions are those of a scale made with the new factor.
+- A forecaster's `RESCALE` of a scale is accepted just when it has an unmeasured hour, is within the
+  limit and keeps to its hours. It always keeps to them if the factor is the same, or if no later
+  shift touches hours both inside and outside the scale's. Which `ERR` it gets is only tested.
 - A valley always has room for measurements of the hours that it has a forecast for.
 
 **Joins and retractions**
@@ -256,8 +262,8 @@ An account's `CONTRIBUTIONS` run one at a time, and one that waits ten minutes g
 
 **Who may do what**
 - A connection reads no saved data until its token is accepted, and its commands run as that token's
-  owner. Only a valley's forecasters can adjust it, withdraw from it or join it, and only feeds can
-  send forecasts or measurements, or take readings back.
+  owner. Only a valley's forecasters can adjust it, rescale in it, withdraw from it or join it, and
+  only feeds can send forecasts or measurements, or take readings back.
 
 ### Where the proofs stop
 
@@ -278,6 +284,7 @@ change.
 - Reading and writing lines, the updates that each desk is sent, and the adding up of the valleys'
   balances into the amounts that `BALANCE` shows.
 - That a `contradicted` reaches a watching desk in the update for its cause, and outlasts a restart.
+- That a desk sees a rescaled scale with its old factor or its new one, and never gone, even in a crash.
 - Which forecasts, measurements, retractions, joins and river files are accepted.
 - That a fresh forecast drops every adjustment that can no longer matter, and none that a later
   withdrawal would need.
