@@ -403,12 +403,7 @@ fn Valley.matches_outside(self, other: Valley, span: Span) -> Bool {
   claim result == same_flows_outside(self, other, span)
 
   var start = span.start
-  for at, adjustment in @adjustments {
-    invariant start <= span.start
-      and every done in @adjustments[..at] { start <= done.touched().start }
-
-    start = min(start, adjustment.touched().start)
-  }
+  for adjustment in @adjustments { start = min(start, adjustment.touched().start) }
 
   compared = Span { start, end: @automatic.end() }
   reach = Span { start: span.start, end: span.end + max(@fade - 1, 0) }
@@ -421,11 +416,6 @@ fn Valley.matches_outside(self, other: Valley, span: Span) -> Bool {
   }
 
   for at, flow in own {
-    invariant every hour in start..start + at {
-      reach.has(hour)
-        or @flow_with(@step_count(), hour) == other.flow_with(other.step_count(), hour)
-    }
-
     if flow != others[at] and not reach.has(start + at) { return false }
   }
 
@@ -823,8 +813,6 @@ proof fn a_factor_stays_in_its_hours(
   last = a.size - 1
   if position < last {
     a_factor_stays_in_its_hours(automatic, a[..last], b[..last], position, a[last].source_of(hour))
-  } else {
-    prove a[..last] == b[..last]
   }
 }
 
