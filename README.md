@@ -223,7 +223,8 @@ An account's `CONTRIBUTIONS` run one at a time, and one that waits ten minutes g
 - A confirmed adjustment, withdrawal, join, measurement or retraction changes the valley just as it
   asked, and a forecast sets the window as described above.
 - A confirmed `RESCALE` is one revision. It replaces that scale's factor and author, and nothing else
-  in the valley, so the flows, statuses and contributions are those of a scale made with the new factor.
+  in the valley, so the flows, statuses and contributions are those of a scale made with the new
+  factor.
 - A forecaster's `RESCALE` of a scale is accepted just when it has an unmeasured hour, is within the
   limit and keeps to its hours. It always keeps to them if the factor is the same, or if no later
   shift touches hours both inside and outside the scale's. Which `ERR` it gets is only tested.
@@ -284,7 +285,7 @@ change.
 - Reading and writing lines, the updates that each desk is sent, and the adding up of the valleys'
   balances into the amounts that `BALANCE` shows.
 - That a `contradicted` reaches a watching desk in the update for its cause, and outlasts a restart.
-- That a desk sees a rescaled scale with its old factor or its new one, and never gone, even in a crash.
+- That desks see a scale's old factor or its new one, and never both or neither, even after a crash.
 - Which forecasts, measurements, retractions, joins and river files are accepted.
 - That a fresh forecast drops every adjustment that can no longer matter, and none that a later
   withdrawal would need.
