@@ -208,16 +208,17 @@ An account's `CONTRIBUTIONS` run one at a time, and one that waits ten minutes g
   else. A reservoir's inflow is the sum of what arrives from all the valleys.
 
 **Edits**
-- Making, rescaling or withdrawing an adjustment changes no other valley, and none of its own
-  valley's flows outside the hours that it touches, except in a joined valley those less than `fade`
-  hours after them. It changes no inflow at a site that isn't below the valley, and none at one that
-  is until the delays down to there have passed. A `RESCALE` keeps to its hours because that's
-  checked on every call.
+- Making, rescaling or withdrawing an adjustment keeps to its hours: it changes flows only in its own
+  valley, and only in the hours that it touches. In a joined valley, it may also change those less
+  than `fade` hours after them. For `RESCALE`, this is checked on every call.
+- Such an edit changes inflows only below its valley, and only once the delays down to there have
+  passed.
 - No adjustment changes a measurement, and a valley's flow in a measured hour is the measurement.
 - A scale, a shift or a redraw gives the flows described above, rounded and limited as NOTES.md
-  says. An adjustment in the window is accepted if its label is new, it has an unmeasured hour, its
-  valley's forecast reaches that far and it's within the limits. The answer is `ERR exists` just when
-  its label is in use.
+  says.
+- A forecaster's adjustment in the window is accepted if its label is new, it has an unmeasured hour,
+  its valley's forecast reaches that far and it's within the limits. The answer is `ERR exists` just
+  when its label is in use.
 - Every flow that a shift puts in an hour comes from one of the chosen hours. It keeps hours in
   their order, so it can't swap a flood's rise and fall.
 - A confirmed adjustment, withdrawal, join, measurement or retraction changes the valley just as it
@@ -225,9 +226,9 @@ An account's `CONTRIBUTIONS` run one at a time, and one that waits ten minutes g
 - A confirmed `RESCALE` is one revision. It replaces that scale's factor and author, and nothing else
   in the valley, so the flows, statuses and contributions are those of a scale made with the new
   factor.
-- A forecaster's `RESCALE` of a scale is accepted just when it has an unmeasured hour, is within the
-  limit and keeps to its hours. It always keeps to them if the factor is the same, or if no later
-  shift touches hours both inside and outside the scale's. Which `ERR` it gets is only tested.
+- Unless its factor is too large, a forecaster's `RESCALE` is accepted just when the scale has an
+  unmeasured hour and the change keeps to its hours. It always keeps to them if the factor is the
+  same, or if no later shift touches hours both inside and outside the scale's.
 - A valley always has room for measurements of the hours that it has a forecast for.
 
 **Joins and retractions**
@@ -240,10 +241,10 @@ An account's `CONTRIBUTIONS` run one at a time, and one that waits ten minutes g
   join and other readings, in which those hours were never measured.
 
 **Fresh forecasts**
-- Going back from its start by the river's longest travel time, or a day if that's more, and then by
-  the valley's fade, a fresh forecast loses no measurement from then on, and no adjustment that
-  touches those hours. Their flows without the join, up to the last forecast hour, are what they'd be
-  if nothing had been dropped, and so are the forecasts that their readings are compared with.
+- A fresh forecast loses no measurement or adjustment in the hours that still matter. Those begin
+  before its start by the river's longest travel time (a day at least) plus the valley's fade.
+- What it drops makes no difference to those hours, up to the last that has a forecast: neither to
+  their flows without the join, nor to the forecasts that their readings are compared with.
 - It changes no flow before its start whose water may still be in the river, joined or not. The
   exception is a valley with a shift to earlier hours that straddles that start, since the shift
   brings the fresh flows back across it.
@@ -253,25 +254,33 @@ An account's `CONTRIBUTIONS` run one at a time, and one that waits ten minutes g
   keeps. It leaves alone a valley that's out of the river file.
 
 **What desks see**
-- The board that desks share has those inflows and each valley's fade, and lists each adjustment with
-  the right status. So it says `contradicted` just when the rule above does, and never if the adjusted
-  forecast matches every reading in the adjustment's hours. That holds when it reuses parts of an
-  earlier board too.
+- The *board*, which is the picture that desks share, has the routed inflows, each valley's fade, and
+  each adjustment's label, position and status. The author, hours and change that it lists for an
+  adjustment, such as a scale's factor, are only tested.
+- The board says `contradicted` just when the rule above does, and never if the adjusted forecast
+  matches every reading in the adjustment's hours.
 - `EFFECT` is what an adjustment adds to those before it, and its `PART` is the sum of that over the
   hours asked for. `JOINED` is what a join adds. The base, the parts and the joins add up to the
   total, which is the sum of the inflows.
 
 **Who may do what**
-- A connection reads no saved data until its token is accepted, and its commands run as that token's
-  owner. Only a valley's forecasters can adjust it, rescale in it, withdraw from it or join it, and
-  only feeds can send forecasts or measurements, or take readings back.
+- A connection runs no command and fetches nothing from the store until its token is accepted, and
+  its commands run as that token's owner. That a stranger sees none of the board isn't proved, since
+  the board is kept outside the store.
+- Only a valley's forecasters can adjust it, rescale in it, withdraw from it or join it, and only
+  feeds can send forecasts or measurements, or take readings back.
 
 ### Where the proofs stop
 
-They start from a parsed request, and end at the figures, before those are written as lines. They're
-about calls that return, and take the word of Stet's libraries for the store and for checking tokens.
-Those about a fresh forecast cover the flows just after it, and not after a later withdrawal.
-The one about reusing a board assumes that the server hands it an earlier board of the same river.
+- They start from a parsed request, and end at the figures, before those are picked for an answer and
+  written as lines.
+- They're about calls that return, and take the word of Stet's libraries for the store and for
+  checking tokens.
+- What a fresh forecast drops is proved harmless to the flows just after it, but not to each `PART`
+  or `EFFECT`, or to the flows after a later withdrawal or `RESCALE`.
+- The server builds each board from an earlier one. The proof of that assumes that it's handed an
+  earlier board of the same river, and leaves out the time from adding a valley to the river file
+  until the next forecast.
 
 ## What's checked at run time
 
@@ -282,11 +291,13 @@ change.
 
 ## What's only tested
 
-- Reading and writing lines, the updates that each desk is sent, and the adding up of the valleys'
-  balances into the amounts that `BALANCE` shows.
+- Reading and writing lines, picking the figures for each answer, the updates that each desk is sent,
+  and the adding up of the valleys' balances into the amounts that `BALANCE` shows.
 - That a `contradicted` reaches a watching desk in the update for its cause, and outlasts a restart.
 - That desks see a scale's old factor or its new one, and never both or neither, even after a crash.
 - Which forecasts, measurements, retractions, joins and river files are accepted.
+- That a `SCALE` or a `RESCALE` is refused if it would pass 1,000,000 m³/s, and which `ERR` a refused
+  `RESCALE` gets.
 - That a fresh forecast drops every adjustment that can no longer matter, and none that a later
   withdrawal would need.
 - That one flood still rises once and falls once after many shifts.
