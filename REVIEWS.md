@@ -52,3 +52,54 @@ None breaks a written rule, but each could hurt a user. The worst is first. `T03
 9. **A log that's cut short after a crash opens without its last changes.** With data/state.1 cut in
    half, the server started at revision 16 of 31, and only its own log said so. That's the store's
    way. After a clean stop, it refuses to start on such a file.
+
+## 2027-01-08, at 9a3aedf: no bug found in a second look
+
+### What was tried
+All of it ran against the built server, and looked where the review above didn't.
+- 150 random histories, saved by three older builds and carried on in this one. Nothing was lost.
+  The two builds from before joins refuse today's data, and leave it whole.
+- Writes that fail at a file size limit and then recover, and 40 SIGTERMs among pipelined readings.
+  Just the confirmed changes were saved.
+- Five years of hourly readings in a joined valley, with a forecast and an adjustment every six hours.
+  Nothing was refused, and neither memory nor the data folder grew.
+- The largest river with 19,800 shifts, every valley joined, and 200 desks reconnecting at once. A
+  forecast reached them all in 2 s. `CONTRIBUTIONS` took 21 s. With 20 accounts asking for it, other
+  requests took under half a second, and a shutdown 3.5 s.
+- 3,000 watching desks, requests sent a byte at a time or split by an update, half-closed connections,
+  the ten silent minutes in real time, and empty or repeated tokens in `TOKENS`.
+
+### More gaps for the owner to decide
+Each follows a written rule, so none is called a bug. The worst is first, and 10 is worse than any
+above. The cases are written and start as above.
+
+10. **A shift that was right erases the whole flood once a fresh run agrees with it.** After
+    `FORECAST T00 alder=10,10,40,100,40,10,10,10,10,10,10,10`, `SHIFT alder late T01 T05 4` chooses the
+    flood as README.md advises, and gives `10,10,10,10,10,10,40,100,40,10,10,10`. When the feed then
+    forecasts just those flows, the flow is 10 in every hour, and `late` is `live`. The forecaster and
+    the model both expect 100 at T07, and no desk's inflows show it. It's only `contradicted` once T06
+    is measured, when the flood has begun. A shift to earlier hours does the same. `WITHDRAW` brings
+    the flood back. Should desks be warned when a fresh run changes the flows that a shift replaces?
+    A redraw is as silent: `REDRAW alder top T03 90` stays `live` over a fresh run's peak of 1,000.
+11. **Scaling a joined valley up can take water away, while `EFFECT` says that it adds some.** After
+    `JOIN alder 4` and `MEASURE alder T00 10,20,80`, T03 to T05 are `130,90,60`.
+    `SCALE alder up T03 T05 1.1` lowers them to `110,77,55`. High-dam's `TOTAL` falls by 136,800 m³,
+    and its `PART` for `up` is 79,200. In place of the scale, a fresh run from T03 with unchanged
+    flows also drops the gap.
+12. **A `JOIN` can invent a gap from an adjustment that was dropped.** Forecast 30 hours of 10 for
+    alder, and send `SCALE alder wet T00 T01 10` and `MEASURE alder T01 100`, which matches it exactly.
+    After `FORECAST 2026-05-02T02 alder=10,10,10,10`, `JOIN alder 72` takes high-dam from 10 to
+    `71.25,55.313,25,10`, while `FLOWS alder` shows only 10s. Had the `JOIN` come first, it would be 10.
+13. **A resent `WITHDRAW` or `RESCALE` undoes a colleague's work.** Bo withdraws birch's `wet`, and cy
+    sends `REDRAW birch wet T02 50,80`. If bo resends after a lost reply, it's `OK`, and cy's redraw is
+    gone. Likewise bo's resent `RESCALE birch wet 1.2`, which README.md calls safe, replaces cy's later 3.
+14. **An `overtaken` scale can still make the coming peak.** After `SCALE alder wet T02 T03 5`,
+    `SHIFT alder late T01 T05 4` and `MEASURE alder T00 10,10,10,10`, `wet` is `overtaken`, yet it makes
+    T07 500 in place of 100. Rescaling it is `ERR measured`, and withdrawing it is `ERR moved`.
+15. **A join makes a false peak of an early flood** (in README.md). After `JOIN alder 4` and
+    `MEASURE alder T00 10,40,100`, which is the same flood an hour early, T03 is 145 where 70 is coming.
+16. **A bad reading just before the window can't be seen.** After `MEASURE alder T02 9999` and a fresh
+    forecast from T03, high-dam peaks at 5,027. `FLOWS alder` shows no reading, and `CONTRIBUTIONS`
+    puts it all in `BASE`, so nothing says which valley's hour to retract.
+17. **A desk that hangs up leaves its `CONTRIBUTIONS` in line.** On the largest river, after three were
+    sent and abandoned, that account waited 56 s for one that takes 0.1 s.
