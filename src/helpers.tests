@@ -94,3 +94,8 @@ pub fn steady_forecast(first: Str, hours: Size) -> Text {
   (tens, zeros) = (List.filled(hours, "10").join(","), List.filled(hours, "0").join(","))
   "FORECAST {first} alder={tens} birch={zeros}"
 }
+
+// A forecast of these flows in alder, and a steady 2 in birch.
+pub fn alder_forecast(first: Str, flows: Str) -> Text {
+  "FORECAST {first} alder={flows} birch={flows.split(',').map(_ => "2").join(",")}"
+}

@@ -3,7 +3,7 @@ import tasks
 import server/scenarios {
   checkpoint, power_loss, send_sigterm, set_disk_fault, start, wait, write_bytes,
 }
-import ./helpers { example_file }
+import ./helpers { alder_forecast, example_file }
 
 with scenarios
 
@@ -65,6 +65,17 @@ test "a shift that an older build saved follows today's rule" {
     sign_in(["ann"])
     expect send("ann", "FLOWS alder").lines()[0]
       == "FLOW alder 2026-05-01T00 10,10,10,10,40,100,70,50,20,20,20,20"
+  })
+}
+
+test "an adjustment that an older build saved takes the saved automatic flows as its basis" {
+  with_saved_files(old_store, () => {
+    sign_in(["model"])
+    expect send("model", "ADJUSTMENTS").starts_with("ADJUSTMENT alder late 1 ann live ")
+    for (peak, status) in [("125", "live"), ("125.001", "outdated"), ("75", "live")] {
+      expect send("model", alder_forecast("2026-05-01T03", peak)).starts_with("OK ")
+      expect send("model", "ADJUSTMENTS").starts_with("ADJUSTMENT alder late 1 ann {status} ")
+    }
   })
 }
 
@@ -299,6 +310,46 @@ test "desks are warned of a flood that didn't come early, until the gauge is cor
 
     expect send("gauge", "MEASURE alder 2026-05-01T00 40,100,70") == "OK 4"
     expect receive("cy").ends_with("\n{warning.replace("contradicted", "partly_overtaken")}\nEND")
+  })
+}
+
+const sharp_flood = alder_forecast("2026-05-01T00", "10,10,40,100,40,10,10,10,10,10,10,10")
+const later_flood = alder_forecast("2026-05-01T00", "10,10,10,10,10,10,40,100,40,10,10,10")
+const late_shift = "SHIFT alder late 2026-05-01T01 2026-05-01T05 4"
+
+fn late_notice(status: Str) -> Text {
+  "ADJUSTMENT alder late 1 ann {status} 2026-05-01T01 2026-05-01T05 shift 4"
+}
+
+test "desks are warned when a fresh run moves the flood that a shift had put off" {
+  with_server(() => {
+    sign_in(["model", "ann", "bo"])
+    expect send("model", sharp_flood) == "OK 1"
+    expect send("ann", late_shift) == "OK 2"
+    _ = send("bo", "WATCH")
+    expect send("model", later_flood) == "OK 3"
+    expect alder_flow("ann") == "10,10,10,10,10,10,10,10,10,10,10,10"
+    update = receive("bo")
+    expect update.starts_with("UPDATE 3\n") and update.ends_with("\n{late_notice("outdated")}\nEND")
+
+    power_loss()
+    start([])
+    expect send("feed", "LOGIN {token_of("model")}") == "OK model"
+    sign_in(["cy"])
+    expect send("cy", "WATCH").ends_with("\n{late_notice("outdated")}\nEND")
+    for (request, status) in [(sharp_flood, "live"), (later_flood, "outdated")] {
+      expect send("feed", request).starts_with("OK ")
+      expect receive("cy").ends_with("\n{late_notice(status)}\nEND")
+    }
+
+    for (readings, status) in [
+      ("2026-05-01T00 10,10,10,10,10,10", "outdated"),
+      ("2026-05-01T06 40", "contradicted"),
+      ("2026-05-01T07 100,40,10", "overtaken"),
+    ] {
+      expect send("feed", "MEASURE alder {readings}").starts_with("OK ")
+      expect send("feed", "ADJUSTMENTS").lines()[0] == late_notice(status)
+    }
   })
 }
 

@@ -1,4 +1,4 @@
-import ./helpers { Bench, bench_with_flood, bench_with_slow_flood, steady_forecast }
+import ./helpers { Bench, alder_forecast, bench_with_flood, bench_with_slow_flood, steady_forecast }
 import ./mirror
 
 test "a flood reaches each reservoir downstream, later and flatter" {
@@ -116,4 +116,59 @@ test "a dry gauge contradicts any water that's added, but only in the adjustment
   bench.tell("REDRAW alder unmeasured 2026-05-01T05 9", "ann")
   for hour in ["04", "06"] { bench.tell("MEASURE alder 2026-05-01T{hour} 0") }
   expect bench.statuses() == ["contradicted", "partly_overtaken", "live"]
+}
+
+// ## When the automatic forecast has changed
+
+test "an adjustment is outdated while an hour is off by over a quarter of its basis's highest flow" {
+  var bench = bench_with_slow_flood()
+  bench.tell("REDRAW alder top 2026-05-01T03 90,80", "ann")
+  for (flows, status) in [
+    ("115,70", "live"),
+    ("125,45", "live"),
+    ("125.001,70", "outdated"),
+    ("100,44.999", "outdated"),
+    ("100,70,900", "live"),
+  ] {
+    bench.tell(alder_forecast("2026-05-01T03", flows))
+    expect bench.statuses() == [status]
+    expect bench.flows("alder").starts_with("90,80,")
+  }
+}
+
+test "a rescale takes a new basis, even with the same factor" {
+  var bench = bench_with_slow_flood()
+  bench.tell("SCALE alder wet 2026-05-01T02 2026-05-01T06 1.5", "ann")
+  bench.tell(alder_forecast("2026-05-01T03", "150,105,75,60,30,20,20,20,20"))
+  flows = bench.flows("alder")
+  expect bench.statuses() == ["outdated"] and flows.starts_with("225,157.5,")
+  bench.tell("RESCALE alder wet 1.5", "ann")
+  expect bench.statuses() == ["live"] and bench.flows("alder") == flows
+  bench.tell(alder_forecast("2026-05-01T03", "100,70,50,40"))
+  expect bench.statuses() == ["outdated"]
+}
+
+test "any water outdates a dry basis, and a label that's used again has a new one" {
+  var bench = bench_with_flood()
+  request = "SCALE alder wet 2026-05-01T05 2026-05-01T06 2"
+  bench.tell(request, "ann")
+  bench.tell(alder_forecast("2026-05-01T05", "0,0"))
+  expect bench.statuses() == ["live"]
+  bench.tell(alder_forecast("2026-05-01T05", "0,0.001"))
+  expect bench.statuses() == ["outdated"]
+  bench.tell("WITHDRAW alder wet", "ann")
+  bench.tell(request, "ann")
+  expect bench.statuses() == ["live"]
+}
+
+test "an hour outdates an adjustment though it's measured, or days before the window" {
+  var bench = Bench()
+  bench.tell(steady_forecast("2026-05-01T00", 384))
+  bench.tell("SCALE alder wet 2026-05-01T00 2026-05-16T23 2", "ann")
+  bench.tell("MEASURE alder 2026-05-01T00 40")
+  expect bench.statuses() == ["partly_overtaken"]
+  bench.tell(alder_forecast("2026-05-01T00", "20"))
+  expect bench.statuses() == ["outdated"]
+  bench.tell(steady_forecast("2026-05-16T00", 24))
+  expect bench.statuses() == ["outdated"]
 }
