@@ -14,6 +14,7 @@ data Place { valley: ValleyName, after_start: Small, extra_hours: Small }
 
 type Step =
   | forecast(advance: Small, extra_hours: Small, seed: u8)
+  | rerun(Place, change: Small)
   | measure(Place, distance: Small, seed: u8)
   | retract(Place, distance: Small)
   | scale(Place, factor: Small)
@@ -29,6 +30,7 @@ type Steps = List<Step> where it.size <= 100
 
 const factors = [2_000, 2_000, 333, 1_500, 0, 1_001, 500, 100_000]
 const fades = [72, 4, 0, 1, 2, 9, 30, 72]
+const rerun_percents = [25, -25, 26, -26, 0, 10, -20, 100]
 
 // From the window's start. Some are days before it, and some are past its end.
 const measuring_distances = [-4, -4, -4, 0, 10, 20, -30, -90]
@@ -139,10 +141,29 @@ fn Trial.refusal_of(edit self, line: Str, user: Str) -> Refusal? {
 
 fn Trial.forecast(edit self, advance: Int, size: Size, seed: Int) {
   @model.start += advance
-  @model.end = max(@model.end, @model.start + size)
+  @send_forecast(ValleyName.all.map(valley => (valley, uneven_flows(size, seed + Int(valley)))))
+}
+
+// A wholly new run outdates nearly every adjustment. This one only changes a few of the last one's
+// hours, often by about a quarter.
+fn Trial.rerun(edit self, place: Place, percent: Int) {
+  run = ValleyName.all.map(valley => {
+    var flows = copy @model.automatic(valley.name)[@model.start..]
+    for at, edit flow in flows {
+      is_changed = valley == place.valley and 0 <= at - place.after_start <= place.extra_hours
+      if is_changed { flow = min(flow + flow * percent / 100, units.max_flow) }
+    }
+
+    (valley, flows)
+  })
+
+  @send_forecast(run)
+}
+
+fn Trial.send_forecast(edit self, run: [(ValleyName, List<Int>)]) {
   var line = "FORECAST {hour_text(@model.start)}"
-  for valley in ValleyName.all {
-    flows = uneven_flows(size, seed + Int(valley))
+  for (valley, flows) in run {
+    @model.end = max(@model.end, @model.start + flows.size)
     for at, flow in flows {
       @model.forecast[(valley.name, @model.start + at)] = flow
       @model.runs[(valley.name, @model.start + at)] = @changes_made
@@ -187,7 +208,7 @@ fn Trial.adjust(edit self, place: Place, action: Action) {
 
   refusal = @model.refusal_of(made)
   expect @refusal_of(line, author) == refusal
-  if refusal is none { @model.made.push(made) }
+  if refusal is none { @model.adjust(made) }
 }
 
 // In birch, it comes from a forecaster who didn't make the scale.
@@ -365,6 +386,7 @@ fn play(description: Description, steps: Steps) {
       // Squaring gives both small moves and ones that leave adjustments, or a gap, far behind.
       :forecast(advance, extra_hours, seed) =>
         trial.forecast(advance * advance / 2, 12 + 2 * extra_hours, seed)
+      :rerun(place, change) => trial.rerun(place, rerun_percents[change])
       :measure(place, distance, seed) => trial.measure(place, measuring_distances[distance], seed)
       :retract(place, distance) => trial.retract(place, measuring_distances[distance])
       :scale(place, factor) => trial.adjust(place, :scale(factors[factor]))
@@ -433,6 +455,23 @@ test "it does so while a scale under a shift is rescaled again and again" (
     :shift(Place { ..shifted, valley: scaled.valley }, hours, is_later),
   ]
   for round in rounds { steps.extend([round.other, :rescale(0, round.factor)]) }
+  play(helpers.description_in(helpers.example_file), steps)
+}
+
+// Here each step is followed by a run that's only a little different, so flags come and go.
+data Drift { other: Step, place: Place, change: Small }
+type Drifts = List<Drift> where it.size <= 16
+
+test "it does so while the automatic flows drift from each adjustment's basis, and back" (
+  places: [Place; 3],
+  drifts: Drifts,
+) {
+  set_time_limit(120s)
+  var steps: List<Step> = [:scale(places[0], 0), :shift(places[1], 1, true), :redraw(places[2], 0)]
+  for drift in drifts {
+    steps.extend([drift.other, :rerun(drift.place, drift.change), :catch_up])
+  }
+
   play(helpers.description_in(helpers.example_file), steps)
 }
 

@@ -26,6 +26,9 @@ pub data Model {
   fades: Map<Text, Int> = Map(),
   runs: Map<(Text, Int), Int> = Map(),  // Which forecast each hour came from.
 
+  // By valley and label, all of the valley's automatic flows when it was made or last rescaled.
+  made_on: Map<(Text, Text), List<Int>> = Map(),
+
   // What fresh forecasts have dropped, which mustn't make any difference until a JOIN.
   dropped: List<Made> = [],
   kept_from: Map<Text, Int> = Map(),
@@ -45,8 +48,12 @@ fn shift<T: Copy>(edit hourly: List<T>, made: Made, hours: Int) {
   for at, moved in chosen { hourly[made.first + hours + at] = moved }
 }
 
+pub fn Model.automatic(self, valley: Str) -> List<Int> {
+  List.filled_by(@end, hour => @forecast.get((valley, hour)) else 0)
+}
+
 fn Model.adjusted(self, valley: Str) -> List<Int> {
-  var flows = List.filled_by(@end, hour => @forecast.get((valley, hour)) else 0)
+  var flows = @automatic(valley)
   for made in @made.filter(each_made => each_made.valley == valley) {
     (first, end) = (made.first, made.first + made.size)
     match made.action {
@@ -202,20 +209,38 @@ fn Model.is_contradicted(self, made: Made) -> Bool {
   10 * adjusted_miss > 10 * automatic_miss + readings
 }
 
-pub fn Model.status(self, made: Made) -> Text {
-  count = made.touched().count(hour => @measured.has((made.valley, hour)))
-  if count == 0 {
-    "live"
-  } else if count < made.touched().size {
-    if @is_contradicted(made) { "contradicted" } else { "partly_overtaken" }
-  } else {
-    "overtaken"
+fn Model.is_outdated(self, made: Made) -> Bool {
+  then = @made_on.get((made.valley, made.label)) else panic("no such adjustment")
+  now = @automatic(made.valley)
+  var highest = 0, furthest = 0
+  for hour in made.touched() {
+    highest = max(highest, then[hour])
+    furthest = max(furthest, (now[hour] - then[hour]).abs())
   }
+
+  4 * furthest > highest
+}
+
+fn Model.is_overtaken(self, made: Made) -> Bool {
+  made.touched().all(hour => @measured.has((made.valley, hour)))
+}
+
+pub fn Model.status(self, made: Made) -> Text {
+  is_partly_measured = made.touched().any(hour => @measured.has((made.valley, hour)))
+  if @is_overtaken(made) { return "overtaken" }
+  if is_partly_measured and @is_contradicted(made) { return "contradicted" }
+  if @is_outdated(made) { return "outdated" }
+  if is_partly_measured { "partly_overtaken" } else { "live" }
+}
+
+pub fn Model.adjust(edit self, made: Made) {
+  @made.push(made)
+  @made_on[(made.valley, made.label)] = @automatic(made.valley)
 }
 
 pub fn Model.refusal_of(self, made: Made) -> Refusal? {
   if not made.touched().all(hour => @start <= hour < @end) { return :outside }
-  if @status(made) == "overtaken" { return :measured }
+  if @is_overtaken(made) { return :measured }
   :scale(factor) = made.action else return none
   flows = @adjusted(made.valley)
   if made.touched().any(hour => scaled(flows[hour], factor) > flow_limit) { return :too_large }
@@ -223,15 +248,16 @@ pub fn Model.refusal_of(self, made: Made) -> Refusal? {
   none
 }
 
-// From then on, it's as if `author` had made it with this factor.
+// From then on, it's as if `author` had made it with this factor, except for its basis.
 pub fn Model.rescale(edit self, made: Made, thousandths: Int, author: Str) {
   position = @made.find(made) else panic("no such adjustment")
   @made[position] = Made { ..made, author, action: :scale(thousandths) }
+  @made_on[(made.valley, made.label)] = @automatic(made.valley)
 }
 
 pub fn Model.refusal_of_rescale(self, made: Made, thousandths: Int) -> Refusal? {
   if made.action is not :scale(_) { return :not_a_scale }
-  if @status(made) == "overtaken" { return :measured }
+  if @is_overtaken(made) { return :measured }
 
   listed = Model { ..self, made: @kept() }
   position = listed.made.find(made) else panic("no such adjustment")

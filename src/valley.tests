@@ -47,7 +47,7 @@ fn forgetting_before(horizon: Hour, edits: Edits) -> (Valley, Model) {
     }
 
     valley.adjust(adjustment, Span { start: 0, end: forecast_hours })
-    plain.made.push(Made {
+    plain.adjust(Made {
       valley: "alder",
       label,
       author: "ann",
