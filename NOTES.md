@@ -25,15 +25,18 @@
 11. Taking back a reading leaves the flows and statuses as if that hour had never been measured.
 12. A reading is only lost to a `RETRACT` of its hour, or to a fresh forecast that it's too old for.
 13. Once a `RESCALE` is confirmed, the flows, statuses and contributions are as if the scale had been
-    made with the new factor.
+    made with the new factor, except that its basis is new, so it isn't `outdated`.
 14. No desk ever sees a `RESCALE`'s valley without the scale, or with both factors applied, even after
     a crash.
+15. Every desk sees `outdated` just when README.md's rule says so, also after a restart.
 
 ## Other rules
 - Flows are measured only at valleys, where they're also forecast and adjusted.
 - A reservoir passes on all of its inflow, so the figures are those before any dam is operated.
 - An overtaken adjustment is flagged, and not dropped.
 - A status goes by the adjustment's own hours, wherever a later shift takes its water.
+- A basis has all of the hours that its adjustment touches, however far before the window they are.
+  If they were all dry, any water there makes it `outdated`.
 - Adjustments work on the forecast, and measurements are laid over the result. So a shift never
   moves a measured flow: a flood that failed to show up can still be put off, and forecast water
   that's shifted into a measured hour gives way to the reading.

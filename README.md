@@ -2,8 +2,9 @@
 
 A TCP server where forecasters scale, shift and redraw the flows of their own valleys, and every
 desk sees the effect arrive at each reservoir downstream. Adjustments carry over to each fresh
-automatic forecast, and are flagged as measurements overtake or contradict them. A valley's forecast
-can also be joined to its gauge, so that the flow doesn't jump where the readings end.
+automatic forecast, and are flagged as it outdates them, or as measurements overtake or contradict
+them. A valley's forecast can also be joined to its gauge, so that the flow doesn't jump where the
+readings end.
 
 ## Run it
 
@@ -103,7 +104,7 @@ the end of its recession, so that the flow that's held and those that are replac
 |-|-|
 | `INFLOWS` | `INFLOW reservoir first flows` |
 | `FLOWS valley` | `FLOW`, `AUTOMATIC` and `MEASURED`, each with `valley first flows`. An unmeasured hour is `-`. |
-| `ADJUSTMENTS` | `ADJUSTMENT valley label position author status first last change`. The status is `live`, `partly_overtaken` or `overtaken`, as none, some or all of the hours that it touches are measured, or else `contradicted`, as below. A joined valley has `JOIN valley fade` after its adjustments. |
+| `ADJUSTMENTS` | `ADJUSTMENT valley label position author status first last change`. The status is `live`, `partly_overtaken` or `overtaken`, as none, some or all of the hours that it touches are measured, or else `contradicted` or `outdated`, as below. A joined valley has `JOIN valley fade` after its adjustments. |
 | `CONTRIBUTIONS reservoir [first last]` | `BASE volume` with no adjustments, a `PART valley label volume` for each one upstream, a `JOINED valley volume` for each joined valley upstream, and `TOTAL volume`. A part is what that adjustment adds to those before it, and `JOINED` is what the join adds to them all, even if 0. |
 | `EFFECT valley label` | `EFFECT reservoir first flows`, which is one adjustment's part, hour by hour, at each reservoir below it. |
 | `BALANCE` | The volumes in the river at the window's start and end, and those that entered and left it. |
@@ -122,6 +123,16 @@ correction, a fresh forecast, or another adjustment, rescale or withdrawal in th
 clear it. It can't say which of several overlapping adjustments is wrong, and it says nothing until
 one of the adjustment's hours is measured.
 
+An adjustment's *basis* is the automatic flows in the hours that it touches, measured or not, as they
+were when it was made or last rescaled. It's `outdated` while any of those hours' automatic flows
+differs from the basis by more than a quarter of the basis's highest flow, with no rounding.
+`overtaken` and `contradicted` outrank that. An adjustment in older data takes the saved automatic
+flows as its basis.
+
+This too is only a warning. It can't tell whether the run has caught up with the forecaster, or only
+changed, so look at `FLOWS`. If the run has caught up, a scale counts twice, and a shift can wipe out
+the flood.
+
 `WATCH` makes the connection a mirror. It gets the whole picture, and then the differences after each
 change. An update runs from `UPDATE revision` to `END`, and never comes inside a reply. A slow desk
 skips revisions. After each `WATCH`'s `OK`, a desk starts again from an empty picture.
@@ -136,9 +147,10 @@ skips revisions. After each `WATCH`'s `OK`, a desk starts again from an empty pi
 
 ### Rescaling
 
-`RESCALE` replaces a scale's factor, as if it had been made with the new one. The scale keeps its
-label, hours and position, and its author becomes the sender, who may be any of the valley's
-forecasters. It works on a scale that began before the window, and in a valley with 100 adjustments.
+`RESCALE` replaces a scale's factor, as if it had been made with the new one, except that it takes a
+new basis. So any confirmed `RESCALE` clears `outdated`. The scale keeps its label, hours and position,
+and its author becomes the sender, who may be any of the valley's forecasters. It works on a scale
+that began before the window, and in a valley with 100 adjustments.
 
 It's one change with one revision, even if the factor is the same, so it's safe to send again. A
 watching desk gets the new `ADJUSTMENT` line and the changed inflows in one update, with no `GONE`.
@@ -223,9 +235,9 @@ An account's `CONTRIBUTIONS` run one at a time, and one that waits ten minutes g
   their order, so it can't swap a flood's rise and fall.
 - A confirmed adjustment, withdrawal, join, measurement or retraction changes the valley just as it
   asked, and a forecast sets the window as described above.
-- A confirmed `RESCALE` is one revision. It replaces that scale's factor and author, and nothing else
-  in the valley, so the flows, statuses and contributions are those of a scale made with the new
-  factor.
+- A confirmed `RESCALE` is one revision. It replaces that scale's factor, author and basis, and
+  nothing else in the valley. So apart from `outdated`, the flows, statuses and contributions are those
+  of a scale made with the new factor.
 - Unless its factor is too large, a forecaster's `RESCALE` is accepted just when the scale has an
   unmeasured hour and the change keeps to its hours. It always keeps to them if the factor is the
   same, or if no later shift touches hours both inside and outside the scale's.
@@ -259,6 +271,8 @@ An account's `CONTRIBUTIONS` run one at a time, and one that waits ten minutes g
   adjustment, such as a scale's factor, are only tested.
 - The board says `contradicted` just when the rule above does, and never if the adjusted forecast
   matches every reading in the adjustment's hours.
+- The board says `outdated` just when the rule above does. Making or rescaling an adjustment takes
+  that moment's automatic flows as its basis, and no other change alters it.
 - `EFFECT` is what an adjustment adds to those before it, and its `PART` is the sum of that over the
   hours asked for. `JOINED` is what a join adds. The base, the parts and the joins add up to the
   total, which is the sum of the inflows.
@@ -293,7 +307,8 @@ change.
 
 - Reading and writing lines, picking the figures for each answer, the updates that each desk is sent,
   and the adding up of the valleys' balances into the amounts that `BALANCE` shows.
-- That a `contradicted` reaches a watching desk in the update for its cause, and outlasts a restart.
+- That a `contradicted` or an `outdated` reaches a watching desk in the update for its cause, and
+  outlasts a restart.
 - That desks see a scale's old factor or its new one, and never both or neither, even after a crash.
 - Which forecasts, measurements, retractions, joins and river files are accepted.
 - That a `SCALE` or a `RESCALE` is refused if it would pass 1,000,000 m³/s, and which `ERR` a refused
@@ -308,7 +323,8 @@ change.
 - That a confirmed change is on disk. Simulations cover crashes, a full or failing disk, racing desks
   and slow desks.
 - The largest river, on which test/largest.py runs the built server, and checks that a flood of
-  questions from one account doesn't stall another.
+  questions from one account doesn't stall another. test/fullest.py checks that a forecast is still
+  saved when all of its valleys are full.
 
 ## The code in src/
 

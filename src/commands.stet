@@ -5,7 +5,7 @@ import ./refusal { Refusal }
 import ./river { River }
 import ./state { State }
 import ./units { Hour, Name }
-import ./valley { Valley }
+import ./valley { Valley, keeps_bases }
 
 // Returns the reply.
 pub fn run(edit state: State, river: River, user: Name, now: Hour, command: Command) -> Text {
@@ -22,6 +22,7 @@ pub fn run(edit state: State, river: River, user: Name, now: Hour, command: Comm
   }
 
   claim if succeeds { is_carried_out(command, user, old state, state) }
+  claim if succeeds { state.spares_measurements_in(old state) }
 
   // A fair adjustment by one of the valley's forecasters is never turned away.
   claim if command is :adjust(name, label, hours, change) {
@@ -83,6 +84,7 @@ spec fn is_carried_out(command: Command, user: Name, before: State, after: State
       now.automatic == was.automatic
         and now.adjustments == was.adjustments
         and (now.fade, now.runs) == (was.fade, was.runs)
+        and keeps_bases(was, now, renewed: none)
         and every hour: Hour {
           now.measured.get(hour)
             == (readings.flows.get(hour - readings.start) else was.measured.get(hour))
@@ -96,6 +98,7 @@ spec fn is_carried_out(command: Command, user: Name, before: State, after: State
         and now.adjustments == was.adjustments + [made]
         and (made.label, made.author, made.hours, made.change) == (label, user, hours, change)
         and after.is_edit_of(before, name, made.touched())
+        and keeps_bases(was, now, renewed: label)
     }
     :rescale(name, label, factor) => {
       (was, now) = (before.valley(name), after.valley(name))
@@ -109,6 +112,7 @@ spec fn is_carried_out(command: Command, user: Name, before: State, after: State
         and was.adjustments.find_where(made => made.label == label) is some(at)
         and now.adjustments == was.adjustments.without(at)
         and after.is_edit_of(before, name, was.adjustments[at].touched())
+        and keeps_bases(was, now, renewed: none)
     }
     :join(name, fade) => {
       (was, now) = (before.valley(name), after.valley(name))
@@ -117,6 +121,7 @@ spec fn is_carried_out(command: Command, user: Name, before: State, after: State
         and now.adjustments == was.adjustments
         and identical(now.measured, was.measured)
         and (was.runs.is_empty() or now.runs == was.runs)
+        and keeps_bases(was, now, renewed: none)
     }
   }
 }

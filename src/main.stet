@@ -20,6 +20,10 @@ import ./units { Name }
 // Only `commands.run` changes a valley, so nothing gets round its test of who may.
 claim never uses state.State.edit_valley except [commands.run]
 
+// A forecast saves every valley at once. On the largest river, their redraws and bases alone take
+// nearly all of the store's usual 64 MiB.
+const store_options = saved_state.Options { max_change_bytes: 128 << 20 }
+
 data Options is cli.Cli {
   listen: net.Address,  // where clients connect
   river: cli.File,      // the JSON file that describes the river
@@ -58,7 +62,7 @@ fn main() {
   options = cli.read<Options>("river-desk")
   river = read_river(options.river)
   tokens = read_tokens()
-  with saved_state.Store = database.open(), Latest = latest.Cache {} {
+  with saved_state.Store = database.open(store_options), Latest = latest.Cache {} {
     database.upkeep().run(() => serve(options.listen, river, tokens))
   }
 }

@@ -616,6 +616,21 @@ test "whatever fails, a confirmed adjustment is kept, and one that's sent again 
   })
 }
 
+test "whatever fails during a forecast, a shift is outdated just when that forecast was saved" {
+  set_time_limit(120s)
+  with_server(() => {
+    sign_in(["model", "ann"])
+    expect send("model", sharp_flood) == "OK 1"
+    expect send("ann", late_shift) == "OK 2"
+    first = simulate(() => send("model", later_flood))
+
+    sign_in(["bo"])
+    listed = send("bo", "ADJUSTMENTS")
+    expect listed == "{late_notice("outdated")}\nOK 3"
+      or (listed == "{late_notice("live")}\nOK 2" and first != "OK 3")
+  })
+}
+
 // A desk's picture of `flood` with alder's first two hours scaled by a whole factor.
 fn scaled_picture(factor: Int) -> Text {
   """

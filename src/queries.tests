@@ -43,10 +43,11 @@ test "adjustments are flagged as measurements overtake them, and stay so in a fr
   bench.tell("SHIFT alder late 2026-05-01T01 2026-05-01T02 1", "ann")
   bench.tell("REDRAW birch shower 2026-05-01T01 9", "bo")
   bench.tell("MEASURE alder 2026-05-01T00 1,2,3")
-  bench.tell("FORECAST 2026-05-01T03 alder=5,5 birch=2,2")
+  (flow, status) = each((35, "partly_overtaken"), (5, "outdated"))
+  bench.tell("FORECAST 2026-05-01T03 alder={flow},5 birch=2,2")
   expect bench.ask("ADJUSTMENTS") == [
     "ADJUSTMENT alder wetter 1 ann overtaken 2026-05-01T01 2026-05-01T02 scale 1.5",
-    "ADJUSTMENT alder late 2 ann partly_overtaken 2026-05-01T01 2026-05-01T02 shift 1",
+    "ADJUSTMENT alder late 2 ann {status} 2026-05-01T01 2026-05-01T02 shift 1",
     "ADJUSTMENT birch shower 1 bo live 2026-05-01T01 2026-05-01T01 redraw",
     "OK 6",
   ]

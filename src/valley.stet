@@ -33,9 +33,18 @@ pub type Valley {
   // For each hour of `automatic`, a number for the FORECAST that it came from, if any did. Builds
   // from before joins saved none, so `recover_runs` has to come before a forecast or a join.
   pub readonly runs: List<Int?> = [],
+
+  // Each adjustment's basis, by label. Only a forecast changes `automatic`, so that's when a basis
+  // is set aside. Until then it has no entry, as in data from older builds.
+  pub readonly bases: Map<Name, Series> = Map(),
 }
   claim every adjustment in @adjustments {
     adjustment.touched().end <= @automatic.start + @automatic.flows.size
+  }
+
+  // allow(slow-guard): a valley has at most `max_adjustments`.
+  claim every at, adjustment in @adjustments {
+    every earlier in 0..at { @adjustments[earlier].label != adjustment.label }
   }
 
 pub Valley is store.Row
@@ -144,10 +153,12 @@ pub fn Valley.take_forecast(edit self, fresh: Series, horizon: Hour) {
   claim keeps_history(old self, self, fresh)
   claim tells_runs_apart(old self, self, fresh)
   claim keeps_earlier_flows(old self, self, fresh, horizon)
+  claim keeps_bases(old self, self, renewed: none)
 
   since = horizon - @fade
   end = max(@automatic.end(), fresh.end())
   @adjustments = bearing_on(@adjustments, Span { start: since, end })
+  @bases = @all_bases()
 
   // An adjustment that straddles `since` still needs all of its hours.
   history_start = min(since, fresh.start - max_travel_hours - @fade)
@@ -192,6 +203,7 @@ pub fn Valley.take_forecast(edit self, fresh: Series, horizon: Hour) {
 // Returns the adjustments that touch `span`, or whose water a later shift has moved into it.
 fn bearing_on(adjustments: [Adjustment], span: Span) -> List<Adjustment> {
   claim every adjustment in result { adjustments.has(adjustment) }
+  claim if adjustments.all_distinct(made => made.label) { result.all_distinct(made => made.label) }
   claim every adjustment in adjustments {
     if adjustment.touched().overlaps(span) { result.has(adjustment) }
   }
@@ -202,6 +214,10 @@ fn bearing_on(adjustments: [Adjustment], span: Span) -> List<Adjustment> {
   prove every hour in span.start..span.end { span.hours()[hour - span.start] == hour }
   for at, adjustment in reverse adjustments {
     invariant every hour in span.start..span.end { needed.has(hour) }
+    invariant every done in kept { adjustments[at..].has(done) }
+    invariant if adjustments.all_distinct(made => made.label) {
+      kept.all_distinct(made => made.label)
+    }
 
     // Since `span` is always needed, nothing that touches it is dropped.
     invariant every done in adjustments[at..] {
@@ -261,6 +277,7 @@ pub spec fn Valley.is_unmeasured_copy_of(self, other: Valley, hours: Span) -> Bo
     and @adjustments == other.adjustments
     and @fade == other.fade
     and @runs == other.runs
+    and identical(@bases, other.bases)
     and every hour: Hour {
       @measured.get(hour) == if hours.has(hour) { none } else { other.measured.get(hour) }
     }
@@ -307,6 +324,7 @@ pub fn Valley.adjust(edit self, adjustment: Adjustment, window: Span) {
   claim identical(@measured, old @measured)
   claim same_outside(self, old self, adjustment.touched())
   claim if succeeds { @adjustments == old @adjustments + [adjustment] }
+  claim if succeeds { keeps_bases(old self, self, renewed: adjustment.label) }
   claim succeeds == (window.covers(adjustment.touched()) and (old self).can_take(adjustment))
 
   // Every flow that a shift puts in an hour was forecast for one of the hours that were chosen.
@@ -329,6 +347,7 @@ pub fn Valley.adjust(edit self, adjustment: Adjustment, window: Span) {
   if passes_limit(@automatic, @adjustments, adjustment) { fail Refusal.too_large }
 
   @adjustments.push(adjustment)
+  _ = @bases.swap_remove(adjustment.label)  // A withdrawn one may have had its label.
   proof an_edit_reaches_less_than_the_fade(self, old self, adjustment.touched())
 }
 
@@ -390,6 +409,7 @@ pub fn Valley.rescale(edit self, label: Name, factor: Factor, author: Name) {
 
   var rescaled = copy self
   rescaled.adjustments[position] = scale
+  _ = rescaled.bases.swap_remove(label)
 
   // A later shift may have taken its water to hours that an edit of these mustn't change.
   if not rescaled.matches_outside(self, scale.hours) { fail Refusal.moved }
@@ -422,7 +442,8 @@ fn Valley.matches_outside(self, other: Valley, span: Span) -> Bool {
   true
 }
 
-// It's `other` as it would be if `author` had made that scale with `factor` in the first place.
+// It's `other` as it would be if `author` had made that scale with `factor` in the first place,
+// except that its basis is new.
 pub spec fn Valley.is_rescaled_copy_of(
   self,
   other: Valley,
@@ -439,6 +460,7 @@ pub spec fn Valley.is_rescaled_copy_of(
     and @adjustments == other.adjustments[..position] + [now] + other.adjustments[position + 1..]
     and (@automatic, @fade, @runs) == (other.automatic, other.fade, other.runs)
     and identical(@measured, other.measured)
+    and keeps_bases(other, self, renewed: label)
 }
 
 // Whether `asked`, in which the scale with that label has a new factor, has to be accepted.
@@ -496,8 +518,9 @@ pub fn Valley.join(edit self, fade: Fade) { @fade = fade }
 // ## Flags
 
 // Whether none, some or all of the hours that an adjustment touches have been measured. With some,
-// it's `contradicted` if the gauge disagrees.
-pub type Status = live | partly_overtaken | contradicted | overtaken
+// it's `contradicted` if the gauge disagrees. It's `outdated` if the automatic flows are far from
+// its basis. If several apply, the last in this list is given.
+pub type Status = live | partly_overtaken | outdated | contradicted | overtaken
 
 // Each adjustment's status, in order.
 pub fn Valley.statuses(self, window: Span) -> List<Status> {
@@ -525,7 +548,6 @@ fn Valley.status_of(self, adjustment: Adjustment, window: Span, doubts: [Int]) -
   hours = touched.hours()
   prove every hour in touched.start..touched.end { hours[hour - touched.start] == hour }
   if @is_overtaken(adjustment) { return :overtaken }
-  if not hours.any(hour => @measured.has(hour)) { return :live }
 
   since = window.start - judged_lead_hours
   own = doubts[max(touched.start - since, 0)..max(touched.end - since, 0)]
@@ -533,7 +555,47 @@ fn Valley.status_of(self, adjustment: Adjustment, window: Span, doubts: [Int]) -
   prove own == judged.map(hour => @doubt_due(hour))
   prove own.sum() == judged.sum(hour => @doubt_due(hour))
   proof doubts_add_up(self, judged)
-  if own.sum() > 0 { :contradicted } else { :partly_overtaken }
+  is_partly_measured = hours.any(hour => @measured.has(hour))
+  if is_partly_measured and own.sum() > 0 { return :contradicted }
+  if @is_outdated(adjustment) { return :outdated }
+  if is_partly_measured { :partly_overtaken } else { :live }
+}
+
+// The automatic flows in the hours that it touches, as they were when it was made or last rescaled.
+fn Valley.basis(self, adjustment: Adjustment) -> Series {
+  claim result.start == adjustment.touched().start
+  claim result.flows.size == adjustment.touched().end - result.start
+  claim every at, flow in result.flows { flow == @basis_at(adjustment.label, result.start + at) }
+
+  touched = adjustment.touched()
+  source = @bases.get(adjustment.label) else @automatic
+  flows = List.filled_by(touched.size(), at => source.at_or_dry(touched.start + at))
+  Series { start: touched.start, flows }
+}
+
+fn Valley.all_bases(self) -> Map<Name, Series> {
+  claim every made in @adjustments {
+    result.get(made.label) is some(basis)
+      and every hour in made.touched().start..made.touched().end {
+        basis.at_or_dry(hour) == @basis_at(made.label, hour)
+      }
+  }
+
+  var bases = Map<Name, Series>()
+  for adjustment in @adjustments { bases[adjustment.label] = @basis(adjustment) }
+  bases
+}
+
+fn Valley.is_outdated(self, adjustment: Adjustment) -> Bool {
+  claim result == @has_left_basis(adjustment)
+
+  basis = @basis(adjustment)
+  highest = basis.flows.max() else panic("an adjustment touches at least one hour")
+  for at, flow in basis.flows {
+    if 4 * (@automatic.at_or_dry(basis.start + at) - flow).abs() > highest { return true }
+  }
+
+  false
 }
 
 fn Valley.is_overtaken(self, adjustment: Adjustment) -> Bool {
@@ -562,10 +624,40 @@ pub spec fn Valley.has_status(self, adjustment: Adjustment, window: Span, status
   span = adjustment.touched()
   has_all = every hour in span.start..span.end { @measured.has(hour) }
   has_none = every hour in span.start..span.end { not @measured.has(hour) }
+  is_contradicted = not has_all and not has_none and @gauge_disagrees(span, window)
+  is_outdated = not has_all and not is_contradicted and @has_left_basis(adjustment)
   (status is :overtaken) == has_all
-    and (status is :live) == has_none
-    and (status is :contradicted)
-      == (not has_all and not has_none and @gauge_disagrees(span, window))
+    and (status is :contradicted) == is_contradicted
+    and (status is :outdated) == is_outdated
+    and (status is :live) == (has_none and not is_outdated)
+}
+
+// In some hour that it touches, the automatic flow differs from the basis by more than a quarter
+// of every flow in the basis.
+spec fn Valley.has_left_basis(self, adjustment: Adjustment) -> Bool {
+  (label, span) = (adjustment.label, adjustment.touched())
+  any hour in span.start..span.end {
+    change = @automatic.at_or_dry(hour) - @basis_at(label, hour)
+    every other in span.start..span.end { 4 * max(change, -change) > @basis_at(label, other) }
+  }
+}
+
+spec fn Valley.basis_at(self, label: Name, hour: CodeHour) -> Flow {
+  if @bases.get(label) is some(basis) { basis.at_or_dry(hour) } else { @automatic.at_or_dry(hour) }
+}
+
+// Each adjustment has the basis that it had, except that `renewed` has today's automatic flows.
+pub spec fn keeps_bases(before: Valley, after: Valley, renewed: Name?) -> Bool {
+  every made in after.adjustments {
+    every hour in made.touched().start..made.touched().end {
+      after.basis_at(made.label, hour)
+        == if made.label == renewed {
+          after.automatic.at_or_dry(hour)
+        } else {
+          before.basis_at(made.label, hour)
+        }
+    }
+  }
 }
 
 // In `touched`, from a day before the window on, the adjusted forecast misses the readings by more

@@ -4,6 +4,7 @@
 It has 200 valleys, 200 reservoirs, courses of 50 reaches and 240 hours, and forecasts of 384 hours.
 The argument is how many valleys get all 100 adjustments. That's 2 by default, to keep this short.
 """
+import contextlib
 import json
 import os
 import socket
@@ -37,6 +38,10 @@ def token_of(user):
 
 def steady(flow):
     return ",".join([flow] * HOURS)
+
+
+def forecast_of(flow):
+    return f"FORECAST {START} " + " ".join(f"{name}={steady(flow)}" for name in VALLEYS)
 
 
 class Client:
@@ -90,7 +95,7 @@ def run(adjusted_valleys):
     desks = [Client("ann") for _ in range(WATCHERS)]
     threads = [threading.Thread(target=desk.mirror_until_a_withdrawal, daemon=True) for desk in desks]
 
-    forecast = f"FORECAST {START} " + " ".join(f"{name}={steady('999999.999')}" for name in VALLEYS)
+    forecast = forecast_of("999999.999")
     feed.timed(forecast)
     for name in adjusted_valleys:
         for number in range(98):
@@ -132,8 +137,15 @@ def run(adjusted_valleys):
         assert desk.inflows == inflows
 
     crowd_out(ann)
+    outdate(feed, ann, adjusted_valleys)
     contradict(feed, ann, forecast, adjusted_valleys)
     join_all(feed, ann, forecast)
+
+
+def outdate(feed, ann, adjusted_valleys):
+    feed.timed(forecast_of("500000"))
+    statuses = [words[5] for words in ann.timed("ADJUSTMENTS")]
+    assert statuses == ["outdated"] * (100 * len(adjusted_valleys) - 1)  # One was withdrawn.
 
 
 def contradict(feed, ann, forecast, adjusted_valleys):
@@ -183,7 +195,8 @@ def crowd_out(ann):
         assert crowded < 20 * alone
 
 
-def main():
+@contextlib.contextmanager
+def running_server():
     with open("river.json", "w") as file:
         json.dump(river(), file)
     tokens = ",".join(f"{user}:{token_of(user)}" for user in ["model", "ann", "eve"])
@@ -192,10 +205,12 @@ def main():
     with subprocess.Popen(command, env=os.environ | {"TOKENS": tokens}, stdout=subprocess.PIPE) as server:
         try:
             assert server.stdout.readline().startswith(b"listening")
-            run(VALLEYS[:int(sys.argv[1]) if sys.argv[1:] else 2])
+            yield
         finally:
             server.terminate()
     assert server.returncode == 0
 
 
-main()
+if __name__ == "__main__":
+    with running_server():
+        run(VALLEYS[:int(sys.argv[1]) if sys.argv[1:] else 2])
