@@ -195,6 +195,31 @@ test "a JOIN drops nothing by itself, and brings nothing back" {
   expect bench.flows("alder").starts_with("10,10,10,10,49,48,47,")
 }
 
+test "a scale that was dropped from under a shift leaves no gap" {
+  var bench = Bench()
+  bench.tell(steady_forecast("2026-05-01T00", 40))
+  bench.tell("SCALE alder wet 2026-05-01T00 2026-05-01T01 10", "ann")
+  bench.tell("SHIFT alder late 2026-05-01T00 2026-05-02T13 2", "ann")
+  bench.tell("MEASURE alder 2026-05-01T03 100")
+  bench.tell(steady_forecast("2026-05-02T06", 4))
+  expect bench.ask("ADJUSTMENTS")[0].starts_with("ADJUSTMENT alder late 1 ")
+  bench.tell("JOIN alder 72", "ann")
+  expect bench.inflow("high-dam") == List.filled(10, "10").join(",")
+}
+
+test "a forecast that drops nothing in a valley sets no cut-off there" {
+  var bench = Bench()
+  bench.tell(steady_forecast("2026-05-01T00", 30))
+  if each(false, true) {
+    bench.tell("SCALE birch wet 2026-05-01T00 2026-05-01T01 10", "bo")
+  }
+
+  bench.tell("MEASURE alder 2026-05-01T01 82")
+  bench.tell(steady_forecast("2026-05-02T02", 4))
+  bench.tell("JOIN alder 72", "ann")
+  expect bench.inflow("high-dam") == "59,46.25,22,10"
+}
+
 test "a joined valley keeps a reading for 240 hours and its fade" {
   var bench = bench_with_old_scale()
   bench.tell("MEASURE alder 2026-05-01T00 82")

@@ -3,7 +3,7 @@ import tasks
 import server/scenarios {
   checkpoint, power_loss, send_sigterm, set_disk_fault, start, wait, write_bytes,
 }
-import ./helpers { alder_forecast, example_file }
+import ./helpers { alder_forecast, example_file, steady_forecast }
 
 with scenarios
 
@@ -465,6 +465,45 @@ test "that holds for a valley that was out of the river file while the window mo
     expect send("gauge", "MEASURE birch 2026-05-01T03 8") == "OK 5"
     expect send("bo", "JOIN birch 4") == "OK 6"
     expect send("bo", "FLOWS birch").starts_with("FLOW birch 2026-05-01T05 4,2,0,0,0,0,0\n")
+  })
+}
+
+fn high_dam_inflow(connection: Str) -> Text {
+  send(connection, "INFLOWS").words().get(3) else panic("an INFLOW line has four words")
+}
+
+test "a scale that matched the gauge leaves no gap once it's dropped, even after a restart" {
+  with_server(() => {
+    sign_in(["model", "ann"])
+    expect send("model", steady_forecast("2026-05-01T00", 30)) == "OK 1"
+    expect send("ann", "SCALE alder wet 2026-05-01T00 2026-05-01T01 10") == "OK 2"
+    expect send("model", "MEASURE alder 2026-05-01T01 100") == "OK 3"
+    expect send("model", steady_forecast("2026-05-02T02", 4)) == "OK 4"
+
+    power_loss()
+    start([])
+    expect send("desk", "LOGIN {token_of("ann")}") == "OK ann"
+    expect send("desk", "JOIN alder 72") == "OK 5"
+    expect high_dam_inflow("desk") == "10,10,10,10"
+
+    // This is the cut-off itself.
+    expect send("gauge", "LOGIN {token_of("model")}") == "OK model"
+    expect send("gauge", "MEASURE alder 2026-05-01T02 82") == "OK 6"
+    expect high_dam_inflow("desk") == "60,47,22.25,10"
+  })
+}
+
+// The last build without cut-offs saved these. Alder was forecast a steady 10 from 2026-05-01T00,
+// its first two hours were scaled by 10, and the second was measured at 100. Then a forecast from
+// 2026-05-02T02 dropped the scale.
+const store_before_cut_offs: [(Str, [u8])] = embed "../test/store-before-cut-offs/"
+
+// README.md gives this as a limit.
+test "an older build's drop sets no cut-off" {
+  with_saved_files(store_before_cut_offs, () => {
+    sign_in(["ann"])
+    expect send("ann", "JOIN alder 72") == "OK 5"
+    expect high_dam_inflow("ann") == "71.25,55.313,25,10"
   })
 }
 
