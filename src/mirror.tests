@@ -377,30 +377,35 @@ fn Trial.compare_contributions(edit self) {
 
 // ## The runs
 
-fn play(description: Description, steps: Steps) {
+fn Trial.on(description: Description) -> Trial {
   river = River(description) catch _ { panic("the river is valid") }
-  var trial = Trial { bench: Bench.on(river), model: Model { sites: description.sites } }
-  trial.forecast(0, 20, 0)
-  for step in steps {
-    match step {
-      // Squaring gives both small moves and ones that leave adjustments, or a gap, far behind.
-      :forecast(advance, extra_hours, seed) =>
-        trial.forecast(advance * advance / 2, 12 + 2 * extra_hours, seed)
-      :rerun(place, change) => trial.rerun(place, rerun_percents[change])
-      :measure(place, distance, seed) => trial.measure(place, measuring_distances[distance], seed)
-      :retract(place, distance) => trial.retract(place, measuring_distances[distance])
-      :scale(place, factor) => trial.adjust(place, :scale(factors[factor]))
-      :shift(place, hours, is_later) =>
-        trial.adjust(place, :move(if is_later { hours + 1 } else { -hours - 1 }))
-      :redraw(place, seed) =>
-        trial.adjust(place, :draw(uneven_flows(place.extra_hours + 1, Int(seed) + 3)))
-      :rescale(choice, factor) => trial.rescale(choice, factors[factor])
-      :withdraw(choice) => trial.withdraw(choice)
-      :join(valley, fade) => trial.join(valley, fades[fade])
-      :catch_up => trial.catch_up()
-    }
-  }
+  Trial { bench: Bench.on(river), model: Model { sites: description.sites } }
+}
 
+fn Trial.take_step(edit self, step: Step) {
+  match step {
+    // Squaring gives both small moves and ones that leave adjustments, or a gap, far behind.
+    :forecast(advance, extra_hours, seed) =>
+      @forecast(advance * advance / 2, 12 + 2 * extra_hours, seed)
+    :rerun(place, change) => @rerun(place, rerun_percents[change])
+    :measure(place, distance, seed) => @measure(place, measuring_distances[distance], seed)
+    :retract(place, distance) => @retract(place, measuring_distances[distance])
+    :scale(place, factor) => @adjust(place, :scale(factors[factor]))
+    :shift(place, hours, is_later) =>
+      @adjust(place, :move(if is_later { hours + 1 } else { -hours - 1 }))
+    :redraw(place, seed) =>
+      @adjust(place, :draw(uneven_flows(place.extra_hours + 1, Int(seed) + 3)))
+    :rescale(choice, factor) => @rescale(choice, factors[factor])
+    :withdraw(choice) => @withdraw(choice)
+    :join(valley, fade) => @join(valley, fades[fade])
+    :catch_up => @catch_up()
+  }
+}
+
+fn play(description: Description, steps: Steps) {
+  var trial = Trial.on(description)
+  trial.forecast(0, 20, 0)
+  for step in steps { trial.take_step(step) }
   trial.catch_up()
 }
 
@@ -436,6 +441,27 @@ test "it does so in joined valleys that are measured day after day" (links: [Lin
   }
 
   play(river_of(links), steps)
+}
+
+// Here one long run is scaled and measured, and short ones follow it while the fade keeps changing.
+data Turn { other: Step, advance: Small, fade: Small }
+type Turns = List<Turn> where it.size <= 8
+
+test "it does so when a fade is lengthened after adjustments were dropped" (
+  scaled: Place,
+  seed: u8,
+  turns: Turns,
+) {
+  set_time_limit(120s)
+  var trial = Trial.on(helpers.description_in(helpers.example_file))
+  trial.forecast(0, 80, 0)
+  for step in [Step.scale(scaled, 0), :measure(scaled, 3, seed)] { trial.take_step(step) }
+  for turn in turns {
+    trial.take_step(turn.other)
+    trial.forecast(6 * turn.advance, 9, seed)
+    trial.join(scaled.valley, fades[turn.fade])
+    trial.catch_up()
+  }
 }
 
 // Here a scale is rescaled after each step, so that it meets shifts, readings and joins.

@@ -1,6 +1,6 @@
-// A plain model of the desk, written from README.md and NOTES.md. It forgets nothing until a JOIN,
-// routes every hour since hour 0, and calls none of the server's code. Its flows are in liters per
-// second.
+// A plain model of the desk, written from README.md and NOTES.md. It forgets no adjustment, and
+// nothing else until a JOIN. It routes every hour since hour 0, and calls none of the server's
+// code. Its flows are in liters per second.
 import ./refusal { Refusal }
 import ./river { Site }
 
@@ -29,8 +29,11 @@ pub data Model {
   // By valley and label, all of the valley's automatic flows when it was made or last rescaled.
   made_on: Map<(Text, Text), List<Int>> = Map(),
 
-  // What fresh forecasts have dropped, which mustn't make any difference until a JOIN.
+  // What fresh forecasts have dropped, which mustn't make any difference to what desks see.
   dropped: List<Made> = [],
+  cut_offs: Map<Text, List<Int>> = Map(),
+
+  // Nor must older forecasts and readings than this, until a JOIN.
   kept_from: Map<Text, Int> = Map(),
 }
 
@@ -74,6 +77,7 @@ pub fn Model.flows(self, valley: Str) -> List<Int> {
   for hour in 0..@end {
     reading = @measured.get((valley, hour)) else continue
     flows[hour] = reading
+    if @cut_offs.get(valley) is some(cut_offs) and cut_offs.any(cut_off => hour < cut_off) { continue }
     gap = reading - adjusted[hour]
     for later in hour + 1..min(hour + fade, @end) {
       if @measured.has((valley, later)) { break }
@@ -292,17 +296,18 @@ pub fn Model.note_what_is_dropped(edit self) {
   for valley in @names_of(:valley) {
     start = @start - @fade(valley)
     bearing = Model { ..self, made: @kept() }.still_bearing(valley, max(start - kept_hours, 0))
-    @dropped.extend(@kept().filter(made => made.valley == valley and not bearing.has(made)))
+    gone = @kept().filter(made => made.valley == valley and not bearing.has(made))
+    @dropped.extend(gone)
+    if not gone.is_empty() { @cut_offs.get_or_insert(valley, []).push(start - kept_hours) }
 
     oldest = min(start - 240, bearing.flat_map(made => made.touched()).min() else start)
     @kept_from[valley] = max(oldest, @kept_from.get(valley) else 0)
   }
 }
 
-// What was dropped before a JOIN stays dropped.
+// A JOIN brings back no forecast or reading that was dropped.
 pub fn Model.join(edit self, valley: Str, fade: Int) {
   @fades[valley] = fade
-  @made = @made.filter(made => made.valley != valley or not @dropped.has(made))
   for hour in 0..(@kept_from.get(valley) else 0) {
     _ = @forecast.swap_remove((valley, hour))
     _ = @runs.swap_remove((valley, hour))

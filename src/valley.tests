@@ -112,6 +112,34 @@ test "after a fresh forecast, each status is as if nothing was forgotten" (
     == plain.still_bearing("alder", horizon).map(made => plain.status(made))
 }
 
+// A fresh forecast whose horizon is `hours` later, with the fades before it and after.
+data Later { fade_before: ShortFade, hours: Length, fade_after: Fade }
+type ShortFade = Int where 0 <= it <= 15
+type Laters = List<Later> where it.size <= 5
+
+test "where the gauge matched the adjustments, no fade moves a flow, whatever has been dropped" (
+  edits: Edits,
+  measured: [Near; 2],
+  laters: Laters,
+) {
+  var (valley, plain) = forgetting_before(0, edits)
+  flows = plain.flows("alder")
+  for hour in measured {
+    valley.measure(Series { start: hour, flows: [Flow(flows[hour])] })
+  }
+
+  var horizon = 0
+  for later in laters {
+    valley.join(later.fade_before)
+    horizon += later.hours
+    valley.take_forecast(Series { start: forecast_hours, flows: [0] }, horizon)
+    for fade in [later.fade_after, 72] {
+      valley.join(fade)
+      expect valley.flows(Span { start: horizon, end: forecast_hours }) == flows[horizon..]
+    }
+  }
+}
+
 // ## Which hours are alike
 
 fn Valley.hours_like(self, hour: Hour) -> List<Hour> {
