@@ -29,6 +29,8 @@
 14. No desk ever sees a `RESCALE`'s valley without the scale, or with both factors applied, even after
     a crash.
 15. Every desk sees `outdated` just when README.md's rule says so, also after a restart.
+16. A dropped adjustment never shows up as a join's gap, however the fade is changed afterward, unless
+    it was an older build that dropped it.
 
 ## Other rules
 - Flows are measured only at valleys, where they're also forecast and adjusted.
@@ -66,6 +68,8 @@
   adjustment touches. In a joined valley, both of those times are `fade` hours longer.
 - A `JOIN` drops nothing and brings nothing back. What a shorter fade no longer needs goes with the
   next forecast.
+- A cut-off holds back the gap of every reading before it, even one that arrives later, or that no
+  dropped adjustment had touched. The reading itself is still routed.
 - A valley that's new to the river file can be joined before it has a forecast of its own.
 - In data from before joins, it's the window as it was saved that counts as one `FORECAST`, even for
   a valley that's only put back in the river file after the window has moved on.

@@ -173,11 +173,13 @@ For each unmeasured hour of a joined valley, before the window too, going by wha
 
 1. Take the latest measured hour before it, k hours earlier. The *gap* is that reading less that
    hour's adjusted forecast.
-2. If k is less than `fade`, and the two hours are alike, add gap × (fade − k) / fade to the
-   unmeasured hour's adjusted forecast. What's added is rounded toward zero, to a whole liter per
-   second, and the flow stops at 0 and at 1,000,000 m³/s.
+2. If k is less than `fade`, the two hours are alike and the reading isn't before a cut-off, add
+   gap × (fade − k) / fade to the unmeasured hour's adjusted forecast. What's added is rounded toward
+   zero, to a whole liter per second, and the flow stops at 0 and at 1,000,000 m³/s.
 3. Two hours are *alike* if their own automatic flows came from the same `FORECAST`, and just the
    same adjustments touch both. An hour with no forecast is like no other.
+4. A forecast that drops any of a valley's adjustments sets a *cut-off* there, for good. That's its
+   start, less the river's longest travel time (24 hours at least), less the valley's fade at that time.
 
 So with a fade of 4, readings of `10,20,80` turn a forecast of `10,10,40,100,70,50,40` into
 `10,20,80,130,90,60,40`.
@@ -197,6 +199,8 @@ A join has its limits:
   run's flows, and so count twice.
 - A join can't tell an early flood from a bigger one. If the flood is only early, shift it.
 - It carries a drowned gauge's zeros forward like any reading, until a feed sends `RETRACT`.
+- Drops by older builds set no cut-off. So in older data, a longer fade can still take a dropped
+  adjustment for a gap.
 
 Data from before joins opens with nothing joined. Its window counts as one `FORECAST`, and its earlier
 hours are like no other. An older build can't open what this one has saved.
@@ -249,6 +253,9 @@ An account's `CONTRIBUTIONS` run one at a time, and one that waits ten minutes g
   before joins is only tested.
 - A join changes no measured hour, and moves any other only in the direction of the latest earlier
   reading's gap, never by more than that gap.
+- A forecast sets a cut-off as described above, and nothing else moves one. Just after a forecast,
+  every hour that any fade could carry a gap from has the adjusted forecast that it would have if that
+  forecast had dropped nothing.
 - After a `RETRACT`, the flows and statuses are those of a valley with the same forecasts, adjustments,
   join and other readings, in which those hours were never measured.
 
@@ -315,11 +322,12 @@ change.
   `RESCALE` gets.
 - That a fresh forecast drops every adjustment that can no longer matter, and none that a later
   withdrawal would need.
+- That a dropped adjustment still shows up as no join's gap after later edits and forecasts.
 - That one flood still rises once and falls once after many shifts.
 - That data saved by an older build opens.
 - Whole days at the desk. Generated runs compare a client's mirror, and the answer to each kind of
-  question, with a plain model that forgets nothing until a `JOIN`. They use the example river and
-  generated ones, which take up to nine days and whose weights round.
+  question, with a plain model that forgets no adjustment, and nothing else until a `JOIN`. They use
+  the example river and generated ones, which take up to nine days and whose weights round.
 - That a confirmed change is on disk. Simulations cover crashes, a full or failing disk, racing desks
   and slow desks.
 - The largest river, on which test/largest.py runs the built server, and checks that a flood of

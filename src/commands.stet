@@ -22,7 +22,14 @@ pub fn run(edit state: State, river: River, user: Name, now: Hour, command: Comm
   }
 
   claim if succeeds { is_carried_out(command, user, old state, state) }
-  claim if succeeds { state.spares_measurements_in(old state) }
+  claim if succeeds { state.keeps_rules(old state) }
+
+  // Only a forecast moves a cut-off, so no JOIN can reach back past one.
+  claim if succeeds and command is not :forecast(_) {
+    every name: Name {
+      state.valley(name).cut_off == (old state).valley(name).cut_off
+    }
+  }
 
   // A fair adjustment by one of the valley's forecasters is never turned away.
   claim if command is :adjust(name, label, hours, change) {

@@ -192,7 +192,7 @@ test "a JOIN drops nothing by itself, and brings nothing back" {
   bench.tell(steady_forecast("2026-05-02T06", 4))
   bench.tell("JOIN alder 72", "ann")
   expect not bench.lists_the_scale()
-  expect bench.flows("alder").starts_with("10,10,10,10,49,48,47,")
+  expect bench.flows("alder") == List.filled(18, "10").join(",")
 }
 
 test "a scale that was dropped from under a shift leaves no gap" {
@@ -205,6 +205,25 @@ test "a scale that was dropped from under a shift leaves no gap" {
   expect bench.ask("ADJUSTMENTS")[0].starts_with("ADJUSTMENT alder late 1 ")
   bench.tell("JOIN alder 72", "ann")
   expect bench.inflow("high-dam") == List.filled(10, "10").join(",")
+}
+
+// Only the shift keeps `old` at first, so it's dropped after `wet`, and under a longer fade.
+test "a later drop under a longer fade doesn't take a cut-off back" {
+  var bench = Bench()
+  bench.tell(steady_forecast("2026-05-01T00", 80))
+  bench.tell("SCALE alder old 2026-05-01T00 2026-05-01T00 2", "ann")
+  bench.tell("SCALE alder wet 2026-05-01T20 2026-05-01T20 10", "ann")
+  bench.tell("SHIFT alder late 2026-05-01T00 2026-05-01T00 70", "ann")
+  bench.tell("MEASURE alder 2026-05-01T20 100")
+  fresh = steady_forecast("2026-05-03T00", 4)
+  bench.tell(fresh)
+  bench.tell("WITHDRAW alder late", "ann")
+  bench.tell("JOIN alder 10", "ann")
+  expect bench.ask("ADJUSTMENTS")[0].starts_with("ADJUSTMENT alder old ")
+  bench.tell(fresh)
+  bench.tell("JOIN alder 72", "ann")
+  expect bench.ask("ADJUSTMENTS")[0] == "JOIN alder 72"
+  expect bench.flows("alder") == List.filled(32, "10").join(",")
 }
 
 test "a forecast that drops nothing in a valley sets no cut-off there" {

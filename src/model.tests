@@ -77,7 +77,10 @@ pub fn Model.flows(self, valley: Str) -> List<Int> {
   for hour in 0..@end {
     reading = @measured.get((valley, hour)) else continue
     flows[hour] = reading
-    if @cut_offs.get(valley) is some(cut_offs) and cut_offs.any(cut_off => hour < cut_off) { continue }
+    if @cut_offs.get(valley) is some(cut_offs) and cut_offs.any(cut_off => hour < cut_off) {
+      continue
+    }
+
     gap = reading - adjusted[hour]
     for later in hour + 1..min(hour + fade, @end) {
       if @measured.has((valley, later)) { break }

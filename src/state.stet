@@ -8,8 +8,9 @@ import ./refusal { Refusal }
 import ./river { Course, River }
 import ./units { Flow, Hour, Name, Span }
 import ./valley {
-  Series, Valley, keeps_adjustments, keeps_bases, keeps_earlier_flows, keeps_history,
-  keeps_measurements, reapplies_adjustments, same_flows_outside, same_outside, tells_runs_apart,
+  Series, Valley, invents_no_gap, keeps_adjustments, keeps_bases, keeps_earlier_flows,
+  keeps_history, keeps_measurements, reapplies_adjustments, same_flows_outside, same_outside,
+  sets_cut_off, tells_runs_apart,
 }
 
 // The window never moves back, so a forecast with a mistyped year would shut out all the real ones.
@@ -69,11 +70,15 @@ fn spares_measurements(before: Valley, after: ValleyRow, window: Span?) -> Bool 
   })
 }
 
-pub spec fn State.spares_measurements_in(self, before: State) -> Bool {
-  every name: Name {
-    if before.valleys.row(name) is some(was) {
-      @valleys.row(name) is some(row) and spares_measurements(was.valley, row, @forecast_hours)
-    }
+// What a command has to show for the store's rules to be proved.
+pub spec fn State.keeps_rules(self, before: State) -> Bool {
+  @revision > before.revision and every name: Name {
+    identical(@valleys.row(name), before.valleys.row(name))
+      or (@valleys.row(name) is some(row)
+        and row.revision == @revision
+        and if before.valleys.row(name) is some(was) {
+          spares_measurements(was.valley, row, @forecast_hours)
+        })
   }
 }
 
@@ -113,7 +118,7 @@ pub fn State.take_forecast(edit self, river: River, forecast: Forecast, now: Hou
   }
 
   claim if succeeds { @follows(old self, river) and @revision == old @revision + 1 }
-  claim if succeeds { @spares_measurements_in(old self) }
+  claim if succeeds { @keeps_rules(old self) }
 
   if forecast.flows.any((name, _) => not river.courses.has(name)) { fail Refusal.no_such_valley }
   if forecast.flows.size < river.courses.size { fail Refusal.incomplete }
@@ -160,6 +165,8 @@ spec fn Forecast.is_taken(self, name: Name, before: Valley, after: Valley, horiz
     and keeps_measurements(before, after, since)
     and keeps_adjustments(before, after, since)
     and keeps_bases(before, after, renewed: none)
+    and sets_cut_off(before, after, since)
+    and invents_no_gap(before, after, Series { start: @hours.start, flows })
     and keeps_history(before, after, Series { start: @hours.start, flows })
     and reapplies_adjustments(before, after, Series { start: @hours.start, flows }, since)
     and keeps_earlier_flows(before, after, Series { start: @hours.start, flows }, horizon)

@@ -1,6 +1,6 @@
 // What's known about the flow out of one valley. It has three layers, which are kept apart: the
 // automatic forecast, the adjustments in the order that they were made, and the measurements on
-// top. A join is worked out from those three, so only its fade is saved.
+// top. A join is worked out from those three, so only its fade and its cut-off are saved.
 import server/store
 import ./adjustment { Adjustment, Factor }
 import ./join { Fade, joined_flow }
@@ -37,6 +37,10 @@ pub type Valley {
   // Each adjustment's basis, by label. Only a forecast changes `automatic`, so that's when a basis
   // is set aside. Until then it has no entry, as in data from older builds.
   pub readonly bases: Map<Name, Series> = Map(),
+
+  // Before this hour, the adjusted forecast may lack an adjustment that was dropped. So a join
+  // carries no gap from there, however long its fade becomes.
+  pub readonly cut_off: Hour? = none,
 }
   claim every adjustment in @adjustments {
     adjustment.touched().end <= @automatic.start + @automatic.flows.size
@@ -113,13 +117,15 @@ fn Valley.joined(self, hour: Hour) -> Flow {
 
     reading = @measured.get(hour - age) else continue
     prove latest_measured(@measured, hour, @fade - 1) is some(latest) and latest == hour - age
-    if not @are_alike(hour - age, hour) { break }
+    if @is_cut_off(hour - age) or not @are_alike(hour - age, hour) { break }
     gap = reading - adjusted(@automatic, @adjustments, hour - age)
     return joined_flow(forecast, gap, age, @fade)
   }
 
   forecast
 }
+
+fn Valley.is_cut_off(self, hour: Hour) -> Bool { @cut_off is some(cut_off) and hour < cut_off }
 
 fn Valley.run_at(self, hour: Hour) -> Int? { try @runs.get(try hour.checked_sub(@automatic.start)) }
 
@@ -154,10 +160,16 @@ pub fn Valley.take_forecast(edit self, fresh: Series, horizon: Hour) {
   claim tells_runs_apart(old self, self, fresh)
   claim keeps_earlier_flows(old self, self, fresh, horizon)
   claim keeps_bases(old self, self, renewed: none)
+  claim sets_cut_off(old self, self, horizon - @fade)
+  claim invents_no_gap(old self, self, fresh)
 
   since = horizon - @fade
   end = max(@automatic.end(), fresh.end())
-  @adjustments = bearing_on(@adjustments, Span { start: since, end })
+  kept = bearing_on(@adjustments, Span { start: since, end })
+
+  // After a longer fade, `since` may be before an earlier forecast's cut-off, which still holds.
+  if kept.size < @adjustments.size { @cut_off = max(since, @cut_off else since) }
+  @adjustments = kept
   @bases = @all_bases()
 
   // An adjustment that straddles `since` still needs all of its hours.
@@ -177,7 +189,7 @@ pub fn Valley.take_forecast(edit self, fresh: Series, horizon: Hour) {
   @automatic = Series { start, flows }
   @measured.retain((hour, _) => hour >= start)
 
-  prove every hour in since..end {
+  prove every hour in start..end {
     layered(@automatic, @adjustments, hour)
         == applied(@adjustments, hour, @automatic.at_or_dry(origin(@adjustments, hour)))
       and start <= origin(@adjustments, hour) < end
@@ -203,6 +215,7 @@ pub fn Valley.take_forecast(edit self, fresh: Series, horizon: Hour) {
 // Returns the adjustments that touch `span`, or whose water a later shift has moved into it.
 fn bearing_on(adjustments: [Adjustment], span: Span) -> List<Adjustment> {
   claim every adjustment in result { adjustments.has(adjustment) }
+  claim result.size < adjustments.size or result == adjustments
   claim if adjustments.all_distinct(made => made.label) { result.all_distinct(made => made.label) }
   claim every adjustment in adjustments {
     if adjustment.touched().overlaps(span) { result.has(adjustment) }
@@ -215,6 +228,7 @@ fn bearing_on(adjustments: [Adjustment], span: Span) -> List<Adjustment> {
   for at, adjustment in reverse adjustments {
     invariant every hour in span.start..span.end { needed.has(hour) }
     invariant every done in kept { adjustments[at..].has(done) }
+    invariant kept.size < adjustments.size - at or kept.reversed() == adjustments[at..]
     invariant if adjustments.all_distinct(made => made.label) {
       kept.all_distinct(made => made.label)
     }
@@ -277,6 +291,7 @@ pub spec fn Valley.is_unmeasured_copy_of(self, other: Valley, hours: Span) -> Bo
     and @adjustments == other.adjustments
     and @fade == other.fade
     and @runs == other.runs
+    and @cut_off == other.cut_off
     and identical(@bases, other.bases)
     and every hour: Hour {
       @measured.get(hour) == if hours.has(hour) { none } else { other.measured.get(hour) }
@@ -458,7 +473,8 @@ pub spec fn Valley.is_rescaled_copy_of(
     and (now.label, now.hours, now.author) == (label, was.hours, author)
     and now.change == :scale(factor)
     and @adjustments == other.adjustments[..position] + [now] + other.adjustments[position + 1..]
-    and (@automatic, @fade, @runs) == (other.automatic, other.fade, other.runs)
+    and (@automatic, @runs) == (other.automatic, other.runs)
+    and (@fade, @cut_off) == (other.fade, other.cut_off)
     and identical(@measured, other.measured)
     and keeps_bases(other, self, renewed: label)
 }
@@ -722,6 +738,7 @@ spec fn Valley.joined_forecast(self, hour: CodeHour) -> Flow {
   opaque
   forecast = @adjusted_forecast(hour)
   latest = latest_measured(@measured, hour, @fade - 1) else return forecast
+  if @cut_off is some(cut_off) and latest < cut_off { return forecast }
   if not @may_share_gap(latest, hour) { return forecast }
   added = @gap(latest) * (@fade - (hour - latest)) / @fade
   min(max(forecast + added, 0), 1_000_000_000)
@@ -760,6 +777,7 @@ proof fn a_join_looks_back_less_than_its_fade(a: Valley, b: Valley, hour: CodeHo
       a.measured.get(earlier) == b.measured.get(earlier)
         and a.adjusted_forecast(earlier) == b.adjusted_forecast(earlier)
         and a.may_share_gap(earlier, hour) == b.may_share_gap(earlier, hour)
+        and a.is_cut_off(earlier) == b.is_cut_off(earlier)
     }
   }
 
@@ -813,7 +831,7 @@ pub spec fn same_outside(a: Valley, b: Valley, span: Span) -> Bool {
 
 // Only adjustments that touch just `span` are in one valley and not in the other.
 proof fn an_edit_reaches_less_than_the_fade(a: Valley, b: Valley, span: Span) {
-  require a.fade == b.fade, a.runs == b.runs, a.automatic == b.automatic
+  require a.fade == b.fade, a.cut_off == b.cut_off, a.runs == b.runs, a.automatic == b.automatic
   require identical(a.measured, b.measured)
   require every made in a.adjustments { made.touched() == span or b.adjustments.has(made) }
   require every made in b.adjustments { made.touched() == span or a.adjustments.has(made) }
@@ -910,7 +928,8 @@ proof fn a_factor_stays_in_its_hours(
 
 // The two differ at most in what their adjustments do to the hours that they touch.
 spec fn Valley.is_laid_out_as(self, other: Valley) -> Bool {
-  (@automatic, @fade, @runs) == (other.automatic, other.fade, other.runs)
+  (@automatic, @runs) == (other.automatic, other.runs)
+    and (@fade, @cut_off) == (other.fade, other.cut_off)
     and identical(@measured, other.measured)
     and @adjustments.size == other.adjustments.size
     and every at, made in @adjustments { made.touched() == other.adjustments[at].touched() }
@@ -998,6 +1017,25 @@ pub spec fn reapplies_adjustments(
   }
 }
 
+// If any adjustment was dropped, the hours before `since` are cut off. No other hour changes.
+pub spec fn sets_cut_off(before: Valley, after: Valley, since: Int) -> Bool {
+  has_dropped = after.adjustments != before.adjustments
+  every hour: Hour {
+    after.is_cut_off(hour) == (before.is_cut_off(hour) or (has_dropped and hour < since))
+  }
+}
+
+// Whatever the fade becomes, a gap can only be carried from an hour whose adjusted forecast is what
+// it would be if nothing had been dropped.
+pub spec fn invents_no_gap(before: Valley, after: Valley, fresh: Series) -> Bool {
+  opaque
+  every hour: Hour {
+    if after.run_at(hour) is not none and not after.is_cut_off(hour) {
+      after.adjusted_forecast(hour) == before.adjusted_under(fresh, hour)
+    }
+  }
+}
+
 // The fresh hours came from one run, which no other hour did. Other hours keep theirs.
 pub spec fn tells_runs_apart(before: Valley, after: Valley, fresh: Series) -> Bool {
   every hour: Hour {
@@ -1040,6 +1078,7 @@ proof fn earlier_flows_stay(before: Valley, after: Valley, fresh: Series, horizo
   require fresh.start <= after.automatic.start + after.automatic.flows.size
   require keeps_measurements(before, after, since), keeps_adjustments(before, after, since)
   require reapplies_adjustments(before, after, fresh, since), tells_runs_apart(before, after, fresh)
+  require sets_cut_off(before, after, since)
 
   claim keeps_earlier_flows(before, after, fresh, horizon)
 
