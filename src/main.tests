@@ -1,7 +1,8 @@
 // These tests run the real main on a simulated network, disk and clock.
 import tasks
+import time
 import server/scenarios {
-  checkpoint, power_loss, send_sigterm, set_disk_fault, start, wait, write_bytes,
+  checkpoint, move_clock, power_loss, send_sigterm, set_disk_fault, start, wait, write_bytes,
 }
 import ./helpers { alder_forecast, example_file, steady_forecast }
 
@@ -146,6 +147,35 @@ test "the server's own clock says which hours are in the future" {
     sign_in(["model"])
     expect send("model", "MEASURE alder 2027-03-01T09 1") == "OK 1"
     expect send("model", "MEASURE alder 2027-03-01T10 1").starts_with("ERR future ")
+  })
+}
+
+fn set_clock(to: Str) {
+  move_clock((time.parse(to) else panic("not a time")) - Clock.now())
+}
+
+test "a run that's dated over three hours ahead is refused, so it can't shut out the real one" {
+  with_server(() => {
+    set_clock("2026-05-01T00:59:00Z")
+    sign_in(["model"])
+    expect send("model", helpers.slow_flood) == "OK 1"
+    for first in ["2026-05-02T00", "2026-05-01T04"] {
+      expect send("model", alder_forecast(first, "5")).starts_with("ERR future ")
+    }
+
+    expect send("model", alder_forecast("2026-05-01T00", "5")) == "OK 2"
+    expect send("model", alder_forecast("2026-05-01T03", "5")) == "OK 3"
+  })
+}
+
+test "a saved window stays, though it's a day ahead of the clock" {
+  with_saved_files(store_before_cut_offs, () => {
+    set_clock("2026-05-01T02:00:00Z")
+    start([])
+    sign_in(["model"])
+    expect send("model", alder_forecast("2026-05-01T02", "5")).starts_with("ERR stale ")
+    expect send("model", alder_forecast("2026-05-02T02", "5")).starts_with("ERR future ")
+    expect send("model", "FLOWS alder").starts_with("FLOW alder 2026-05-02T02 10,10,10,10\n")
   })
 }
 
