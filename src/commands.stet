@@ -24,6 +24,11 @@ pub fn run(edit state: State, river: River, user: Name, now: Hour, command: Comm
   claim if succeeds { is_carried_out(command, user, old state, state) }
   claim if succeeds { state.keeps_rules(old state) }
 
+  // Nothing moves the window so far ahead that real runs are shut out for over three hours.
+  claim if succeeds and state.forecast_hours != (old state).forecast_hours {
+    state.forecast_hours is some(window) and window.start <= now + 3
+  }
+
   // Only a forecast moves a cut-off, so no JOIN can reach back past one.
   claim if succeeds and command is not :forecast(_) {
     every name: Name {

@@ -112,6 +112,9 @@ pub fn State.take_forecast(edit self, river: River, forecast: Forecast, now: Hou
     }
   }
 
+  // A run that starts within three hours of the clock is never too far ahead.
+  claim if forecast.hours.start <= now + 3 { never (fails :future) }
+
   // A valley that has been taken out of the river file keeps all of its data.
   claim every name: Name {
     river.courses.has(name) or identical(@valley(name), (old self).valley(name))
