@@ -58,9 +58,9 @@
 - An hour with no forecast or measurement is dry, as before the first forecast, in a gap between
   two, or in a valley that's new to the river file. To start with water in the river, measure the
   hours before the first forecast.
-- A forecast may start at most 24 hours after the server's clock, and an hour can be measured once
-  it has begun. A valley holds at most 2,000 measurements outside the hours that it keeps for the
-  forecast, and always has room for those inside.
+- A forecast that's too far ahead of the clock, and also starts before the saved window, is `stale`.
+- An hour can be measured once it has begun. A valley holds at most 2,000 measurements outside the
+  hours that it keeps for the forecast, and always has room for those inside.
 - `RETRACT` needs no forecast, and its hours may be outside the window or in the future.
 - A fresh forecast drops the adjustments that are older than the river's longest travel time, or 24
   hours if that's more, unless a shift has carried their water past then, or would have with later

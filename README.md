@@ -79,7 +79,7 @@ forecast to the last hour that has one.
 
 | Change | What it does |
 |-|-|
-| `FORECAST first valley=flows …` | Replaces these hours in every valley, and reapplies the adjustments. It can't start before the last one did. |
+| `FORECAST first valley=flows …` | Replaces these hours in every valley, and reapplies the adjustments. It's `ERR stale` if it starts before the last one did, and `ERR future` if it starts more than 3 hours after the hour on the server's clock. |
 | `MEASURE valley first flows` | Records or corrects measured flows. |
 | `RETRACT valley first last` | Takes back the readings in up to 384 hours, as if they'd never been measured, so a status can go back. Only feeds may send it. If there are none, it's `ERR no_reading`. |
 | `SCALE valley label first last factor` | Multiplies these hours. |
@@ -213,6 +213,10 @@ watching, a change to one valley takes about 50 ms, and a fresh forecast about a
 `CONTRIBUTIONS` takes a millisecond for each adjustment there, so 20 seconds, while other desks carry on.
 An account's `CONTRIBUTIONS` run one at a time, and one that waits ten minutes gets `ERR busy`.
 
+A forecast that's dated up to 3 hours ahead by mistake still gets through. The window then moves to
+its start, and runs that start earlier are `ERR stale`. A window that's already saved stays, however
+far ahead it is.
+
 ## What's proved
 
 **Water**
@@ -260,6 +264,8 @@ An account's `CONTRIBUTIONS` run one at a time, and one that waits ten minutes g
   join and other readings, in which those hours were never measured.
 
 **Fresh forecasts**
+- No command moves the window's start more than 3 hours past the clock's hour, and no forecast within
+  that limit is `ERR future`. Reading the clock is only tested.
 - A fresh forecast loses no measurement or adjustment in the hours that still matter. Those begin
   before its start by the river's longest travel time (a day at least) plus the valley's fade.
 - What it drops makes no difference to those hours, up to the last that has a forecast: neither to
@@ -317,7 +323,7 @@ change.
 - That a `contradicted` or an `outdated` reaches a watching desk in the update for its cause, and
   outlasts a restart.
 - That desks see a scale's old factor or its new one, and never both or neither, even after a crash.
-- Which forecasts, measurements, retractions, joins and river files are accepted.
+- Which measurements, retractions, joins and river files are accepted, and a forecast's other refusals.
 - That a `SCALE` or a `RESCALE` is refused if it would pass 1,000,000 m³/s, and which `ERR` a refused
   `RESCALE` gets.
 - That a fresh forecast drops every adjustment that can no longer matter, and none that a later

@@ -13,8 +13,8 @@ test "a forecast can't start before the current one, or far in the future" {
   var bench = Bench()
   bench.tell("FORECAST 2026-05-01T06 alder=1 birch=1")
   expect bench.ask("FORECAST 2026-05-01T05 alder=1 birch=1") fails :stale
-  expect bench.ask("FORECAST 2026-06-02T01 alder=1 birch=1") fails :future
-  expect bench.ask("FORECAST 2026-06-02T00 alder=1 birch=1") == ["OK 2"]
+  expect bench.ask("FORECAST 2026-06-01T04 alder=1 birch=1") fails :future
+  expect bench.ask("FORECAST 2026-06-01T03 alder=1 birch=1") == ["OK 2"]
 }
 
 test "a short forecast leaves the later hours of the one before it" {

@@ -13,8 +13,8 @@ import ./valley {
   sets_cut_off, tells_runs_apart,
 }
 
-// The window never moves back, so a forecast with a mistyped year would shut out all the real ones.
-const max_hours_ahead = 24
+// The window never moves back, so a misdated forecast shuts out the real ones until its start.
+const max_hours_ahead = 3
 
 // One run of the automatic forecast, with each valley's flows.
 pub data Forecast { hours: Span, flows: Map<Name, List<Flow>> }
