@@ -473,6 +473,7 @@ test "an odd word anywhere in a request gets an answer or a refusal" {
     "REDRAW alder x 2026-05-01T01 1,2",
     "RESCALE alder x 2",
     "JOIN alder 4",
+    "FLOWS alder 2026-05-01T01 2026-05-01T02",
     "CONTRIBUTIONS low-dam 2026-05-01T01 2026-05-01T02",
   )
   var words = request.words().list(), bench = bench_with_flood()

@@ -53,6 +53,33 @@ test "adjustments are flagged as measurements overtake them, and stay so in a fr
   ]
 }
 
+// ## Flows before the window
+
+test "any desk can see a bad reading just before the window" {
+  var bench = bench_with_slow_flood()
+  bench.tell("SCALE alder wet 2026-05-01T01 2026-05-01T03 2", "ann")
+  bench.tell("MEASURE alder 2026-05-01T02 9999")
+  bench.tell(alder_forecast("2026-05-01T03", "100,70,50,40,30,20,20,20,20"))
+  expect bench.ask("FLOWS alder 2026-05-01T00 2026-05-01T04", "bo") == [
+    "FLOW alder 2026-05-01T00 10,20,9999,200,70",
+    "AUTOMATIC alder 2026-05-01T00 10,10,40,100,70",
+    "MEASURED alder 2026-05-01T00 -,-,9999,-,-",
+    "OK 4",
+  ]
+  expect bench.ask("FLOWS alder 2026-04-30T03 2026-04-30T03") == [
+    "FLOW alder 2026-04-30T03 0",
+    "AUTOMATIC alder 2026-04-30T03 0",
+    "MEASURED alder 2026-04-30T03 -",
+    "OK 4",
+  ]
+
+  expect bench.ask("FLOWS alder 2026-04-30T02 2026-05-01T04") fails :outside
+  expect bench.ask("FLOWS alder 2026-05-01T03 2026-05-01T12") fails :outside
+  expect bench.ask("FLOWS alder 2026-05-01T04 2026-05-01T03") fails :backwards
+  expect bench.ask("FLOWS alder 2026-05-01T03") fails :bad_arguments
+  expect bench.ask("FLOWS fork 2026-05-01T03 2026-05-01T12") fails :no_such_valley
+}
+
 // ## When the gauge disagrees
 
 fn Bench.statuses(edit self) -> List<Text> {
