@@ -283,17 +283,33 @@ fn cubic_meters(hourly_flows: Int) -> Text { units.thousandths_text(hourly_flows
 fn Trial.compare_flows(edit self) {
   expect @answer("INFLOWS") == @model.inflows().map((name, flows) => @series("INFLOW", name, flows))
 
-  hours = List.filled_by(@model.end - @model.start, at => @model.start + at)
+  // Every hour whose water may still be in the river can be seen, and no other.
+  (first, last) = (max(@model.start - @model.kept_hours(), 0), @model.end - 1)
   for valley in @model.names_of(:valley) {
-    readings = hours.map(
-      hour => @model.measured.get((valley, hour)).map(flow => flows_text([flow])) else "-"
-    )
-    expect @answer("FLOWS {valley}") == [
-      @series("FLOW", valley, @model.flows(valley)[@model.start..]),
-      @series("AUTOMATIC", valley, hours.map(hour => @model.forecast.get((valley, hour)) else 0)),
-      "MEASURED {valley} {hour_text(@model.start)} {readings.join(",")}",
-    ]
+    expect @answer("FLOWS {valley}") == @flow_lines(valley, @model.start, last)
+    expect @answer(flows_question(valley, first, last)) == @flow_lines(valley, first, last)
+    expect @bench.ask(flows_question(valley, first, last + 1)) fails :outside
+    if first > 0 {
+      expect @bench.ask(flows_question(valley, first - 1, last)) fails :outside
+    }
   }
+}
+
+fn flows_question(valley: Str, first: Hour, last: Hour) -> Text {
+  "FLOWS {valley} {hour_text(first)} {hour_text(last)}"
+}
+
+fn Trial.flow_lines(self, valley: Str, first: Hour, last: Hour) -> List<Text> {
+  head = "{valley} {hour_text(first)}"
+  readings = List.filled_by(last + 1 - first, at => {
+    @model.measured.get((valley, first + at)).map(flow => flows_text([flow])) else "-"
+  })
+
+  [
+    "FLOW {head} {flows_text(@model.flows(valley)[first..last + 1])}",
+    "AUTOMATIC {head} {flows_text(@model.automatic(valley)[first..last + 1])}",
+    "MEASURED {head} {readings.join(",")}",
+  ]
 }
 
 fn Trial.compare_balance(edit self) {

@@ -288,14 +288,20 @@ pub fn Model.refusal_of_rescale(self, made: Made, thousandths: Int) -> Refusal? 
 // The adjustments that the server has to list still.
 pub fn Model.kept(self) -> List<Made> { @made.filter(made => not @dropped.has(made)) }
 
-// Call this after each forecast.
-pub fn Model.note_what_is_dropped(edit self) {
-  var kept_hours = 24
+// The river's longest travel time, or 24 hours if that's more.
+pub fn Model.kept_hours(self) -> Int {
+  var longest = 24
   for valley in @names_of(:valley) {
     travel_hours = @path(valley).sum(site => site.reach.delay + site.reach.weights.size - 1)
-    kept_hours = max(kept_hours, travel_hours)
+    longest = max(longest, travel_hours)
   }
 
+  longest
+}
+
+// Call this after each forecast.
+pub fn Model.note_what_is_dropped(edit self) {
+  kept_hours = @kept_hours()
   for valley in @names_of(:valley) {
     start = @start - @fade(valley)
     bearing = Model { ..self, made: @kept() }.still_bearing(valley, max(start - kept_hours, 0))
