@@ -103,7 +103,7 @@ the end of its recession, so that the flow that's held and those that are replac
 | Question | Lines of the answer |
 |-|-|
 | `INFLOWS` | `INFLOW reservoir first flows` |
-| `FLOWS valley` | `FLOW`, `AUTOMATIC` and `MEASURED`, each with `valley first flows`. An unmeasured hour is `-`. |
+| `FLOWS valley [first last]` | `FLOW`, `AUTOMATIC` and `MEASURED`, each with `valley first flows`, for these hours or else the window. They may lie anywhere from the river's longest travel time (24 hours at least) before the window's start to its end, and any other is `ERR outside`. An unmeasured hour is `-`, and one with no forecast has an automatic flow of 0. |
 | `ADJUSTMENTS` | `ADJUSTMENT valley label position author status first last change`. The status is `live`, `partly_overtaken` or `overtaken`, as none, some or all of the hours that it touches are measured, or else `contradicted` or `outdated`, as below. A joined valley has `JOIN valley fade` after its adjustments. |
 | `CONTRIBUTIONS reservoir [first last]` | `BASE volume` with no adjustments, a `PART valley label volume` for each one upstream, a `JOINED valley volume` for each joined valley upstream, and `TOTAL volume`. A part is what that adjustment adds to those before it, and `JOINED` is what the join adds to them all, even if 0. |
 | `EFFECT valley label` | `EFFECT reservoir first flows`, which is one adjustment's part, hour by hour, at each reservoir below it. |
@@ -199,6 +199,7 @@ A join has its limits:
   run's flows, and so count twice.
 - A join can't tell an early flood from a bigger one. If the flood is only early, shift it.
 - It carries a drowned gauge's zeros forward like any reading, until a feed sends `RETRACT`.
+- It can carry the gap of a reading that's too old for `FLOWS` to show, by less than `fade` hours.
 - Drops by older builds set no cut-off. So in older data, a longer fade can still take a dropped
   adjustment for a gap.
 

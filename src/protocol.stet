@@ -11,7 +11,7 @@ const max_series_hours = 16 * 24
 pub type Request = query(Query) | command(Command) | watch
 
 pub type Query =
-  | flows(valley: Name)
+  | flows(valley: Name, hours: Span?)
   | inflows
   | balance
   | adjustments
@@ -57,7 +57,8 @@ pub fn parse(line: [u8]) -> Request {
       :command(:rescale(parse_name(valley), parse_name(label), parse_factor(factor)))
     ["WITHDRAW", valley, label] => :command(:withdraw(parse_name(valley), parse_name(label)))
     ["JOIN", valley, fade] => :command(:join(parse_name(valley), parse_fade(fade)))
-    ["FLOWS", valley] => :query(:flows(parse_name(valley)))
+    ["FLOWS", valley] => :query(:flows(parse_name(valley), none))
+    ["FLOWS", valley, first, last] => :query(:flows(parse_name(valley), parse_span(first, last)))
     ["INFLOWS"] => :query(:inflows)
     ["BALANCE"] => :query(:balance)
     ["ADJUSTMENTS"] => :query(:adjustments)

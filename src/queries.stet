@@ -3,14 +3,15 @@ import ./board { Board }
 import ./contributions
 import ./lines
 import ./protocol { Query }
+import ./refusal { Refusal }
 import ./river { River }
 import ./state { State }
-import ./units { Name }
+import ./units { Name, Span }
 
 // Returns the reply.
 pub fn run(state: State, river: River, board: Board, query: Query) -> Text {
   body = match query {
-    :flows(valley) => flows(state, river.course(valley).valley)
+    :flows(valley, hours) => flows(state, river, valley, hours else board.window)
     :inflows => lines.each_series("INFLOW", board.window.start, board.inflows)
     :balance => lines.balance(board.balance())
     :adjustments => adjustments(board)
@@ -26,12 +27,13 @@ pub fn run(state: State, river: River, board: Board, query: Query) -> Text {
   "{body}OK {state.revision}\n"
 }
 
-fn flows(state: State, name: Name) -> Text {
-  window = state.window()
-  valley = state.valley(name)
-  lines.series("FLOW", name, window.start, valley.flows(window))
-    + lines.series("AUTOMATIC", name, window.start, valley.automatic_flows(window))
-    + lines.measured(name, window.start, window.hours().map(hour => valley.measured.get(hour)))
+fn flows(state: State, river: River, name: Name, hours: Span) -> Text {
+  valley = state.valley(river.course(name).valley)
+  if not state.window().with_lead(river.lead_hours()).covers(hours) { fail Refusal.outside }
+
+  lines.series("FLOW", name, hours.start, valley.flows(hours))
+    + lines.series("AUTOMATIC", name, hours.start, valley.automatic_flows(hours))
+    + lines.measured(name, hours.start, hours.hours().map(hour => valley.measured.get(hour)))
 }
 
 fn adjustments(board: Board) -> Text {

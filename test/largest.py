@@ -171,6 +171,8 @@ def join_all(feed, ann, forecast):
     flows = ann.timed(f"FLOWS {VALLEYS[-1]}")[0][3].split(",")
     assert all((Decimal(flow) < Decimal(flows[hour + 1])) == (hour % 72 < 71)
                for hour, flow in enumerate(flows[:-1]))
+    routed = ann.timed(f"FLOWS {VALLEYS[0]} 2026-04-21T00 {LAST}")[0][3]
+    assert routed == "0," * 240 + ann.ask(f"FLOWS {VALLEYS[0]}")[0][3]
 
     ann.ask(f"SCALE {VALLEYS[0]} drier {START} {LAST} 0.5")
     ann.timed(f"RESCALE {VALLEYS[0]} drier 0.999")
