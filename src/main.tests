@@ -539,6 +539,32 @@ test "an older build's drop sets no cut-off" {
 
 // ## Races and failures
 
+test "ERR exists is only for the very adjustment that was sent, and any other use of its label is taken" {
+  with_server(() => {
+    sign_in(["model", "bo", "cy"])
+    expect send("model", helpers.slow_flood) == "OK 1"
+    request = "SCALE birch wet 2026-05-01T00 2026-05-01T03 3"
+    expect send("cy", request) == "OK 2"
+    expect send("cy", "{request}.0").starts_with("ERR exists ")
+    for (user, other) in [
+      ("bo", "SCALE birch wet 2026-05-01T05 2026-05-01T06 0.5"),
+      ("bo", request),
+      ("cy", "SCALE birch wet 2026-05-01T00 2026-05-01T03 2"),
+      ("cy", "SHIFT birch wet 2026-05-01T00 2026-05-01T03 3"),
+    ] {
+      expect send(user, other).starts_with("ERR label_taken ")
+    }
+
+    expect send("model", alder_forecast("2026-05-01T03", "10")) == "OK 3"
+    expect send("cy", request).starts_with("ERR exists ")
+
+    // It goes by the author that the scale has now.
+    expect send("bo", "RESCALE birch wet 3") == "OK 4"
+    expect send("cy", request).starts_with("ERR label_taken ")
+    expect send("bo", request).starts_with("ERR exists ")
+  })
+}
+
 test "when two desks use one label at once, the valley is scaled once" {
   with_server(() => {
     sign_in(["model", "bo", "cy"])
