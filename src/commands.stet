@@ -59,6 +59,14 @@ pub fn run(edit state: State, river: River, user: Name, now: Hour, command: Comm
     }
   }
 
+  // ERR exists means that the very adjustment that was sent is there, in the sender's name.
+  claim if fails :exists {
+    command is :adjust(name, label, hours, change)
+      and any made in (old state).valley(name).adjustments {
+        (made.label, made.author, made.hours, made.change) == (label, user, hours, change)
+      }
+  }
+
   check_permission(river, user, command)
   match command {
     :forecast(forecast) => state.take_forecast(river, forecast, now)

@@ -12,6 +12,8 @@ type Small = Int where 0 <= it <= 7
 
 data Place { valley: ValleyName, after_start: Small, extra_hours: Small }
 
+type Difference = nothing | author | first | size | amount | kind
+
 type Step =
   | forecast(advance: Small, extra_hours: Small, seed: u8)
   | rerun(Place, change: Small)
@@ -20,6 +22,7 @@ type Step =
   | scale(Place, factor: Small)
   | shift(Place, Small, Bool)
   | redraw(Place, seed: u8)
+  | resend(Small, Difference)
   | rescale(Small, factor: Small)
   | withdraw(Small)
   | join(ValleyName, fade: Small)
@@ -198,16 +201,46 @@ fn Trial.adjust(edit self, place: Place, action: Action) {
   @labels_used += 1
   (first, size) = (@model.start + place.after_start, place.extra_hours + 1)
   (label, author) = ("a{@labels_used}", forecaster_of(place.valley))
-  made = Made { valley: place.valley.name, label, author, first, size, action }
-  head = "{made.valley} {label} {hour_text(first)}"
-  line = match action {
-    :scale(factor) => "SCALE {head} {hour_text(first + size - 1)} {units.thousandths_text(factor)}"
-    :move(hours) => "SHIFT {head} {hour_text(first + size - 1)} {hours}"
+  @send_adjustment(Made { valley: place.valley.name, label, author, first, size, action })
+}
+
+// Sends a listed adjustment again, or one that's nearly the same.
+fn Trial.resend(edit self, choice: Int, difference: Difference) {
+  kept = @model.kept()
+  if kept.is_empty() { return }
+  var made = copy kept[choice % kept.size]
+  match difference {
+    :nothing => {}
+    :author => if made.valley == "birch" {
+      made.author = if made.author == "bo" { "cy" } else { "bo" }
+    }
+    :first => made.first += 1
+    :size => {
+      made.size += 1
+      if made.action is :draw(flows) { made.action = :draw(flows + [0]) }
+    }
+    :amount => made.action = match made.action {
+      :scale(factor) => :scale((factor - 1).abs())
+      :move(hours) => :move(-hours)
+      :draw(flows) => :draw(flows[..flows.size - 1] + [1])
+    }
+    :kind => made.action = if made.action is :move(_) { :scale(1) } else { :move(1) }
+  }
+
+  @send_adjustment(made)
+}
+
+fn Trial.send_adjustment(edit self, made: Made) {
+  head = "{made.valley} {made.label} {hour_text(made.first)}"
+  last = hour_text(made.first + made.size - 1)
+  line = match made.action {
+    :scale(factor) => "SCALE {head} {last} {units.thousandths_text(factor)}"
+    :move(hours) => "SHIFT {head} {last} {hours}"
     :draw(flows) => "REDRAW {head} {flows_text(flows)}"
   }
 
   refusal = @model.refusal_of(made)
-  expect @refusal_of(line, author) == refusal
+  expect @refusal_of(line, made.author) == refusal
   if refusal is none { @model.adjust(made) }
 }
 
@@ -411,6 +444,7 @@ fn Trial.take_step(edit self, step: Step) {
       @adjust(place, :move(if is_later { hours + 1 } else { -hours - 1 }))
     :redraw(place, seed) =>
       @adjust(place, :draw(uneven_flows(place.extra_hours + 1, Int(seed) + 3)))
+    :resend(choice, difference) => @resend(choice, difference)
     :rescale(choice, factor) => @rescale(choice, factors[factor])
     :withdraw(choice) => @withdraw(choice)
     :join(valley, fade) => @join(valley, fades[fade])

@@ -246,6 +246,11 @@ pub fn Model.adjust(edit self, made: Made) {
 }
 
 pub fn Model.refusal_of(self, made: Made) -> Refusal? {
+  for other in @kept() {
+    if (other.valley, other.label) != (made.valley, made.label) { continue }
+    return if other == made { :exists } else { :label_taken }
+  }
+
   if not made.touched().all(hour => @start <= hour < @end) { return :outside }
   if @is_overtaken(made) { return :measured }
   :scale(factor) = made.action else return none
