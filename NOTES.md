@@ -31,6 +31,7 @@
 15. Every desk sees `outdated` just when README.md's rule says so, also after a restart.
 16. A dropped adjustment never shows up as a join's gap, however the fade is changed afterward, unless
     it was an older build that dropped it.
+17. `ERR exists` means that the very adjustment that was sent is there.
 
 ## Other rules
 - Flows are measured only at valleys, where they're also forecast and adjusted.

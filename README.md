@@ -91,8 +91,10 @@ forecast to the last hour that has one.
 
 An adjustment has to lie inside the window, and a valley's adjustments apply in the order that they
 were made. A change is on disk before its `OK`. After `ERR unsure` or a lost reply, send the
-adjustment again: a valley can't have two with the same `label`, so it won't apply twice, and
-`ERR exists` says that it's there.
+adjustment again: a valley can't have two with the same `label`, so it won't apply twice.
+`ERR exists` says that it's there: the adjustment with that label now has you as its author, and the
+same hours and change. Any other use of the label is `ERR label_taken`, even if yours was saved and
+has since been rescaled to another factor or by someone else.
 
 A shift replaces the flows where its hours land. Every other hour that it touches holds one flow:
 that of `first` if the shift is later, and that of `last` if it's earlier. That's the hour's forecast
@@ -239,7 +241,8 @@ far ahead it is.
   says.
 - A forecaster's adjustment in the window is accepted if its label is new, it has an unmeasured hour,
   its valley's forecast reaches that far and it's within the limits. The answer is `ERR exists` just
-  when its label is in use.
+  when that very adjustment is there, in the sender's name, and `ERR label_taken` just when another has
+  its label.
 - Every flow that a shift puts in an hour comes from one of the chosen hours. It keeps hours in
   their order, so it can't swap a flood's rise and fall.
 - A confirmed adjustment, withdrawal, join, measurement or retraction changes the valley just as it

@@ -577,7 +577,7 @@ test "when two desks use one label at once, the valley is scaled once" {
     })
 
     expect replies.sorted()
-      == ["ERR exists the valley already has an adjustment with that label", "OK 2"]
+      == ["ERR label_taken the valley has a different adjustment with that label", "OK 2"]
     expect send("bo", "FLOWS birch").starts_with("FLOW birch 2026-05-01T00 4,4,2,2,2\n")
   })
 }
@@ -708,6 +708,25 @@ test "whatever fails, a confirmed adjustment is kept, and one that's sent again 
     expect again.starts_with("ERR exists ") or (again == "OK 3" and not was_confirmed)
     expect again == "OK 3" or not first.starts_with("ERR not_saved ")
     expect send("retry", "FLOWS alder").starts_with("FLOW alder 2026-05-01T00 160,7,0,0,0\n")
+  })
+}
+
+test "a resend that arrives while the first try is being saved only gets ERR exists once it's on disk" {
+  with_server(() => {
+    sign_in(["model", "ann"])
+    expect send("retry", "LOGIN {token_of("ann")}") == "OK ann"
+    expect send("model", sharp_flood) == "OK 1"
+    set_disk_fault(:slow(2s))
+    for desk in ["ann", "retry"] {
+      expect write_bytes(desk, "{late_shift}\n", 100ms).bytes().is_empty()
+    }
+
+    expect send("retry", "").starts_with("ERR exists ")
+    power_loss()
+    set_disk_fault(:ok)
+    start([])
+    sign_in(["bo"])
+    expect send("bo", "ADJUSTMENTS") == "{late_notice("live")}\nOK 2"
   })
 }
 

@@ -25,7 +25,7 @@ pub table Refusal       | explanation: Str {
   outside               | "that reaches outside the forecast's hours"
   measured              | "all of those hours have been measured"
   too_large             | "that would make a flow of over 1000000"
-  exists                | "the valley already has an adjustment with that label"
+  exists                | "the valley already has that very adjustment of yours"
   label_taken           | "the valley has a different adjustment with that label"
   too_many_adjustments  | "a valley holds at most 100 adjustments"
   no_such_adjustment    | "the valley has no adjustment with that label"

@@ -204,10 +204,11 @@ pub fn State.adjust(edit self, name: Name, adjustment: Adjustment) {
     @valley(name).adjustments == (old self).valley(name).adjustments + [adjustment]
   }
 
-  // A retry learns whether the first try took effect, whatever else has changed since.
+  // A retry learns whether its very adjustment is there, whatever else has changed since.
   claim if @forecast_hours is not none {
-    (fails :exists)
-      == any other in (old self).valley(name).adjustments { other.label == adjustment.label }
+    made = (old self).valley(name).adjustments
+    is_taken = any other in made { other.label == adjustment.label and other != adjustment }
+    (fails :exists) == made.has(adjustment) and (fails :label_taken) == is_taken
   }
 
   shown = @window()

@@ -351,7 +351,8 @@ pub fn Valley.adjust(edit self, adjustment: Adjustment, window: Span) {
     }
   }
 
-  if @adjustments.any(other => other.label == adjustment.label) { fail Refusal.exists }
+  if @adjustments.has(adjustment) { fail Refusal.exists }
+  if @adjustments.any(other => other.label == adjustment.label) { fail Refusal.label_taken }
   if not window.covers(adjustment.touched()) { fail Refusal.outside }
   if @adjustments.size >= max_adjustments { fail Refusal.too_many_adjustments }
 
