@@ -1,10 +1,9 @@
 # Notes
 
 ## Open questions
-- A later shift can carry a scale's water out of the scale's hours, so a `RESCALE` could change flows
-  that rule 2 protects, even earlier ones. Its ticket doesn't name that case. Should the hours where
-  the water lands count as touched? For now rule 2 wins: just when such a flow would change, it's
-  `ERR moved`, and the shift has to be withdrawn first.
+- In a joined valley, a bad reading can still be hidden. One that's less than `fade` hours before the
+  first hour that `FLOWS` shows can have its gap carried into the window. Should `FLOWS` reach `fade`
+  hours further back there? For now it's `ERR outside`, as its ticket says.
 
 ## What must always hold
 1. Routing never creates or loses water, counting what's still in the river when the forecast ends,
