@@ -137,6 +137,7 @@ fn River.travel_hours(self) -> Int {
 pub fn River.lead_hours(self) -> Size {
   claim result >= 24
   claim every _, course in @courses { result >= routing.total_travel(course.reaches) }
+  claim result == 24 or any _, course in @courses { result == routing.total_travel(course.reaches) }
 
   max(@travel_hours(), min_lead_hours)
 }
