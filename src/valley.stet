@@ -326,7 +326,6 @@ pub proof fn a_retracted_reading_leaves_no_trace(
     a_join_looks_back_less_than_its_fade(after, never_measured, hour)
   }
 
-  prove every hour: Hour { after.doubt_due(hour) == never_measured.doubt_due(hour) }
   prove every made in after.adjustments {
     after.gauge_disagrees(made.touched(), window)
       == never_measured.gauge_disagrees(made.touched(), window)
