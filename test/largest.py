@@ -144,8 +144,11 @@ def run(adjusted_valleys):
 
 def outdate(feed, ann, adjusted_valleys):
     feed.timed(forecast_of("500000"))
-    statuses = [words[5] for words in ann.timed("ADJUSTMENTS")]
-    assert statuses == ["outdated"] * (100 * len(adjusted_valleys) - 1)  # One was withdrawn.
+    notices = ann.timed("ADJUSTMENTS")
+    assert len(notices) == 100 * len(adjusted_valleys) - 1  # One was withdrawn.
+    for words in notices:
+        is_all_measured = words[1] == VALLEYS[-1]
+        assert words[5] == ("overtaken" if is_all_measured else "outdated")
 
 
 def contradict(feed, ann, forecast, adjusted_valleys):
