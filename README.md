@@ -327,7 +327,8 @@ change.
 - That a `contradicted` or an `outdated` reaches a watching desk in the update for its cause, and
   outlasts a restart.
 - That desks see a scale's old factor or its new one, and never both or neither, even after a crash.
-- Which measurements, retractions, joins and river files are accepted, and a forecast's other refusals.
+- Which measurements, retractions, joins and river files are accepted, a forecast's other refusals,
+  and which hours `FLOWS` will show.
 - That a `SCALE` or a `RESCALE` is refused if it would pass 1,000,000 m³/s, and which `ERR` a refused
   `RESCALE` gets.
 - That a fresh forecast drops every adjustment that can no longer matter, and none that a later
