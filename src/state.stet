@@ -157,6 +157,9 @@ pub fn State.take_forecast(edit self, river: River, forecast: Forecast, now: Hou
       valley.recover_runs(first_start)
       valley.take_forecast(Series { start, flows }, horizon)
     })
+
+    // Taking this valley apart from the others keeps the proof quick.
+    prove forecast.is_taken(name, (old self).valley(name), @valley(name), horizon)
   }
 }
 
