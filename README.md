@@ -14,7 +14,8 @@ readings end.
 
 `TOKENS` lists `name:token` pairs. Make each real token from 16 random bytes, and since there's no
 TLS, listen on a private network or behind a tunnel. Data is saved in the folder that `DATA` names,
-or else in `data`.
+or else in `data`. If there's no saved data there, the server starts empty. Once it has data that
+matters, set `DATA_THERE=1`, and it will refuse to start without it.
 
 Connect with any line client, such as `nc 127.0.0.1 7400`. Lines marked `>` are the ones you type.
 First, as the automatic feed:
@@ -154,8 +155,9 @@ new basis. So any confirmed `RESCALE` clears `outdated`. The scale keeps its lab
 and its author becomes the sender, who may be any of the valley's forecasters. It works on a scale
 that began before the window, and in a valley with 100 adjustments.
 
-It's one change with one revision, even if the factor is the same, so it's safe to send again. A
-watching desk gets the new `ADJUSTMENT` line and the changed inflows in one update, with no `GONE`.
+It's one change with one revision, even if the factor is the same. A watching desk gets the new
+`ADJUSTMENT` line and the changed inflows in one update, with no `GONE`. Sending it again never applies
+a factor twice, but it can undo a colleague's work, as under [Limits](#limits).
 
 | Refusal | When |
 |-|-|
@@ -199,9 +201,13 @@ A join has its limits:
 - Hours are alike by their own automatic flows, and not by where a shift took their water from. So
   under a shift to later hours, a gap measured against an older run can be carried into a fresher
   run's flows, and so count twice.
+- An adjustment of the coming hours ends the gap that was carried into them, so scaling up can lower
+  the flow. Scaling the `130,90,60` above by 1.1 gives `110,77,55`. The scale's `PART` still shows
+  water added, and the loss shows in `JOINED`.
 - A join can't tell an early flood from a bigger one. If the flood is only early, shift it.
 - It carries a drowned gauge's zeros forward like any reading, until a feed sends `RETRACT`.
 - It can carry the gap of a reading that's too old for `FLOWS` to show, by less than `fade` hours.
+  A feed can still `RETRACT` such a hidden reading.
 - Drops by older builds set no cut-off. So in older data, a longer fade can still take a dropped
   adjustment for a gap.
 
@@ -216,9 +222,21 @@ watching, a change to one valley takes about 50 ms, and a fresh forecast about a
 `CONTRIBUTIONS` takes a millisecond for each adjustment there, so 20 seconds, while other desks carry on.
 An account's `CONTRIBUTIONS` run one at a time, and one that waits ten minutes gets `ERR busy`.
 
-A forecast that's dated up to 3 hours ahead by mistake still gets through. The window then moves to
-its start, and runs that start earlier are `ERR stale`. A window that's already saved stays, however
-far ahead it is.
+The desk doesn't protect you from these:
+
+- An hour with no forecast or measurement is dry, and nothing warns of it. That includes the hours
+  between two forecasts, so if the feed misses a run, a steady river seems to dip. It also includes
+  those before the first forecast, and those of a valley that's new to the river file. To put water in
+  such hours, measure them.
+- A forecast that's dated up to 3 hours ahead by mistake still gets through. The window then moves to
+  its start, and runs that start earlier are `ERR stale`. A window that's already saved stays, however
+  far ahead it is.
+- A withdrawn shift can't be made again once the window has passed its first hour. That's
+  `ERR outside`, so think before you withdraw one to get past `ERR moved`.
+- `RESCALE` and `WITHDRAW` act on whatever has the label now. So if you send one again after a lost
+  reply, it can replace a colleague's newer factor, or remove their new adjustment with that label. A
+  resent `RESCALE` also clears `outdated`, even if a forecast arrived in between. Look at
+  `ADJUSTMENTS` before you resend either.
 
 ## What's proved
 
