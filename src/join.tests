@@ -258,7 +258,7 @@ test "joined water still arrives on the slowest river, though its reading is old
   expect bench.inflow("dam") == "2.75,0"
 }
 
-// This is the exception to rule 10 in NOTES.md.
+// This is the exception to rule 12 in NOTES.md.
 test "a shift still brings a fresh forecast's flows to joined hours before its start" {
   var bench = bench_with_slow_flood()
   bench.tell("JOIN alder 4", "ann")
