@@ -273,10 +273,9 @@ test "the flow that a shift holds has the earlier adjustments in it, and not the
 
 // ## Changing a scale's factor
 
-// It begins with the slow flood in alder, and a steady 2 in birch.
+// The slow flood, and then these requests from ann.
 fn bench_after(requests: [Str]) -> Bench {
-  var bench = Bench()
-  bench.tell(helpers.slow_flood.replace("0,0,0,0,0,0,0,0,0,0,0,0", "2,2,2,2,2,2,2,2,2,2,2,2"))
+  var bench = bench_with_slow_flood(birch: 2)
   for request in requests { bench.tell(request, "ann") }
   bench
 }

@@ -73,29 +73,29 @@ fn last_word(line: Str) -> Text {
   line.cut_last(' ').1 else panic("the line has several words")
 }
 
-// A bench whose first forecast has a flood in alder.
-pub fn bench_with_flood() -> Bench {
-  var bench = Bench()
-  bench.tell("FORECAST 2026-05-01T00 alder=0,40,80,40,0,0,0,0 birch=2,2,2,2,2,2,2,2")
-  bench
+// ## Forecasts
+
+// The request that forecasts these flows in alder, and a steady flow in birch.
+pub fn forecast(first: Str, alder: Str, birch: Int = 0) -> Text {
+  "FORECAST {first} alder={alder} birch={steady(birch, alder.split(',').count())}"
 }
+
+pub fn steady(flow: Int, hours: Size) -> Text { List.filled(hours, "{flow}").join(",") }
 
 // A flood in alder that rises from a steady flow, and is slow to recede.
-pub const slow_flood = "FORECAST 2026-05-01T00 alder=10,10,40,100,70,50,40,30,20,20,20,20"
-  + " birch=0,0,0,0,0,0,0,0,0,0,0,0"
+pub fn slow_flood(birch: Int = 0) -> Text {
+  forecast("2026-05-01T00", "10,10,40,100,70,50,40,30,20,20,20,20", birch)
+}
 
-pub fn bench_with_slow_flood() -> Bench {
+fn bench_with(first_forecast: Str) -> Bench {
   var bench = Bench()
-  bench.tell(slow_flood)
+  bench.tell(first_forecast)
   bench
 }
 
-pub fn steady_forecast(first: Str, hours: Size) -> Text {
-  (tens, zeros) = (List.filled(hours, "10").join(","), List.filled(hours, "0").join(","))
-  "FORECAST {first} alder={tens} birch={zeros}"
+// A bench whose first forecast has a short flood in alder.
+pub fn bench_with_flood() -> Bench {
+  bench_with(forecast("2026-05-01T00", "0,40,80,40,0,0,0,0", birch: 2))
 }
 
-// A forecast of these flows in alder, and a steady 2 in birch.
-pub fn alder_forecast(first: Str, flows: Str) -> Text {
-  "FORECAST {first} alder={flows} birch={flows.split(',').map(_ => "2").join(",")}"
-}
+pub fn bench_with_slow_flood(birch: Int = 0) -> Bench { bench_with(slow_flood(birch)) }

@@ -1,4 +1,4 @@
-import ./helpers { Bench, bench_with_slow_flood, steady_forecast }
+import ./helpers { Bench, bench_with_slow_flood, forecast, steady }
 import ./mirror { Mirror }
 
 fn Bench.update(self, edit desk: Mirror) -> Text { desk.advance(@state.revision, @board) }
@@ -106,7 +106,7 @@ test "a fresh run isn't joined until one of its own hours is measured" {
 // fills T03 from the older run of 10.
 test "under a shift to later hours, an older run's gap is carried into a fresher run's flows" {
   var bench = Bench()
-  bench.tell(steady_forecast("2026-05-01T00", 8))
+  bench.tell(forecast("2026-05-01T00", steady(10, 8)))
   bench.tell("JOIN alder 4", "ann")
   bench.tell("SHIFT alder late 2026-05-01T01 2026-05-01T06 1", "ann")
   bench.tell("FORECAST 2026-05-01T03 alder=50,50,50,50,50 birch=0,0,0,0,0")
@@ -159,11 +159,11 @@ test "each join upstream is listed after all of the parts, even if it adds nothi
 
 fn bench_with_old_scale() -> Bench {
   var bench = Bench()
-  bench.tell(steady_forecast("2026-05-01T00", 48))
+  bench.tell(forecast("2026-05-01T00", steady(10, 48)))
   bench.tell("JOIN alder 72", "ann")
   bench.tell("SCALE alder wet 2026-05-01T00 2026-05-01T01 2", "ann")
   bench.tell("MEASURE alder 2026-05-01T01 82")
-  bench.tell(steady_forecast("2026-05-02T06", 4))
+  bench.tell(forecast("2026-05-02T06", steady(10, 4)))
   bench
 }
 
@@ -172,16 +172,16 @@ fn Bench.lists_the_scale(edit self) -> Bool { @ask("ADJUSTMENTS")[0].contains(" 
 test "an old adjustment holds a gap back, until it's withdrawn" {
   var bench = bench_with_old_scale()
   expect bench.lists_the_scale()
-  expect bench.flows("alder") == List.filled(18, "10").join(",")
+  expect bench.flows("alder") == steady(10, 18)
   bench.tell("WITHDRAW alder wet", "ann")
   expect bench.flows("alder").starts_with("10,10,10,10,49,48,47,")
 }
 
 test "a joined valley keeps an adjustment longer by its fade" {
   var bench = bench_with_old_scale()
-  bench.tell(steady_forecast("2026-05-05T01", 4))
+  bench.tell(forecast("2026-05-05T01", steady(10, 4)))
   expect bench.lists_the_scale()
-  bench.tell(steady_forecast("2026-05-05T02", 4))
+  bench.tell(forecast("2026-05-05T02", steady(10, 4)))
   expect not bench.lists_the_scale()
 }
 
@@ -189,33 +189,33 @@ test "a JOIN drops nothing by itself, and brings nothing back" {
   var bench = bench_with_old_scale()
   bench.tell("JOIN alder 0", "ann")
   expect bench.lists_the_scale()
-  bench.tell(steady_forecast("2026-05-02T06", 4))
+  bench.tell(forecast("2026-05-02T06", steady(10, 4)))
   bench.tell("JOIN alder 72", "ann")
   expect not bench.lists_the_scale()
-  expect bench.flows("alder") == List.filled(18, "10").join(",")
+  expect bench.flows("alder") == steady(10, 18)
 }
 
 test "a scale that was dropped from under a shift leaves no gap" {
   var bench = Bench()
-  bench.tell(steady_forecast("2026-05-01T00", 40))
+  bench.tell(forecast("2026-05-01T00", steady(10, 40)))
   bench.tell("SCALE alder wet 2026-05-01T00 2026-05-01T01 10", "ann")
   bench.tell("SHIFT alder late 2026-05-01T00 2026-05-02T13 2", "ann")
   bench.tell("MEASURE alder 2026-05-01T03 100")
-  bench.tell(steady_forecast("2026-05-02T06", 4))
+  bench.tell(forecast("2026-05-02T06", steady(10, 4)))
   expect bench.ask("ADJUSTMENTS")[0].starts_with("ADJUSTMENT alder late 1 ")
   bench.tell("JOIN alder 72", "ann")
-  expect bench.inflow("high-dam") == List.filled(10, "10").join(",")
+  expect bench.inflow("high-dam") == steady(10, 10)
 }
 
 // Only the shift keeps `old` at first, so it's dropped after `wet`, and under a longer fade.
 test "a later drop under a longer fade doesn't take a cut-off back" {
   var bench = Bench()
-  bench.tell(steady_forecast("2026-05-01T00", 80))
+  bench.tell(forecast("2026-05-01T00", steady(10, 80)))
   bench.tell("SCALE alder old 2026-05-01T00 2026-05-01T00 2", "ann")
   bench.tell("SCALE alder wet 2026-05-01T20 2026-05-01T20 10", "ann")
   bench.tell("SHIFT alder late 2026-05-01T00 2026-05-01T00 70", "ann")
   bench.tell("MEASURE alder 2026-05-01T20 100")
-  fresh = steady_forecast("2026-05-03T00", 4)
+  fresh = forecast("2026-05-03T00", steady(10, 4))
   bench.tell(fresh)
   bench.tell("WITHDRAW alder late", "ann")
   bench.tell("JOIN alder 10", "ann")
@@ -223,18 +223,18 @@ test "a later drop under a longer fade doesn't take a cut-off back" {
   bench.tell(fresh)
   bench.tell("JOIN alder 72", "ann")
   expect bench.ask("ADJUSTMENTS")[0] == "JOIN alder 72"
-  expect bench.flows("alder") == List.filled(32, "10").join(",")
+  expect bench.flows("alder") == steady(10, 32)
 }
 
 test "a forecast that drops nothing in a valley sets no cut-off there" {
   var bench = Bench()
-  bench.tell(steady_forecast("2026-05-01T00", 30))
+  bench.tell(forecast("2026-05-01T00", steady(10, 30)))
   if each(false, true) {
     bench.tell("SCALE birch wet 2026-05-01T00 2026-05-01T01 10", "bo")
   }
 
   bench.tell("MEASURE alder 2026-05-01T01 82")
-  bench.tell(steady_forecast("2026-05-02T02", 4))
+  bench.tell(forecast("2026-05-02T02", steady(10, 4)))
   bench.tell("JOIN alder 72", "ann")
   expect bench.inflow("high-dam") == "59,46.25,22,10"
 }
@@ -242,19 +242,19 @@ test "a forecast that drops nothing in a valley sets no cut-off there" {
 test "a joined valley keeps a reading for 240 hours and its fade" {
   var bench = bench_with_old_scale()
   bench.tell("MEASURE alder 2026-05-01T00 82")
-  bench.tell(steady_forecast("2026-05-14T01", 4))
+  bench.tell(forecast("2026-05-14T01", steady(10, 4)))
   expect bench.ask("RETRACT alder 2026-05-01T00 2026-05-01T00") fails :no_reading
   expect bench.ask("RETRACT alder 2026-05-01T01 2026-05-01T01") succeeds
 }
 
 test "joined water still arrives on the slowest river, though its reading is older than that" {
   var bench = Bench.on(helpers.slowest_river())
-  bench.tell(steady_forecast("2026-05-01T00", 72))
+  bench.tell(forecast("2026-05-01T00", steady(10, 72)))
   bench.tell("JOIN alder 72", "ann")
   bench.tell("MEASURE alder 2026-05-01T00 82")
 
   // The last of those hours carries 11, and a quarter of that takes 240 hours.
-  bench.tell(steady_forecast("2026-05-13T23", 2))
+  bench.tell(forecast("2026-05-13T23", steady(10, 2)))
   expect bench.inflow("dam") == "2.75,0"
 }
 

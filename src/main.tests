@@ -4,7 +4,7 @@ import time
 import server/scenarios {
   checkpoint, move_clock, power_loss, send_sigterm, set_disk_fault, start, wait, write_bytes,
 }
-import ./helpers { alder_forecast, example_file, steady_forecast }
+import ./helpers { example_file, forecast, slow_flood, steady }
 
 with scenarios
 
@@ -57,7 +57,7 @@ test "a confirmed forecast survives a power failure" {
   })
 }
 
-// A build whose shifts swapped hours saved these, after `helpers.slow_flood` and
+// A build whose shifts swapped hours saved these, after `slow_flood()` and
 // SHIFT alder late 2026-05-01T01 2026-05-01T05 2.
 const old_store: [(Str, [u8])] = embed "../test/old-store/"
 
@@ -74,7 +74,7 @@ test "an adjustment that an older build saved takes the saved automatic flows as
     sign_in(["model"])
     expect send("model", "ADJUSTMENTS").starts_with("ADJUSTMENT alder late 1 ann live ")
     for (peak, status) in [("125", "live"), ("125.001", "outdated"), ("75", "live")] {
-      expect send("model", alder_forecast("2026-05-01T03", peak)).starts_with("OK ")
+      expect send("model", forecast("2026-05-01T03", peak, birch: 2)).starts_with("OK ")
       expect send("model", "ADJUSTMENTS").starts_with("ADJUSTMENT alder late 1 ann {status} ")
     }
   })
@@ -105,10 +105,10 @@ test "a client without a good token is turned away" {
 test "only a feed may send a forecast, or a line that long" {
   with_server(() => {
     sign_in(["model", "ann"])
-    forecast = "FORECAST 2026-05-01T00 alder=1 birch=1"
-    expect send("ann", forecast).starts_with("ERR not_a_feed ")
-    expect send("ann", forecast.pad_end(9_000)) == "ERR too_long the line is too long"
-    expect send("model", forecast.pad_end(9_000)) == "OK 1"
+    line = "FORECAST 2026-05-01T00 alder=1 birch=1"
+    expect send("ann", line).starts_with("ERR not_a_feed ")
+    expect send("ann", line.pad_end(9_000)) == "ERR too_long the line is too long"
+    expect send("model", line.pad_end(9_000)) == "OK 1"
   })
 }
 
@@ -158,13 +158,13 @@ test "a run that's dated over three hours ahead is refused, so it can't shut out
   with_server(() => {
     set_clock("2026-05-01T00:59:00Z")
     sign_in(["model"])
-    expect send("model", helpers.slow_flood) == "OK 1"
+    expect send("model", slow_flood()) == "OK 1"
     for first in ["2026-05-02T00", "2026-05-01T04"] {
-      expect send("model", alder_forecast(first, "5")).starts_with("ERR future ")
+      expect send("model", forecast(first, "5", birch: 2)).starts_with("ERR future ")
     }
 
-    expect send("model", alder_forecast("2026-05-01T00", "5")) == "OK 2"
-    expect send("model", alder_forecast("2026-05-01T03", "5")) == "OK 3"
+    expect send("model", forecast("2026-05-01T00", "5", birch: 2)) == "OK 2"
+    expect send("model", forecast("2026-05-01T03", "5", birch: 2)) == "OK 3"
   })
 }
 
@@ -173,8 +173,8 @@ test "a saved window stays, though it's a day ahead of the clock" {
     set_clock("2026-05-01T02:00:00Z")
     start([])
     sign_in(["model"])
-    expect send("model", alder_forecast("2026-05-01T02", "5")).starts_with("ERR stale ")
-    expect send("model", alder_forecast("2026-05-02T02", "5")).starts_with("ERR future ")
+    expect send("model", forecast("2026-05-01T02", "5", birch: 2)).starts_with("ERR stale ")
+    expect send("model", forecast("2026-05-02T02", "5", birch: 2)).starts_with("ERR future ")
     expect send("model", "FLOWS alder").starts_with("FLOW alder 2026-05-02T02 10,10,10,10\n")
   })
 }
@@ -199,7 +199,7 @@ test "a new valley is dry until it's forecast, and one that was left out loses n
 test "a steady river stays steady when the river file's delays are lengthened" {
   with_server(() => {
     sign_in(["model"])
-    (tens, twelves) = (List.filled(120, "10").join(","), List.filled(120, "12").join(","))
+    (tens, twelves) = (steady(10, 120), steady(12, 120))
     expect send("model", "FORECAST 2026-05-01T00 alder={tens} birch={tens}") == "OK 1"
     expect send("model", "MEASURE alder 2026-05-01T00 {twelves}") == "OK 2"
     expect send("model", "FORECAST 2026-05-06T00 alder=12,12 birch=10,10") == "OK 3"
@@ -291,7 +291,7 @@ test "a watching desk gets its own edit's reply, and then the update" {
 test "a desk gets a new factor and its inflows in one update, and they outlast a repeat and a restart" {
   with_server(() => {
     sign_in(["model", "ann", "bo"])
-    expect send("model", helpers.slow_flood) == "OK 1"
+    expect send("model", slow_flood()) == "OK 1"
     expect send("ann", "SCALE alder wet 2026-05-01T02 2026-05-01T04 1.5") == "OK 2"
     _ = send("bo", "WATCH")
     expect send("ann", "RESCALE alder wet 1.2") == "OK 3"
@@ -321,7 +321,7 @@ test "a desk gets a new factor and its inflows in one update, and they outlast a
 test "desks are warned of a flood that didn't come early, until the gauge is corrected" {
   with_server(() => {
     sign_in(["model", "ann", "bo"])
-    expect send("model", helpers.slow_flood) == "OK 1"
+    expect send("model", slow_flood()) == "OK 1"
     expect send("ann", "SHIFT alder early 2026-05-01T02 2026-05-01T06 -2") == "OK 2"
     _ = send("bo", "WATCH")
     expect send("model", "MEASURE alder 2026-05-01T00 10,10,40") == "OK 3"
@@ -343,8 +343,8 @@ test "desks are warned of a flood that didn't come early, until the gauge is cor
   })
 }
 
-const sharp_flood = alder_forecast("2026-05-01T00", "10,10,40,100,40,10,10,10,10,10,10,10")
-const later_flood = alder_forecast("2026-05-01T00", "10,10,10,10,10,10,40,100,40,10,10,10")
+const sharp_flood = forecast("2026-05-01T00", "10,10,40,100,40,10,10,10,10,10,10,10", birch: 2)
+const later_flood = forecast("2026-05-01T00", "10,10,10,10,10,10,40,100,40,10,10,10", birch: 2)
 const late_shift = "SHIFT alder late 2026-05-01T01 2026-05-01T05 4"
 
 fn late_notice(status: Str) -> Text {
@@ -408,7 +408,7 @@ fn alder_flow(connection: Str) -> Text {
 test "a watching desk follows a join from its start to its end, across a power failure" {
   with_server(() => {
     sign_in(["model", "ann", "bo"])
-    expect send("model", helpers.slow_flood) == "OK 1"
+    expect send("model", slow_flood()) == "OK 1"
     _ = send("bo", "WATCH")
     expect send("ann", "JOIN alder 4") == "OK 2"
     expect receive("bo") == "UPDATE 2\nJOIN alder 4\nEND"
@@ -434,7 +434,7 @@ test "a watching desk follows a join from its start to its end, across a power f
 test "taking back a drowned gauge's reading restores the flows and the status, for good" {
   with_server(() => {
     sign_in(["model", "ann", "bo"])
-    expect send("model", helpers.slow_flood) == "OK 1"
+    expect send("model", slow_flood()) == "OK 1"
     expect send("ann", "JOIN alder 4") == "OK 2"
     expect send("ann", "SCALE alder wet 2026-05-01T02 2026-05-01T06 1.5") == "OK 3"
     expect send("model", "MEASURE alder 2026-05-01T02 80,0") == "OK 4"
@@ -456,7 +456,7 @@ test "taking back a drowned gauge's reading restores the flows and the status, f
   })
 }
 
-// The last build without joins saved these, after `helpers.slow_flood` and
+// The last build without joins saved these, after `slow_flood()` and
 // MEASURE alder 2026-05-01T00 10,20,80.
 const store_before_joins: [(Str, [u8])] = embed "../test/store-before-joins/"
 
@@ -505,10 +505,10 @@ fn high_dam_inflow(connection: Str) -> Text {
 test "a scale that matched the gauge leaves no gap once it's dropped, even after a restart" {
   with_server(() => {
     sign_in(["model", "ann"])
-    expect send("model", steady_forecast("2026-05-01T00", 30)) == "OK 1"
+    expect send("model", forecast("2026-05-01T00", steady(10, 30))) == "OK 1"
     expect send("ann", "SCALE alder wet 2026-05-01T00 2026-05-01T01 10") == "OK 2"
     expect send("model", "MEASURE alder 2026-05-01T01 100") == "OK 3"
-    expect send("model", steady_forecast("2026-05-02T02", 4)) == "OK 4"
+    expect send("model", forecast("2026-05-02T02", steady(10, 4))) == "OK 4"
 
     power_loss()
     start([])
@@ -542,7 +542,7 @@ test "an older build's drop sets no cut-off" {
 test "ERR exists is only for the very adjustment that was sent, and any other use of its label is taken" {
   with_server(() => {
     sign_in(["model", "bo", "cy"])
-    expect send("model", helpers.slow_flood) == "OK 1"
+    expect send("model", slow_flood()) == "OK 1"
     request = "SCALE birch wet 2026-05-01T00 2026-05-01T03 3"
     expect send("cy", request) == "OK 2"
     expect send("cy", "{request}.0").starts_with("ERR exists ")
@@ -555,7 +555,7 @@ test "ERR exists is only for the very adjustment that was sent, and any other us
       expect send(user, other).starts_with("ERR label_taken ")
     }
 
-    expect send("model", alder_forecast("2026-05-01T03", "10")) == "OK 3"
+    expect send("model", forecast("2026-05-01T03", "10", birch: 2)) == "OK 3"
     expect send("cy", request).starts_with("ERR exists ")
 
     // It goes by the author that the scale has now.
@@ -611,7 +611,7 @@ test "a join that races with a reading, a retraction and a scale ends the same i
     sign_in(["model", "ann"])
     expect send("gauge", "LOGIN {token_of("model")}") == "OK model"
     expect send("desk", "LOGIN {token_of("ann")}") == "OK ann"
-    expect send("model", helpers.slow_flood) == "OK 1"
+    expect send("model", slow_flood()) == "OK 1"
     expect send("model", "MEASURE alder 2026-05-01T03 0") == "OK 2"
     requests = [
       ("ann", "JOIN alder 4"),

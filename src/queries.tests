@@ -1,4 +1,4 @@
-import ./helpers { Bench, alder_forecast, bench_with_flood, bench_with_slow_flood, steady_forecast }
+import ./helpers { Bench, bench_with_flood, bench_with_slow_flood, forecast, steady }
 import ./mirror
 
 test "a flood reaches each reservoir downstream, later and flatter" {
@@ -59,7 +59,7 @@ test "any desk can see a bad reading just before the window" {
   var bench = bench_with_slow_flood()
   bench.tell("SCALE alder wet 2026-05-01T01 2026-05-01T03 2", "ann")
   bench.tell("MEASURE alder 2026-05-01T02 9999")
-  bench.tell(alder_forecast("2026-05-01T03", "100,70,50,40,30,20,20,20,20"))
+  bench.tell(forecast("2026-05-01T03", "100,70,50,40,30,20,20,20,20", birch: 2))
   expect bench.ask("FLOWS alder 2026-05-01T00 2026-05-01T04", "bo") == [
     "FLOW alder 2026-05-01T00 10,20,9999,200,70",
     "AUTOMATIC alder 2026-05-01T00 10,10,40,100,70",
@@ -109,16 +109,16 @@ test "overlapping adjustments are judged together" {
 
 test "a reading counts from 24 hours before the window, however slow the river is" {
   var bench = Bench.on(each(helpers.example_river(), helpers.slow_river()))
-  bench.tell(steady_forecast("2026-05-01T00", 48))
+  bench.tell(forecast("2026-05-01T00", steady(10, 48)))
   bench.tell("SCALE alder wet 2026-05-01T00 2026-05-02T23 2", "ann")
   bench.tell("MEASURE alder 2026-05-01T00 10")
   expect bench.statuses() == ["contradicted"]
-  bench.tell(steady_forecast("2026-05-02T00", 24))
+  bench.tell(forecast("2026-05-02T00", steady(10, 24)))
   expect bench.statuses() == ["contradicted"]
 
   var desk = mirror.Mirror()
   _ = desk.advance(bench.state.revision, bench.board)
-  bench.tell(steady_forecast("2026-05-02T01", 24))
+  bench.tell(forecast("2026-05-02T01", steady(10, 24)))
   expect bench.statuses() == ["partly_overtaken"]
   expect desk.advance(bench.state.revision, bench.board)
     .contains("\nADJUSTMENT alder wet 1 ann partly_overtaken 2026-05-01T00 2026-05-02T23 scale 2\n")
@@ -158,7 +158,7 @@ test "an adjustment is outdated while an hour is off by over a quarter of its ba
     ("100,44.999", "outdated"),
     ("100,70,900", "live"),
   ] {
-    bench.tell(alder_forecast("2026-05-01T03", flows))
+    bench.tell(forecast("2026-05-01T03", flows, birch: 2))
     expect bench.statuses() == [status]
     expect bench.flows("alder").starts_with("90,80,")
   }
@@ -167,12 +167,12 @@ test "an adjustment is outdated while an hour is off by over a quarter of its ba
 test "a rescale takes a new basis, even with the same factor" {
   var bench = bench_with_slow_flood()
   bench.tell("SCALE alder wet 2026-05-01T02 2026-05-01T06 1.5", "ann")
-  bench.tell(alder_forecast("2026-05-01T03", "150,105,75,60,30,20,20,20,20"))
+  bench.tell(forecast("2026-05-01T03", "150,105,75,60,30,20,20,20,20", birch: 2))
   flows = bench.flows("alder")
   expect bench.statuses() == ["outdated"] and flows.starts_with("225,157.5,")
   bench.tell("RESCALE alder wet 1.5", "ann")
   expect bench.statuses() == ["live"] and bench.flows("alder") == flows
-  bench.tell(alder_forecast("2026-05-01T03", "100,70,50,40"))
+  bench.tell(forecast("2026-05-01T03", "100,70,50,40", birch: 2))
   expect bench.statuses() == ["outdated"]
 }
 
@@ -180,9 +180,9 @@ test "any water outdates a dry basis, and a label that's used again has a new on
   var bench = bench_with_flood()
   request = "SCALE alder wet 2026-05-01T05 2026-05-01T06 2"
   bench.tell(request, "ann")
-  bench.tell(alder_forecast("2026-05-01T05", "0,0"))
+  bench.tell(forecast("2026-05-01T05", "0,0", birch: 2))
   expect bench.statuses() == ["live"]
-  bench.tell(alder_forecast("2026-05-01T05", "0,0.001"))
+  bench.tell(forecast("2026-05-01T05", "0,0.001", birch: 2))
   expect bench.statuses() == ["outdated"]
   bench.tell("WITHDRAW alder wet", "ann")
   bench.tell(request, "ann")
@@ -191,12 +191,12 @@ test "any water outdates a dry basis, and a label that's used again has a new on
 
 test "an hour outdates an adjustment though it's measured, or days before the window" {
   var bench = Bench()
-  bench.tell(steady_forecast("2026-05-01T00", 384))
+  bench.tell(forecast("2026-05-01T00", steady(10, 384)))
   bench.tell("SCALE alder wet 2026-05-01T00 2026-05-16T23 2", "ann")
   bench.tell("MEASURE alder 2026-05-01T00 40")
   expect bench.statuses() == ["partly_overtaken"]
-  bench.tell(alder_forecast("2026-05-01T00", "20"))
+  bench.tell(forecast("2026-05-01T00", "20", birch: 2))
   expect bench.statuses() == ["outdated"]
-  bench.tell(steady_forecast("2026-05-16T00", 24))
+  bench.tell(forecast("2026-05-16T00", steady(10, 24)))
   expect bench.statuses() == ["outdated"]
 }
