@@ -36,17 +36,43 @@ fn receive(connection: Str) -> Text {
   write_bytes(connection, "", 1s).bytes().utf8_lossy().trim_end()
 }
 
+fn sign_in_as(user: Str, connection: Str) {
+  expect send(connection, "LOGIN {token_of(user)}") == "OK {user}"
+}
+
 // Gives each user a connection, under their own name.
 fn sign_in(users: [Str]) {
-  for user in users { expect send(user, "LOGIN {token_of(user)}") == "OK {user}" }
+  for user in users { sign_in_as(user, user) }
 }
+
+// The disk is sound once the power is back. Connections from before are dead, so use new names.
+fn restart_after_power_loss() {
+  power_loss()
+  set_disk_fault(:ok)
+  start([])
+}
+
+fn restart_with(river_file: Str) { start(["--listen", "127.0.0.1:8090", "--river", river_file]) }
+
+fn set_clock(to: Str) {
+  move_clock((time.parse(to) else panic("not a time")) - Clock.now())
+}
+
+fn alder_flow(connection: Str) -> Text {
+  send(connection, "FLOWS alder").words().get(3) else panic("a FLOW line has four words")
+}
+
+fn high_dam_inflow(connection: Str) -> Text {
+  send(connection, "INFLOWS").words().get(3) else panic("an INFLOW line has four words")
+}
+
+// ## Connections, the clock and starting up
 
 test "a confirmed forecast survives a power failure" {
   with_server(() => {
     sign_in(["model"])
     expect send("model", "FORECAST 2026-05-01T00 alder=1,2.5 birch=3,4") == "OK 1"
-    power_loss()
-    start([])
+    restart_after_power_loss()
     sign_in(["ann"])
     expect send("ann", "FLOWS alder") == """
       FLOW alder 2026-05-01T00 1,2.5
@@ -150,10 +176,6 @@ test "the server's own clock says which hours are in the future" {
   })
 }
 
-fn set_clock(to: Str) {
-  move_clock((time.parse(to) else panic("not a time")) - Clock.now())
-}
-
 test "a run that's dated over three hours ahead is refused, so it can't shut out the real one" {
   with_server(() => {
     set_clock("2026-05-01T00:59:00Z")
@@ -178,8 +200,6 @@ test "a saved window stays, though it's a day ahead of the clock" {
     expect send("model", "FLOWS alder").starts_with("FLOW alder 2026-05-02T02 10,10,10,10\n")
   })
 }
-
-fn restart_with(river_file: Str) { start(["--listen", "127.0.0.1:8090", "--river", river_file]) }
 
 test "a new valley is dry until it's forecast, and one that was left out loses nothing" {
   with_server(() => {
@@ -311,8 +331,7 @@ test "a desk gets a new factor and its inflows in one update, and they outlast a
     expect send("ann", "RESCALE alder wet 1.2") == "OK 4"
     expect receive("bo") == "UPDATE 4\nEND"
     expect alder_flow("ann") == flow
-    power_loss()
-    start([])
+    restart_after_power_loss()
     sign_in(["cy"])
     expect alder_flow("cy") == flow
   })
@@ -330,9 +349,8 @@ test "desks are warned of a flood that didn't come early, until the gauge is cor
     expect receive("bo").ends_with("\n{warning}\nEND")
     expect send("ann", "FLOWS alder").starts_with(flow)
 
-    power_loss()
-    start([])
-    expect send("gauge", "LOGIN {token_of("model")}") == "OK model"
+    restart_after_power_loss()
+    sign_in_as("model", connection: "gauge")
     sign_in(["cy"])
     expect send("cy", "FLOWS alder").starts_with(flow)
     expect send("cy", "ADJUSTMENTS") == "{warning}\nOK 3"
@@ -362,9 +380,8 @@ test "desks are warned when a fresh run moves the flood that a shift had put off
     update = receive("bo")
     expect update.starts_with("UPDATE 3\n") and update.ends_with("\n{late_notice("outdated")}\nEND")
 
-    power_loss()
-    start([])
-    expect send("feed", "LOGIN {token_of("model")}") == "OK model"
+    restart_after_power_loss()
+    sign_in_as("model", connection: "feed")
     sign_in(["cy"])
     expect send("cy", "WATCH").ends_with("\n{late_notice("outdated")}\nEND")
     for (request, status) in [(sharp_flood, "live"), (later_flood, "outdated")] {
@@ -401,10 +418,6 @@ test "a desk may listen for hours, and doesn't hold up a shutdown" {
 
 // ## Joins
 
-fn alder_flow(connection: Str) -> Text {
-  send(connection, "FLOWS alder").words().get(3) else panic("a FLOW line has four words")
-}
-
 test "a watching desk follows a join from its start to its end, across a power failure" {
   with_server(() => {
     sign_in(["model", "ann", "bo"])
@@ -417,9 +430,8 @@ test "a watching desk follows a join from its start to its end, across a power f
       == "INFLOW high-dam 2026-05-01T02 10,32.5,77.5,107.5,92.5,62.5,42.5"
     expect send("model", "MEASURE alder 2026-05-01T03 80") == "OK 4"
 
-    power_loss()
-    start([])
-    expect send("desk", "LOGIN {token_of("ann")}") == "OK ann"
+    restart_after_power_loss()
+    sign_in_as("ann", connection: "desk")
     sign_in(["cy"])
     expect alder_flow("desk") == "10,20,80,80,55,40,35,30,20,20,20,20"
     expect send("cy", "WATCH").ends_with("\nJOIN alder 4\nEND")
@@ -448,8 +460,7 @@ test "taking back a drowned gauge's reading restores the flows and the status, f
     expect receive("bo").contains("\nADJUSTMENT alder wet 1 ann partly_overtaken ")
 
     expect send("model", "RETRACT alder 2026-05-01T02 2026-05-01T02") == "OK 6"
-    power_loss()
-    start([])
+    restart_after_power_loss()
     sign_in(["cy"])
     expect alder_flow("cy") == "10,10,60,150,105,75,60,30,20,20,20,20"
     expect send("cy", "ADJUSTMENTS").starts_with("ADJUSTMENT alder wet 1 ann live ")
@@ -491,15 +502,11 @@ test "that holds for a valley that was out of the river file while the window mo
 
     restart_with("river.json")
     sign_in(["bo"])
-    expect send("gauge", "LOGIN {token_of("model")}") == "OK model"
+    sign_in_as("model", connection: "gauge")
     expect send("gauge", "MEASURE birch 2026-05-01T03 8") == "OK 5"
     expect send("bo", "JOIN birch 4") == "OK 6"
     expect send("bo", "FLOWS birch").starts_with("FLOW birch 2026-05-01T05 4,2,0,0,0,0,0\n")
   })
-}
-
-fn high_dam_inflow(connection: Str) -> Text {
-  send(connection, "INFLOWS").words().get(3) else panic("an INFLOW line has four words")
 }
 
 test "a scale that matched the gauge leaves no gap once it's dropped, even after a restart" {
@@ -510,14 +517,13 @@ test "a scale that matched the gauge leaves no gap once it's dropped, even after
     expect send("model", "MEASURE alder 2026-05-01T01 100") == "OK 3"
     expect send("model", forecast("2026-05-02T02", steady(10, 4))) == "OK 4"
 
-    power_loss()
-    start([])
-    expect send("desk", "LOGIN {token_of("ann")}") == "OK ann"
+    restart_after_power_loss()
+    sign_in_as("ann", connection: "desk")
     expect send("desk", "JOIN alder 72") == "OK 5"
     expect high_dam_inflow("desk") == "10,10,10,10"
 
     // This is the cut-off itself.
-    expect send("gauge", "LOGIN {token_of("model")}") == "OK model"
+    sign_in_as("model", connection: "gauge")
     expect send("gauge", "MEASURE alder 2026-05-01T02 82") == "OK 6"
     expect high_dam_inflow("desk") == "60,47,22.25,10"
   })
@@ -585,7 +591,7 @@ test "when two desks use one label at once, the valley is scaled once" {
 test "edits that race with a forecast and a measurement all count, and a watcher hears of the last" {
   with_server(() => {
     sign_in(["model", "ann", "bo", "cy"])
-    expect send("gauge", "LOGIN {token_of("model")}") == "OK model"
+    sign_in_as("model", connection: "gauge")
     expect send("model", flood) == "OK 1"
     _ = send("cy", "WATCH")
     requests = [
@@ -609,8 +615,8 @@ test "edits that race with a forecast and a measurement all count, and a watcher
 test "a join that races with a reading, a retraction and a scale ends the same in any order" {
   with_server(() => {
     sign_in(["model", "ann"])
-    expect send("gauge", "LOGIN {token_of("model")}") == "OK model"
-    expect send("desk", "LOGIN {token_of("ann")}") == "OK ann"
+    sign_in_as("model", connection: "gauge")
+    sign_in_as("ann", connection: "desk")
     expect send("model", slow_flood()) == "OK 1"
     expect send("model", "MEASURE alder 2026-05-01T03 0") == "OK 2"
     requests = [
@@ -632,7 +638,7 @@ test "twenty desks that share a token all get their turn at CONTRIBUTIONS" {
     expect send("model", flood) == "OK 1"
     expect send("ann", "CONTRIBUTIONS fork").starts_with("ERR no_such_reservoir ")
     desks = List.filled_by(20, number => "desk{number}")
-    for desk in desks { expect send(desk, "LOGIN {token_of("ann")}") == "OK ann" }
+    for desk in desks { sign_in_as("ann", connection: desk) }
     expect tasks.map(desks, desk => send(desk, "CONTRIBUTIONS high-dam"))
       == List.filled(20, "BASE 288000\nTOTAL 288000\nOK 1")
   })
@@ -687,7 +693,7 @@ test "an edit whose sync fails isn't reported as unsaved, and counts once if it'
 
     set_disk_fault(:ok)
     start([])
-    expect send("retry", "LOGIN {token_of("ann")}") == "OK ann"
+    sign_in_as("ann", connection: "retry")
     _ = send("retry", request)
     expect send("retry", "FLOWS alder").starts_with("FLOW alder 2026-05-01T00 160,0,0,0,0\n")
   })
@@ -703,7 +709,7 @@ test "whatever fails, a confirmed adjustment is kept, and one that's sent again 
     first = simulate(() => send("ann", request))
     was_confirmed = first == "OK 3"
 
-    expect send("retry", "LOGIN {token_of("ann")}") == "OK ann"
+    sign_in_as("ann", connection: "retry")
     again = send("retry", request)
     expect again.starts_with("ERR exists ") or (again == "OK 3" and not was_confirmed)
     expect again == "OK 3" or not first.starts_with("ERR not_saved ")
@@ -714,7 +720,7 @@ test "whatever fails, a confirmed adjustment is kept, and one that's sent again 
 test "a resend that arrives while the first try is being saved only gets ERR exists once it's on disk" {
   with_server(() => {
     sign_in(["model", "ann"])
-    expect send("retry", "LOGIN {token_of("ann")}") == "OK ann"
+    sign_in_as("ann", connection: "retry")
     expect send("model", sharp_flood) == "OK 1"
     set_disk_fault(:slow(2s))
     for desk in ["ann", "retry"] {
@@ -722,9 +728,7 @@ test "a resend that arrives while the first try is being saved only gets ERR exi
     }
 
     expect send("retry", "").starts_with("ERR exists ")
-    power_loss()
-    set_disk_fault(:ok)
-    start([])
+    restart_after_power_loss()
     sign_in(["bo"])
     expect send("bo", "ADJUSTMENTS") == "{late_notice("live")}\nOK 2"
   })
@@ -783,7 +787,7 @@ test "whatever fails during a rescale, desks see the old factor or the new, and 
     expect is_saved or (first != "OK 3" and heard == "")
     expect not (is_saved and first.starts_with("ERR not_saved "))
 
-    expect send("retry", "LOGIN {token_of("ann")}") == "OK ann"
+    sign_in_as("ann", connection: "retry")
     expect send("retry", request) == if is_saved { "OK 4" } else { "OK 3" }
     expect send("cy", "WATCH").ends_with(scaled_picture(3))
   })
