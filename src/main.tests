@@ -83,29 +83,6 @@ test "a confirmed forecast survives a power failure" {
   })
 }
 
-// A build whose shifts swapped hours saved these, after `slow_flood()` and
-// SHIFT alder late 2026-05-01T01 2026-05-01T05 2.
-const old_store: [(Str, [u8])] = embed "../test/old-store/"
-
-test "a shift that an older build saved follows today's rule" {
-  with_saved_files(old_store, () => {
-    sign_in(["ann"])
-    expect send("ann", "FLOWS alder").lines()[0]
-      == "FLOW alder 2026-05-01T00 10,10,10,10,40,100,70,50,20,20,20,20"
-  })
-}
-
-test "an adjustment that an older build saved takes the saved automatic flows as its basis" {
-  with_saved_files(old_store, () => {
-    sign_in(["model"])
-    expect send("model", "ADJUSTMENTS").starts_with("ADJUSTMENT alder late 1 ann live ")
-    for (peak, status) in [("125", "live"), ("125.001", "outdated"), ("75", "live")] {
-      expect send("model", forecast("2026-05-01T03", peak, birch: 2)).starts_with("OK ")
-      expect send("model", "ADJUSTMENTS").starts_with("ADJUSTMENT alder late 1 ann {status} ")
-    }
-  })
-}
-
 test "a line that isn't a command closes the connection, and the lines after it aren't run" {
   with_server(() => {
     sign_in(["model", "ann"])
@@ -187,17 +164,6 @@ test "a run that's dated over three hours ahead is refused, so it can't shut out
 
     expect send("model", forecast("2026-05-01T00", "5", birch: 2)) == "OK 2"
     expect send("model", forecast("2026-05-01T03", "5", birch: 2)) == "OK 3"
-  })
-}
-
-test "a saved window stays, though it's a day ahead of the clock" {
-  with_saved_files(store_before_cut_offs, () => {
-    set_clock("2026-05-01T02:00:00Z")
-    start([])
-    sign_in(["model"])
-    expect send("model", forecast("2026-05-01T02", "5", birch: 2)).starts_with("ERR stale ")
-    expect send("model", forecast("2026-05-02T02", "5", birch: 2)).starts_with("ERR future ")
-    expect send("model", "FLOWS alder").starts_with("FLOW alder 2026-05-02T02 10,10,10,10\n")
   })
 }
 
@@ -467,7 +433,55 @@ test "taking back a drowned gauge's reading restores the flows and the status, f
   })
 }
 
-// The last build without joins saved these, after `slow_flood()` and
+test "a scale that matched the gauge leaves no gap once it's dropped, even after a restart" {
+  with_server(() => {
+    sign_in(["model", "ann"])
+    expect send("model", forecast("2026-05-01T00", steady(10, 30))) == "OK 1"
+    expect send("ann", "SCALE alder wet 2026-05-01T00 2026-05-01T01 10") == "OK 2"
+    expect send("model", "MEASURE alder 2026-05-01T01 100") == "OK 3"
+    expect send("model", forecast("2026-05-02T02", steady(10, 4))) == "OK 4"
+
+    restart_after_power_loss()
+    sign_in_as("ann", connection: "desk")
+    expect send("desk", "JOIN alder 72") == "OK 5"
+    expect high_dam_inflow("desk") == "10,10,10,10"
+
+    // This is the cut-off itself.
+    sign_in_as("model", connection: "gauge")
+    expect send("gauge", "MEASURE alder 2026-05-01T02 82") == "OK 6"
+    expect high_dam_inflow("desk") == "60,47,22.25,10"
+  })
+}
+
+// ## Older data
+
+// Each of these folders is the data that the build of some commit left after a clean stop, less the
+// padding at the end of its log.
+
+// Commit 47cced9 saved this, when a shift swapped hours. It had been sent `slow_flood()` and
+// SHIFT alder late 2026-05-01T01 2026-05-01T05 2.
+const store_before_held_shifts: [(Str, [u8])] = embed "../test/store-before-held-shifts/"
+
+test "a shift that an older build saved follows today's rule" {
+  with_saved_files(store_before_held_shifts, () => {
+    sign_in(["ann"])
+    expect send("ann", "FLOWS alder").lines()[0]
+      == "FLOW alder 2026-05-01T00 10,10,10,10,40,100,70,50,20,20,20,20"
+  })
+}
+
+test "an adjustment that an older build saved takes the saved automatic flows as its basis" {
+  with_saved_files(store_before_held_shifts, () => {
+    sign_in(["model"])
+    expect send("model", "ADJUSTMENTS").starts_with("ADJUSTMENT alder late 1 ann live ")
+    for (peak, status) in [("125", "live"), ("125.001", "outdated"), ("75", "live")] {
+      expect send("model", forecast("2026-05-01T03", peak, birch: 2)).starts_with("OK ")
+      expect send("model", "ADJUSTMENTS").starts_with("ADJUSTMENT alder late 1 ann {status} ")
+    }
+  })
+}
+
+// Commit 03f75c5 saved this, before there were joins. It had been sent `slow_flood()` and
 // MEASURE alder 2026-05-01T00 10,20,80.
 const store_before_joins: [(Str, [u8])] = embed "../test/store-before-joins/"
 
@@ -493,7 +507,7 @@ test "older data's window is still one forecast once a fresh one has started in 
   })
 }
 
-test "that holds for a valley that was out of the river file while the window moved on" {
+test "older data's window is still one forecast in a valley that was out of the river file as it moved on" {
   with_saved_files(store_before_joins, () => {
     restart_with("renamed.json")
     sign_in(["model"])
@@ -509,29 +523,9 @@ test "that holds for a valley that was out of the river file while the window mo
   })
 }
 
-test "a scale that matched the gauge leaves no gap once it's dropped, even after a restart" {
-  with_server(() => {
-    sign_in(["model", "ann"])
-    expect send("model", forecast("2026-05-01T00", steady(10, 30))) == "OK 1"
-    expect send("ann", "SCALE alder wet 2026-05-01T00 2026-05-01T01 10") == "OK 2"
-    expect send("model", "MEASURE alder 2026-05-01T01 100") == "OK 3"
-    expect send("model", forecast("2026-05-02T02", steady(10, 4))) == "OK 4"
-
-    restart_after_power_loss()
-    sign_in_as("ann", connection: "desk")
-    expect send("desk", "JOIN alder 72") == "OK 5"
-    expect high_dam_inflow("desk") == "10,10,10,10"
-
-    // This is the cut-off itself.
-    sign_in_as("model", connection: "gauge")
-    expect send("gauge", "MEASURE alder 2026-05-01T02 82") == "OK 6"
-    expect high_dam_inflow("desk") == "60,47,22.25,10"
-  })
-}
-
-// The last build without cut-offs saved these. Alder was forecast a steady 10 from 2026-05-01T00,
-// its first two hours were scaled by 10, and the second was measured at 100. Then a forecast from
-// 2026-05-02T02 dropped the scale.
+// Commit 625ebbe saved this, before there were cut-offs or bases. Alder was forecast a steady 10
+// from 2026-05-01T00, its first two hours were scaled by 10, and the second was measured at 100.
+// Then a forecast from 2026-05-02T02 dropped the scale.
 const store_before_cut_offs: [(Str, [u8])] = embed "../test/store-before-cut-offs/"
 
 // README.md gives this as a limit.
@@ -540,6 +534,17 @@ test "an older build's drop sets no cut-off" {
     sign_in(["ann"])
     expect send("ann", "JOIN alder 72") == "OK 5"
     expect high_dam_inflow("ann") == "71.25,55.313,25,10"
+  })
+}
+
+test "a saved window stays, though it's a day ahead of the clock" {
+  with_saved_files(store_before_cut_offs, () => {
+    set_clock("2026-05-01T02:00:00Z")
+    start([])
+    sign_in(["model"])
+    expect send("model", forecast("2026-05-01T02", "5", birch: 2)).starts_with("ERR stale ")
+    expect send("model", forecast("2026-05-02T02", "5", birch: 2)).starts_with("ERR future ")
+    expect send("model", "FLOWS alder").starts_with("FLOW alder 2026-05-02T02 10,10,10,10\n")
   })
 }
 
