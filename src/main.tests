@@ -66,6 +66,14 @@ fn high_dam_inflow(connection: Str) -> Text {
   send(connection, "INFLOWS").words().get(3) else panic("an INFLOW line has four words")
 }
 
+// Each adjustment's label and status.
+fn statuses(connection: Str) -> List<Text> {
+  send(connection, "ADJUSTMENTS").lines().filter_map(line => match line.words().list() {
+    ["ADJUSTMENT", _, label, _, _, status, ..] => some("{label} {status}")
+    else => none
+  })
+}
+
 // ## Connections, the clock and starting up
 
 test "a confirmed forecast survives a power failure" {
@@ -366,6 +374,25 @@ test "desks are warned when a fresh run moves the flood that a shift had put off
   })
 }
 
+test "only a confirmed rescale takes a new basis, which is that scale's alone and outlasts a restart" {
+  with_server(() => {
+    sign_in(["model", "ann"])
+    expect send("model", slow_flood(birch: 2)) == "OK 1"
+    expect send("ann", "SCALE alder wet 2026-05-01T02 2026-05-01T04 1.5") == "OK 2"
+    expect send("ann", "SHIFT alder late 2026-05-01T02 2026-05-01T04 1") == "OK 3"
+    expect send("model", forecast("2026-05-01T03", "200", birch: 2)) == "OK 4"
+    expect send("ann", "RESCALE alder wet 2").starts_with("ERR moved ")
+    expect statuses("ann") == ["wet outdated", "late outdated"]
+    expect send("ann", "RESCALE alder wet 1.5") == "OK 5"
+
+    restart_after_power_loss()
+    sign_in_as("model", connection: "feed")
+    expect statuses("feed") == ["wet live", "late outdated"]
+    expect send("feed", forecast("2026-05-01T03", "100", birch: 2)) == "OK 6"
+    expect statuses("feed") == ["wet outdated", "late live"]
+  })
+}
+
 test "a desk may listen for hours, and doesn't hold up a shutdown" {
   with_server(() => {
     sign_in(["ann"])
@@ -545,6 +572,33 @@ test "a saved window stays, though it's a day ahead of the clock" {
     expect send("model", forecast("2026-05-01T02", "5", birch: 2)).starts_with("ERR stale ")
     expect send("model", forecast("2026-05-02T02", "5", birch: 2)).starts_with("ERR future ")
     expect send("model", "FLOWS alder").starts_with("FLOW alder 2026-05-02T02 10,10,10,10\n")
+  })
+}
+
+// Commit 028e63a saved this. It began as `store_before_cut_offs` did, but 2026-05-02T04 was scaled
+// as `wet` before the second forecast took that hour from 10 to 20, and as `new` after it.
+const store_with_bases: [(Str, [u8])] = embed "../test/store-with-bases/"
+
+test "saved data keeps its cut-off and its bases, whether or not a forecast had set them aside" {
+  with_saved_files(store_with_bases, () => {
+    sign_in(["model", "ann"])
+    expect send("ann", "JOIN alder 72") == "OK 7"
+    expect statuses("ann") == ["wet outdated", "new live"]
+    expect high_dam_inflow("ann") == "10,10,10,17.5"
+    expect send("model", forecast("2026-05-02T02", steady(10, 4), birch: 2)) == "OK 8"
+    expect statuses("ann") == ["wet live", "new outdated"]
+  })
+}
+
+// Commit 028e63a saved this too. Alder's 2026-05-01T00 was forecast at 10, scaled as `wet` and
+// forecast at 20. Then `wet` was withdrawn, and that build kept its basis.
+const store_with_withdrawn_basis: [(Str, [u8])] = embed "../test/store-with-withdrawn-basis/"
+
+test "a new adjustment doesn't inherit the basis that older data has under its label" {
+  with_saved_files(store_with_withdrawn_basis, () => {
+    sign_in(["ann"])
+    expect send("ann", "SCALE alder wet 2026-05-01T00 2026-05-01T00 2") == "OK 5"
+    expect statuses("ann") == ["wet live"]
   })
 }
 

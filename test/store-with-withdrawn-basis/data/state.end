@@ -1,0 +1,2 @@
+
+2294060269 7058 8 2 1982
