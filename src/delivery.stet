@@ -26,7 +26,8 @@ pub fn Delivery.of(
   window: Span,
   lead: Size,
 ) -> Delivery {
-  // A shorter lead would lose water that's on its way, and the balance would still add up.
+  // A shorter lead would lose water that's on its way, and the balance would still add up. A longer
+  // one finds no more, since `is_of` gives every figure without naming the lead.
   proved require lead >= total_travel(course.reaches)
   claim result.is_of(course, valley, count, window)
 
@@ -82,23 +83,11 @@ pub spec fn Delivery.arrival(self, site: Name, hour: Int) -> Int {
   arrivals.get(hour) else 0
 }
 
+// `Delivery.is_of` doesn't cover this. It says what the arrivals are at a site that has any, but
+// not which sites those are.
 pub proof fn nothing_flows_upstream(course: Course, flows: [Int], lead: Size, site: Name) {
   require lead <= flows.size
   claim (Delivery(course, flows, lead).arrivals_at(site) is not none) == course.sites.has(site)
-}
-
-// Once the lead covers the course, going further back finds no more water, at any site or in the
-// balance.
-pub proof fn no_older_water_is_missed(course: Course, flows: [Int], lead: Size, older: Size) {
-  require lead >= total_travel(course.reaches), older + lead <= flows.size
-  claim Delivery(course, flows[older..], lead) == Delivery(course, flows, older + lead)
-
-  prove every at in 0..course.reaches.size {
-    delivered(course.reaches[..at + 1], flows[older..])[lead..]
-      == delivered(course.reaches[..at + 1], flows)[older + lead..]
-  } by {
-    routing.old_water_has_left(course.reaches[..at + 1], flows, lead, older)
-  }
 }
 
 // ## What ought to arrive

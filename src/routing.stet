@@ -72,7 +72,7 @@ pub fn follow(reaches: [Reach], flows: [Int]) -> List<List<Int>> {
   stages
 }
 
-// ## Water never arrives early
+// ## What a reach has to deliver
 
 // The part of `flow` that arrives `lag` hours after the delay.
 spec fn Reach.share(self, flow: Int, lag: Int) -> Int {
@@ -98,47 +98,9 @@ pub spec fn delivered(reaches: [Reach], flows: [Int]) -> [Int] {
   last.carried(delivered(reaches[..reaches.size - 1], flows))
 }
 
+// ## Water arrives neither early nor late
+
 pub spec fn total_delay(reaches: [Reach]) -> Int { reaches.sum(reach => reach.delay) }
-
-pub spec fn agree_before(a: [Int], b: [Int], hour: Int) -> Bool {
-  a.size == b.size and every at in 0..a.size {
-    if at < hour { a[at] == b[at] }
-  }
-}
-
-proof fn delays_add_up(reaches: [Reach], a: [Int], b: [Int], changed: Int) {
-  require agree_before(a, b, changed)
-  claim agree_before(delivered(reaches, a), delivered(reaches, b), changed + total_delay(reaches))
-
-  if reaches.last() is some(last) {
-    above = reaches[..reaches.size - 1]
-    delays_add_up(above, a, b, changed)
-    (top_a, top_b) = (delivered(above, a), delivered(above, b))
-    prove every hour in 0..changed + total_delay(reaches) {
-      last.arriving(top_a, hour) == last.arriving(top_b, hour)
-    }
-  }
-}
-
-// A change doesn't show at the end of any reach until all the delays down to there have passed.
-pub proof fn a_change_waits_for_the_delays(
-  reaches: [Reach],
-  a: [Int],
-  b: [Int],
-  changed: Int,
-  at: Size,
-) {
-  require agree_before(a, b, changed), at < reaches.size
-  claim agree_before(
-    follow(reaches, a)[at],
-    follow(reaches, b)[at],
-    changed + total_delay(reaches[..at + 1]),
-  )
-
-  delays_add_up(reaches[..at + 1], a, b, changed)
-}
-
-// ## Nor does it arrive late
 
 pub spec fn total_travel(reaches: [Reach]) -> Int {
   claim result >= total_delay(reaches) >= 0
