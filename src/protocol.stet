@@ -2,9 +2,9 @@
 import ./adjustment { Change, Factor, Offset }
 import ./join { Fade }
 import ./refusal { Refusal }
+import ./series { Series }
 import ./state { Forecast }
 import ./units { Flow, Hour, Name, Span }
-import ./valley { Series }
 
 const max_series_hours = 16 * 24
 

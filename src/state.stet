@@ -6,11 +6,12 @@ import ./delivery
 import ./join { Fade }
 import ./refusal { Refusal }
 import ./river { Course, River }
+import ./series { Series }
 import ./units { Flow, Hour, Name, Span }
 import ./valley {
-  Series, Valley, invents_no_gap, keeps_adjustments, keeps_bases, keeps_earlier_flows,
-  keeps_history, keeps_measurements, reapplies_adjustments, same_flows_outside, same_outside,
-  sets_cut_off, tells_runs_apart,
+  Valley, invents_no_gap, keeps_adjustments, keeps_bases, keeps_earlier_flows, keeps_history,
+  keeps_measurements, reapplies_adjustments, same_flows_outside, same_outside, sets_cut_off,
+  tells_runs_apart,
 }
 
 // The window never moves back, so a misdated forecast shuts out the real ones until its start.

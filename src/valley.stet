@@ -6,23 +6,12 @@ import ./adjustment { Adjustment, Factor }
 import ./join { Fade, joined_flow }
 import ./refusal { Refusal }
 import ./routing { max_travel_hours }
+import ./series { Series }
 import ./units { CodeHour, Flow, Hour, Name, Span }
 
 const max_stray_measurements = 2_000  // Those outside the hours of the valley's kept forecast.
 const max_adjustments = 100
 const judged_lead_hours = 24  // How far before the window a reading can contradict an adjustment.
-
-// Flows for consecutive hours.
-pub data Series { start: Hour = 0, flows: List<Flow> = [] }
-
-pub fn Series.end(self) -> Hour { @start + @flows.size }
-
-// This mustn't panic for any hour, or the claims about every hour would say nothing.
-fn Series.at(self, hour: Hour) -> Flow? { @flows.get(try hour.checked_sub(@start)) }
-
-// An hour that no forecast has covered, such as one before the very first, puts no water in the
-// river.
-fn Series.at_or_dry(self, hour: Hour) -> Flow { @at(hour) else 0 }
 
 pub type Valley {
   pub readonly automatic: Series = Series {},

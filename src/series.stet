@@ -1,0 +1,13 @@
+// Flows for consecutive hours, such as a forecast or a batch of readings.
+import ./units { Flow, Hour }
+
+pub data Series { start: Hour = 0, flows: List<Flow> = [] }
+
+pub fn Series.end(self) -> Hour { @start + @flows.size }
+
+// This mustn't panic for any hour, or the claims about every hour would say nothing.
+pub fn Series.at(self, hour: Hour) -> Flow? { @flows.get(try hour.checked_sub(@start)) }
+
+// An hour that no forecast has covered, such as one before the very first, puts no water in the
+// river.
+pub fn Series.at_or_dry(self, hour: Hour) -> Flow { @at(hour) else 0 }
