@@ -1,11 +1,10 @@
 // The picture that all desks share, worked out from one revision of the saved state.
 import ./delivery { Balance, Delivery }
-import ./join { Fade }
 import ./river { Course, River }
 import ./routing
 import ./state { State }
 import ./units { Name, Span }
-import ./valley { Status, Valley }
+import ./valley { Fade, Status, Valley }
 
 // What desks are told of an adjustment. `position` is its turn among the valley's, from 1.
 pub data Notice { position: Int, author: Name, status: Status, hours: Span, summary: Text }

@@ -2,8 +2,8 @@
 import ./board { Notice }
 import ./contributions { Breakdown }
 import ./delivery { Balance }
-import ./join { Fade }
 import ./units { Flow, Hour, Name, flows_text, hour_text, volume_text }
+import ./valley { Fade }
 
 pub fn series(keyword: Str, site: Name, start: Hour, flows: [Int]) -> Text {
   "{keyword} {site} {hour_text(start)} {flows_text(flows)}\n"

@@ -1,10 +1,10 @@
 // Parses a line into a request. README.md describes the commands.
 import ./adjustment { Change, Factor, Offset }
-import ./join { Fade }
 import ./refusal { Refusal }
 import ./series { Series }
 import ./state { Forecast }
 import ./units { Flow, Hour, Name, Span }
+import ./valley { Fade }
 
 const max_series_hours = 16 * 24
 

@@ -3,13 +3,12 @@ import server/saved_state
 import server/store
 import ./adjustment { Adjustment, Factor }
 import ./delivery
-import ./join { Fade }
 import ./refusal { Refusal }
 import ./river { Course, River }
 import ./series { Series }
 import ./units { Flow, Hour, Name, Span }
 import ./valley {
-  Valley, invents_no_gap, keeps_adjustments, keeps_bases, keeps_earlier_flows, keeps_history,
+  Fade, Valley, invents_no_gap, keeps_adjustments, keeps_bases, keeps_earlier_flows, keeps_history,
   keeps_measurements, reapplies_adjustments, same_flows_outside, same_outside, sets_cut_off,
   tells_runs_apart,
 }

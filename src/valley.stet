@@ -1,13 +1,14 @@
 // What's known about the flow out of one valley. It has three layers, which are kept apart: the
 // automatic forecast, the adjustments in the order that they were made, and the measurements on
 // top. A join is worked out from those three, so only its fade and its cut-off are saved.
+part valley/join
+
 import server/store
 import ./adjustment { Adjustment, Factor }
-import ./join { Fade, joined_flow }
 import ./refusal { Refusal }
 import ./routing { max_travel_hours }
 import ./series { Series }
-import ./units { CodeHour, Flow, Hour, Name, Span }
+import ./units { CodeHour, Flow, Hour, Name, Span, max_flow }
 
 const max_stray_measurements = 2_000  // Those outside the hours of the valley's kept forecast.
 const max_adjustments = 100
@@ -90,50 +91,6 @@ pub fn Valley.flows(self, span: Span) -> List<Int> { @flows_with(@step_count(), 
 
 pub fn Valley.automatic_flows(self, span: Span) -> List<Int> {
   span.hours().map(hour => Int(@automatic.at_or_dry(hour)))
-}
-
-// ## The join
-
-// The flow in an hour that hasn't been measured.
-fn Valley.joined(self, hour: Hour) -> Flow {
-  claim result == @joined_forecast(hour)
-
-  forecast = adjusted(@automatic, @adjustments, hour)
-  for age in 1..@fade {
-    invariant every other: Hour {
-      if hour - age < other < hour { not @measured.has(other) }
-    }
-
-    reading = @measured.get(hour - age) else continue
-    prove latest_measured(@measured, hour, @fade - 1) is some(latest) and latest == hour - age
-    if @is_cut_off(hour - age) or not @are_alike(hour - age, hour) { break }
-    gap = reading - adjusted(@automatic, @adjustments, hour - age)
-    return joined_flow(forecast, gap, age, @fade)
-  }
-
-  forecast
-}
-
-fn Valley.is_cut_off(self, hour: Hour) -> Bool { @cut_off is some(cut_off) and hour < cut_off }
-
-fn Valley.run_at(self, hour: Hour) -> Int? { try @runs.get(try hour.checked_sub(@automatic.start)) }
-
-// If a build from before joins saved the valley, its hours from `window_start` on count as one
-// FORECAST's, and earlier ones as none's.
-pub fn Valley.recover_runs(edit self, window_start: Hour) {
-  if @fade > 0 or not @runs.is_empty() { return }
-  @runs = List.filled_by(@automatic.flows.size, at => {
-    if @automatic.start + at < window_start { none } else { 1 }
-  })
-}
-
-// A gap is only carried between such hours, since a fresher run or an adjustment may allow for it.
-fn Valley.are_alike(self, a: Hour, b: Hour) -> Bool {
-  claim result == @may_share_gap(a, b)
-
-  run = @run_at(a) else return false
-  @run_at(b) == run
-    and @adjustments.all(adjustment => adjustment.touched().has(a) == adjustment.touched().has(b))
 }
 
 // ## What the feed sends
@@ -366,7 +323,7 @@ fn passes_limit(automatic: Series, earlier: [Adjustment], adjustment: Adjustment
   prove every hour in span.start..span.end { hours[hour - span.start] == hour }
   hours.any(hour => {
     source_flow = adjusted(automatic, earlier, adjustment.source_of(hour))
-    adjustment.wanted_flow(hour, source_flow) > units.max_flow
+    adjustment.wanted_flow(hour, source_flow) > max_flow
   })
 }
 
@@ -517,8 +474,6 @@ pub fn Valley.withdraw(edit self, label: Name) {
   _ = @adjustments.remove(position)
   proof an_edit_reaches_less_than_the_fade(self, old self, touched)
 }
-
-pub fn Valley.join(edit self, fade: Fade) { @fade = fade }
 
 // ## Flags
 
@@ -705,72 +660,6 @@ pub proof fn a_right_forecast_raises_no_alarm(
   }
 
   claim not valley.has_status(adjustment, window, :contradicted)
-}
-
-// ## What a joined flow has to be
-
-// The latest measured hour among the `reach` hours before `hour`.
-spec fn latest_measured(measured: Map<Hour, Flow>, hour: CodeHour, reach: Int) -> CodeHour? {
-  decreases max(reach, 0)
-  claim if result is some(latest) { hour - reach <= latest < hour and measured.has(latest) }
-  claim every other: Hour {
-    if hour - reach <= other < hour and measured.has(other) {
-      result is some(latest) and other <= latest
-    }
-  }
-
-  if reach <= 0 or hour == Int.min_value() { return none }
-  if measured.has(hour - 1) { hour - 1 } else { latest_measured(measured, hour - 1, reach - 1) }
-}
-
-spec fn Valley.joined_forecast(self, hour: CodeHour) -> Flow {
-  opaque
-  forecast = @adjusted_forecast(hour)
-  latest = latest_measured(@measured, hour, @fade - 1) else return forecast
-  if @cut_off is some(cut_off) and latest < cut_off { return forecast }
-  if not @may_share_gap(latest, hour) { return forecast }
-  added = @gap(latest) * (@fade - (hour - latest)) / @fade
-  min(max(forecast + added, 0), 1_000_000_000)
-}
-
-spec fn Valley.gap(self, hour: CodeHour) -> Int {
-  reading = @measured.get(hour) else return 0
-  reading - @adjusted_forecast(hour)
-}
-
-spec fn Valley.may_share_gap(self, a: CodeHour, b: CodeHour) -> Bool {
-  @run_at(a) is not none and @run_at(a) == @run_at(b) and every adjustment in @adjustments {
-    span = adjustment.touched()
-    (span.start <= a < span.end) == (span.start <= b < span.end)
-  }
-}
-
-// Whatever the rule's arithmetic, a join only leans the way of the latest gap, and by no more.
-pub proof fn a_join_stays_within_the_gap(valley: Valley, hour: CodeHour) {
-  spec moved =
-    valley.flow_with(valley.step_count(), hour) - valley.flow_with(valley.adjustments.size, hour)
-  claim if valley.measured.has(hour) { moved == 0 }
-  claim if every earlier, _ in valley.measured { earlier >= hour } { moved == 0 }
-  claim every latest, _ in valley.measured {
-    if latest < hour and every other, _ in valley.measured { not (latest < other < hour) } {
-      min(valley.gap(latest), 0) <= moved <= max(valley.gap(latest), 0)
-    }
-  }
-}
-
-// A joined flow depends on no later hour, and on none that's `fade` or more hours earlier.
-proof fn a_join_looks_back_less_than_its_fade(a: Valley, b: Valley, hour: CodeHour) {
-  require a.fade == b.fade, a.adjusted_forecast(hour) == b.adjusted_forecast(hour)
-  require every earlier: Hour {
-    if hour - a.fade < earlier < hour {
-      a.measured.get(earlier) == b.measured.get(earlier)
-        and a.adjusted_forecast(earlier) == b.adjusted_forecast(earlier)
-        and a.may_share_gap(earlier, hour) == b.may_share_gap(earlier, hour)
-        and a.is_cut_off(earlier) == b.is_cut_off(earlier)
-    }
-  }
-
-  claim a.joined_forecast(hour) == b.joined_forecast(hour)
 }
 
 // ## An edit stays in its hours

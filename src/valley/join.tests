@@ -1,5 +1,5 @@
-import ./helpers { Bench, bench_with_slow_flood, forecast, steady }
-import ./mirror { Mirror }
+import ../helpers { Bench, bench_with_slow_flood, forecast, steady }
+import ../mirror { Mirror }
 
 fn Bench.update(self, edit desk: Mirror) -> Text { desk.advance(@state.revision, @board) }
 
