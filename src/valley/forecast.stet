@@ -1,0 +1,221 @@
+// Taking a fresh forecast, which is the only time that a valley forgets anything old.
+part of valley
+
+// Replaces the hours that `fresh` covers, and forgets the adjustments that have no bearing on the
+// flows from `horizon` on, or on a reading that a join could carry there. Forecasts and
+// measurements last longer, since the river file may be changed to a slower river.
+pub fn Valley.take_forecast(edit self, fresh: Series, horizon: Hour) {
+  claim keeps_measurements(old self, self, horizon - @fade)
+  claim keeps_adjustments(old self, self, horizon - @fade)
+  claim reapplies_adjustments(old self, self, fresh, horizon - @fade)
+  claim keeps_history(old self, self, fresh)
+  claim tells_runs_apart(old self, self, fresh)
+  claim keeps_earlier_flows(old self, self, fresh, horizon)
+  claim keeps_bases(old self, self, renewed: none)
+  claim sets_cut_off(old self, self, horizon - @fade)
+  claim invents_no_gap(old self, self, fresh)
+
+  since = horizon - @fade
+  end = max(@automatic.end(), fresh.end())
+  kept = bearing_on(@adjustments, Span { start: since, end })
+
+  // After a longer fade, `since` may be before an earlier forecast's cut-off, which still holds.
+  if kept.size < @adjustments.size { @cut_off = max(since, @cut_off else since) }
+  @adjustments = kept
+  @bases = @all_bases()
+
+  // An adjustment that straddles `since` still needs all of its hours.
+  history_start = min(since, fresh.start - max_travel_hours - @fade)
+  var start = history_start
+  for at, adjustment in @adjustments {
+    invariant start <= history_start
+      and every done in @adjustments[..at] { start <= done.touched().start }
+
+    start = min(start, adjustment.touched().start)
+  }
+
+  hours = Span { start, end }.hours()
+  fresh_run = (@runs.filter_map(run => run).max() else 0) + 1
+  @runs = hours.map(hour => if fresh.at(hour) is none { @run_at(hour) } else { fresh_run })
+  flows = hours.map(hour => fresh.at(hour) else @automatic.at_or_dry(hour))
+  @automatic = Series { start, flows }
+  @measured.retain((hour, _) => hour >= start)
+
+  prove every hour in start..end {
+    layered(@automatic, @adjustments, hour)
+        == applied(@adjustments, hour, @automatic.at_or_dry(origin(@adjustments, hour)))
+      and start <= origin(@adjustments, hour) < end
+  } by {
+    layers_start_at_the_origin(@automatic, @adjustments, hour)
+  }
+
+  prove every hour: Hour { (old self).run_at(hour) != fresh_run }
+  prove every hour: Hour {
+    @run_at(hour)
+      == if fresh.at(hour) is not none {
+        some(fresh_run)
+      } else if start <= hour < end {
+        (old self).run_at(hour)
+      } else {
+        none
+      }
+  }
+
+  proof earlier_flows_stay(old self, self, fresh, horizon)
+}
+
+// ## What a fresh forecast keeps
+
+// No measurement is made up or changed, and none from `horizon` on is lost.
+pub spec fn keeps_measurements(before: Valley, after: Valley, horizon: Int) -> Bool {
+  every hour: Hour {
+    if hour >= horizon or after.measured.has(hour) {
+      after.measured.get(hour) == before.measured.get(hour)
+    }
+  }
+}
+
+// No forecast or measurement is lost that the slowest river allowed could still be carrying.
+pub spec fn keeps_history(before: Valley, after: Valley, fresh: Series) -> Bool {
+  every hour: Hour {
+    if fresh.start - max_travel_hours - before.fade <= hour < fresh.start {
+      after.automatic.at_or_dry(hour) == before.automatic.at_or_dry(hour)
+        and after.measured.get(hour) == before.measured.get(hour)
+    }
+  }
+}
+
+// No adjustment that reaches `horizon` is lost, and none is made up. One that's kept still has its
+// measurements, even from before `horizon`, so it's as far overtaken as it was.
+pub spec fn keeps_adjustments(before: Valley, after: Valley, horizon: Int) -> Bool {
+  loses_none = every adjustment in before.adjustments {
+    if adjustment.touched().end > horizon { after.adjustments.has(adjustment) }
+  }
+
+  loses_none and every adjustment in after.adjustments {
+    before.adjustments.has(adjustment)
+      and every hour in adjustment.touched().start..adjustment.touched().end {
+        after.measured.has(hour) == before.measured.has(hour)
+      }
+  }
+}
+
+// From `horizon` to the forecast's end, the flows without the join are what they'd be if nothing
+// had been forgotten. So are the forecasts that a reading is compared with.
+pub spec fn reapplies_adjustments(
+  before: Valley,
+  after: Valley,
+  fresh: Series,
+  horizon: Int,
+) -> Bool {
+  end = max(before.automatic.start + before.automatic.flows.size, fresh.start + fresh.flows.size)
+  every hour: Hour {
+    if horizon <= hour < end {
+      adjusted_forecast = before.adjusted_under(fresh, hour)
+      after.flow_with(after.adjustments.size, hour)
+          == (before.measured.get(hour) else adjusted_forecast)
+        and after.adjusted_forecast(hour) == adjusted_forecast
+        and after.automatic.at_or_dry(hour)
+          == (fresh.at(hour) else before.automatic.at_or_dry(hour))
+    }
+  }
+}
+
+spec fn Valley.adjusted_under(self, fresh: Series, hour: CodeHour) -> Flow {
+  source = origin(@adjustments, hour)
+  forecast = fresh.at(source) else @automatic.at_or_dry(source)
+  applied(@adjustments, hour, forecast)
+}
+
+// If any adjustment was dropped, the hours before `since` are cut off. No other hour changes.
+pub spec fn sets_cut_off(before: Valley, after: Valley, since: Int) -> Bool {
+  has_dropped = after.adjustments != before.adjustments
+  every hour: Hour {
+    after.is_cut_off(hour) == (before.is_cut_off(hour) or (has_dropped and hour < since))
+  }
+}
+
+// Whatever the fade becomes, a gap can only be carried from an hour whose adjusted forecast is what
+// it would be if nothing had been dropped.
+pub spec fn invents_no_gap(before: Valley, after: Valley, fresh: Series) -> Bool {
+  opaque
+  every hour: Hour {
+    if after.run_at(hour) is not none and not after.is_cut_off(hour) {
+      after.adjusted_forecast(hour) == before.adjusted_under(fresh, hour)
+    }
+  }
+}
+
+// The fresh hours came from one run, which no other hour did. Other hours keep theirs.
+pub spec fn tells_runs_apart(before: Valley, after: Valley, fresh: Series) -> Bool {
+  every hour: Hour {
+    if fresh.at(hour) is not none {
+      after.run_at(hour) is not none and every other: Hour {
+        (after.run_at(other) == after.run_at(hour)) == (fresh.at(other) is not none)
+      }
+    } else if after.automatic.start <= hour < after.automatic.start + after.automatic.flows.size {
+      after.run_at(hour) == before.run_at(hour)
+    }
+  }
+}
+
+// No flow changes from `horizon` to the fresh start, joined or not, unless a shift brings the fresh
+// forecast's own flows back across its start.
+pub spec fn keeps_earlier_flows(
+  before: Valley,
+  after: Valley,
+  fresh: Series,
+  horizon: Int,
+) -> Bool {
+  opaque
+  moves_water_back_across(before.adjustments, fresh.start) or every hour: Hour {
+    if horizon <= hour < fresh.start {
+      after.flow_with(after.step_count(), hour) == before.flow_with(before.step_count(), hour)
+    }
+  }
+}
+
+spec fn moves_water_back_across(adjustments: [Adjustment], start: Int) -> Bool {
+  any made in adjustments {
+    made.change is :shift(hours) and hours < 0 and made.touched().start < start < made.touched().end
+  }
+}
+
+proof fn earlier_flows_stay(before: Valley, after: Valley, fresh: Series, horizon: Int) {
+  spec since = horizon - before.fade
+
+  require after.fade == before.fade, after.automatic.start <= since
+  require fresh.start <= after.automatic.start + after.automatic.flows.size
+  require keeps_measurements(before, after, since), keeps_adjustments(before, after, since)
+  require reapplies_adjustments(before, after, fresh, since), tells_runs_apart(before, after, fresh)
+  require sets_cut_off(before, after, since)
+
+  claim keeps_earlier_flows(before, after, fresh, horizon)
+
+  if not moves_water_back_across(before.adjustments, fresh.start) {
+    prove every hour: Hour {
+      if since <= hour < fresh.start {
+        after.adjusted_forecast(hour) == before.adjusted_forecast(hour)
+          and after.run_at(hour) == before.run_at(hour)
+      }
+    } by {
+      the_origin_is_earlier_too(before.adjustments, hour, fresh.start)
+      layers_start_at_the_origin(before.automatic, before.adjustments, hour)
+    }
+
+    prove every hour: Hour {
+      if horizon <= hour < fresh.start {
+        after.joined_forecast(hour) == before.joined_forecast(hour)
+      }
+    } by {
+      a_join_looks_back_less_than_its_fade(after, before, hour)
+    }
+  }
+}
+
+proof fn the_origin_is_earlier_too(adjustments: [Adjustment], hour: CodeHour, start: Int) {
+  require hour < start, not moves_water_back_across(adjustments, start)
+  claim origin(adjustments, hour) < start
+
+  if adjustments.size > 0 { the_origin_is_earlier_too(adjustments[1..], hour, start) }
+}
