@@ -1,0 +1,168 @@
+// Making and withdrawing adjustments.
+part of valley
+
+const max_adjustments = 100
+
+pub fn Valley.adjust(edit self, adjustment: Adjustment, window: Span) {
+  claim identical(@measured, old @measured)
+  claim same_outside(self, old self, adjustment.touched())
+  claim if succeeds { @adjustments == old @adjustments + [adjustment] }
+  claim if succeeds { keeps_bases(old self, self, renewed: adjustment.label) }
+  claim succeeds == (window.covers(adjustment.touched()) and (old self).can_take(adjustment))
+
+  // Every flow that a shift puts in an hour was forecast for one of the hours that were chosen.
+  claim if succeeds and adjustment.change is :shift(_) {
+    every hour in adjustment.touched().start..adjustment.touched().end {
+      any chosen in adjustment.hours.start..adjustment.hours.end {
+        @adjusted_forecast(hour) == (old self).adjusted_forecast(chosen)
+      }
+    }
+  }
+
+  if @adjustments.has(adjustment) { fail Refusal.exists }
+  if @adjustments.any(other => other.label == adjustment.label) { fail Refusal.label_taken }
+  if not window.covers(adjustment.touched()) { fail Refusal.outside }
+  if @adjustments.size >= max_adjustments { fail Refusal.too_many_adjustments }
+
+  // A valley that's new to the river may have no forecast, though the others do.
+  if adjustment.touched().end > @automatic.end() { fail Refusal.outside }
+
+  if @is_overtaken(adjustment) { fail Refusal.measured }
+  if passes_limit(@automatic, @adjustments, adjustment) { fail Refusal.too_large }
+
+  @adjustments.push(adjustment)
+  _ = @bases.swap_remove(adjustment.label)  // A withdrawn one may have had its label.
+  proof an_edit_reaches_less_than_the_fade(self, old self, adjustment.touched())
+}
+
+fn passes_limit(automatic: Series, earlier: [Adjustment], adjustment: Adjustment) -> Bool {
+  spec span = adjustment.touched()
+  claim result == any hour in span.start..span.end {
+    source_flow = layered(automatic, earlier, adjustment.source_of(hour))
+    adjustment.wanted_flow(hour, source_flow) > 1_000_000_000
+  }
+
+  hours = adjustment.touched().hours()
+  prove every hour in span.start..span.end { hours[hour - span.start] == hour }
+  hours.any(hour => {
+    source_flow = adjusted(automatic, earlier, adjustment.source_of(hour))
+    adjustment.wanted_flow(hour, source_flow) > max_flow
+  })
+}
+
+pub spec fn Valley.can_take(self, adjustment: Adjustment) -> Bool {
+  touched = adjustment.touched()
+  is_new = every other in @adjustments { other.label != adjustment.label }
+  is_live = any hour in touched.start..touched.end { not @measured.has(hour) }
+  is_within_limit = every hour in touched.start..touched.end {
+    source_flow = layered(@automatic, @adjustments, adjustment.source_of(hour))
+    adjustment.wanted_flow(hour, source_flow) <= 1_000_000_000
+  }
+
+  is_new
+    and is_live
+    and is_within_limit
+    and @adjustments.size < 100
+    and touched.end <= @automatic.start + @automatic.flows.size
+}
+
+pub fn Valley.position_of(self, label: Name) -> Size {
+  @adjustments.find_where(adjustment => adjustment.label == label)
+    else fail Refusal.no_such_adjustment
+}
+
+pub fn Valley.withdraw(edit self, label: Name) {
+  claim identical(@measured, old @measured)
+  claim if (old @adjustments).first_where(adjustment => adjustment.label == label)
+      is some(withdrawn) {
+    same_outside(self, old self, withdrawn.touched())
+  }
+
+  // It removes that adjustment and no other, unless a later shift touches its hours.
+  claim if (old @adjustments).find_where(adjustment => adjustment.label == label) is some(at) {
+    before = old @adjustments
+    is_moved = any later in before[at + 1..] { later.moves_any_of(before[at].touched()) }
+    if is_moved { fails } else { succeeds and @adjustments == before.without(at) }
+  } else {
+    fails
+  }
+
+  position = @position_of(label)
+  touched = @adjustments[position].touched()
+
+  // A later shift may have taken its water to earlier hours, which withdrawing it would then
+  // change.
+  if @adjustments[position + 1..].any(later => later.moves_any_of(touched)) { fail Refusal.moved }
+
+  prove every hour: Hour {
+    if not touched.has(hour) {
+      layered(@automatic, @adjustments.without(position), hour)
+        == layered(@automatic, @adjustments, hour)
+    }
+  } by {
+    removal_stays_in_its_hours(@automatic, @adjustments, position, hour)
+  }
+
+  _ = @adjustments.remove(position)
+  proof an_edit_reaches_less_than_the_fade(self, old self, touched)
+}
+
+// ## An edit stays in its hours
+
+// No flow differs outside `span`, except in a joined valley less than its fade after it.
+pub spec fn same_flows_outside(a: Valley, b: Valley, span: Span) -> Bool {
+  a.fade == b.fade and every hour: Hour {
+    if hour < span.start or hour >= span.end + max(a.fade - 1, 0) {
+      a.flow_with(a.step_count(), hour) == b.flow_with(b.step_count(), hour)
+    }
+  }
+}
+
+// And only the join takes a change past `span`.
+pub spec fn same_outside(a: Valley, b: Valley, span: Span) -> Bool {
+  is_same_unjoined = every hour: Hour {
+    if not span.has(hour) {
+      a.flow_with(a.adjustments.size, hour) == b.flow_with(b.adjustments.size, hour)
+    }
+  }
+
+  is_same_unjoined and same_flows_outside(a, b, span)
+}
+
+// Only adjustments that touch just `span` are in one valley and not in the other.
+proof fn an_edit_reaches_less_than_the_fade(a: Valley, b: Valley, span: Span) {
+  require a.fade == b.fade, a.cut_off == b.cut_off, a.runs == b.runs, a.automatic == b.automatic
+  require identical(a.measured, b.measured)
+  require every made in a.adjustments { made.touched() == span or b.adjustments.has(made) }
+  require every made in b.adjustments { made.touched() == span or a.adjustments.has(made) }
+  require every hour: Hour {
+    span.has(hour) or a.adjusted_forecast(hour) == b.adjusted_forecast(hour)
+  }
+
+  claim same_outside(a, b, span)
+
+  prove every hour: Hour {
+    if hour < span.start or hour >= span.end + max(a.fade - 1, 0) {
+      a.joined_forecast(hour) == b.joined_forecast(hour)
+    }
+  } by {
+    a_join_looks_back_less_than_its_fade(a, b, hour)
+  }
+}
+
+proof fn removal_stays_in_its_hours(
+  automatic: Series,
+  all: [Adjustment],
+  position: Size,
+  hour: Hour,
+) {
+  require position < all.size
+  require every at in position + 1..all.size { not all[at].moves_any_of(all[position].touched()) }
+  require not all[position].touched().has(hour)
+  claim layered(automatic, all.without(position), hour) == layered(automatic, all, hour)
+
+  last = all.size - 1
+  if position < last {
+    removal_stays_in_its_hours(automatic, all[..last], position, all[last].source_of(hour))
+  }
+}
