@@ -60,15 +60,16 @@ spec fn origin(adjustments: [Adjustment], hour: CodeHour) -> CodeHour {
 }
 
 // The flow in `hour`, given the forecast for its origin.
-spec fn applied(adjustments: [Adjustment], hour: CodeHour, forecast: Flow) -> Flow {
+spec fn flow_from_origin(adjustments: [Adjustment], hour: CodeHour, forecast: Flow) -> Flow {
   first = adjustments.first() else return forecast
-  applied(adjustments[1..], hour, first.flow(origin(adjustments[1..], hour), forecast))
+  flow_from_origin(adjustments[1..], hour, first.flow(origin(adjustments[1..], hour), forecast))
 }
 
 // Whatever the forecast is, both give the same flow in `hour`.
 spec fn act_alike(a: [Adjustment], b: [Adjustment], hour: CodeHour) -> Bool {
-  origin(a, hour) == origin(b, hour)
-    and every forecast: Flow { applied(a, hour, forecast) == applied(b, hour, forecast) }
+  origin(a, hour) == origin(b, hour) and every forecast: Flow {
+    flow_from_origin(a, hour, forecast) == flow_from_origin(b, hour, forecast)
+  }
 }
 
 proof fn the_last_applies_last(all: [Adjustment], hour: CodeHour, forecast: Flow) {
@@ -77,19 +78,20 @@ proof fn the_last_applies_last(all: [Adjustment], hour: CodeHour, forecast: Flow
   spec last = all[all.size - 1]
   spec earlier = all[..all.size - 1]
   claim origin(all, hour) == origin(earlier, last.source_of(hour))
-  claim applied(all, hour, forecast)
-    == last.flow(hour, applied(earlier, last.source_of(hour), forecast))
+  claim flow_from_origin(all, hour, forecast)
+    == last.flow(hour, flow_from_origin(earlier, last.source_of(hour), forecast))
 
   if all.size > 1 {
     the_last_applies_last(all[1..], hour, all[0].flow(origin(all[1..], hour), forecast))
   }
 }
 
-proof fn layers_start_at_the_origin(automatic: Series, all: [Adjustment], hour: CodeHour) {
-  claim layered(automatic, all, hour) == applied(all, hour, automatic.at_or_dry(origin(all, hour)))
+proof fn a_flow_comes_from_its_origin(automatic: Series, all: [Adjustment], hour: CodeHour) {
+  claim adjusted_flow_due(automatic, all, hour)
+    == flow_from_origin(all, hour, automatic.at_or_dry(origin(all, hour)))
 
   if all.last() is some(last) {
-    layers_start_at_the_origin(automatic, all[..all.size - 1], last.source_of(hour))
+    a_flow_comes_from_its_origin(automatic, all[..all.size - 1], last.source_of(hour))
     the_last_applies_last(all, hour, automatic.at_or_dry(origin(all, hour)))
   }
 }

@@ -38,14 +38,14 @@ pub fn Valley.adjust(edit self, adjustment: Adjustment, window: Span) {
 fn passes_limit(automatic: Series, earlier: [Adjustment], adjustment: Adjustment) -> Bool {
   spec span = adjustment.touched()
   claim result == any hour in span.start..span.end {
-    source_flow = layered(automatic, earlier, adjustment.source_of(hour))
+    source_flow = adjusted_flow_due(automatic, earlier, adjustment.source_of(hour))
     adjustment.wanted_flow(hour, source_flow) > 1_000_000_000
   }
 
   hours = adjustment.touched().hours()
   prove every hour in span.start..span.end { hours[hour - span.start] == hour }
   hours.any(hour => {
-    source_flow = adjusted(automatic, earlier, adjustment.source_of(hour))
+    source_flow = adjusted_flow(automatic, earlier, adjustment.source_of(hour))
     adjustment.wanted_flow(hour, source_flow) > max_flow
   })
 }
@@ -55,7 +55,7 @@ pub spec fn Valley.can_take(self, adjustment: Adjustment) -> Bool {
   is_new = every other in @adjustments { other.label != adjustment.label }
   is_live = any hour in touched.start..touched.end { not @measured.has(hour) }
   is_within_limit = every hour in touched.start..touched.end {
-    source_flow = layered(@automatic, @adjustments, adjustment.source_of(hour))
+    source_flow = adjusted_flow_due(@automatic, @adjustments, adjustment.source_of(hour))
     adjustment.wanted_flow(hour, source_flow) <= 1_000_000_000
   }
 
@@ -96,8 +96,8 @@ pub fn Valley.withdraw(edit self, label: Name) {
 
   prove every hour: Hour {
     if not touched.has(hour) {
-      layered(@automatic, @adjustments.without(position), hour)
-        == layered(@automatic, @adjustments, hour)
+      adjusted_flow_due(@automatic, @adjustments.without(position), hour)
+        == adjusted_flow_due(@automatic, @adjustments, hour)
     }
   } by {
     removal_stays_in_its_hours(@automatic, @adjustments, position, hour)
@@ -159,7 +159,8 @@ proof fn removal_stays_in_its_hours(
   require position < all.size
   require every at in position + 1..all.size { not all[at].moves_any_of(all[position].touched()) }
   require not all[position].touched().has(hour)
-  claim layered(automatic, all.without(position), hour) == layered(automatic, all, hour)
+  claim adjusted_flow_due(automatic, all.without(position), hour)
+    == adjusted_flow_due(automatic, all, hour)
 
   last = all.size - 1
   if position < last {

@@ -1,15 +1,16 @@
 // Works out a valley's flows from its layers.
 part of valley
 
-fn adjusted(automatic: Series, adjustments: [Adjustment], hour: Hour) -> Flow {
+// An hour's forecast with these adjustments applied, before any reading or join.
+fn adjusted_flow(automatic: Series, adjustments: [Adjustment], hour: Hour) -> Flow {
   claim terminates
-  claim result == layered(automatic, adjustments, hour)
+  claim result == adjusted_flow_due(automatic, adjustments, hour)
 
   latest = adjustments.last() else return automatic.at_or_dry(hour)
   earlier = adjustments[..adjustments.size - 1]
 
   // allow(deep-input): a valley has at most `max_adjustments`.
-  latest.flow(hour, adjusted(automatic, earlier, latest.source_of(hour)))
+  latest.flow(hour, adjusted_flow(automatic, earlier, latest.source_of(hour)))
 }
 
 // The flows are worked out in steps: each adjustment in turn, and then the join if there is one.
@@ -38,7 +39,7 @@ pub fn Valley.flows_with(self, count: Size, span: Span) -> List<Int> {
   }
 
   applied = @adjustments[..count]
-  span.hours().map(hour => Int(@measured.get(hour) else adjusted(@automatic, applied, hour)))
+  span.hours().map(hour => Int(@measured.get(hour) else adjusted_flow(@automatic, applied, hour)))
 }
 
 pub fn Valley.flows(self, span: Span) -> List<Int> { @flows_with(@step_count(), span) }
@@ -49,19 +50,23 @@ pub fn Valley.automatic_flows(self, span: Span) -> List<Int> {
 
 // ## What a flow has to be
 
-spec fn layered(automatic: Series, adjustments: [Adjustment], hour: Hour) -> Flow {
+// What `adjusted_flow` has to give.
+spec fn adjusted_flow_due(automatic: Series, adjustments: [Adjustment], hour: Hour) -> Flow {
   latest = adjustments.last() else return automatic.at_or_dry(hour)
-  latest.flow(hour, layered(automatic, adjustments[..adjustments.size - 1], latest.source_of(hour)))
+  latest.flow(
+    hour,
+    adjusted_flow_due(automatic, adjustments[..adjustments.size - 1], latest.source_of(hour)),
+  )
 }
 
 // The forecast with all of the adjustments, before measurements are laid over it.
 spec fn Valley.adjusted_forecast(self, hour: Hour) -> Flow {
-  layered(@automatic, @adjustments, hour)
+  adjusted_flow_due(@automatic, @adjustments, hour)
 }
 
 pub spec fn Valley.flow_with(self, count: Int, hour: Hour) -> Flow {
   if count > @adjustments.size { return @measured.get(hour) else @joined_forecast(hour) }
-  @measured.get(hour) else layered(@automatic, @adjustments.first_items(count), hour)
+  @measured.get(hour) else adjusted_flow_due(@automatic, @adjustments.first_items(count), hour)
 }
 
 // The flows of the `size` hours from `start`.

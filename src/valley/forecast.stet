@@ -42,11 +42,11 @@ pub fn Valley.take_forecast(edit self, fresh: Series, horizon: Hour) {
   @measured.retain((hour, _) => hour >= start)
 
   prove every hour in start..end {
-    layered(@automatic, @adjustments, hour)
-        == applied(@adjustments, hour, @automatic.at_or_dry(origin(@adjustments, hour)))
+    adjusted_flow_due(@automatic, @adjustments, hour)
+        == flow_from_origin(@adjustments, hour, @automatic.at_or_dry(origin(@adjustments, hour)))
       and start <= origin(@adjustments, hour) < end
   } by {
-    layers_start_at_the_origin(@automatic, @adjustments, hour)
+    a_flow_comes_from_its_origin(@automatic, @adjustments, hour)
   }
 
   prove every hour: Hour { (old self).run_at(hour) != fresh_run }
@@ -111,7 +111,7 @@ pub spec fn reapplies_adjustments(
   end = max(before.automatic.start + before.automatic.flows.size, fresh.start + fresh.flows.size)
   every hour: Hour {
     if horizon <= hour < end {
-      adjusted_forecast = before.adjusted_under(fresh, hour)
+      adjusted_forecast = before.forecast_if_none_dropped(fresh, hour)
       after.flow_with(after.adjustments.size, hour)
           == (before.measured.get(hour) else adjusted_forecast)
         and after.adjusted_forecast(hour) == adjusted_forecast
@@ -121,10 +121,11 @@ pub spec fn reapplies_adjustments(
   }
 }
 
-spec fn Valley.adjusted_under(self, fresh: Series, hour: CodeHour) -> Flow {
+// The adjusted forecast, if `fresh` replaced its hours and the valley forgot nothing.
+spec fn Valley.forecast_if_none_dropped(self, fresh: Series, hour: CodeHour) -> Flow {
   source = origin(@adjustments, hour)
   forecast = fresh.at(source) else @automatic.at_or_dry(source)
-  applied(@adjustments, hour, forecast)
+  flow_from_origin(@adjustments, hour, forecast)
 }
 
 // If any adjustment was dropped, the hours before `since` are cut off. No other hour changes.
@@ -141,7 +142,7 @@ pub spec fn invents_no_gap(before: Valley, after: Valley, fresh: Series) -> Bool
   opaque
   every hour: Hour {
     if after.run_at(hour) is not none and not after.is_cut_off(hour) {
-      after.adjusted_forecast(hour) == before.adjusted_under(fresh, hour)
+      after.adjusted_forecast(hour) == before.forecast_if_none_dropped(fresh, hour)
     }
   }
 }
@@ -200,7 +201,7 @@ proof fn earlier_flows_stay(before: Valley, after: Valley, fresh: Series, horizo
       }
     } by {
       the_origin_is_earlier_too(before.adjustments, hour, fresh.start)
-      layers_start_at_the_origin(before.automatic, before.adjustments, hour)
+      a_flow_comes_from_its_origin(before.automatic, before.adjustments, hour)
     }
 
     prove every hour: Hour {

@@ -13,7 +13,7 @@ pub fn Valley.join(edit self, fade: Fade) { @fade = fade }
 fn Valley.joined(self, hour: Hour) -> Flow {
   claim result == @joined_forecast(hour)
 
-  forecast = adjusted(@automatic, @adjustments, hour)
+  forecast = adjusted_flow(@automatic, @adjustments, hour)
   for age in 1..@fade {
     invariant every other: Hour {
       if hour - age < other < hour { not @measured.has(other) }
@@ -22,7 +22,7 @@ fn Valley.joined(self, hour: Hour) -> Flow {
     reading = @measured.get(hour - age) else continue
     prove latest_measured(@measured, hour, @fade - 1) is some(latest) and latest == hour - age
     if @is_cut_off(hour - age) or not @are_alike(hour - age, hour) { break }
-    gap = reading - adjusted(@automatic, @adjustments, hour - age)
+    gap = reading - adjusted_flow(@automatic, @adjustments, hour - age)
     return joined_flow(forecast, gap, age, @fade)
   }
 

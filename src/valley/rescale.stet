@@ -87,7 +87,7 @@ pub spec fn Valley.can_become(self, asked: Valley, label: Name) -> Bool {
   hours = scale.hours
   is_live = any hour in hours.start..hours.end { not @measured.has(hour) }
   is_within_limit = every hour in hours.start..hours.end {
-    source_flow = layered(@automatic, @adjustments.first_items(position), hour)
+    source_flow = adjusted_flow_due(@automatic, @adjustments.first_items(position), hour)
     scale.wanted_flow(hour, source_flow) <= 1_000_000_000
   }
 
@@ -145,7 +145,7 @@ proof fn a_factor_stays_in_its_hours(
   require every at in 0..a.size { at == position or a[at] == b[at] }
   require a[position].change == b[position].change
     or (not is_straddled(a, position) and not a[position].hours.has(hour))
-  claim layered(automatic, a, hour) == layered(automatic, b, hour)
+  claim adjusted_flow_due(automatic, a, hour) == adjusted_flow_due(automatic, b, hour)
 
   last = a.size - 1
   if position < last {
@@ -182,7 +182,7 @@ proof fn untouched_hours_match(a: Valley, b: Valley, hour: CodeHour) {
 
 proof fn an_untouched_hour_is_automatic(automatic: Series, all: [Adjustment], hour: CodeHour) {
   require every made in all { not made.touched().has(hour) }
-  claim layered(automatic, all, hour) == automatic.at_or_dry(hour)
+  claim adjusted_flow_due(automatic, all, hour) == automatic.at_or_dry(hour)
 
   if all.size > 0 {
     an_untouched_hour_is_automatic(automatic, all[..all.size - 1], hour)

@@ -62,7 +62,7 @@ fn Valley.doubt(self, hour: Hour) -> Int {
   claim result == @doubt_due(hour)
 
   reading = @measured.get(hour) else return 0
-  adjusted_miss = (reading - adjusted(@automatic, @adjustments, hour)).abs()
+  adjusted_miss = (reading - adjusted_flow(@automatic, @adjustments, hour)).abs()
   automatic_miss = (reading - @automatic.at_or_dry(hour)).abs()
   10 * (adjusted_miss - automatic_miss) - reading
 }
