@@ -5,7 +5,7 @@ import ./refusal { Refusal }
 import ./river { River }
 import ./state { State }
 import ./units { Hour, Name }
-import ./valley { Valley, keeps_bases }
+import ./valley { Valley, keeps_bases, keeps_unjoined_flows_outside }
 
 // Returns the reply.
 pub fn run(edit state: State, river: River, user: Name, now: Hour, command: Command) -> Text {
@@ -117,21 +117,23 @@ spec fn is_carried_out(command: Command, user: Name, before: State, after: State
         and now.adjustments.last() is some(made)
         and now.adjustments == was.adjustments + [made]
         and (made.label, made.author, made.hours, made.change) == (label, user, hours, change)
-        and after.is_edit_of(before, name, made.touched())
+        and after.is_local_edit(before, name, made.touched())
+        and keeps_unjoined_flows_outside(was, now, made.touched())
         and keeps_bases(was, now, renewed: label)
     }
     :rescale(name, label, factor) => {
       (was, now) = (before.valley(name), after.valley(name))
       now.is_rescaled_copy_of(was, label, factor, user)
         and was.adjustments.first_where(made => made.label == label) is some(scale)
-        and after.is_confined_to(before, name, scale.touched())
+        and after.is_local_edit(before, name, scale.touched())
     }
     :withdraw(name, label) => {
       (was, now) = (before.valley(name), after.valley(name))
       now.automatic == was.automatic
         and was.adjustments.find_where(made => made.label == label) is some(at)
         and now.adjustments == was.adjustments.without(at)
-        and after.is_edit_of(before, name, was.adjustments[at].touched())
+        and after.is_local_edit(before, name, was.adjustments[at].touched())
+        and keeps_unjoined_flows_outside(was, now, was.adjustments[at].touched())
         and keeps_bases(was, now, renewed: none)
     }
     :join(name, fade) => {

@@ -5,7 +5,7 @@
 import ./river { Course }
 import ./routing { Reach, delivered, total_delay, flow_at, total_travel }
 import ./units { Name, Span }
-import ./valley { Valley, same_flows_outside }
+import ./valley { Valley, keeps_distant_flows }
 
 // Where a window's water comes from and goes. Each amount is a sum of hourly flows.
 pub data Balance { in_river_at_start: Int, entered: Int, left: Int, in_river_at_end: Int }
@@ -164,7 +164,7 @@ pub proof fn an_edit_shows_only_below_and_later(
   touched: Span,
   hour: Int,
 ) {
-  require same_flows_outside(after, before, touched)
+  require keeps_distant_flows(before, after, touched)
   require if course.sites.find(site) is some(at) {
     hour < touched.start + total_delay(course.reaches[..at + 1])
   }

@@ -9,8 +9,8 @@ import ./series { Series }
 import ./units { Flow, Hour, Name, Span }
 import ./valley {
   Fade, Valley, invents_no_gap, keeps_adjustments, keeps_bases, keeps_earlier_flows, keeps_history,
-  keeps_measurements, reapplies_adjustments, same_flows_outside, same_outside, sets_cut_off,
-  tells_runs_apart,
+  keeps_measurements, reapplies_adjustments, keeps_distant_flows, keeps_unjoined_flows_outside,
+  sets_cut_off, tells_runs_apart,
 }
 
 // The window never moves back, so a misdated forecast shuts out the real ones until its start.
@@ -198,7 +198,8 @@ pub fn State.retract(edit self, name: Name, hours: Span) {
 }
 
 pub fn State.adjust(edit self, name: Name, adjustment: Adjustment) {
-  claim @is_edit_of(old self, name, adjustment.touched())
+  claim @is_local_edit(old self, name, adjustment.touched())
+  claim keeps_unjoined_flows_outside((old self).valley(name), @valley(name), adjustment.touched())
   claim succeeds
     == (@forecast_hours is some(window)
       and window.covers(adjustment.touched())
@@ -222,7 +223,7 @@ pub fn State.adjust(edit self, name: Name, adjustment: Adjustment) {
 pub fn State.rescale(edit self, name: Name, label: Name, factor: Factor, author: Name) {
   claim if succeeds {
     (old self).valley(name).adjustments.first_where(made => made.label == label) is some(scale)
-      and @is_confined_to(old self, name, scale.touched())
+      and @is_local_edit(old self, name, scale.touched())
   }
 
   @revision += 1
@@ -233,7 +234,8 @@ pub fn State.withdraw(edit self, name: Name, label: Name) {
   claim if succeeds {
     (old self).valley(name).adjustments.first_where(adjustment => adjustment.label == label)
         is some(withdrawn)
-      and @is_edit_of(old self, name, withdrawn.touched())
+      and @is_local_edit(old self, name, withdrawn.touched())
+      and keeps_unjoined_flows_outside((old self).valley(name), @valley(name), withdrawn.touched())
   }
 
   @revision += 1
@@ -258,19 +260,12 @@ spec fn State.differs_only_in(self, before: State, name: Name) -> Bool {
   @forecast_hours == before.forecast_hours and @valleys.differs_only_at(before.valleys, name)
 }
 
-// It changed no other valley, no measurement, and no flow outside `touched` or a join's reach from
-// it.
-pub spec fn State.is_confined_to(self, before: State, name: Name, touched: Span) -> Bool {
+// It changed no other valley, no measurement, and no flow that's distant from `touched`.
+pub spec fn State.is_local_edit(self, before: State, name: Name, touched: Span) -> Bool {
   @differs_only_in(before, name)
     and @valley(name).runs == before.valley(name).runs
     and identical(@valley(name).measured, before.valley(name).measured)
-    and same_flows_outside(@valley(name), before.valley(name), touched)
-}
-
-// And without the join, it changed no flow outside `touched` at all.
-pub spec fn State.is_edit_of(self, before: State, name: Name, touched: Span) -> Bool {
-  @is_confined_to(before, name, touched)
-    and same_outside(@valley(name), before.valley(name), touched)
+    and keeps_distant_flows(before.valley(name), @valley(name), touched)
 }
 
 pub spec fn State.due_from(self, course: Course, site: Name, hour: Int) -> Int {
@@ -292,7 +287,7 @@ pub proof fn an_edit_changes_nothing_upstream_or_earlier(
   site: Name,
   hour: Int,
 ) {
-  require after.is_confined_to(before, name, touched)
+  require after.is_local_edit(before, name, touched)
   require hour < touched.start
     or not (river.courses.get(name) is some(course) and course.sites.has(site))
   claim after.inflow(river, site, hour) == before.inflow(river, site, hour)

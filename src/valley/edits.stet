@@ -5,7 +5,8 @@ const max_adjustments = 100
 
 pub fn Valley.adjust(edit self, adjustment: Adjustment, window: Span) {
   claim identical(@measured, old @measured)
-  claim same_outside(self, old self, adjustment.touched())
+  claim keeps_distant_flows(old self, self, adjustment.touched())
+  claim keeps_unjoined_flows_outside(old self, self, adjustment.touched())
   claim if succeeds { @adjustments == old @adjustments + [adjustment] }
   claim if succeeds { keeps_bases(old self, self, renewed: adjustment.label) }
   claim succeeds == (window.covers(adjustment.touched()) and (old self).can_take(adjustment))
@@ -32,7 +33,7 @@ pub fn Valley.adjust(edit self, adjustment: Adjustment, window: Span) {
 
   @adjustments.push(adjustment)
   _ = @bases.swap_remove(adjustment.label)  // A withdrawn one may have had its label.
-  proof an_edit_reaches_less_than_the_fade(self, old self, adjustment.touched())
+  proof an_edit_reaches_less_than_the_fade(old self, self, adjustment.touched())
 }
 
 fn passes_limit(automatic: Series, earlier: [Adjustment], adjustment: Adjustment) -> Bool {
@@ -75,7 +76,8 @@ pub fn Valley.withdraw(edit self, label: Name) {
   claim identical(@measured, old @measured)
   claim if (old @adjustments).first_where(adjustment => adjustment.label == label)
       is some(withdrawn) {
-    same_outside(self, old self, withdrawn.touched())
+    keeps_distant_flows(old self, self, withdrawn.touched())
+      and keeps_unjoined_flows_outside(old self, self, withdrawn.touched())
   }
 
   // It removes that adjustment and no other, unless a later shift touches its hours.
@@ -104,29 +106,30 @@ pub fn Valley.withdraw(edit self, label: Name) {
   }
 
   _ = @adjustments.remove(position)
-  proof an_edit_reaches_less_than_the_fade(self, old self, touched)
+  proof an_edit_reaches_less_than_the_fade(old self, self, touched)
 }
 
 // ## An edit stays in its hours
 
-// No flow differs outside `span`, except in a joined valley less than its fade after it.
-pub spec fn same_flows_outside(a: Valley, b: Valley, span: Span) -> Bool {
-  a.fade == b.fade and every hour: Hour {
-    if hour < span.start or hour >= span.end + max(a.fade - 1, 0) {
-      a.flow_with(a.step_count(), hour) == b.flow_with(b.step_count(), hour)
+// A distant flow is one outside `span`, unless it's in a joined valley and less than the fade after
+// `span`. No edit changes those.
+pub spec fn keeps_distant_flows(before: Valley, after: Valley, span: Span) -> Bool {
+  after.fade == before.fade and every hour: Hour {
+    if hour < span.start or hour >= span.end + max(after.fade - 1, 0) {
+      after.flow_with(after.step_count(), hour) == before.flow_with(before.step_count(), hour)
     }
   }
 }
 
-// And only the join takes a change past `span`.
-pub spec fn same_outside(a: Valley, b: Valley, span: Span) -> Bool {
-  is_same_unjoined = every hour: Hour {
+// Only the join takes a change past `span`. That's so when an adjustment is made or withdrawn, but
+// in a joined valley a later shift may also take a rescale a little past it.
+pub spec fn keeps_unjoined_flows_outside(before: Valley, after: Valley, span: Span) -> Bool {
+  every hour: Hour {
     if not span.has(hour) {
-      a.flow_with(a.adjustments.size, hour) == b.flow_with(b.adjustments.size, hour)
+      after.flow_with(after.adjustments.size, hour)
+        == before.flow_with(before.adjustments.size, hour)
     }
   }
-
-  is_same_unjoined and same_flows_outside(a, b, span)
 }
 
 // Only adjustments that touch just `span` are in one valley and not in the other.
@@ -139,7 +142,7 @@ proof fn an_edit_reaches_less_than_the_fade(a: Valley, b: Valley, span: Span) {
     span.has(hour) or a.adjusted_forecast(hour) == b.adjusted_forecast(hour)
   }
 
-  claim same_outside(a, b, span)
+  claim keeps_distant_flows(a, b, span) and keeps_unjoined_flows_outside(a, b, span)
 
   prove every hour: Hour {
     if hour < span.start or hour >= span.end + max(a.fade - 1, 0) {

@@ -5,7 +5,7 @@ pub fn Valley.rescale(edit self, label: Name, factor: Factor, author: Name) {
   claim if succeeds { @is_rescaled_copy_of(old self, label, factor, author) }
   claim if fails { identical(self, old self) }
   claim if (old @adjustments).first_where(made => made.label == label) is some(made) {
-    same_flows_outside(self, old self, made.touched())
+    keeps_distant_flows(old self, self, made.touched())
   }
 
   claim every asked: Valley {
@@ -26,21 +26,21 @@ pub fn Valley.rescale(edit self, label: Name, factor: Factor, author: Name) {
   _ = rescaled.bases.swap_remove(label)
 
   // A later shift may have taken its water to hours that an edit of these mustn't change.
-  if not rescaled.matches_outside(self, scale.hours) { fail Refusal.moved }
+  if @would_spill(rescaled, scale.hours) { fail Refusal.moved }
   self = rescaled
 }
 
-// Whether the flows are the same outside `span` and a join's reach from it. The two differ only in
+// Whether becoming `other` would change a flow that's distant from `span`. The two differ only in
 // what their adjustments do, so there's no need to compare hours that none of those touches.
-fn Valley.matches_outside(self, other: Valley, span: Span) -> Bool {
+fn Valley.would_spill(self, other: Valley, span: Span) -> Bool {
   proved require @is_laid_out_as(other)
-  claim result == same_flows_outside(self, other, span)
+  claim result == not keeps_distant_flows(self, other, span)
 
   var start = span.start
   for adjustment in @adjustments { start = min(start, adjustment.touched().start) }
 
   compared = Span { start, end: @automatic.end() }
-  reach = Span { start: span.start, end: span.end + max(@fade - 1, 0) }
+  nearby = Span { start: span.start, end: span.end + max(@fade - 1, 0) }
   (own, others) = (@flows(compared), other.flows(compared))
   prove every hour: Hour {
     compared.has(hour)
@@ -50,10 +50,10 @@ fn Valley.matches_outside(self, other: Valley, span: Span) -> Bool {
   }
 
   for at, flow in own {
-    if flow != others[at] and not reach.has(start + at) { return false }
+    if flow != others[at] and not nearby.has(start + at) { return true }
   }
 
-  true
+  false
 }
 
 // ## What a rescale has to do
@@ -91,7 +91,7 @@ pub spec fn Valley.can_become(self, asked: Valley, label: Name) -> Bool {
     scale.wanted_flow(hour, source_flow) <= 1_000_000_000
   }
 
-  is_live and is_within_limit and same_flows_outside(asked, self, hours)
+  is_live and is_within_limit and keeps_distant_flows(self, asked, hours)
 }
 
 // A rescale is only refused as `moved` if its factor is new, and a later shift touches hours both
@@ -108,7 +108,7 @@ pub proof fn only_a_straddling_shift_holds_up_a_rescale(
   require before.adjustments.find_where(made => made.label == label) == position
   require before.adjustments[position].change == :scale(factor)
     or not is_straddled(before.adjustments, position)
-  claim same_flows_outside(asked, before, before.adjustments[position].hours)
+  claim keeps_distant_flows(before, asked, before.adjustments[position].hours)
 
   spec span = before.adjustments[position].hours
   prove every hour: Hour {
@@ -121,7 +121,7 @@ pub proof fn only_a_straddling_shift_holds_up_a_rescale(
     }
   }
 
-  an_edit_reaches_less_than_the_fade(asked, before, span)
+  an_edit_reaches_less_than_the_fade(before, asked, span)
 }
 
 spec fn is_straddled(all: [Adjustment], position: Size) -> Bool {
