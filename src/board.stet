@@ -85,7 +85,7 @@ fn Panel.new(state: State, course: Course, window: Span, lead: Size) -> Panel {
   valley = state.valley(course.valley)
   Panel {
     revision: state.revision_of(course.valley),
-    delivery: Delivery.of(course, valley, valley.step_count(), window, lead),
+    delivery: Delivery.of(course, valley, valley.last_stage(), window, lead),
     notices: notices(valley, window),
     fade: valley.fade,
   }
@@ -166,7 +166,7 @@ spec fn Panel.shows(self, state: State, course: Course, window: Span) -> Bool {
   opaque
   valley = state.valley(course.valley)
   @revision == state.revision_of(course.valley)
-    and @delivery.is_of(course, valley, valley.step_count(), window)
+    and @delivery.is_of(course, valley, valley.last_stage(), window)
     and flags_each_adjustment(@notices, valley, window)
     and @fade == valley.fade
 }

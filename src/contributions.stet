@@ -7,7 +7,7 @@ import ./river { Course, River }
 import ./routing
 import ./state { State }
 import ./units { Name, Span }
-import ./valley { Valley }
+import ./valley { Stage, Valley }
 
 // Amounts of water are sums of hourly flows.
 pub data Part { valley: Name, label: Name, water: Int }
@@ -89,14 +89,13 @@ fn valley_share(
 
   if not course.sites.has(reservoir) { return Breakdown {} }
   valley = state.valley(course.valley)
-  water_with = List.filled_by(valley.step_count() + 1, count => {
-    delivery = Delivery.of(course, valley, count, window, lead)
-    arrivals = delivery.arrivals_at(reservoir) else panic("the course passes the reservoir")
-    arrivals[hours.start - window.start..hours.end - window.start].sum()
+  water_with = List.filled_by(valley.adjustments.size + 1, count => {
+    delivery = Delivery.of(course, valley, :after_adjustments(count), window, lead)
+    water_during(hours, reservoir, delivery, window)
   })
 
   prove every count, water in water_with {
-    water == due_during(hours, reservoir, course, valley, count)
+    water == due_during(hours, reservoir, course, valley, :after_adjustments(count))
   }
 
   parts = List.filled_by(valley.adjustments.size, at => Part {
@@ -117,16 +116,23 @@ fn valley_share(
   prove parts.map(part => (part.valley, part.label, part.water))
     == parts_due(hours, reservoir, course, valley)
 
-  total = water_with[valley.step_count()]
-  prove total == due_during(hours, reservoir, course, valley, valley.step_count())
-  prove total
-    == range_list(hours.start, hours.end).sum(hour => state.due_from(course, reservoir, hour))
-  var joins = List<Joined>()
+  var total = water_with[parts.size], joins = List<Joined>()
   if valley.fade > 0 {
+    total =
+      water_during(hours, reservoir, Delivery.of(course, valley, :after_join, window, lead), window)
     joins.push(Joined { valley: course.valley, water: total - water_with[parts.size] })
   }
 
+  prove total == due_during(hours, reservoir, course, valley, valley.last_stage())
+  prove total
+    == range_list(hours.start, hours.end).sum(hour => state.due_from(course, reservoir, hour))
+
   Breakdown { base: water_with[0], parts, joins, total }
+}
+
+fn water_during(hours: Span, reservoir: Name, delivery: Delivery, window: Span) -> Int {
+  arrivals = delivery.arrivals_at(reservoir) else panic("the course passes the reservoir")
+  arrivals[hours.start - window.start..hours.end - window.start].sum()
 }
 
 // What one adjustment adds to the inflow of each reservoir below it, in each of the window's hours.
@@ -149,8 +155,8 @@ pub fn effect(state: State, river: River, name: Name, label: Name) -> Map<Name, 
   window = state.window()
   valley = state.valley(name)
   position = valley.position_of(label)
-  before = Delivery.of(course, valley, position, window, river.lead_hours())
-  after = Delivery.of(course, valley, position + 1, window, river.lead_hours())
+  before = Delivery.of(course, valley, :after_adjustments(position), window, river.lead_hours())
+  after = Delivery.of(course, valley, :after_adjustments(position + 1), window, river.lead_hours())
 
   var added = Map<Name, List<Int>>()
   for reservoir in river.reservoirs {
@@ -168,11 +174,12 @@ pub fn effect(state: State, river: River, name: Name, label: Name) -> Map<Name, 
 spec fn added_at(site: Name, course: Course, valley: Valley, position: Size, hour: Int) -> Int {
   require position < valley.adjustments.size
 
-  due_at(site, course, valley, position + 1, hour) - due_at(site, course, valley, position, hour)
+  due_at(site, course, valley, :after_adjustments(position + 1), hour)
+    - due_at(site, course, valley, :after_adjustments(position), hour)
 }
 
-spec fn due_during(hours: Span, site: Name, course: Course, valley: Valley, count: Size) -> Int {
-  range_list(hours.start, hours.end).sum(hour => due_at(site, course, valley, count, hour))
+spec fn due_during(hours: Span, site: Name, course: Course, valley: Valley, stage: Stage) -> Int {
+  range_list(hours.start, hours.end).sum(hour => due_at(site, course, valley, stage, hour))
 }
 
 // A part is the sum of its adjustment's hourly effect.
@@ -186,8 +193,9 @@ spec fn parts_due(hours: Span, site: Name, course: Course, valley: Valley) -> [(
 
 spec fn joins_due(hours: Span, site: Name, course: Course, valley: Valley) -> [(Name, Int)] {
   if not course.sites.has(site) or valley.fade == 0 { return [] }
-  with_it = due_during(hours, site, course, valley, valley.step_count())
-  [(course.valley, with_it - due_during(hours, site, course, valley, valley.adjustments.size))]
+  with_it = due_during(hours, site, course, valley, :after_join)
+  without = due_during(hours, site, course, valley, :after_adjustments(valley.adjustments.size))
+  [(course.valley, with_it - without)]
 }
 
 spec fn Breakdown.adds_up(self) -> Bool {
@@ -195,7 +203,9 @@ spec fn Breakdown.adds_up(self) -> Bool {
 }
 
 spec fn Breakdown.is_for(self, state: State, courses: [Course], site: Name, hours: Span) -> Bool {
-  @base == courses.sum(course => due_during(hours, site, course, state.valley(course.valley), 0))
+  @base == courses.sum(
+    course => due_during(hours, site, course, state.valley(course.valley), :after_adjustments(0))
+  )
     and @total == courses.sum(
       course => range_list(hours.start, hours.end).sum(hour => state.due_from(course, site, hour))
     )

@@ -165,16 +165,16 @@ pub fn State.take_forecast(edit self, river: River, forecast: Forecast, now: Hou
 
 spec fn Forecast.is_taken(self, name: Name, before: Valley, after: Valley, horizon: Int) -> Bool {
   opaque
-  since = horizon - before.fade
+  needed_from = horizon - before.fade
   @flows.get(name) is some(flows)
     and after.fade == before.fade
-    and keeps_measurements(before, after, since)
-    and keeps_adjustments(before, after, since)
+    and keeps_measurements(before, after, needed_from)
+    and keeps_adjustments(before, after, needed_from)
     and keeps_bases(before, after, renewed: none)
-    and sets_cut_off(before, after, since)
+    and sets_cut_off(before, after, needed_from)
     and invents_no_gap(before, after, Series { start: @hours.start, flows })
     and keeps_history(before, after, Series { start: @hours.start, flows })
-    and reapplies_adjustments(before, after, Series { start: @hours.start, flows }, since)
+    and reapplies_adjustments(before, after, Series { start: @hours.start, flows }, needed_from)
     and keeps_earlier_flows(before, after, Series { start: @hours.start, flows }, horizon)
     and (before.runs.is_empty()
       or tells_runs_apart(before, after, Series { start: @hours.start, flows }))
@@ -270,7 +270,7 @@ pub spec fn State.is_local_edit(self, before: State, name: Name, touched: Span) 
 
 pub spec fn State.due_from(self, course: Course, site: Name, hour: Int) -> Int {
   valley = @valley(course.valley)
-  delivery.due_at(site, course, valley, valley.step_count(), hour)
+  delivery.due_at(site, course, valley, valley.last_stage(), hour)
 }
 
 // All the water that reaches a site in one hour.

@@ -116,7 +116,7 @@ pub fn Valley.withdraw(edit self, label: Name) {
 pub spec fn keeps_distant_flows(before: Valley, after: Valley, span: Span) -> Bool {
   after.fade == before.fade and every hour: Hour {
     if hour < span.start or hour >= span.end + max(after.fade - 1, 0) {
-      after.flow_with(after.step_count(), hour) == before.flow_with(before.step_count(), hour)
+      after.final_flow(hour) == before.final_flow(hour)
     }
   }
 }
@@ -125,10 +125,7 @@ pub spec fn keeps_distant_flows(before: Valley, after: Valley, span: Span) -> Bo
 // in a joined valley a later shift may also take a rescale a little past it.
 pub spec fn keeps_unjoined_flows_outside(before: Valley, after: Valley, span: Span) -> Bool {
   every hour: Hour {
-    if not span.has(hour) {
-      after.flow_with(after.adjustments.size, hour)
-        == before.flow_with(before.adjustments.size, hour)
-    }
+    if not span.has(hour) { after.unjoined_flow(hour) == before.unjoined_flow(hour) }
   }
 }
 

@@ -1,31 +1,37 @@
 // Taking a fresh forecast, which is the only time that a valley forgets anything old.
+//
+// Two hours say what it may forget. The `horizon` is the first whose water may still be in the
+// river, and is the same in every valley. `needed_from` is the valley's fade before that, since a
+// join can carry a reading's gap that far.
 part of valley
 
 // Replaces the hours that `fresh` covers, and forgets the adjustments that have no bearing on the
-// flows from `horizon` on, or on a reading that a join could carry there. Forecasts and
-// measurements last longer, since the river file may be changed to a slower river.
+// hours that are needed. Forecasts and measurements last longer, since the river file may be
+// changed to a slower river.
 pub fn Valley.take_forecast(edit self, fresh: Series, horizon: Hour) {
-  claim keeps_measurements(old self, self, horizon - @fade)
-  claim keeps_adjustments(old self, self, horizon - @fade)
-  claim reapplies_adjustments(old self, self, fresh, horizon - @fade)
+  spec needed_from = horizon - (old @fade)
+  claim keeps_measurements(old self, self, needed_from)
+  claim keeps_adjustments(old self, self, needed_from)
+  claim reapplies_adjustments(old self, self, fresh, needed_from)
   claim keeps_history(old self, self, fresh)
   claim tells_runs_apart(old self, self, fresh)
   claim keeps_earlier_flows(old self, self, fresh, horizon)
   claim keeps_bases(old self, self, renewed: none)
-  claim sets_cut_off(old self, self, horizon - @fade)
+  claim sets_cut_off(old self, self, needed_from)
   claim invents_no_gap(old self, self, fresh)
 
-  since = horizon - @fade
   end = max(@automatic.end(), fresh.end())
-  kept = bearing_on(@adjustments, Span { start: since, end })
+  needed = Span { start: horizon - @fade, end }
+  kept = bearing_on(@adjustments, needed)
 
-  // After a longer fade, `since` may be before an earlier forecast's cut-off, which still holds.
-  if kept.size < @adjustments.size { @cut_off = max(since, @cut_off else since) }
+  // After a longer fade, `needed_from` may be before an earlier forecast's cut-off, which still
+  // holds.
+  if kept.size < @adjustments.size { @cut_off = max(needed.start, @cut_off else needed.start) }
   @adjustments = kept
   @bases = @all_bases()
 
-  // An adjustment that straddles `since` still needs all of its hours.
-  history_start = min(since, fresh.start - max_travel_hours - @fade)
+  // An adjustment that straddles `needed_from` still needs all of its hours.
+  history_start = min(needed.start, fresh.start - max_travel_hours - @fade)
   var start = history_start
   for at, adjustment in @adjustments {
     invariant start <= history_start
@@ -66,10 +72,10 @@ pub fn Valley.take_forecast(edit self, fresh: Series, horizon: Hour) {
 
 // ## What a fresh forecast keeps
 
-// No measurement is made up or changed, and none from `horizon` on is lost.
-pub spec fn keeps_measurements(before: Valley, after: Valley, horizon: Int) -> Bool {
+// No measurement is made up or changed, and none from `needed_from` on is lost.
+pub spec fn keeps_measurements(before: Valley, after: Valley, needed_from: Int) -> Bool {
   every hour: Hour {
-    if hour >= horizon or after.measured.has(hour) {
+    if hour >= needed_from or after.measured.has(hour) {
       after.measured.get(hour) == before.measured.get(hour)
     }
   }
@@ -85,11 +91,11 @@ pub spec fn keeps_history(before: Valley, after: Valley, fresh: Series) -> Bool 
   }
 }
 
-// No adjustment that reaches `horizon` is lost, and none is made up. One that's kept still has its
-// measurements, even from before `horizon`, so it's as far overtaken as it was.
-pub spec fn keeps_adjustments(before: Valley, after: Valley, horizon: Int) -> Bool {
+// No adjustment that reaches `needed_from` is lost, and none is made up. One that's kept still has
+// its measurements, even from before `needed_from`, so it's as far overtaken as it was.
+pub spec fn keeps_adjustments(before: Valley, after: Valley, needed_from: Int) -> Bool {
   loses_none = every adjustment in before.adjustments {
-    if adjustment.touched().end > horizon { after.adjustments.has(adjustment) }
+    if adjustment.touched().end > needed_from { after.adjustments.has(adjustment) }
   }
 
   loses_none and every adjustment in after.adjustments {
@@ -100,20 +106,19 @@ pub spec fn keeps_adjustments(before: Valley, after: Valley, horizon: Int) -> Bo
   }
 }
 
-// From `horizon` to the forecast's end, the flows without the join are what they'd be if nothing
-// had been forgotten. So are the forecasts that a reading is compared with.
+// From `needed_from` to the forecast's end, the flows without the join are what they'd be if
+// nothing had been forgotten. So are the forecasts that a reading is compared with.
 pub spec fn reapplies_adjustments(
   before: Valley,
   after: Valley,
   fresh: Series,
-  horizon: Int,
+  needed_from: Int,
 ) -> Bool {
   end = max(before.automatic.start + before.automatic.flows.size, fresh.start + fresh.flows.size)
   every hour: Hour {
-    if horizon <= hour < end {
+    if needed_from <= hour < end {
       adjusted_forecast = before.forecast_if_none_dropped(fresh, hour)
-      after.flow_with(after.adjustments.size, hour)
-          == (before.measured.get(hour) else adjusted_forecast)
+      after.unjoined_flow(hour) == (before.measured.get(hour) else adjusted_forecast)
         and after.adjusted_forecast(hour) == adjusted_forecast
         and after.automatic.at_or_dry(hour)
           == (fresh.at(hour) else before.automatic.at_or_dry(hour))
@@ -128,11 +133,11 @@ spec fn Valley.forecast_if_none_dropped(self, fresh: Series, hour: CodeHour) -> 
   flow_from_origin(@adjustments, hour, forecast)
 }
 
-// If any adjustment was dropped, the hours before `since` are cut off. No other hour changes.
-pub spec fn sets_cut_off(before: Valley, after: Valley, since: Int) -> Bool {
+// If any adjustment was dropped, the hours before `needed_from` are cut off. No other hour changes.
+pub spec fn sets_cut_off(before: Valley, after: Valley, needed_from: Int) -> Bool {
   has_dropped = after.adjustments != before.adjustments
   every hour: Hour {
-    after.is_cut_off(hour) == (before.is_cut_off(hour) or (has_dropped and hour < since))
+    after.is_cut_off(hour) == (before.is_cut_off(hour) or (has_dropped and hour < needed_from))
   }
 }
 
@@ -170,9 +175,7 @@ pub spec fn keeps_earlier_flows(
 ) -> Bool {
   opaque
   moves_water_back_across(before.adjustments, fresh.start) or every hour: Hour {
-    if horizon <= hour < fresh.start {
-      after.flow_with(after.step_count(), hour) == before.flow_with(before.step_count(), hour)
-    }
+    if horizon <= hour < fresh.start { after.final_flow(hour) == before.final_flow(hour) }
   }
 }
 
@@ -183,19 +186,21 @@ spec fn moves_water_back_across(adjustments: [Adjustment], start: Int) -> Bool {
 }
 
 proof fn earlier_flows_stay(before: Valley, after: Valley, fresh: Series, horizon: Int) {
-  spec since = horizon - before.fade
+  spec needed_from = horizon - before.fade
 
-  require after.fade == before.fade, after.automatic.start <= since
+  require after.fade == before.fade, after.automatic.start <= needed_from
   require fresh.start <= after.automatic.start + after.automatic.flows.size
-  require keeps_measurements(before, after, since), keeps_adjustments(before, after, since)
-  require reapplies_adjustments(before, after, fresh, since), tells_runs_apart(before, after, fresh)
-  require sets_cut_off(before, after, since)
+  require keeps_measurements(before, after, needed_from),
+    keeps_adjustments(before, after, needed_from)
+  require reapplies_adjustments(before, after, fresh, needed_from),
+    tells_runs_apart(before, after, fresh)
+  require sets_cut_off(before, after, needed_from)
 
   claim keeps_earlier_flows(before, after, fresh, horizon)
 
   if not moves_water_back_across(before.adjustments, fresh.start) {
     prove every hour: Hour {
-      if since <= hour < fresh.start {
+      if needed_from <= hour < fresh.start {
         after.adjusted_forecast(hour) == before.adjusted_forecast(hour)
           and after.run_at(hour) == before.run_at(hour)
       }

@@ -98,8 +98,7 @@ spec fn Valley.may_share_gap(self, a: CodeHour, b: CodeHour) -> Bool {
 
 // Whatever the rule's arithmetic, a join only leans the way of the latest gap, and by no more.
 pub proof fn a_join_stays_within_the_gap(valley: Valley, hour: CodeHour) {
-  spec moved =
-    valley.flow_with(valley.step_count(), hour) - valley.flow_with(valley.adjustments.size, hour)
+  spec moved = valley.final_flow(hour) - valley.unjoined_flow(hour)
   claim if valley.measured.has(hour) { moved == 0 }
   claim if every earlier, _ in valley.measured { earlier >= hour } { moved == 0 }
   claim every latest, _ in valley.measured {

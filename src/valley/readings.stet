@@ -52,10 +52,7 @@ pub proof fn a_retracted_reading_leaves_no_trace(
 ) {
   require after.is_unmeasured_copy_of(before, hours)
   require never_measured.is_unmeasured_copy_of(before, hours)
-  claim every hour: Hour {
-    after.flow_with(after.step_count(), hour)
-      == never_measured.flow_with(never_measured.step_count(), hour)
-  }
+  claim every hour: Hour { after.final_flow(hour) == never_measured.final_flow(hour) }
 
   claim every made in after.adjustments {
     every status: Status {

@@ -43,8 +43,7 @@ fn Valley.would_spill(self, other: Valley, span: Span) -> Bool {
   nearby = Span { start: span.start, end: span.end + max(@fade - 1, 0) }
   (own, others) = (@flows(compared), other.flows(compared))
   prove every hour: Hour {
-    compared.has(hour)
-      or @flow_with(@step_count(), hour) == other.flow_with(other.step_count(), hour)
+    compared.has(hour) or @final_flow(hour) == other.final_flow(hour)
   } by {
     if not compared.has(hour) { untouched_hours_match(self, other, hour) }
   }
@@ -167,7 +166,7 @@ spec fn Valley.is_laid_out_as(self, other: Valley) -> Bool {
 // A join only carries a gap to an untouched hour from another untouched one.
 proof fn untouched_hours_match(a: Valley, b: Valley, hour: CodeHour) {
   require a.is_laid_out_as(b), every made in a.adjustments { not made.touched().has(hour) }
-  claim a.flow_with(a.step_count(), hour) == b.flow_with(b.step_count(), hour)
+  claim a.final_flow(hour) == b.final_flow(hour)
 
   an_untouched_hour_is_automatic(a.automatic, a.adjustments, hour)
   an_untouched_hour_is_automatic(b.automatic, b.adjustments, hour)
