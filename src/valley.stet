@@ -21,8 +21,7 @@ pub type Valley {
   // from before joins saved none, so `recover_runs` has to come before a forecast or a join.
   pub readonly runs: List<Int?> = [],
 
-  // Each adjustment's basis, by label. Only a forecast changes `automatic`, so that's when a basis
-  // is set aside. Until then it has no entry, as in data from older builds.
+  // The bases that a forecast has set aside, by label. valley/basis.stet explains the others.
   pub readonly bases: Map<Name, Series> = Map(),
 
   // Before this hour, the adjusted forecast may lack an adjustment that was dropped. So a join

@@ -1,4 +1,9 @@
-// An adjustment's basis, which says whether fresh forecasts have outdated it.
+// An adjustment's basis, which says whether fresh forecasts have outdated it. No other code reads
+// or writes `bases`.
+//
+// Only a forecast changes `automatic`. So until the next one, an adjustment that was just made or
+// rescaled needs no entry in `bases`, and its basis is `automatic` itself. That's also how data
+// from before bases gets them, since it opens with no entries.
 part of valley
 
 // The automatic flows in the hours that it touches, as they were when it was made or last rescaled.
@@ -12,6 +17,13 @@ fn Valley.basis(self, adjustment: Adjustment) -> Series {
   flows = List.filled_by(touched.size(), at => source.at_or_dry(touched.start + at))
   Series { start: touched.start, flows }
 }
+
+// Call this whenever a label's adjustment is made, rescaled or withdrawn. Even a new label may have
+// an entry, since older builds left one behind at a withdrawal.
+fn Valley.reset_basis(edit self, label: Name) { _ = @bases.swap_remove(label) }
+
+// Call this before `automatic` changes. It leaves no entry for an adjustment that has gone.
+fn Valley.set_bases_aside(edit self) { @bases = @all_bases() }
 
 fn Valley.all_bases(self) -> Map<Name, Series> {
   claim every made in @adjustments {

@@ -32,7 +32,7 @@ pub fn Valley.adjust(edit self, adjustment: Adjustment, window: Span) {
   if passes_limit(@automatic, @adjustments, adjustment) { fail Refusal.too_large }
 
   @adjustments.push(adjustment)
-  _ = @bases.swap_remove(adjustment.label)  // A withdrawn one may have had its label.
+  @reset_basis(adjustment.label)
   proof an_edit_reaches_less_than_the_fade(old self, self, adjustment.touched())
 }
 
@@ -106,6 +106,7 @@ pub fn Valley.withdraw(edit self, label: Name) {
   }
 
   _ = @adjustments.remove(position)
+  @reset_basis(label)
   proof an_edit_reaches_less_than_the_fade(old self, self, touched)
 }
 

@@ -28,7 +28,7 @@ pub fn Valley.take_forecast(edit self, fresh: Series, horizon: Hour) {
   // holds.
   if kept.size < @adjustments.size { @cut_off = max(needed.start, @cut_off else needed.start) }
   @adjustments = kept
-  @bases = @all_bases()
+  @set_bases_aside()
 
   // An adjustment that straddles `needed_from` still needs all of its hours.
   history_start = min(needed.start, fresh.start - max_travel_hours - @fade)

@@ -23,7 +23,7 @@ pub fn Valley.rescale(edit self, label: Name, factor: Factor, author: Name) {
 
   var rescaled = copy self
   rescaled.adjustments[position] = scale
-  _ = rescaled.bases.swap_remove(label)
+  rescaled.reset_basis(label)
 
   // A later shift may have taken its water to hours that an edit of these mustn't change.
   if @would_spill(rescaled, scale.hours) { fail Refusal.moved }
