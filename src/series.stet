@@ -1,5 +1,5 @@
 // Flows for consecutive hours, such as a forecast or a batch of readings.
-import ./units { Flow, Hour }
+import ./units { Flow, Hour, Span }
 
 pub data Series { start: Hour = 0, flows: List<Flow> = [] }
 
@@ -11,3 +11,11 @@ pub fn Series.at(self, hour: Hour) -> Flow? { @flows.get(try hour.checked_sub(@s
 // An hour that no forecast has covered, such as one before the very first, puts no water in the
 // river.
 pub fn Series.at_or_dry(self, hour: Hour) -> Flow { @at(hour) else 0 }
+
+// Just the hours of `span`, with the flows of `fresh` wherever it has them.
+pub fn Series.overlaid_with(self, fresh: Series, span: Span) -> Series {
+  Series {
+    start: span.start,
+    flows: span.hours().map(hour => fresh.at(hour) else @at_or_dry(hour)),
+  }
+}

@@ -1,8 +1,8 @@
 // What's known about the flow out of one valley. It has three layers, which are kept apart: the
 // automatic forecast, the adjustments in the order that they were made, and the measurements on
 // top. A join is worked out from those three, so only its fade and its cut-off are saved.
-part valley/flows, valley/join, valley/status, valley/basis  // What's worked out from the layers.
-part valley/readings, valley/edits, valley/rescale, valley/forecast, valley/bearing  // Changes.
+part valley/flows, valley/join, valley/runs, valley/status, valley/basis
+part valley/readings, valley/edits, valley/rescale, valley/forecast, valley/bearing
 
 import server/store
 import ./adjustment { Adjustment, Factor }

@@ -6,8 +6,7 @@
 part of valley
 
 // Replaces the hours that `fresh` covers, and forgets the adjustments that have no bearing on the
-// hours that are needed. Forecasts and measurements last longer, since the river file may be
-// changed to a slower river.
+// hours that are needed.
 pub fn Valley.take_forecast(edit self, fresh: Series, horizon: Hour) {
   spec needed_from = horizon - (old @fade)
   claim keeps_measurements(old self, self, needed_from)
@@ -22,29 +21,13 @@ pub fn Valley.take_forecast(edit self, fresh: Series, horizon: Hour) {
 
   end = max(@automatic.end(), fresh.end())
   needed = Span { start: horizon - @fade, end }
-  kept = bearing_on(@adjustments, needed)
-
-  // After a longer fade, `needed_from` may be before an earlier forecast's cut-off, which still
-  // holds.
-  if kept.size < @adjustments.size { @cut_off = max(needed.start, @cut_off else needed.start) }
-  @adjustments = kept
+  @drop_adjustments(needed)
   @set_bases_aside()
 
-  // An adjustment that straddles `needed_from` still needs all of its hours.
-  history_start = min(needed.start, fresh.start - max_travel_hours - @fade)
-  var start = history_start
-  for at, adjustment in @adjustments {
-    invariant start <= history_start
-      and every done in @adjustments[..at] { start <= done.touched().start }
-
-    start = min(start, adjustment.touched().start)
-  }
-
-  hours = Span { start, end }.hours()
-  fresh_run = (@runs.filter_map(run => run).max() else 0) + 1
-  @runs = hours.map(hour => if fresh.at(hour) is none { @run_at(hour) } else { fresh_run })
-  flows = hours.map(hour => fresh.at(hour) else @automatic.at_or_dry(hour))
-  @automatic = Series { start, flows }
+  start = @history_start(fresh, needed.start)
+  kept = Span { start, end }
+  @runs = @runs_with(fresh, kept)
+  @automatic = @automatic.overlaid_with(fresh, kept)
   @measured.retain((hour, _) => hour >= start)
 
   prove every hour in start..end {
@@ -55,19 +38,30 @@ pub fn Valley.take_forecast(edit self, fresh: Series, horizon: Hour) {
     a_flow_comes_from_its_origin(@automatic, @adjustments, hour)
   }
 
-  prove every hour: Hour { (old self).run_at(hour) != fresh_run }
-  prove every hour: Hour {
-    @run_at(hour)
-      == if fresh.at(hour) is not none {
-        some(fresh_run)
-      } else if start <= hour < end {
-        (old self).run_at(hour)
-      } else {
-        none
-      }
-  }
-
   proof earlier_flows_stay(old self, self, fresh, horizon)
+}
+
+// Drops those that have no bearing on `needed`, and if there are any, cuts off the hours before it.
+fn Valley.drop_adjustments(edit self, needed: Span) {
+  kept = bearing_on(@adjustments, needed)
+
+  // After a longer fade, `needed` may start before an earlier forecast's cut-off, which still
+  // holds.
+  if kept.size < @adjustments.size { @cut_off = max(needed.start, @cut_off else needed.start) }
+  @adjustments = kept
+}
+
+// The first hour whose forecast and reading are kept. They last longer than adjustments do, since
+// the river file may be changed to a slower river.
+fn Valley.history_start(self, fresh: Series, needed_from: Hour) -> Hour {
+  claim result <= needed_from and result <= fresh.start - max_travel_hours - @fade
+
+  // An adjustment that straddles `needed_from` still needs all of its hours.
+  claim every adjustment in @adjustments { result <= adjustment.touched().start }
+
+  var start = min(needed_from, fresh.start - max_travel_hours - @fade)
+  for adjustment in @adjustments { start = min(start, adjustment.touched().start) }
+  start
 }
 
 // ## What a fresh forecast keeps
@@ -148,19 +142,6 @@ pub spec fn invents_no_gap(before: Valley, after: Valley, fresh: Series) -> Bool
   every hour: Hour {
     if after.run_at(hour) is not none and not after.is_cut_off(hour) {
       after.adjusted_forecast(hour) == before.forecast_if_none_dropped(fresh, hour)
-    }
-  }
-}
-
-// The fresh hours came from one run, which no other hour did. Other hours keep theirs.
-pub spec fn tells_runs_apart(before: Valley, after: Valley, fresh: Series) -> Bool {
-  every hour: Hour {
-    if fresh.at(hour) is not none {
-      after.run_at(hour) is not none and every other: Hour {
-        (after.run_at(other) == after.run_at(hour)) == (fresh.at(other) is not none)
-      }
-    } else if after.automatic.start <= hour < after.automatic.start + after.automatic.flows.size {
-      after.run_at(hour) == before.run_at(hour)
     }
   }
 }

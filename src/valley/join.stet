@@ -47,17 +47,6 @@ fn Valley.are_alike(self, a: Hour, b: Hour) -> Bool {
     and @adjustments.all(adjustment => adjustment.touched().has(a) == adjustment.touched().has(b))
 }
 
-fn Valley.run_at(self, hour: Hour) -> Int? { try @runs.get(try hour.checked_sub(@automatic.start)) }
-
-// If a build from before joins saved the valley, its hours from `window_start` on count as one
-// FORECAST's, and earlier ones as none's.
-pub fn Valley.recover_runs(edit self, window_start: Hour) {
-  if @fade > 0 or not @runs.is_empty() { return }
-  @runs = List.filled_by(@automatic.flows.size, at => {
-    if @automatic.start + at < window_start { none } else { 1 }
-  })
-}
-
 // ## What a joined flow has to be
 
 spec fn Valley.joined_forecast(self, hour: CodeHour) -> Flow {
