@@ -142,7 +142,7 @@ spec fn is_carried_out(command: Command, user: Name, before: State, after: State
         and now.automatic == was.automatic
         and now.adjustments == was.adjustments
         and identical(now.measured, was.measured)
-        and (was.runs.is_empty() or now.runs == was.runs)
+        and now.runs == was.runs
         and keeps_bases(was, now, renewed: none)
     }
   }

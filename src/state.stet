@@ -1,4 +1,6 @@
 // The saved data.
+part older_data
+
 import server/saved_state
 import server/store
 import ./adjustment { Adjustment, Factor }
@@ -29,8 +31,7 @@ pub type State {
   pub readonly forecast_hours: Span? = none,
   valleys: store.Table<Name, ValleyRow> = store.Table(),
 
-  // Where the window started when this build first took a forecast. For data from before joins,
-  // that's the window as it was saved, which a valley that's out of the river file may need later.
+  // This only matters to data from before joins, as older_data.stet explains.
   first_window_start: Hour? = none,
 }
 
@@ -88,7 +89,9 @@ pub fn State.new() -> State { State {} }
 pub fn State.window(self) -> Span { @forecast_hours else fail Refusal.no_forecast }
 
 // A valley that's new to the river has no row yet.
-pub fn State.valley(self, name: Name) -> Valley { @valleys.get(name)?.valley else Valley() }
+pub fn State.valley(self, name: Name) -> Valley {
+  @with_runs(@valleys.get(name)?.valley else Valley())
+}
 
 pub fn State.revision_of(self, name: Name) -> Int? { @valleys.read(name, row => row.revision) }
 
@@ -134,9 +137,7 @@ pub fn State.take_forecast(edit self, river: River, forecast: Forecast, now: Hou
   window = Span { start, end: max(previous.end, forecast.hours.end) }
   horizon = start - river.lead_hours()
   @revision += 1
-  @forecast_hours = window
-  first_start = @first_window_start else previous.start
-  @first_window_start = first_start
+  @move_window(window)
   proof pigeonhole(
     forecast.flows.entry_list(),
     entry => entry.key,
@@ -153,10 +154,7 @@ pub fn State.take_forecast(edit self, river: River, forecast: Forecast, now: Hou
       }
     }
 
-    @edit_valley(name, valley => {
-      valley.recover_runs(first_start)
-      valley.take_forecast(Series { start, flows }, horizon)
-    })
+    @edit_valley(name, valley => valley.take_forecast(Series { start, flows }, horizon))
 
     // Taking this valley apart from the others keeps the proof quick.
     prove forecast.is_taken(name, (old self).valley(name), @valley(name), horizon)
@@ -176,8 +174,7 @@ spec fn Forecast.is_taken(self, name: Name, before: Valley, after: Valley, horiz
     and keeps_history(before, after, Series { start: @hours.start, flows })
     and reapplies_adjustments(before, after, Series { start: @hours.start, flows }, needed_from)
     and keeps_earlier_flows(before, after, Series { start: @hours.start, flows }, horizon)
-    and (before.runs.is_empty()
-      or tells_runs_apart(before, after, Series { start: @hours.start, flows }))
+    and tells_runs_apart(before, after, Series { start: @hours.start, flows })
 }
 
 pub fn State.measure(edit self, name: Name, readings: Series, now: Hour) {
@@ -245,19 +242,20 @@ pub fn State.withdraw(edit self, name: Name, label: Name) {
 pub fn State.join(edit self, name: Name, fade: Fade) {
   claim @differs_only_in(old self, name)
 
-  shown = @window()
-  first_start = @first_window_start else shown.start
+  if @forecast_hours is none { fail Refusal.no_forecast }
+
   @revision += 1
-  @edit_valley(name, valley => {
-    valley.recover_runs(first_start)
-    valley.join(fade)
-  })
+  @edit_valley(name, valley => valley.join(fade))
 }
 
 // ## What an edit leaves alone
 
 spec fn State.differs_only_in(self, before: State, name: Name) -> Bool {
-  @forecast_hours == before.forecast_hours and @valleys.differs_only_at(before.valleys, name)
+  @has_window_of(before) and @valleys.differs_only_at(before.valleys, name)
+}
+
+spec fn State.has_window_of(self, other: State) -> Bool {
+  (@forecast_hours, @first_window_start) == (other.forecast_hours, other.first_window_start)
 }
 
 // It changed no other valley, no measurement, and no flow that's distant from `touched`.
@@ -313,7 +311,7 @@ pub proof fn an_edit_changes_nothing_upstream_or_earlier(
 // This is `earlier`, or comes from it by some changes, each of which marked the valleys it
 // affected.
 pub spec fn State.follows(self, earlier: State, river: River) -> Bool {
-  is_same_window = @forecast_hours == earlier.forecast_hours
+  is_same_window = @has_window_of(earlier)
   has_marked_changes = every name, _ in river.courses {
     (is_same_window and identical(@valleys.row(name), earlier.valleys.row(name)))
       or (@valleys.row(name) is some(row) and earlier.revision < row.revision <= @revision)

@@ -1,6 +1,8 @@
 // What's known about the flow out of one valley. It has three layers, which are kept apart: the
 // automatic forecast, the adjustments in the order that they were made, and the measurements on
-// top. A join is worked out from those three, so only its fade and its cut-off are saved.
+// top. Joined flows and statuses are worked out from those and never saved. What is saved for them
+// is what the layers can't tell: for a join, its fade, the runs and the cut-off, and for a status,
+// the bases.
 part valley/flows, valley/join, valley/runs, valley/status, valley/basis
 part valley/readings, valley/edits, valley/rescale, valley/forecast, valley/bearing
 
@@ -17,8 +19,7 @@ pub type Valley {
   pub readonly measured: Map<Hour, Flow> = Map(),
   pub readonly fade: Fade = 0,
 
-  // For each hour of `automatic`, a number for the FORECAST that it came from, if any did. Builds
-  // from before joins saved none, so `recover_runs` has to come before a forecast or a join.
+  // For each hour of `automatic`, a number for the FORECAST that it came from, if any did.
   pub readonly runs: List<Int?> = [],
 
   // The bases that a forecast has set aside, by label. valley/basis.stet explains the others.

@@ -10,12 +10,11 @@ fn Valley.runs_with(self, fresh: Series, kept: Span) -> List<Int?> {
   kept.hours().map(hour => if fresh.at(hour) is none { @run_at(hour) } else { fresh_run })
 }
 
-// If a build from before joins saved the valley, its hours from `window_start` on count as one
-// FORECAST's, and earlier ones as none's.
-pub fn Valley.recover_runs(edit self, window_start: Hour) {
-  if @fade > 0 or not @runs.is_empty() { return }
+// Counts the hours from `start` on as one FORECAST's, and earlier ones as none's.
+pub fn Valley.count_as_one_run(edit self, start: Hour) {
+  // This mustn't panic for any hour, since every claim about a saved valley reads it through here.
   @runs = List.filled_by(@automatic.flows.size, at => {
-    if @automatic.start + at < window_start { none } else { 1 }
+    if i128(@automatic.start) + at < start { none } else { 1 }
   })
 }
 
