@@ -29,13 +29,6 @@ pub fn run(edit state: State, river: River, user: Name, now: Hour, command: Comm
     state.forecast_hours is some(window) and window.start <= now + 3
   }
 
-  // Only a forecast moves a cut-off, so no JOIN can reach back past one.
-  claim if succeeds and command is not :forecast(_) {
-    every name: Name {
-      state.valley(name).cut_off == (old state).valley(name).cut_off
-    }
-  }
-
   // A fair adjustment by one of the valley's forecasters is never turned away.
   claim if command is :adjust(name, label, hours, change) {
     every asked: Adjustment {
@@ -93,7 +86,8 @@ fn check_permission(river: River, user: Name, command: Command) {
   }
 }
 
-// What was saved is what was asked for, in the layer that it was meant for and no other.
+// What was saved is what was asked for. Every command but a forecast changes one aspect of one
+// valley and nothing else, so only a forecast moves a cut-off, and no JOIN can reach back past one.
 spec fn is_carried_out(command: Command, user: Name, before: State, after: State) -> Bool {
   match command {
     :forecast(forecast) => after.forecast_hours is some(window)
@@ -101,20 +95,16 @@ spec fn is_carried_out(command: Command, user: Name, before: State, after: State
       and window.end == max(forecast.hours.end, (before.forecast_hours else forecast.hours).end)
     :measure(name, readings) => {
       (was, now) = (before.valley(name), after.valley(name))
-      now.automatic == was.automatic
-        and now.adjustments == was.adjustments
-        and (now.fade, now.runs) == (was.fade, was.runs)
-        and keeps_bases(was, now, renewed: none)
-        and every hour: Hour {
-          now.measured.get(hour)
-            == (readings.flows.get(hour - readings.start) else was.measured.get(hour))
-        }
+      after.differs_only_in(before, name, :readings) and every hour: Hour {
+        now.measured.get(hour)
+          == (readings.flows.get(hour - readings.start) else was.measured.get(hour))
+      }
     }
-    :retract(name, hours) => after.valley(name).is_unmeasured_copy_of(before.valley(name), hours)
+    :retract(name, hours) => after.differs_only_in(before, name, :readings)
+      and after.valley(name).is_unmeasured_copy_of(before.valley(name), hours)
     :adjust(name, label, hours, change) => {
       (was, now) = (before.valley(name), after.valley(name))
-      now.automatic == was.automatic
-        and now.adjustments.last() is some(made)
+      now.adjustments.last() is some(made)
         and now.adjustments == was.adjustments + [made]
         and (made.label, made.author, made.hours, made.change) == (label, user, hours, change)
         and after.is_local_edit(before, name, made.touched())
@@ -129,21 +119,13 @@ spec fn is_carried_out(command: Command, user: Name, before: State, after: State
     }
     :withdraw(name, label) => {
       (was, now) = (before.valley(name), after.valley(name))
-      now.automatic == was.automatic
-        and was.adjustments.find_where(made => made.label == label) is some(at)
+      was.adjustments.find_where(made => made.label == label) is some(at)
         and now.adjustments == was.adjustments.without(at)
         and after.is_local_edit(before, name, was.adjustments[at].touched())
         and keeps_unjoined_flows_outside(was, now, was.adjustments[at].touched())
         and keeps_bases(was, now, renewed: none)
     }
-    :join(name, fade) => {
-      (was, now) = (before.valley(name), after.valley(name))
-      now.fade == fade
-        and now.automatic == was.automatic
-        and now.adjustments == was.adjustments
-        and identical(now.measured, was.measured)
-        and now.runs == was.runs
-        and keeps_bases(was, now, renewed: none)
-    }
+    :join(name, fade) =>
+      after.differs_only_in(before, name, :fade) and after.valley(name).fade == fade
   }
 }

@@ -7,6 +7,9 @@
 part of state
 
 fn State.with_runs(self, take valley: Valley) -> Valley {
+  claim result.differs_only_in(old valley, :runs)
+  claim (old valley).runs.is_empty() or identical(result, old valley)
+
   if valley.runs.is_empty() { valley.count_as_one_run(@older_window_start()) }
   valley
 }

@@ -10,9 +10,9 @@ import ./river { Course, River }
 import ./series { Series }
 import ./units { Flow, Hour, Name, Span }
 import ./valley {
-  Fade, Valley, invents_no_gap, keeps_adjustments, keeps_bases, keeps_earlier_flows, keeps_history,
-  keeps_measurements, reapplies_adjustments, keeps_distant_flows, keeps_unjoined_flows_outside,
-  sets_cut_off, tells_runs_apart,
+  Aspect, Fade, Valley, invents_no_gap, keeps_adjustments, keeps_bases, keeps_earlier_flows,
+  keeps_history, keeps_measurements, reapplies_adjustments, keeps_distant_flows,
+  keeps_unjoined_flows_outside, sets_cut_off, tells_runs_apart,
 }
 
 // The window never moves back, so a misdated forecast shuts out the real ones until its start.
@@ -178,7 +178,7 @@ spec fn Forecast.is_taken(self, name: Name, before: Valley, after: Valley, horiz
 }
 
 pub fn State.measure(edit self, name: Name, readings: Series, now: Hour) {
-  claim @differs_only_in(old self, name)
+  claim @differs_only_in(old self, name, :readings)
 
   last_hour = readings.end() - 1
   if last_hour > now { fail Refusal.future }
@@ -188,7 +188,7 @@ pub fn State.measure(edit self, name: Name, readings: Series, now: Hour) {
 }
 
 pub fn State.retract(edit self, name: Name, hours: Span) {
-  claim @differs_only_in(old self, name)
+  claim @differs_only_in(old self, name, :readings)
 
   @revision += 1
   @edit_valley(name, valley => valley.retract(hours), retracted: hours)
@@ -240,7 +240,7 @@ pub fn State.withdraw(edit self, name: Name, label: Name) {
 }
 
 pub fn State.join(edit self, name: Name, fade: Fade) {
-  claim @differs_only_in(old self, name)
+  claim @differs_only_in(old self, name, :fade)
 
   if @forecast_hours is none { fail Refusal.no_forecast }
 
@@ -250,19 +250,20 @@ pub fn State.join(edit self, name: Name, fade: Fade) {
 
 // ## What an edit leaves alone
 
-spec fn State.differs_only_in(self, before: State, name: Name) -> Bool {
-  @has_window_of(before) and @valleys.differs_only_at(before.valleys, name)
+// Only that valley changed, and only in that way.
+pub spec fn State.differs_only_in(self, before: State, name: Name, aspect: Aspect) -> Bool {
+  @has_window_of(before)
+    and @valleys.differs_only_at(before.valleys, name)
+    and @valley(name).differs_only_in(before.valley(name), aspect)
 }
 
 spec fn State.has_window_of(self, other: State) -> Bool {
   (@forecast_hours, @first_window_start) == (other.forecast_hours, other.first_window_start)
 }
 
-// It changed no other valley, no measurement, and no flow that's distant from `touched`.
+// It changed only that valley's adjustments, and no flow that's distant from `touched`.
 pub spec fn State.is_local_edit(self, before: State, name: Name, touched: Span) -> Bool {
-  @differs_only_in(before, name)
-    and @valley(name).runs == before.valley(name).runs
-    and identical(@valley(name).measured, before.valley(name).measured)
+  @differs_only_in(before, name, :adjustments)
     and keeps_distant_flows(before.valley(name), @valley(name), touched)
 }
 

@@ -41,3 +41,21 @@ pub type Valley {
 pub Valley is store.Row
 
 pub fn Valley.new() -> Valley { Valley {} }
+
+// ## Nothing else changed
+
+// Only a forecast changes more than one of these at once. Bases go with their adjustments.
+pub type Aspect = readings | adjustments | fade | runs
+
+// Each case names only the fields that may differ, so a new field is covered without being listed.
+pub spec fn Valley.differs_only_in(self, other: Valley, aspect: Aspect) -> Bool {
+  match aspect {
+    :readings => identical(self, Valley { ..other, measured: @measured })
+    :fade => identical(self, Valley { ..other, fade: @fade })
+    :runs => identical(self, Valley { ..other, runs: @runs })
+
+    // The first test is only there so that the second builds a valid Valley.
+    :adjustments => @automatic == other.automatic
+      and identical(self, Valley { ..other, adjustments: @adjustments, bases: @bases })
+  }
+}

@@ -4,7 +4,7 @@ part of valley
 const max_adjustments = 100
 
 pub fn Valley.adjust(edit self, adjustment: Adjustment, window: Span) {
-  claim identical(@measured, old @measured)
+  claim @differs_only_in(old self, :adjustments)
   claim keeps_distant_flows(old self, self, adjustment.touched())
   claim keeps_unjoined_flows_outside(old self, self, adjustment.touched())
   claim if succeeds { @adjustments == old @adjustments + [adjustment] }
@@ -73,7 +73,7 @@ pub fn Valley.position_of(self, label: Name) -> Size {
 }
 
 pub fn Valley.withdraw(edit self, label: Name) {
-  claim identical(@measured, old @measured)
+  claim @differs_only_in(old self, :adjustments)
   claim if (old @adjustments).first_where(adjustment => adjustment.label == label)
       is some(withdrawn) {
     keeps_distant_flows(old self, self, withdrawn.touched())
@@ -132,8 +132,7 @@ pub spec fn keeps_unjoined_flows_outside(before: Valley, after: Valley, span: Sp
 
 // Only adjustments that touch just `span` are in one valley and not in the other.
 proof fn an_edit_reaches_less_than_the_fade(a: Valley, b: Valley, span: Span) {
-  require a.fade == b.fade, a.cut_off == b.cut_off, a.runs == b.runs, a.automatic == b.automatic
-  require identical(a.measured, b.measured)
+  require b.differs_only_in(a, :adjustments)
   require every made in a.adjustments { made.touched() == span or b.adjustments.has(made) }
   require every made in b.adjustments { made.touched() == span or a.adjustments.has(made) }
   require every hour: Hour {

@@ -5,7 +5,7 @@ const max_stray_measurements = 2_000  // Those outside the hours of the valley's
 
 // A later reading of an hour corrects the earlier one.
 pub fn Valley.measure(edit self, readings: Series) {
-  claim @automatic == old @automatic and @adjustments == old @adjustments
+  claim @differs_only_in(old self, :readings)
   claim every hour: Hour {
     @measured.get(hour) == (readings.at(hour) else (old @measured).get(hour))
   }
@@ -30,15 +30,9 @@ pub fn Valley.retract(edit self, hours: Span) {
 
 // It has no readings in `hours`, and no other trace of them, since all the rest is as in `other`.
 pub spec fn Valley.is_unmeasured_copy_of(self, other: Valley, hours: Span) -> Bool {
-  @automatic == other.automatic
-    and @adjustments == other.adjustments
-    and @fade == other.fade
-    and @runs == other.runs
-    and @cut_off == other.cut_off
-    and identical(@bases, other.bases)
-    and every hour: Hour {
-      @measured.get(hour) == if hours.has(hour) { none } else { other.measured.get(hour) }
-    }
+  @differs_only_in(other, :readings) and every hour: Hour {
+    @measured.get(hour) == if hours.has(hour) { none } else { other.measured.get(hour) }
+  }
 }
 
 // `never_measured` had the same forecasts, adjustments and join as `before`, and its other

@@ -73,9 +73,7 @@ pub spec fn Valley.is_rescaled_copy_of(
     and (now.label, now.hours, now.author) == (label, was.hours, author)
     and now.change == :scale(factor)
     and @adjustments == other.adjustments[..position] + [now] + other.adjustments[position + 1..]
-    and (@automatic, @runs) == (other.automatic, other.runs)
-    and (@fade, @cut_off) == (other.fade, other.cut_off)
-    and identical(@measured, other.measured)
+    and @differs_only_in(other, :adjustments)
     and keeps_bases(other, self, renewed: label)
 }
 
@@ -156,9 +154,7 @@ proof fn a_factor_stays_in_its_hours(
 
 // The two differ at most in what their adjustments do to the hours that they touch.
 spec fn Valley.is_laid_out_as(self, other: Valley) -> Bool {
-  (@automatic, @runs) == (other.automatic, other.runs)
-    and (@fade, @cut_off) == (other.fade, other.cut_off)
-    and identical(@measured, other.measured)
+  @differs_only_in(other, :adjustments)
     and @adjustments.size == other.adjustments.size
     and every at, made in @adjustments { made.touched() == other.adjustments[at].touched() }
 }
