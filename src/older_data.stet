@@ -8,10 +8,14 @@ part of state
 
 fn State.with_runs(self, take valley: Valley) -> Valley {
   claim result.differs_only_in(old valley, :runs)
-  claim (old valley).runs.is_empty() or identical(result, old valley)
+  claim not lacks_runs(result) and (lacks_runs(old valley) or identical(result, old valley))
 
-  if valley.runs.is_empty() { valley.count_as_one_run(@older_window_start()) }
+  if lacks_runs(valley) { valley.count_as_one_run(@older_window_start()) }
   valley
+}
+
+fn lacks_runs(valley: Valley) -> Bool {
+  valley.runs.is_empty() and not valley.automatic.flows.is_empty()
 }
 
 // Where the older build's window started. With no window yet, no valley has an hour for it to mark.

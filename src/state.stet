@@ -179,6 +179,7 @@ spec fn Forecast.is_taken(self, name: Name, before: Valley, after: Valley, horiz
 
 pub fn State.measure(edit self, name: Name, readings: Series, now: Hour) {
   claim @differs_only_in(old self, name, :readings)
+  claim never (fails :exists)
 
   last_hour = readings.end() - 1
   if last_hour > now { fail Refusal.future }
@@ -203,6 +204,7 @@ pub fn State.adjust(edit self, name: Name, adjustment: Adjustment) {
       and (old self).valley(name).can_take(adjustment))
   claim if succeeds {
     @valley(name).adjustments == (old self).valley(name).adjustments + [adjustment]
+      and keeps_bases((old self).valley(name), @valley(name), renewed: adjustment.label)
   }
 
   // A retry learns whether its very adjustment is there, whatever else has changed since.
@@ -221,6 +223,7 @@ pub fn State.rescale(edit self, name: Name, label: Name, factor: Factor, author:
   claim if succeeds {
     (old self).valley(name).adjustments.first_where(made => made.label == label) is some(scale)
       and @is_local_edit(old self, name, scale.touched())
+      and @valley(name).is_rescaled_copy_of((old self).valley(name), label, factor, author)
   }
 
   @revision += 1
@@ -233,6 +236,7 @@ pub fn State.withdraw(edit self, name: Name, label: Name) {
         is some(withdrawn)
       and @is_local_edit(old self, name, withdrawn.touched())
       and keeps_unjoined_flows_outside((old self).valley(name), @valley(name), withdrawn.touched())
+      and keeps_bases((old self).valley(name), @valley(name), renewed: none)
   }
 
   @revision += 1

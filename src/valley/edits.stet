@@ -80,6 +80,8 @@ pub fn Valley.withdraw(edit self, label: Name) {
       and keeps_unjoined_flows_outside(old self, self, withdrawn.touched())
   }
 
+  claim keeps_bases(old self, self, renewed: none)
+
   // It removes that adjustment and no other, unless a later shift touches its hours.
   claim if (old @adjustments).find_where(adjustment => adjustment.label == label) is some(at) {
     before = old @adjustments

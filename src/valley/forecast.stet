@@ -13,7 +13,7 @@ pub fn Valley.take_forecast(edit self, fresh: Series, horizon: Hour) {
   claim keeps_adjustments(old self, self, needed_from)
   claim reapplies_adjustments(old self, self, fresh, needed_from)
   claim keeps_history(old self, self, fresh)
-  claim tells_runs_apart(old self, self, fresh)
+  claim tells_runs_apart(old self, self, fresh) and @runs.size == @automatic.flows.size
   claim keeps_earlier_flows(old self, self, fresh, horizon)
   claim keeps_bases(old self, self, renewed: none)
   claim sets_cut_off(old self, self, needed_from)
