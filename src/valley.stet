@@ -45,7 +45,7 @@ pub fn Valley.new() -> Valley { Valley {} }
 // ## Nothing else changed
 
 // Only a forecast changes more than one of these at once. Bases go with their adjustments.
-pub type Aspect = readings | adjustments | fade | runs
+pub spec type Aspect = readings | adjustments | fade | runs
 
 // Each case names only the fields that may differ, so a new field is covered without being listed.
 pub spec fn Valley.differs_only_in(self, other: Valley, aspect: Aspect) -> Bool {
