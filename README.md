@@ -1,10 +1,13 @@
 # River Forecast Desk
 
-A TCP server where forecasters scale, shift and redraw the flows of their own valleys, and every
-desk sees the effect arrive at each reservoir downstream. Adjustments carry over to each fresh
-automatic forecast, and are flagged as it outdates them, or as measurements overtake or contradict
-them. A valley's forecast can also be joined to its gauge, so that the flow doesn't jump where the
-readings end.
+This is a TCP server for hydropower forecasters who share one river. An automatic feed sends it each
+valley's forecast flows and gauge readings. Forecasters adjust the forecasts of their own valleys, by
+scaling a flood, shifting its peak or redrawing some hours. The server carries the water downstream,
+and every *desk*, which is a connected client, sees the effect arrive at each reservoir.
+
+Adjustments carry over to each fresh forecast, and are flagged when a forecast or a reading calls them
+into question. A forecaster can also *join* a valley's forecast to its gauge, so that the flow doesn't
+jump where the readings end.
 
 ## Run it
 
@@ -212,7 +215,7 @@ A join has its limits:
   adjustment for a gap.
 
 Data from before joins opens with nothing joined. Its window counts as one `FORECAST`, and its earlier
-hours are like no other. An older build can't open what this one has saved.
+hours are like no other. A build from before cut-offs can't open what this one has saved.
 
 ### Limits
 
@@ -240,134 +243,89 @@ The desk doesn't protect you from these:
 
 ## What's proved
 
-**Water**
-- Routing never creates or loses water. What was in the river plus what entered equals what left
-  plus what's still in it, for each valley and for the whole river.
-- No saved water from before the window is missed. Routing from any further back would give the same
-  inflows, balance, contributions and effects.
-- Each valley's water follows the reaches in the river file to the river's end, and arrives nowhere
-  else. A reservoir's inflow is the sum of what arrives from all the valleys.
+Stet's compiler proves these for every input, whenever you run `stet prove`. The first three are the
+promises in SPEC.md.
 
-**Edits**
-- Making, rescaling or withdrawing an adjustment keeps to its hours: it changes flows only in its own
-  valley, and only in the hours that it touches. In a joined valley, it may also change those less
-  than `fade` hours after them. For `RESCALE`, this is checked on every call.
-- Such an edit changes inflows only below its valley, and only once the delays down to there have
-  passed.
-- No adjustment changes a measurement, and a valley's flow in a measured hour is the measurement.
-- A scale, a shift or a redraw gives the flows described above, rounded and limited as NOTES.md
-  says.
-- A forecaster's adjustment in the window is accepted if its label is new, it has an unmeasured hour,
-  its valley's forecast reaches that far and it's within the limits. The answer is `ERR exists` just
-  when that very adjustment is there, in the sender's name, and `ERR label_taken` just when another has
-  its label.
-- Every flow that a shift puts in an hour comes from one of the chosen hours. It keeps hours in
-  their order, so it can't swap a flood's rise and fall.
-- A confirmed adjustment, withdrawal, join, measurement or retraction changes the valley just as it
-  asked, and a forecast sets the window as described above.
-- A confirmed `RESCALE` is one revision. It replaces that scale's factor, author and basis, and
-  nothing else in the valley. So apart from `outdated`, the flows, statuses and contributions are those
-  of a scale made with the new factor.
-- Unless its factor is too large, a forecaster's `RESCALE` is accepted just when the scale has an
-  unmeasured hour and the change keeps to its hours. It always keeps to them if the factor is the
-  same, or if no later shift touches hours both inside and outside the scale's.
-- A valley always has room for measurements of the hours that it has a forecast for.
+1. **Routing never creates or loses water.** What was in the river plus what entered equals what left
+   plus what's still in it. Each valley's water follows the river file to the river's end, and a
+   reservoir's inflow is the sum of what arrives, including water from before the window.
+2. **An edit never changes anything upstream, or earlier than the hours it touches.** Making, rescaling
+   or withdrawing an adjustment changes flows only in its own valley and hours, or in a joined valley
+   less than `fade` hours after them. Reservoirs below see it only once the delays have passed. For
+   `RESCALE`, the hours are checked on every call.
+3. **A measured flow is never overwritten by an adjustment.** A valley's flow in a measured hour is
+   the reading, whatever its adjustments or its join say.
 
-**Joins and retractions**
-- A joined valley's flows follow the rule above, and those are the flows that are routed. Each
-  `FORECAST`'s hours are marked as one run, apart from all others. Marking the hours of data from
-  before joins is only tested.
-- A join changes no measured hour, and moves any other only in the direction of the latest earlier
-  reading's gap, never by more than that gap.
-- A forecast sets a cut-off as described above, and nothing else moves one. Just after a forecast,
-  every hour that any fade could carry a gap from has the adjusted forecast that it would have if that
-  forecast had dropped nothing.
-- After a `RETRACT`, the flows and statuses are those of a valley with the same forecasts, adjustments,
-  join and other readings, in which those hours were never measured.
+These are proved too:
 
-**Fresh forecasts**
-- No command moves the window's start more than 3 hours past the clock's hour, and no forecast within
-  that limit is `ERR future`. Reading the clock is only tested.
-- A fresh forecast loses no measurement or adjustment in the hours that still matter. Those begin
-  before its start by the river's longest travel time (a day at least) plus the valley's fade.
-- What it drops makes no difference to those hours, up to the last that has a forecast: neither to
-  their flows without the join, nor to the forecasts that their readings are compared with.
-- It changes no flow before its start whose water may still be in the river, joined or not. The
-  exception is a valley with a shift to earlier hours that straddles that start, since the shift
-  brings the fresh flows back across it.
-- It keeps the forecasts and measurements of the 240 + `fade` hours before its start, whatever the
-  river.
-- It changes no measurement that it keeps, and drops none in the hours of an adjustment that it
-  keeps. It leaves alone a valley that's out of the river file.
+- **A confirmed change does what it asked.** Except for a forecast, it changes nothing else in any
+  valley's data. After a `RETRACT`, flows and statuses are as if those hours had never been measured.
+- **Scales, shifts, redraws and joins give the flows described above,** rounded as NOTES.md says. A
+  shift uses only the chosen hours' flows, and keeps them in order. A join moves a flow only in the
+  direction of the latest earlier reading's gap, and by no more than that gap.
+- **A new adjustment or a `RESCALE` is accepted just when the rules allow it,** unless its flows are
+  too large. `ERR exists` means that the very adjustment is there.
+- **A fresh forecast loses no reading or adjustment whose water may still be in the river.** What it
+  drops makes no difference to the adjusted forecast of that water, and just after it, no join can
+  mistake a dropped adjustment for a gap. Water that's already on its way stays as it was, unless a
+  shift to earlier hours straddles the forecast's start.
+- **The window's start never moves more than 3 hours past the clock's hour.**
+- **The inflows and statuses that desks share follow the rules above.** `EFFECT` and `PART` are what
+  an adjustment adds to those before it, and the lines of `CONTRIBUTIONS` add up to the inflows.
+- **Only a valley's forecasters can adjust or join it, and only feeds can send forecasts and
+  readings,** or take readings back. A command runs only after a token is accepted, and as its owner.
 
-**What desks see**
-- The *board*, which is the picture that desks share, has the routed inflows, each valley's fade, and
-  each adjustment's label, position and status. The author, hours and change that it lists for an
-  adjustment, such as a scale's factor, are only tested.
-- The board says `contradicted` just when the rule above does, and never if the adjusted forecast
-  matches every reading in the adjustment's hours.
-- The board says `outdated` just when the rule above does. Making or rescaling an adjustment takes
-  that moment's automatic flows as its basis, and no other change alters it.
-- `EFFECT` is what an adjustment adds to those before it, and its `PART` is the sum of that over the
-  hours asked for. `JOINED` is what a join adds. The base, the parts and the joins add up to the
-  total, which is the sum of the inflows.
-
-**Who may do what**
-- A connection runs no command and fetches nothing from the store until its token is accepted, and
-  its commands run as that token's owner. That a stranger sees none of the board isn't proved, since
-  the board is kept outside the store.
-- Only a valley's forecasters can adjust it, rescale in it, withdraw from it or join it, and only
-  feeds can send forecasts or measurements, or take readings back.
+`stet prove --list-claims` prints the exact claims.
 
 ### Where the proofs stop
 
 - They start from a parsed request, and end at the figures, before those are picked for an answer and
   written as lines.
-- They're about calls that return, and take the word of Stet's libraries for the store and for
-  checking tokens.
-- What a fresh forecast drops is proved harmless to the flows just after it, but not to each `PART`
-  or `EFFECT`, or to the flows after a later withdrawal or `RESCALE`.
-- The server builds each board from an earlier one. The proof of that assumes that it's handed an
-  earlier board of the same river, and leaves out the time from adding a valley to the river file
-  until the next forecast.
+- They're about calls that return, and arithmetic is checked for overflow as it runs. They take the
+  word of Stet's libraries for saving data and checking tokens.
+- What a fresh forecast drops is proved harmless just after it, but not to each `PART` or `EFFECT`, or
+  after a later edit or forecast.
+- The server works out each set of inflows and statuses from an earlier one that it keeps in memory.
+  The proof assumes that it's handed such a set for the same river, and leaves out the time from adding
+  a valley to the river file until the next forecast. Nor is it proved that a stranger can't see that
+  set.
 
-## What's checked at run time
-
-Arithmetic is checked for overflow. The store also refuses any change that alters a valley without a
-new revision, loses a measurement that the window hasn't passed outside a `RETRACT`'s own hours, or
-changes a measurement along with the valley's adjustments. It's proved that no command makes such a
-change.
+As a second guard, the server refuses to save a change that alters a valley without a new revision,
+loses a reading in the window outside a `RETRACT`'s hours, or changes a reading along with the
+adjustments. It's proved that no command makes such a change.
 
 ## What's only tested
 
-- Reading and writing lines, picking the figures for each answer, the updates that each desk is sent,
-  and the adding up of the valleys' balances into the amounts that `BALANCE` shows.
-- That a `contradicted` or an `outdated` reaches a watching desk in the update for its cause, and
-  outlasts a restart.
-- That desks see a scale's old factor or its new one, and never both or neither, even after a crash.
-- Which measurements, retractions, joins and river files are accepted, a forecast's other refusals,
-  and which hours `FLOWS` will show.
-- That a `SCALE` or a `RESCALE` is refused if it would pass 1,000,000 m³/s, and which `ERR` a refused
-  `RESCALE` gets.
-- That a fresh forecast drops every adjustment that can no longer matter, and none that a later
-  withdrawal would need.
-- That a dropped adjustment still shows up as no join's gap after later edits and forecasts.
+`stet test --scripts` runs the tests. They alone cover:
+
+- Reading the clock, reading and writing lines, and the updates that each desk is sent.
+- Picking the figures for each answer, such as an adjustment's listed author, hours and factor, the
+  totals in `BALANCE`, and the hours that `FLOWS` will show.
+- Most other refusals, such as of a flawed river file or a scale that would pass 1,000,000 m³/s, and
+  which `ERR` a refused `RESCALE` gets.
+- That a forecast drops every adjustment that can no longer matter, and none that a later withdrawal
+  would need.
 - That one flood still rises once and falls once after many shifts.
-- That data saved by an older build opens.
-- Whole days at the desk. Generated runs compare a client's mirror, and the answer to each kind of
-  question, with a plain model that forgets no adjustment, and nothing else until a `JOIN`. They use
-  the example river and generated ones, which take up to nine days and whose weights round.
-- That a confirmed change is on disk. Simulations cover crashes, a full or failing disk, racing desks
-  and slow desks.
-- The largest river, on which test/largest.py runs the built server, and checks that a flood of
-  questions from one account doesn't stall another. test/fullest.py checks that a forecast is still
-  saved when all of its valleys are full.
+- That data from older builds opens, and which of its hours count as one `FORECAST`.
+- That a confirmed change is on disk, and that desks see all of it or none. Simulations cover crashes,
+  a full or failing disk, racing desks and slow desks.
+- Whole days at the desk. Generated requests on generated rivers are sent both to the server's code
+  and to a plain model of it, and each kind of answer is compared.
+- The largest river, on which test/largest.py and test/fullest.py run the built server.
 
 ## The code in src/
 
-- **routing**, **river** and **delivery** carry one valley's water downstream.
-- **adjustment**, **join** and **valley** work out a valley's flows and statuses, and **state** saves
-  them.
+- **main** starts the server, and **talk** handles a connection. **protocol** parses a request,
+  **commands** and **queries** carry it out, and **lines** and **refusal** word the reply.
+- **state** is the saved data. Its part **older_data** reads what older builds saved.
+- **valley** is one valley's forecast, adjustments and readings. Each of its parts in src/valley/ has
+  one subject, with its code first and then its specs and proofs:
+  - **flows**, **join** and **runs** work out the flows, and **status** and **basis** the statuses.
+  - **readings**, **edits**, **rescale** and **forecast** make the changes, and **bearing** picks the
+    adjustments that a forecast keeps.
+- **adjustment** is one scale, shift or redraw. **series** and **units** have hours and flows.
+- **river** reads the river file, and **routing** and **delivery** carry one valley's water downstream.
 - **board** adds up the inflows, **latest** shares it, and **mirror** sends each desk the differences.
   **contributions** splits it by adjustment and join.
-- **talk** handles a connection, with **protocol**, **commands**, **queries** and **lines**.
+
+A module's tests are beside it, and AGENTS.md says where the others are.
